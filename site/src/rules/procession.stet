@@ -1,0 +1,91 @@
+// The vehicles at a job, and the tow lines between them.
+import ./ground { Spot }
+import ./machines { Kind }
+
+// How much pull it takes to free a stuck vehicle.
+pub type Depth = Int where it >= 1
+
+pub type State = on_firm | on_soft | stuck(Depth) | gone
+
+pub data Vehicle {
+  kind: Kind,
+  spot: Spot,
+  state: State,
+  tows: Size? = none,  // The position in the procession of the vehicle that it's hooked to.
+  slack: u8 = 0,
+}
+
+pub fn Vehicle.is_stuck(self) -> Bool { @state is :stuck(_) }
+
+pub fn Vehicle.is_parked(self) -> Bool { @state is :on_firm | :on_soft }
+
+// A lead is a stuck vehicle at the inner end of a chain. At first, that's only the truck.
+pub fn Vehicle.is_lead(self) -> Bool { @is_stuck() and @tows is none }
+
+pub fn Vehicle.depth(self) -> Int {
+  if @state is :stuck(depth) { depth } else { 0 }
+}
+
+// Vehicles are listed as they arrived. One that leaves is marked as gone, so positions never
+// change.
+pub type Procession { pub readonly vehicles: List<Vehicle> }
+  // Every line leads to an earlier arrival, which is why there can't be a loop.
+  claim every at, vehicle in @vehicles {
+    if vehicle.tows is some(towed) { towed < at }
+  }
+  // A line always runs from a machine that's still here to a vehicle that's still stuck.
+  claim every vehicle in @vehicles {
+    if vehicle.tows is some(towed) { vehicle.state != :gone and @vehicles[towed].is_stuck() }
+  }
+
+pub fn Procession.new(truck_spot: Spot, depth: Depth) -> Procession {
+  Procession { vehicles: [Vehicle { kind: :truck, spot: truck_spot, state: :stuck(depth) }] }
+}
+
+// Parks a new arrival, and hooks it to a stuck vehicle.
+pub fn Procession.hook(edit self, kind: Kind, spot: Spot, is_firm: Bool, towed: Size) {
+  require towed < @vehicles.size and @vehicles[towed].is_stuck()
+
+  slack = kind.slack(spot.distance(@vehicles[towed].spot))
+  state: State = if is_firm { :on_firm } else { :on_soft }
+  @vehicles.push(Vehicle { kind, spot, state, tows: towed, slack })
+}
+
+// Unhooks a machine that hasn't sunk, and drives it away.
+pub fn Procession.recall(edit self, at: Size) {
+  require at < @vehicles.size and @vehicles[at].is_parked()
+
+  @vehicles[at] = Vehicle { ..@vehicles[at], state: :gone, tows: none }
+}
+
+pub fn Procession.positions(self) -> List<Size> { List.filled_by(@vehicles.size, at => at) }
+
+pub fn Procession.leads(self) -> List<Size> { @positions().filter(at => @vehicles[at].is_lead()) }
+
+// The machines that are hooked straight to this vehicle.
+pub fn Procession.rescuers(self, of: Size) -> List<Size> {
+  @positions().filter(at => @vehicles[at].tows == of)
+}
+
+// The lead at the inner end of this vehicle's chain.
+pub fn Procession.lead_of(self, at: Size) -> Size {
+  if @vehicles[at].tows is some(towed) { @lead_of(towed) } else { at }
+}
+
+// Where you end up after following this many lines, or none if the chain ends first.
+spec fn follow(procession: Procession, from: Int, lines: Int) -> Int? {
+  if lines <= 0 { return from }
+  vehicle = try procession.vehicles.get(from)
+  follow(procession, try vehicle.tows, lines - 1)
+}
+
+// However many lines you follow, you never come back to where you started.
+pub proof fn lines_never_loop(procession: Procession, from: Int, lines: Int) {
+  require lines >= 1
+  claim follow(procession, from, lines) != from
+  claim if follow(procession, from, lines) is some(end) { end < from }
+
+  if lines > 1 and procession.vehicles.get(from)?.tows is some(towed) {
+    lines_never_loop(procession, towed, lines - 1)
+  }
+}
