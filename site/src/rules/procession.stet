@@ -58,6 +58,58 @@ pub fn Procession.recall(edit self, at: Size) {
   @vehicles[at] = Vehicle { ..@vehicles[at], state: :gone, tows: none }
 }
 
+// Whether a vehicle gets out of the bog, given which ones a pull has freed. It's still chained up,
+// so everything between it and its lead has to be free too.
+pub fn Procession.gets_out(self, at: Size, freed: [Bool]) -> Bool {
+  freed[at] and (if @vehicles[at].tows is some(towed) { @gets_out(towed, freed) } else { true })
+}
+
+// What a pull that didn't get it out does to a vehicle.
+fn Vehicle.after_failure(self, was_freed: Bool, settling: Depth) -> State {
+  match @state {
+    :on_firm => :on_soft
+    :stuck(depth) if not was_freed => :stuck(depth + settling)
+    :on_soft | :stuck(_) => :stuck(@kind.weight)
+    :gone => :gone
+  }
+}
+
+fn Procession.vehicle_after(self, at: Size, freed: [Bool], settling: Depth) -> Vehicle {
+  vehicle = @vehicles[at]
+  if @gets_out(at, freed) { return Vehicle { ..vehicle, state: :gone, tows: none } }
+  is_left_behind = vehicle.tows is some(towed) and @gets_out(towed, freed)
+  Vehicle {
+    ..vehicle,
+    state: vehicle.after_failure(freed[at], settling),
+    tows: if is_left_behind { none } else { vehicle.tows },
+  }
+}
+
+// Ends a pull. Those that got out drive off, the other rescuers churn their ground or sink, and
+// whatever didn't budge goes `settling` deeper.
+pub fn Procession.settle(edit self, freed: [Bool], settling: Depth) {
+  require freed.size == @vehicles.size
+  claim @vehicles.size == old @vehicles.size
+
+  // Nothing leaves the bog unless it was freed, and a lead that was freed always does.
+  claim every at, was in old @vehicles {
+    if was.is_stuck() and not freed[at] { @vehicles[at].is_stuck() }
+  }
+
+  claim every at, was in old @vehicles {
+    if was.is_lead() and freed[at] { @vehicles[at].state == :gone }
+  }
+
+  // A rescuer on soft ground sinks if the vehicle that it tows doesn't come free.
+  claim every at, was in old @vehicles {
+    if was.state == :on_soft and was.tows is some(towed) and not freed[towed] {
+      @vehicles[at].is_stuck()
+    }
+  }
+
+  @vehicles = List.filled_by(@vehicles.size, at => @vehicle_after(at, freed, settling))
+}
+
 pub fn Procession.positions(self) -> List<Size> { List.filled_by(@vehicles.size, at => at) }
 
 pub fn Procession.leads(self) -> List<Size> { @positions().filter(at => @vehicles[at].is_lead()) }
@@ -70,6 +122,11 @@ pub fn Procession.rescuers(self, of: Size) -> List<Size> {
 // The lead at the inner end of this vehicle's chain.
 pub fn Procession.lead_of(self, at: Size) -> Size {
   if @vehicles[at].tows is some(towed) { @lead_of(towed) } else { at }
+}
+
+// How many lines there are between a vehicle and its lead.
+pub fn Procession.lines_to_lead(self, at: Size) -> Size {
+  if @vehicles[at].tows is some(towed) { @lines_to_lead(towed) + 1 } else { 0 }
 }
 
 // Where you end up after following this many lines, or none if the chain ends first.

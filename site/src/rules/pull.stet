@@ -1,0 +1,83 @@
+// How the dice of one pull travel down the tow lines.
+import ./procession { Procession, Vehicle }
+
+// One vehicle's part in a pull.
+pub data Effort {
+  received: Size = 0,  // The pull that reached it from its rescuers.
+  is_free: Bool = false,
+  roll: u8 = 0,    // This is 0 if it didn't get to roll.
+  sent: Size = 0,  // The pull that it passed on.
+  sent_to: Size? = none,
+}
+
+// What a free machine passes on. The mud keeps its share of the pull that came in, the machine adds
+// its roll to the rest, and a long line loses a little.
+pub fn passed_on(vehicle: Vehicle, received: Size, roll: u8) -> Size {
+  claim result == max(0, received - vehicle.depth() + roll - vehicle.slack)
+
+  spare = received - vehicle.depth()
+  max(0, spare + roll - vehicle.slack)
+}
+
+fn effort_of(vehicle: Vehicle, received: Size, roll: u8) -> Effort {
+  if vehicle.state == :gone or received < vehicle.depth() { return Effort { received } }
+  if vehicle.tows is none { return Effort { received, is_free: true } }
+  sent = passed_on(vehicle, received, roll)
+  Effort { received, is_free: true, roll, sent, sent_to: vehicle.tows }
+}
+
+spec fn sent_to(efforts: [Effort], at: Int) -> Int {
+  efforts.sum(effort => if effort.sent_to == at { effort.sent } else { 0 })
+}
+
+// The pull that got as far as it could, at a lead or at a machine that stayed stuck.
+spec fn delivered(efforts: [Effort]) -> Int {
+  efforts.sum(effort => if effort.sent_to is none { effort.received } else { 0 })
+}
+
+spec fn rolled(efforts: [Effort]) -> Int { efforts.sum(effort => Int(effort.roll)) }
+
+// A vehicle comes free if the pull on it matches its depth. Then, and only then, it adds its own
+// roll and pulls on whatever it's towing.
+spec fn plays_its_part(vehicle: Vehicle, roll: u8, effort: Effort) -> Bool {
+  effort.is_free == (vehicle.state != :gone and effort.received >= vehicle.depth())
+    and if effort.is_free and vehicle.tows is not none {
+      effort.roll == roll
+        and effort.sent_to == vehicle.tows
+        and effort.sent == passed_on(vehicle, effort.received, roll)
+    } else {
+      effort.roll == 0 and effort.sent == 0 and effort.sent_to is none
+    }
+}
+
+// Works out a pull, given what each vehicle's die would show.
+pub fn resolve(procession: Procession, rolls: [u8]) -> List<Effort> {
+  require rolls.size == procession.vehicles.size
+  claim result.size == procession.vehicles.size
+  claim every at, effort in result { plays_its_part(procession.vehicles[at], rolls[at], effort) }
+
+  // Outermost first: a vehicle's fate is only decided once all its rescuers' pull has reached it.
+  claim every at, effort in result { effort.received == sent_to(result, at) }
+
+  // No roll counts twice: the lines never deliver more than the dice show.
+  claim delivered(result) <= rolled(result)
+
+  var efforts = List.filled(rolls.size, Effort {})
+  var arriving = List.filled(rolls.size, Size(0))
+
+  // A rescuer always arrived after the vehicle that it tows, so this goes inward along each chain.
+  for at, vehicle in reverse procession.vehicles {
+    invariant every i in 0..at {
+      efforts[i] == Effort {} and arriving[i] == sent_to(efforts, i)
+    }
+
+    invariant every i in at..efforts.size { efforts[i].received == sent_to(efforts, i) }
+    invariant delivered(efforts) + arriving.sum() <= rolled(efforts)
+
+    effort = effort_of(vehicle, replace(edit arriving[at], 0), rolls[at])
+    if effort.sent_to is some(towed) { arriving[towed] += effort.sent }
+    efforts[at] = effort
+  }
+
+  efforts
+}

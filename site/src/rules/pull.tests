@@ -1,0 +1,29 @@
+import ./tangles { chain, spot }
+
+test "one lucky pull runs down the whole chain" {
+  efforts = resolve(chain(), [0, 4, 3, 6])
+
+  // The tractor sends 6 - 2, the quad 4 - 1 + 3, and the pickup 6 - 2 + 4.
+  expect efforts.map(effort => effort.sent) == [0, 8, 6, 4]
+  expect efforts.map(effort => effort.received) == [8, 6, 4, 0]
+  expect efforts.all(effort => effort.is_free)
+}
+
+test "one short isn't enough" {
+  expect resolve(chain(), [0, 3, 3, 6]).map(effort => effort.is_free) == [false, true, true, true]
+}
+
+test "a machine that stays stuck doesn't roll, and slack can't make a pull negative" {
+  efforts = resolve(chain(), [0, 6, 4, 1])
+  expect efforts.map(effort => effort.roll) == [0, 0, 0, 1]
+  expect efforts.all(effort => effort.sent == 0)
+}
+
+test "a machine with two rescuers gets both their pulls, and still rolls once" {
+  var procession = Procession(spot(0), 20)
+  procession.hook(:bulldozer, spot(1), false, 0)
+  procession.settle([false, true], 1)
+  procession.hook(:tractor, spot(2), false, 1)
+  procession.hook(:winch, spot(3), false, 1)
+  expect resolve(procession, [0, 10, 7, 6]).map(effort => effort.received) == [18, 13, 0, 0]
+}
