@@ -1,4 +1,5 @@
 // How the dice of one pull travel down the tow lines.
+import random
 import ./procession { Procession, Vehicle }
 
 // One vehicle's part in a pull.
@@ -80,4 +81,9 @@ pub fn resolve(procession: Procession, rolls: [u8]) -> List<Effort> {
   }
 
   efforts
+}
+
+// Throws one die for each vehicle. `resolve` ignores those of the machines that don't come free.
+pub fn throw_dice(procession: Procession, take dice: random.Rng) -> List<u8> {
+  procession.vehicles.map(vehicle => u8(dice.between(1, max(1, vehicle.kind.sides))))
 }

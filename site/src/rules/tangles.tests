@@ -1,6 +1,9 @@
 // Processions for other tests to try.
+import random
 import ./ground { Spot }
+import ./machines { Kind }
 import ./procession { Procession }
+import ./pull
 
 pub fn spot(column: u8) -> Spot { Spot { column, row: 2 } }
 
@@ -13,5 +16,27 @@ pub fn chain() -> Procession {
   procession.hook(:quad, spot(2), false, 1)
   procession.settle([false, true, true], 1)
   procession.hook(:tractor, spot(4), true, 2)
+  procession
+}
+
+pub type Step = hook(kind: Kind, column: u8, is_firm: Bool, choice: u8) | pull(seed: u8)
+
+// Hooks up to `most` machines and pulls with real dice, which makes chains, forks and strays.
+pub fn tangle(steps: [Step], most: Int) -> Procession {
+  var procession = Procession(spot(0), 9)
+  for step in steps {
+    match step {
+      :hook(kind, column, is_firm, choice) => {
+        stuck = procession.positions().filter(at => procession.vehicles[at].is_stuck())
+        if kind == :truck or stuck.is_empty() or procession.vehicles.size > most { continue }
+        procession.hook(kind, spot(column % 3), is_firm, stuck.reversed()[Int(choice) % stuck.size])
+      }
+      :pull(seed) => {
+        efforts = pull.resolve(procession, pull.throw_dice(procession, random.new(seed)))
+        procession.settle(efforts.map(effort => effort.is_free), 1)
+      }
+    }
+  }
+
   procession
 }
