@@ -1,9 +1,11 @@
 // The bog is a grid of six-sided patches, in which each odd row is set half a patch to the right.
+import json { Json }
 
 pub const columns = 8
 pub const rows = 5
 
 pub data Spot { column: u8, row: u8 }
+pub Spot is Json
 
 // Churned ground was firm until a machine failed on it, and is now as bad as soft ground.
 pub type Ground = firm | soft | churned | water | trees

@@ -1,4 +1,5 @@
 // The kinds of vehicle, and what each is good for.
+import json { Json }
 
 // - `sides` is the die that it rolls. The truck never tows anything, so it has none.
 // - `weight` is how deep it sinks when it fails.
@@ -17,6 +18,8 @@ pub table Kind    | sides: u8 | weight: u8 | eyes: Int | reach: Int | rate: Int 
   hired_bulldozer | 12        | 5          | 2         | 2          | 240       | 1000
   hired_tank      | 20        | 9          | 2         | 2          | 600       | 2000
 }
+
+pub Kind is Json
 
 // The machines that you own when a season starts.
 pub const fleet: List<Kind> = [:quad, :pickup, :winch, :tractor, :digger, :bulldozer]

@@ -1,4 +1,5 @@
 // One job in progress: where machines may park, and what they may hook to.
+import json { Json }
 import ./ground { Spot, Terrain }
 import ./jobs { Job }
 import ./machines { Kind }
@@ -7,6 +8,7 @@ import ./pull { Effort }
 
 // A machine to send, where to park it, and the position of the vehicle to hook it to.
 pub data Placement { kind: Kind, spot: Spot, towed: Size }
+pub Placement is Json
 
 pub type Rescue {
   pub readonly job: Job,

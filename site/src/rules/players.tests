@@ -1,0 +1,74 @@
+// Whole seasons, played by simple strategies.
+import ./machines { Kind }
+import ./odds
+import ./rescue { Placement }
+import ./season { Season }
+
+fn chance(season: Season) -> F64 {
+  procession = season.rescue.procession
+  odds.forecast(procession)[procession.leads()[0]].chance()
+}
+
+fn chance_after(take season: Season, placement: Placement) -> F64 {
+  season.play(:send(placement))
+  chance(season)
+}
+
+// Sends whichever of these machines helps most, until there's nowhere left to hook one.
+fn send_best(edit season: Season, kinds: [Kind]) {
+  loop {
+    choices = kinds.flat_map(kind => season.placements(kind))
+    best = choices.max_by(placement => chance_after(season, placement)) else return
+    season.play(:send(best))
+  }
+}
+
+fn expect_tidy(season: Season) {
+  present = season.rescue.present()
+  for vehicle in present {
+    expect present.count(other => other.spot == vehicle.spot) == 1
+    expect vehicle.kind.is_hired() or present.count(other => other.kind == vehicle.kind) == 1
+  }
+
+  expect season.rescue.procession.positions().all(at => season.rescue.spare_eyes(at) >= 0)
+}
+
+data Record { profit: Int = 0, pulls: Int = 0, wins: Int = 0, promised_wins: F64 = 0.0 }
+
+// Plays a season with these machines, and gives up on a job after `patience` pulls.
+fn play_season(seed: u32, kinds: [Kind], patience: Int, edit record: Record) {
+  var season = Season(seed)
+  while season.stage != :finished {
+    send_best(edit season, kinds)
+    if season.allows(:pull) and season.account.pulls < patience {
+      lead = season.rescue.procession.leads()[0]
+      record.promised_wins += chance(season)
+      record.pulls += 1
+      season.play(:pull)
+      if season.rescue.procession.vehicles[lead].state == :gone { record.wins += 1 }
+      expect_tidy(season)
+    } else {
+      season.play(:abandon)
+      season.play(:move_on)
+    }
+  }
+
+  record.profit += season.profit()
+}
+
+fn play_seasons(count: u32, kinds: [Kind], patience: Int) -> Record {
+  var record = Record {}
+  for seed in 0..count { play_season(seed, kinds, patience, edit record) }
+  record
+}
+
+test "pulls succeed about as often as the forecast says" {
+  set_time_limit(120s)
+  record = play_seasons(60, machines.fleet, 9)
+  expect (F64(record.wins) - record.promised_wins).abs() < 0.05 * F64(record.pulls)
+}
+
+test "going back for sunk machines beats walking away at the first failure" {
+  set_time_limit(120s)
+  expect play_seasons(20, machines.fleet, 9).profit > play_seasons(20, machines.fleet, 1).profit
+}

@@ -1,0 +1,44 @@
+import ./ground { Spot }
+
+fn send(kind: Kind, column: u8, row: u8, towed: Size = 0) -> Move {
+  :send(Placement { kind, spot: Spot { column, row }, towed })
+}
+
+// A tractor's d8 can't shift a truck that's 10 deep, whatever the seed.
+const sink_tractor: List<Move> = [send(:tractor, 3, 2), :pull]
+
+test "parking is free, and a pull is charged for each parked machine" (seed: u32) {
+  var season = replay(seed, [send(:tractor, 3, 2), send(:hired_tank, 2, 1)])
+  expect (season.profit(), season.bill()) == (0, 640)
+  season = replay(seed, sink_tractor + [send(:hired_tank, 2, 1)])
+  expect (season.profit(), season.bill()) == (-40, 750)
+}
+
+test "your own machine can't be in two places, but there's always another to hire" {
+  expect not replay(1, [send(:bulldozer, 3, 2)]).allows(send(:bulldozer, 2, 1))
+  expect replay(1, [send(:hired_bulldozer, 3, 2)]).allows(send(:hired_bulldozer, 2, 1))
+}
+
+test "abandoning loses what has sunk for the whole season, and nothing else" (seed: u32) {
+  season = replay(seed, sink_tractor + [send(:digger, 2, 1), :abandon, :move_on])
+  expect season.earlier_accounts == [Account { pulls: 1, spent: 40, lost: [:tractor] }]
+  expect season.profit() == -540
+  expect (season.whereabouts(:tractor), season.whereabouts(:digger)) == (:lost, :available)
+  expect season.placements(:tractor).is_empty()
+}
+
+test "a season ends after five jobs" {
+  var season = Season(1)
+  for number in 1..=5 {
+    expect season.job_number() == number and not season.allows(:move_on)
+    season.play(:abandon)
+    season.play(:move_on)
+  }
+
+  expect season.stage == :finished and season.accounts().size == 5
+  expect not season.allows(:move_on) and not season.allows(:abandon)
+}
+
+test "a saved game with any moves in it can be replayed" (seed: u32, moves: List<Move>) {
+  expect replay(seed, moves).job_number() <= 5
+}
