@@ -21,9 +21,9 @@ pub const all: List<Job> = [
     title: "The Shortcut",
     story: "The satnav said it was a road. There are six tons of turnips on board.",
     weather: :morning,
-    fee: 600,
+    fee: 800,
     truck: Spot { column: 2, row: 2 },
-    depth: 10,
+    depth: 12,
     eyes: 2,
     terrain: Terrain("""
       ^ ~ ~ # . . # ^
@@ -37,7 +37,7 @@ pub const all: List<Job> = [
     title: "Heron's Causeway",
     story: "A grand piano, a narrow track, and only one place to put a hook.",
     weather: :noon,
-    fee: 900,
+    fee: 1200,
     truck: Spot { column: 1, row: 2 },
     depth: 9,
     eyes: 1,
@@ -53,7 +53,7 @@ pub const all: List<Job> = [
     title: "The Wedding Cake",
     story: "Eleven tiers, due at three o'clock. Nobody saw the pond for the mist.",
     weather: :mist,
-    fee: 1300,
+    fee: 1500,
     truck: Spot { column: 4, row: 2 },
     depth: 18,
     eyes: 3,
@@ -69,7 +69,7 @@ pub const all: List<Job> = [
     title: "Festival Field",
     story: "Forty portable toilets, none of them empty. In this rain, things settle twice as fast.",
     weather: :rain,
-    fee: 1600,
+    fee: 2000,
     truck: Spot { column: 6, row: 2 },
     depth: 14,
     eyes: 2,

@@ -10,13 +10,13 @@ pub table Kind    | sides: u8 | weight: u8 | eyes: Int | reach: Int | rate: Int 
   truck           | 0         | 1          | 0         | 0          | 0         | 0
   quad            | 4         | 1          | 1         | 2          | 10        | 150
   pickup          | 6         | 2          | 1         | 2          | 20        | 250
-  winch           | 6         | 3          | 1         | 3          | 30        | 400
+  winch           | 6         | 2          | 1         | 3          | 30        | 400
   tractor         | 8         | 3          | 1         | 2          | 40        | 500
   digger          | 10        | 4          | 2         | 2          | 60        | 700
   bulldozer       | 12        | 5          | 2         | 2          | 80        | 1000
   hired_tractor   | 8         | 3          | 1         | 2          | 120       | 500
   hired_bulldozer | 12        | 5          | 2         | 2          | 240       | 1000
-  hired_tank      | 20        | 9          | 2         | 2          | 600       | 2000
+  hired_tank      | 20        | 9          | 2         | 2          | 500       | 2000
 }
 
 pub Kind is Json
@@ -37,7 +37,7 @@ pub fn Kind.slack(self, length: Int) -> u8 {
   if length <= 1 or self == :winch { 0 } else { long_line_slack }
 }
 
-// The hire firm can smell desperation, and adds a quarter of its rate for each pull of a job.
+// The hire firm can smell desperation, and adds half its rate for each pull of a job.
 pub fn Kind.price(self, pulls_so_far: Int) -> Int {
-  if @is_hired() { @rate + @rate * pulls_so_far / 4 } else { @rate }
+  if @is_hired() { @rate + @rate * pulls_so_far / 2 } else { @rate }
 }

@@ -4,12 +4,12 @@ fn send(kind: Kind, column: u8, row: u8, towed: Size = 0) -> Move {
   :send(Placement { kind, spot: Spot { column, row }, towed })
 }
 
-// A tractor's d8 can't shift a truck that's 10 deep, whatever the seed.
+// A tractor's d8 can't shift a truck that's 12 deep, whatever the seed.
 const sink_tractor: List<Move> = [send(:tractor, 3, 2), :pull]
 
 test "parking is free, and a pull is charged for each parked machine" (seed: u32) {
   var season = replay(seed, [send(:tractor, 3, 2), send(:hired_tank, 2, 1)])
-  expect (season.profit(), season.bill()) == (0, 640)
+  expect (season.profit(), season.bill()) == (0, 540)
   season = replay(seed, sink_tractor + [send(:hired_tank, 2, 1)])
   expect (season.profit(), season.bill()) == (-40, 750)
 }
