@@ -1,9 +1,17 @@
-import ./rules/season { Season }
+import widgets/tooltips
+import ./game
+import ./panels/yard { Yard }
 import ./scene/scene { Scene }
 
 view Page() {
-  <main class="dark">
+  <div class="page dark">
     <h1>"Send Another Bulldozer"</h1>
-    <Scene rescue={Season(0).rescue}/>
-  </main>
+    <main class="job">
+      <div class="field">
+        <Scene rescue={game.current.rescue}/>
+        <Yard shown={game.current}/>
+      </div>
+    </main>
+    <tooltips.Tooltips/>
+  </div>
 }

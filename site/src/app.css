@@ -1,0 +1,16 @@
+/* The width is limited by the window's height, so that the bog and the yard show together. */
+.page {
+  max-width: max(1060px, (100dvh - 290px) * 1.74 + 380px);
+  margin: 0 auto;
+  padding: 0 16px 12px;
+  background: none;
+  color: var(--cream);
+  outline: none;
+}
+
+.job { display: grid; grid-template-columns: minmax(0, 1fr) 330px; gap: 16px }
+
+@media (max-width: 1000px) {
+  .page { padding-inline: 8px }
+  .job { grid-template-columns: minmax(0, 1fr); gap: 12px }
+}
