@@ -84,6 +84,6 @@ pub fn resolve(procession: Procession, rolls: [u8]) -> List<Effort> {
 }
 
 // Throws one die for each vehicle. `resolve` ignores those of the machines that don't come free.
-pub fn throw_dice(procession: Procession, take dice: random.Rng) -> List<u8> {
+pub fn throw_dice(procession: Procession, edit dice: random.Rng) -> List<u8> {
   procession.vehicles.map(vehicle => u8(dice.between(1, max(1, vehicle.kind.sides))))
 }

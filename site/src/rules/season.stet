@@ -45,7 +45,7 @@ pub fn Season.job_number(self) -> Int { @earlier_accounts.size + 1 }
 
 pub fn Season.is_last_job(self) -> Bool { @job_number() == jobs.all.size }
 
-pub fn Season.accounts(self) -> List<Account> { @earlier_accounts + [@account] }
+pub fn Season.accounts(self) -> List<Account> { (copy @earlier_accounts) + [copy @account] }
 
 pub fn Season.profit(self) -> Int { @accounts().sum(account => account.profit()) }
 
@@ -103,8 +103,8 @@ pub fn Season.play(edit self, move: Move) {
 }
 
 fn Season.make_pull(edit self) {
-  dice = random.stream(@seed, @accounts().sum(account => account.pulls))
-  efforts = pull.resolve(@rescue.procession, pull.throw_dice(@rescue.procession, dice))
+  var dice = random.stream(@seed, @accounts().sum(account => account.pulls))
+  efforts = pull.resolve(@rescue.procession, pull.throw_dice(@rescue.procession, edit dice))
   @last_pull = Report { procession: @rescue.procession, efforts }
   @account.spent += @bill()
   @account.pulls += 1

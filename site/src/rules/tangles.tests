@@ -32,7 +32,8 @@ pub fn tangle(steps: [Step], most: Int) -> Procession {
         procession.hook(kind, spot(column % 3), is_firm, stuck.reversed()[Int(choice) % stuck.size])
       }
       :pull(seed) => {
-        efforts = pull.resolve(procession, pull.throw_dice(procession, random.new(seed)))
+        var dice = random.new(seed)
+        efforts = pull.resolve(procession, pull.throw_dice(procession, edit dice))
         procession.settle(efforts.map(effort => effort.is_free), 1)
       }
     }

@@ -1,0 +1,23 @@
+.body { transition: translate .35s cubic-bezier(.3, 2, .6, 1), rotate .35s }
+.sunk .body { rotate: -7deg; transition: translate 1.4s ease-in-out, rotate 1.4s ease-in-out }
+
+.pit, .mire { fill: #3a2817; scale: 0; transition: scale .5s }
+.sunk .pit, .sunk .mire { scale: 1 }
+
+.gone .driving { translate: 150px 0; opacity: 0; transition: translate .8s ease-in, opacity .4s .4s }
+
+.bubble {
+  fill: #6f5034;
+  transform-box: fill-box;
+  transform-origin: bottom;
+  animation: bubble 2.6s ease-in infinite;
+}
+
+.bubble.late { animation-delay: -1.1s; animation-duration: 3.3s }
+
+.line path { fill: none }
+.edge { stroke: #221b14; stroke-width: 8 }
+.strands { stroke: #ffe9ad; stroke-width: 4.5; stroke-dasharray: 7 2 }
+.line circle { fill: #ffe9ad; stroke: #221b14; stroke-width: 2.5 }
+
+@keyframes bubble { 0% { scale: 0 } 85% { scale: 1; opacity: 1 } 100% { scale: 1.5; opacity: 0 } }

@@ -1,0 +1,76 @@
+// The vehicles in the bog, and their tow lines.
+import ../art/sprites { Sprite }
+import ../rules/ground { Spot }
+import ../rules/procession { Procession, Vehicle }
+import ./layout
+
+pub view Convoy(procession: Procession) {
+  live vehicles = procession.vehicles
+  live back_to_front = procession.positions().sorted_by(at => @vehicles[at].spot.row)
+
+  <clipPath id="above-mud"><rect x="-90" y="-120" width="180" height="123"/></clipPath>
+  for at in @back_to_front {
+    <Figure vehicle={@vehicles[at]} faces_left={faces_left(procession, at)}/>
+  }
+  for at, vehicle in @vehicles key at {
+    towed = vehicle.tows else continue
+    <Line from={vehicle.spot} to={@vehicles[towed].spot} is_slack={vehicle.slack > 0}/>
+  }
+}
+
+// A machine faces away from what it tows, and anything else faces the middle of the bog.
+fn faces_left(procession: Procession, at: Size) -> Bool {
+  vehicle = procession.vehicles[at]
+  towed = vehicle.tows else return layout.center(vehicle.spot).x > layout.width / 2
+  vehicle.spot.half_columns() < procession.vehicles[towed].spot.half_columns()
+}
+
+// How far a vehicle is drawn below the surface. Its roof shows however deep it is.
+fn sinkage(vehicle: Vehicle) -> Int {
+  if not vehicle.is_stuck() { return 0 }
+  if vehicle.kind == :truck {
+    min(6 + vehicle.depth(), 40)
+  } else {
+    min(11 + 2 * vehicle.depth(), 34)
+  }
+}
+
+view Figure(vehicle: Vehicle, faces_left: Bool) {
+  live center = layout.center(vehicle.spot)
+  live size = if vehicle.kind == :truck { 1.0 } else { 0.86 }
+
+  <g
+    class="figure"
+    class.sunk={vehicle.is_stuck()}
+    class.gone={vehicle.state == :gone}
+    data-kind={vehicle.kind.name}
+    transform="translate({@center.x} {@center.y + 12}) scale({if faces_left { -@size } else { @size }} {@size})"
+  >
+    <ellipse class="pit" rx="54" ry="17"/>
+    <g class="driving" clip-path="url(#above-mud)">
+      <g class="body" style.translate="0 {sinkage(vehicle)}px"><Sprite kind={vehicle.kind}/></g>
+    </g>
+    <g class="mire">
+      <path d="M-52 3q6-9 15-4q9-7 19-1q10-6 20 0q9-7 18-1q9-5 16 1q10-5 16 5q-52 20-104 0z"/>
+      <circle class="bubble" cx="-30" cy="5" r="5"/>
+      <circle class="bubble late" cx="34" cy="4" r="4"/>
+    </g>
+  </g>
+}
+
+// A line runs from the back of a machine to the near end of the vehicle that it tows.
+view Line(from: Spot, to: Spot, is_slack: Bool) {
+  (tower, towed) = (layout.center(from), layout.center(to))
+  inset = if tower.x < towed.x { -32 } else { 32 }
+  (start, end) = (tower.x - inset, towed.x + inset)
+  sag = if is_slack { 30 } else { 4 }
+  curve =
+    "M{start} {tower.y - 3}Q{(start + end) / 2} {(tower.y + towed.y) / 2 + sag} {end} {towed.y}"
+
+  <g class="line" data-ends="{from.label()} {to.label()}">
+    <path class="edge" d={curve}/>
+    <path class="strands" d={curve}/>
+    <circle cx={start} cy={tower.y - 3} r="3"/>
+    <circle cx={end} cy={towed.y} r="6"/>
+  </g>
+}
