@@ -1,5 +1,6 @@
 import widgets/tooltips
 import ./game
+import ./panels/prompt { Prompt }
 import ./panels/yard { Yard }
 import ./scene/scene { Scene }
 
@@ -9,6 +10,7 @@ view Page() {
     <main class="job">
       <div class="field">
         <Scene rescue={game.current.rescue}/>
+        <Prompt shown={game.current}/>
         <Yard shown={game.current}/>
       </div>
     </main>

@@ -1,9 +1,49 @@
 // The steps of sending a machine: pick it, pick its ground, and pick what to hook it to.
+import ./game
+import ./rules/ground { Spot }
 import ./rules/machines { Kind }
+import ./rules/rescue { Placement }
 
 pub var picked: Kind? = none
 
+// This is only set while there's a choice of vehicles to hook to from the ground that was picked.
+pub var spot: Spot? = none
+
+// The placement that the pointer or the focus is on.
+var pointed_at: Placement? = none
+
+pub live placements: List<Placement> = if @picked is some(kind) {
+  game.current.placements(kind).filter(placement => @spot is none or placement.spot == @spot)
+} else {
+  []
+}
+
+pub live previewed = @placements.first_where(placement => placement == @pointed_at)
+
+// Any move ends a half-made choice, even a move that's made in another tab.
+task forget_stale_choice {
+  restart on game.position
+
+  cancel()
+}
+
+pub fn cancel() { (@picked, @spot, @pointed_at) = (none, none, none) }
+
 // Picking the same machine again puts it back.
 pub fn pick(kind: Kind) {
-  @picked = if @picked == kind { none } else { kind }
+  was_picked = @picked == kind
+  cancel()
+  if not was_picked { @picked = kind }
+}
+
+pub fn preview(placement: Placement?) { @pointed_at = placement }
+
+pub fn park_at(chosen: Spot) {
+  (@spot, @pointed_at) = (chosen, none)
+  if @placements is [only] { send(only) }
+}
+
+pub fn send(placement: Placement) {
+  game.play(:send(placement))
+  cancel()
 }

@@ -1,6 +1,6 @@
 // Steps that the page tests share.
 import json
-import test_tabs { BrowserTab, open_blank_tab }
+import test_tabs { BrowserTab, css, open_blank_tab }
 import ./rules/ground
 import ./rules/machines { Kind }
 import ./rules/rescue { Placement }
@@ -23,3 +23,10 @@ pub fn open_game(moves: [Move] = [], seed: Int = 1) -> BrowserTab {
   tab.visit("/")
   tab
 }
+
+pub fn park(tab: BrowserTab, machine: Str, spot: Str) {
+  tab.click(machine)
+  tab.click("Park at {spot}")
+}
+
+pub fn prompt(tab: BrowserTab) -> Text { tab.texts(css(".prompt p")).join("") }

@@ -3,6 +3,7 @@ import json { Json }
 import ./ground { Spot, Terrain }
 import ./jobs { Job }
 import ./machines { Kind }
+import ./odds { Odds }
 import ./procession { Procession, Vehicle }
 import ./pull { Effort }
 
@@ -58,6 +59,18 @@ pub fn Rescue.placements(self, kind: Kind) -> List<Placement> {
 pub fn Rescue.place(edit self, placement: Placement) {
   is_firm = @terrain.at(placement.spot) == :firm
   @procession.hook(placement.kind, placement.spot, is_firm, placement.towed)
+}
+
+// The pull that this placement's line would lose.
+pub fn Rescue.slack(self, placement: Placement) -> u8 {
+  placement.kind.slack(placement.spot.distance(@procession.vehicles[placement.towed].spot))
+}
+
+// What this placement would make the odds of getting its chain out.
+pub fn Rescue.odds_with(self, placement: Placement) -> Odds {
+  var trial = copy self
+  trial.place(placement)
+  odds.forecast(trial.procession)[@procession.lead_of(placement.towed)]
 }
 
 pub fn Rescue.recall(edit self, at: Size) { @procession.recall(at) }

@@ -6,6 +6,8 @@
 
 .gone .driving { translate: 150px 0; opacity: 0; transition: translate .8s ease-in, opacity .4s .4s }
 
+.preview { opacity: .8 }
+
 .bubble {
   fill: #6f5034;
   transform-box: fill-box;

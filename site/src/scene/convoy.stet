@@ -1,5 +1,6 @@
 // The vehicles in the bog, and their tow lines.
 import ../art/sprites { Sprite }
+import ../parking
 import ../rules/ground { Spot }
 import ../rules/procession { Procession, Vehicle }
 import ./layout
@@ -16,6 +17,23 @@ pub view Convoy(procession: Procession) {
     towed = vehicle.tows else continue
     <Line from={vehicle.spot} to={@vehicles[towed].spot} is_slack={vehicle.slack > 0}/>
   }
+}
+
+// The machine that's about to be sent, and the line that it would have.
+pub view Preview(procession: Procession) {
+  kind = parking.picked else return
+  spot = parking.previewed?.spot else parking.spot else return
+  towed = parking.previewed.map(placement => procession.vehicles[placement.towed].spot)
+
+  <g class="preview">
+    <Figure
+      vehicle={Vehicle { kind, spot, state: :on_soft }}
+      faces_left={towed is some(end) and spot.half_columns() < end.half_columns()}
+    />
+    if towed is some(end) {
+      <Line from={spot} to={end} is_slack={kind.slack(spot.distance(end)) > 0}/>
+    }
+  </g>
 }
 
 // A machine faces away from what it tows, and anything else faces the middle of the bog.

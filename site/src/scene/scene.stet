@@ -1,9 +1,10 @@
 // The picture of the job in hand.
 import ../rules/rescue { Rescue }
 import ./backdrop { Backdrop, Veil }
-import ./convoy { Convoy }
+import ./convoy { Convoy, Preview }
 import ./land { Land }
 import ./layout
+import ./offers { Offers }
 import ./tags { Tags }
 
 pub view Scene(rescue: Rescue) {
@@ -12,8 +13,10 @@ pub view Scene(rescue: Rescue) {
       <Backdrop/>
       <Land terrain={rescue.terrain}/>
       <Convoy procession={rescue.procession}/>
+      <Preview procession={rescue.procession}/>
       <Veil weather={rescue.job.weather}/>
     </svg>
     <Tags rescue={rescue}/>
+    <Offers rescue={rescue}/>
   </section>
 }

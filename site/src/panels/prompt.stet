@@ -1,0 +1,41 @@
+// The line under the picture, which says what to do next.
+import ../parking
+import ../rules/machines { long_line_slack }
+import ../rules/season { Season }
+import ../words
+
+pub view Prompt(shown: Season) {
+  <div class="prompt">
+    <p role="status">{advice(shown)}</p>
+    if parking.picked is not none {
+      <button class="small" on.click={parking.cancel()}>"Cancel"</button>
+    }
+  </div>
+}
+
+fn advice(shown: Season) -> Text {
+  kind = parking.picked else return next_step(shown)
+  name = words.name(kind)
+  if parking.spot is not none { return "What should the {name} be hooked to?" }
+  line = if kind == :winch {
+    "Its line never loses pull."
+  } else {
+    "A long line loses {long_line_slack} pull."
+  }
+
+  "Park the {name}. If it fails on soft ground, it sinks. {line}"
+}
+
+fn next_step(shown: Season) -> Text {
+  kinds = machines.fleet + machines.for_hire
+  can_send = kinds.any(kind => not shown.placements(kind).is_empty())
+  suggestion(can_send, shown.allows(:pull), shown.sunk().is_empty())
+}
+
+table suggestion(can_send: Bool, can_pull: Bool, is_only_truck_stuck: Bool) -> Str {
+  true  | false | true  => "Your truck is stuck. Pick a machine below to pull it out."
+  true  | false | false => "Hook a rescuer to a sunk machine. Once it's free, it pulls too."
+  true  | true  | _     => "There's room for another line. Send one more machine, or pull."
+  false | true  | _     => "Every line is hooked up. Pull when you dare."
+  false | false | _     => "There's no ground left in reach. It's time to walk away."
+}
