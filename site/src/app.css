@@ -8,9 +8,6 @@
   outline: none;
 }
 
-.job { display: grid; grid-template-columns: minmax(0, 1fr) 330px; gap: 16px }
-
 @media (max-width: 1000px) {
   .page { padding-inline: 8px }
-  .job { grid-template-columns: minmax(0, 1fr); gap: 12px }
 }

@@ -1,19 +1,14 @@
+import widgets/dialog
 import widgets/tooltips
 import ./game
-import ./panels/prompt { Prompt }
-import ./panels/yard { Yard }
-import ./scene/scene { Scene }
+import ./job { JobScreen }
+import ./panels/masthead { Masthead }
 
 view Page() {
   <div class="page dark">
-    <h1>"Send Another Bulldozer"</h1>
-    <main class="job">
-      <div class="field">
-        <Scene rescue={game.current.rescue}/>
-        <Prompt shown={game.current}/>
-        <Yard shown={game.current}/>
-      </div>
-    </main>
+    <Masthead shown={game.current}/>
+    <JobScreen key={game.current.job_number()} shown={game.current}/>
+    <dialog.ConfirmDialog/>
     <tooltips.Tooltips/>
   </div>
 }

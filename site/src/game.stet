@@ -16,6 +16,8 @@ pub live current = season.replay(@saved.value.seed, @saved.value.moves)
 // This changes whenever a move is made or a new season is started, in any tab.
 pub live position = (@saved.value.seed, @saved.value.moves.size)
 
+pub fn allows(move: Move) -> Bool { @current.allows(move) }
+
 pub fn play(move: Move) {
-  if @current.allows(move) { @saved.change(it => it.moves.push(move)) }
+  if allows(move) { @saved.change(it => it.moves.push(move)) }
 }

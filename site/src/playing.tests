@@ -30,3 +30,22 @@ pub fn park(tab: BrowserTab, machine: Str, spot: Str) {
 }
 
 pub fn prompt(tab: BrowserTab) -> Text { tab.texts(css(".prompt p")).join("") }
+
+pub fn pull(tab: BrowserTab) { tab.click(css(".controls .lever")) }
+
+pub fn walk_away(tab: BrowserTab) {
+  tab.click("Abandon")
+  tab.click("Walk away")
+}
+
+pub fn chances(tab: BrowserTab) -> List<Text> { tab.texts(css(".gauge figcaption")) }
+
+pub fn profit(tab: BrowserTab) -> Text { tab.texts(css(".profit b")).join("") }
+
+// The truck needs 12. With seed 1 these go on to roll 7 and 6, and with seed 2, 9 and 2.
+pub fn big_pair() -> List<Move> { [send(:bulldozer, "D3"), send(:digger, "C2")] }
+
+// With seed 5, the tank goes on to roll 11 and the tractor 7, which frees all but the quad.
+pub fn tank_on_tractor() -> List<Move> {
+  [send(:tractor, "D3"), send(:quad, "C2"), :pull, send(:hired_tank, "E3", towed: 1)]
+}

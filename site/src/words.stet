@@ -22,3 +22,20 @@ pub fn money(pounds: Int) -> Text {
 }
 
 expect money(0) == "£0" and money(-1250) == "−£1,250"
+
+// Names some machines in a sentence, and counts those that there are several of.
+pub fn roll_call(kinds: [Kind]) -> Text {
+  var names = List<Text>()
+  for kind in Set.of(kinds) {
+    count = kinds.count(other => other == kind)
+    names.push(if count == 1 { "the {name(kind)}" } else { "{count} {name(kind)}s" })
+  }
+
+  last = names.pop() else return "nothing"
+  if names.is_empty() { last } else { "{names.join(", ")} and {last}" }
+}
+
+expect roll_call([:quad]) == "the quad"
+
+expect roll_call([:quad, :hired_tank, :winch, :hired_tank])
+  == "the quad, 2 hired tanks and the winch"

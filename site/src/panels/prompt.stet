@@ -27,6 +27,8 @@ fn advice(shown: Season) -> Text {
 }
 
 fn next_step(shown: Season) -> Text {
+  if shown.stage == :cleared { return "Everything is out of the bog." }
+  if shown.stage == :abandoned { return "You walk home. Behind you, something goes “glop”." }
   kinds = machines.fleet + machines.for_hire
   can_send = kinds.any(kind => not shown.placements(kind).is_empty())
   suggestion(can_send, shown.allows(:pull), shown.sunk().is_empty())

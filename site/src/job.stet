@@ -1,0 +1,29 @@
+// The screen for a job: the bog and the yard, with the odds beside them.
+import ./panels/controls { Controls }
+import ./panels/prompt { Prompt }
+import ./panels/receipt { Receipt }
+import ./panels/yard { Yard }
+import ./rules/jobs
+import ./rules/season { Season }
+import ./scene/scene { Scene }
+import ./words { money }
+
+pub view JobScreen(shown: Season) {
+  <main class="job">
+    <div class="field">
+      <Scene rescue={shown.rescue}/>
+      <Prompt shown={shown}/>
+      <Yard shown={shown}/>
+    </div>
+    <div class="desk">
+      <section class="panel brief">
+        <p class="eyebrow">
+          "Job {shown.job_number()} of {jobs.all.size} · pays {money(shown.rescue.job.fee)}"
+        </p>
+        <h2>{shown.rescue.job.title}</h2>
+        <p class="story">{shown.rescue.job.story}</p>
+      </section>
+      if shown.stage == :working { <Controls shown={shown}/> } else { <Receipt shown={shown}/> }
+    </div>
+  </main>
+}

@@ -1,0 +1,90 @@
+import test_tabs { css, open_tab }
+import ./playing {
+  big_pair, chances, open_game, park, profit, prompt, pull, sunk_tractor, tank_on_tractor,
+  walk_away,
+}
+
+with test_tabs
+
+test "there's nothing to pull with until a machine is hooked up" {
+  tab = open_game()
+  expect chances(tab) == ["0% chance to free the truck"]
+  expect tab.is_disabled("Pull!")
+}
+
+test "a good first pull earns the fee, and leads to the next job" {
+  tab = open_game(moves: big_pair())
+  expect chances(tab) == ["54% chance to free the truck"] and tab.is_visible("Pull! for £140")
+  pull(tab)
+  expect tab.texts(css(".receipt dd")) == ["£800", "−£140", "£0", "£660"]
+  tab.double_click("Next job")
+  expect tab.is_visible("Job 2 of 5 · pays £1,200") and profit(tab) == "£660"
+  expect tab.texts(css(".pip")) == ["✓", "2", "3", "4", "5"]
+  expect not tab.is_disabled("Bulldozer")
+}
+
+test "a failed pull sinks the rescuers, and puts up the price of help" {
+  tab = open_game(moves: big_pair(), seed: 2)
+  pull(tab)
+  expect tab.texts(css(".need")) == ["needs 13", "needs 5", "needs 4"]
+  expect tab.texts(css(".stakes b")) == ["£1,700"] and profit(tab) == "−£140"
+  expect tab.texts(css("[data-kind=hired_bulldozer] small")) == ["£360 a pull", "sinks 5"]
+  expect prompt(tab) == "Hook a rescuer to a sunk machine. Once it's free, it pulls too."
+}
+
+test "the chance and its chart include the die of a machine that's still stuck" {
+  tab = open_game(moves: sunk_tractor())
+
+  // The digger's d10 and the tractor's d8 have to make 3 + 14, which they do in 3 throws of 80.
+  expect chances(tab) == ["4% chance to free the truck"]
+  expect tab.attribute(css(".gauge svg"), "aria-label") == "It needs 14, and up to 15 can reach it."
+
+  // The tallest bar is for the 16 throws that leave the tractor stuck. Two give 14, and one 15.
+  expect tab.count(css(".gauge rect")) == 16 and tab.count(css(".enough")) == 2
+  heights =
+    [1, 15, 16].map(n => tab.attribute(css(".gauge rect:nth-of-type({n})"), "height") else "")
+  expect heights == ["44", "5.5", "2.75"]
+}
+
+test "a machine that the truck leaves behind can still be rescued" {
+  tab = open_game(moves: tank_on_tractor(), seed: 5)
+  pull(tab)
+  expect chances(tab) == ["0% chance to free the quad"] and profit(tab) == "£0"
+  park(tab, "Bulldozer", "D1")
+  expect chances(tab) == ["92% chance to free the quad"]
+  pull(tab)
+  expect tab.texts(css(".receipt dd")) == ["£800", "−£880", "£0", "−£80"]
+}
+
+test "abandoning says what it will cost, and then costs that" {
+  tab = open_game(moves: sunk_tractor())
+  tab.click("Abandon")
+  expect tab.is_visible(
+    "You lose the £800 fee. The bog keeps the tractor for good, which costs you £500."
+  )
+  tab.click("Keep trying")
+  expect profit(tab) == "−£50"
+  walk_away(tab)
+  expect tab.texts(css(".receipt dd")) == ["£0", "−£50", "−£500", "−£550"]
+  tab.click("Next job")
+  expect tab.texts(css(".machine.lost b")) == ["tractor"] and tab.is_disabled("Tractor")
+  expect tab.texts(css(".pip")) == ["✗", "2", "3", "4", "5"]
+}
+
+test "abandoning a straggler keeps the fee" {
+  tab = open_game(moves: tank_on_tractor() + [:pull], seed: 5)
+  tab.click("Abandon")
+  expect tab.is_visible(
+    "You keep the £800 fee. The bog keeps the quad for good, which costs you £150."
+  )
+  tab.click("Walk away")
+  expect tab.texts(css(".receipt dd")) == ["£800", "−£800", "−£150", "−£150"]
+}
+
+test "an answer doesn't abandon machines that another tab sank after the question" {
+  tab = open_game(moves: big_pair(), seed: 2)
+  tab.click("Abandon")
+  pull(open_tab("/"))
+  tab.click("Walk away")
+  expect profit(tab) == "−£140"
+}

@@ -1,0 +1,38 @@
+// The title, the five jobs and the running profit.
+import ../art/sprites { Portrait }
+import ../rules/jobs
+import ../rules/season { Season }
+import ../words { money }
+
+table Progress | label: Str {
+  waiting      | "still to come"
+  current      | "under way"
+  paid         | "paid"
+  unpaid       | "abandoned"
+}
+
+fn progress(shown: Season, index: Int) -> Progress {
+  accounts = shown.accounts()
+  account = accounts.get(index) else return :waiting
+  if index + 1 == shown.job_number() and shown.stage == :working { return :current }
+  if account.fee > 0 { :paid } else { :unpaid }
+}
+
+pub view Masthead(shown: Season) {
+  <header class="masthead">
+    <h1><span class="logo"><Portrait kind={:bulldozer}/></span>"Send Another Bulldozer"</h1>
+    <ol aria-label="Jobs">
+      for index in 0..jobs.all.size {
+        state = progress(shown, index)
+        <li class="pip {state.name}" aria-label="Job {index + 1}: {state.label}">
+          match state {
+            :paid => "✓"
+            :unpaid => "✗"
+            else => "{index + 1}"
+          }
+        </li>
+      }
+    </ol>
+    <p class="profit">"Profit " <b class.loss={shown.profit() < 0}>{money(shown.profit())}</b></p>
+  </header>
+}
