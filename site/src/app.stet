@@ -6,8 +6,8 @@ import ./panels/masthead { Masthead }
 
 view Page() {
   <div class="page dark">
-    <Masthead shown={game.current}/>
-    <JobScreen key={game.current.job_number()} shown={game.current}/>
+    <Masthead shown={game.shown}/>
+    <JobScreen key={game.shown.job_number()} shown={game.shown}/>
     <dialog.ConfirmDialog/>
     <tooltips.Tooltips/>
   </div>

@@ -1,23 +1,65 @@
 // The season that's being played, which is saved in the browser after every move.
 import json { Json }
 import storage
-import ./rules/season { Move }
+import ./rules/pull { Effort }
+import ./rules/season { Move, Report, Season }
+
+const revving_time = 700ms
+const turn_time = 750ms
 
 data Saved { seed: u32, moves: List<Move> = [] }
 Saved is Json
 
+// A pull is saved as soon as it's made, so a reload can't undo it. It's then shown a turn at a
+// time.
+pub data Playback { before: Season, report: Report, turns_shown: List<Size> = [] }
+
 fn new_seed() -> u32 { u32(Random.below(1_000_000_000)) }
 
 var first_seed = new_seed()
-live saved = storage.slot("season", Saved { seed: @first_seed })
+live saved = storage.slot("season", Saved { seed: @first_seed }, on.outside_change: end_playback())
+
+pub var playback: Playback? = none
+pub live is_pulling = @playback is not none
 
 pub live current = season.replay(@saved.value.seed, @saved.value.moves)
+
+// The season as the page draws it, which doesn't give away how a pull will end.
+pub live shown = @playback?.before else @current
+pub live report = if @playback is some(playing) { some(playing.report) } else { @current.last_pull }
 
 // This changes whenever a move is made or a new season is started, in any tab.
 pub live position = (@saved.value.seed, @saved.value.moves.size)
 
-pub fn allows(move: Move) -> Bool { @current.allows(move) }
+// A vehicle's part in the pull that's being shown, once its turn has come.
+pub fn revealed(at: Size) -> Effort? {
+  playing = try @playback
+  if playing.turns_shown.has(at) { playing.report.efforts[at] } else { none }
+}
+
+pub fn allows(move: Move) -> Bool { not @is_pulling and @current.allows(move) }
 
 pub fn play(move: Move) {
-  if allows(move) { @saved.change(it => it.moves.push(move)) }
+  if not allows(move) { return }
+  before = @current
+  @saved.change(it => it.moves.push(move))
+  if move == :pull and @current.last_pull is some(made) { show_pull(before, made) }
+}
+
+action show_pull(before: Season, made: Report) {
+  restart if running
+
+  @playback = Playback { before, report: made }
+  await sleep(revving_time)
+  for at in made.before.outermost_first() {
+    if edit @playback is some(playing) { playing.turns_shown.push(at) }
+    await sleep(turn_time)
+  }
+
+  @playback = none
+}
+
+pub fn end_playback() {
+  show_pull.stop()
+  @playback = none
 }

@@ -1,7 +1,9 @@
 // The screen for a job: the bog and the yard, with the odds beside them.
+import ./game
 import ./panels/controls { Controls }
 import ./panels/prompt { Prompt }
 import ./panels/receipt { Receipt }
+import ./panels/story { Story }
 import ./panels/yard { Yard }
 import ./rules/jobs
 import ./rules/season { Season }
@@ -24,6 +26,7 @@ pub view JobScreen(shown: Season) {
         <p class="story">{shown.rescue.job.story}</p>
       </section>
       if shown.stage == :working { <Controls shown={shown}/> } else { <Receipt shown={shown}/> }
+      if game.report is some(report) { <Story report={report}/> }
     </div>
   </main>
 }

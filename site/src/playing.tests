@@ -1,6 +1,6 @@
 // Steps that the page tests share.
 import json
-import test_tabs { BrowserTab, css, open_blank_tab }
+import test_tabs { BrowserTab, css, open_blank_tab, wait }
 import ./rules/ground
 import ./rules/machines { Kind }
 import ./rules/rescue { Placement }
@@ -31,7 +31,10 @@ pub fn park(tab: BrowserTab, machine: Str, spot: Str) {
 
 pub fn prompt(tab: BrowserTab) -> Text { tab.texts(css(".prompt p")).join("") }
 
-pub fn pull(tab: BrowserTab) { tab.click(css(".controls .lever")) }
+pub fn pull(tab: BrowserTab) {
+  tab.click(css(".controls .lever"))
+  wait(20s)
+}
 
 pub fn walk_away(tab: BrowserTab) {
   tab.click("Abandon")

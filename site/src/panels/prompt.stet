@@ -1,4 +1,5 @@
 // The line under the picture, which says what to do next.
+import ../game
 import ../parking
 import ../rules/machines { long_line_slack }
 import ../rules/season { Season }
@@ -9,6 +10,9 @@ pub view Prompt(shown: Season) {
     <p role="status">{advice(shown)}</p>
     if parking.picked is not none {
       <button class="small" on.click={parking.cancel()}>"Cancel"</button>
+    }
+    if game.is_pulling {
+      <button class="small" on.click={game.end_playback()}>"Skip"</button>
     }
   </div>
 }
@@ -27,6 +31,7 @@ fn advice(shown: Season) -> Text {
 }
 
 fn next_step(shown: Season) -> Text {
+  if game.is_pulling { return "Heave…" }
   if shown.stage == :cleared { return "Everything is out of the bog." }
   if shown.stage == :abandoned { return "You walk home. Behind you, something goes “glop”." }
   kinds = machines.fleet + machines.for_hire

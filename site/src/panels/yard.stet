@@ -1,6 +1,7 @@
 // The machines that can be sent.
 import ../art/dice { Die }
 import ../art/sprites { Portrait }
+import ../game
 import ../parking
 import ../rules/machines { Kind }
 import ../rules/season { Season }
@@ -39,7 +40,7 @@ view Card(kind: Kind, shown: Season) {
     data-tip={particulars(kind, @price)}
     aria-label={words.title(kind)}
     aria-pressed={parking.picked == kind}
-    disabled={shown.placements(kind).is_empty()}
+    disabled={game.is_pulling or shown.placements(kind).is_empty()}
     on.click={parking.pick(kind)}
   >
     <span class="picture"><Portrait kind={kind}/></span>

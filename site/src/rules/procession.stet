@@ -129,6 +129,19 @@ pub fn Procession.lines_to_lead(self, at: Size) -> Size {
   if @vehicles[at].tows is some(towed) { @lines_to_lead(towed) + 1 } else { 0 }
 }
 
+// The vehicles that are still here, in the order in which a pull is shown.
+pub fn Procession.outermost_first(self) -> List<Size> {
+  claim is_permutation(result, @positions().filter(at => @vehicles[at].state != :gone))
+  claim every turn, at in result {
+    every other_turn, other in result {
+      if @vehicles[at].tows == other { turn < other_turn }
+    }
+  }
+
+  present = @positions().filter(at => @vehicles[at].state != :gone)
+  present.sorted_by(at => -@lines_to_lead(at))
+}
+
 // Where you end up after following this many lines, or none if the chain ends first.
 spec fn follow(procession: Procession, from: Int, lines: Int) -> Int? {
   if lines <= 0 { return from }

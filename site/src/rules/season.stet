@@ -17,8 +17,8 @@ pub fn Account.written_off(self) -> Int { @lost.sum(kind => kind.value) }
 
 pub fn Account.profit(self) -> Int { @fee - @spent - @written_off() }
 
-// A pull that has been made, with the procession as it stood beforehand.
-pub data Report { procession: Procession, efforts: List<Effort> }
+// A pull that has been made, with the procession on each side of it.
+pub data Report { before: Procession, efforts: List<Effort>, after: Procession }
 
 // A job ends when the bog has been cleared or abandoned, and the season when you leave the fifth.
 pub type Stage = working | cleared | abandoned | finished
@@ -104,11 +104,12 @@ pub fn Season.play(edit self, move: Move) {
 
 fn Season.make_pull(edit self) {
   var dice = random.stream(@seed, @accounts().sum(account => account.pulls))
-  efforts = pull.resolve(@rescue.procession, pull.throw_dice(@rescue.procession, edit dice))
-  @last_pull = Report { procession: @rescue.procession, efforts }
+  before = @rescue.procession
+  efforts = pull.resolve(before, pull.throw_dice(before, edit dice))
   @account.spent += @bill()
   @account.pulls += 1
   @rescue.settle(efforts)
+  @last_pull = Report { before, efforts, after: @rescue.procession }
   if @rescue.is_truck_out() { @account.fee = @rescue.job.fee }
   if @rescue.present().is_empty() { @stage = :cleared }
 }

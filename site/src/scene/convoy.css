@@ -6,6 +6,14 @@
 
 .gone .driving { translate: 150px 0; opacity: 0; transition: translate .8s ease-in, opacity .4s .4s }
 
+.revving { --engine: running }
+.revving .body { animation: shudder .07s linear infinite alternate }
+
+.clod { display: none; fill: #3a2817; --rise: -38px }
+.revving .clod { display: inline; animation: fling .45s ease-out infinite }
+.revving .clod:nth-of-type(2) { --rise: -20px; animation-delay: -.15s }
+.revving .clod:nth-of-type(3) { --rise: -54px; animation-delay: -.3s }
+
 .preview { opacity: .8 }
 
 .bubble {
@@ -20,6 +28,10 @@
 .line path { fill: none }
 .edge { stroke: #221b14; stroke-width: 8 }
 .strands { stroke: #ffe9ad; stroke-width: 4.5; stroke-dasharray: 7 2 }
+.taut .strands { stroke: var(--yellow); animation: haul .12s linear infinite }
 .line circle { fill: #ffe9ad; stroke: #221b14; stroke-width: 2.5 }
 
 @keyframes bubble { 0% { scale: 0 } 85% { scale: 1; opacity: 1 } 100% { scale: 1.5; opacity: 0 } }
+@keyframes shudder { to { transform: translate(3px, -1.5px) } }
+@keyframes fling { to { translate: -42px var(--rise); opacity: 0 } }
+@keyframes haul { to { stroke-dashoffset: 9 } }

@@ -1,5 +1,6 @@
 // The vehicles in the bog, and their tow lines.
 import ../art/sprites { Sprite }
+import ../game
 import ../parking
 import ../rules/ground { Spot }
 import ../rules/procession { Procession, Vehicle }
@@ -11,13 +12,25 @@ pub view Convoy(procession: Procession) {
 
   <clipPath id="above-mud"><rect x="-90" y="-120" width="180" height="123"/></clipPath>
   for at in @back_to_front {
-    <Figure vehicle={@vehicles[at]} faces_left={faces_left(procession, at)}/>
+    <Figure
+      vehicle={@vehicles[at]}
+      faces_left={faces_left(procession, at)}
+      is_freed={is_freed(at)}
+    />
   }
   for at, vehicle in @vehicles key at {
     towed = vehicle.tows else continue
-    <Line from={vehicle.spot} to={@vehicles[towed].spot} is_slack={vehicle.slack > 0}/>
+    <Line
+      from={vehicle.spot}
+      to={@vehicles[towed].spot}
+      is_slack={vehicle.slack > 0}
+      is_taut={is_freed(at)}
+    />
   }
 }
+
+// Whether the pull that's being shown has reached this vehicle, and it's free.
+fn is_freed(at: Size) -> Bool { game.revealed(at)?.is_free else false }
 
 // The machine that's about to be sent, and the line that it would have.
 pub view Preview(procession: Procession) {
@@ -53,13 +66,14 @@ fn sinkage(vehicle: Vehicle) -> Int {
   }
 }
 
-view Figure(vehicle: Vehicle, faces_left: Bool) {
+view Figure(vehicle: Vehicle, faces_left: Bool, is_freed: Bool = false) {
   live center = layout.center(vehicle.spot)
   live size = if vehicle.kind == :truck { 1.0 } else { 0.86 }
 
   <g
     class="figure"
-    class.sunk={vehicle.is_stuck()}
+    class.sunk={vehicle.is_stuck() and not is_freed}
+    class.revving={is_freed or (game.is_pulling and vehicle.is_parked())}
     class.gone={vehicle.state == :gone}
     data-kind={vehicle.kind.name}
     transform="translate({@center.x} {@center.y + 12}) scale({if faces_left { -@size } else { @size }} {@size})"
@@ -68,6 +82,7 @@ view Figure(vehicle: Vehicle, faces_left: Bool) {
     <g class="driving" clip-path="url(#above-mud)">
       <g class="body" style.translate="0 {sinkage(vehicle)}px"><Sprite kind={vehicle.kind}/></g>
     </g>
+    for n in 0..3 { <circle class="clod" cx="-34" cy="-4" r={4 + n}/> }
     <g class="mire">
       <path d="M-52 3q6-9 15-4q9-7 19-1q10-6 20 0q9-7 18-1q9-5 16 1q10-5 16 5q-52 20-104 0z"/>
       <circle class="bubble" cx="-30" cy="5" r="5"/>
@@ -77,15 +92,15 @@ view Figure(vehicle: Vehicle, faces_left: Bool) {
 }
 
 // A line runs from the back of a machine to the near end of the vehicle that it tows.
-view Line(from: Spot, to: Spot, is_slack: Bool) {
+view Line(from: Spot, to: Spot, is_slack: Bool, is_taut: Bool = false) {
   (tower, towed) = (layout.center(from), layout.center(to))
   inset = if tower.x < towed.x { -32 } else { 32 }
   (start, end) = (tower.x - inset, towed.x + inset)
-  sag = if is_slack { 30 } else { 4 }
+  sag = if is_taut { 0 } else if is_slack { 30 } else { 4 }
   curve =
     "M{start} {tower.y - 3}Q{(start + end) / 2} {(tower.y + towed.y) / 2 + sag} {end} {towed.y}"
 
-  <g class="line" data-ends="{from.label()} {to.label()}">
+  <g class="line" class.taut={is_taut} data-ends="{from.label()} {to.label()}">
     <path class="edge" d={curve}/>
     <path class="strands" d={curve}/>
     <circle cx={start} cy={tower.y - 3} r="3"/>

@@ -1,27 +1,46 @@
-.tag { position: absolute; font-size: max(9.5px, 1.45cqw); line-height: 1.5; pointer-events: none }
-.its-die { position: absolute; width: max(19px, 3.5cqw); translate: -50% -100%; top: -3.2cqw; left: -2.8cqw }
-
-.need, .recall {
+.tag {
   position: absolute;
-  top: 2.1cqw;
-  translate: -50% 0;
   display: flex;
   align-items: center;
-  gap: .25em;
   width: max-content;
-  max-width: none;
+  translate: -50% calc(3cqw - 50%);
+  font-size: max(9.5px, 1.4cqw);
+  font-weight: 700;
+  line-height: 1.45;
+}
+
+.its-die { z-index: 1; width: max(17px, 3.3cqw) }
+.its-die:not(:last-child) { margin-right: -.5em }
+.tumbling { animation: tumble .35s linear infinite }
+.rolled { scale: 1.3; translate: -.3em 0; animation: land .3s ease-out }
+
+.need, .recall, .outcome {
+  display: flex;
+  align-items: center;
+  gap: .2em;
   padding: 0 .55em;
   border-radius: 1em;
   background: var(--peat);
   color: var(--cream);
-  font-size: inherit;
-  font-weight: 700;
-  white-space: nowrap;
+  font: inherit;
 }
 
 .eye { width: .75em; height: .75em; border: .17em solid var(--yellow); border-radius: 50% }
-.recall { background: var(--cream); color: var(--peat); pointer-events: auto; cursor: pointer }
+.outcome { background: var(--green); color: var(--peat); box-shadow: 0 0 0 2px var(--peat); animation: land .3s ease-out }
+.outcome.stalled { background: var(--red) }
+.recall { position: relative; background: var(--cream); color: var(--peat); cursor: pointer }
 .recall:hover { background: var(--yellow) }
 
 /* This gives a finger more to hit. */
 .recall::after { content: ""; position: absolute; inset: -3px -3px -8px }
+
+/* The button appears a moment late, so that a double click on a patch can't undo itself. */
+.recall { animation: hold-off .4s }
+
+@container (max-width: 640px) {
+  .its-die + .need .word { display: none }
+}
+
+@keyframes tumble { to { rotate: 360deg } }
+@keyframes land { from { scale: 2.2 } }
+@keyframes hold-off { from { opacity: 0; pointer-events: none } to { pointer-events: none } }

@@ -1,42 +1,64 @@
-// The labels on the vehicles: their dice, and what it takes to free them.
-import icons { Icon }
+// The labels on the vehicles: their dice, what it takes to free them, and how a pull is going.
 import ../art/dice { Die }
 import ../game
 import ../rules/procession { Vehicle }
+import ../rules/pull { Effort }
 import ../rules/rescue { Rescue }
 import ../words
 import ./layout
 
 pub view Tags(rescue: Rescue) {
   for at, vehicle in rescue.procession.vehicles key at {
-    if vehicle.state == :gone { continue }
-    <div
-      class="tag"
-      role="group"
-      aria-label={describe(rescue, vehicle)}
-      style.left="{layout.left(vehicle.spot)}%"
-      style.top="{layout.top(vehicle.spot)}%"
-    >
-      if vehicle.tows is not none {
-        <span class="its-die"><Die sides={vehicle.kind.sides}/></span>
-      }
-      if vehicle.is_stuck() {
-        <span class="need">
-          "needs {vehicle.depth()}"
-          for eye in 0..rescue.spare_eyes(at) {
-            <i class="eye" role="img" aria-label="Free towing eye"></i>
-          }
-        </span>
-      } else {
-        <button
-          class="plain recall"
-          aria-label="Recall from {vehicle.spot.label()}"
-          on.click={game.play(:recall(at))}
-        >
-          <Icon name={icons.undo_2}/>"recall"
-        </button>
-      }
-    </div>
+    if vehicle.state != :gone { <Tag rescue={rescue} at={at} vehicle={vehicle}/> }
+  }
+}
+
+view Tag(rescue: Rescue, at: Size, vehicle: Vehicle) {
+  live effort = game.revealed(at)
+  live roll = if @effort is some(effort) and effort.roll > 0 { some(effort.roll) } else { none }
+
+  <div
+    class="tag"
+    role="group"
+    aria-label={describe(rescue, vehicle)}
+    style.left="{layout.left(vehicle.spot)}%"
+    style.top="{layout.top(vehicle.spot)}%"
+  >
+    if vehicle.tows is not none {
+      <span
+        class="its-die"
+        class.rolled={@roll is not none}
+        class.tumbling={game.is_pulling and vehicle.is_parked()}
+      >
+        <Die sides={vehicle.kind.sides} roll={@roll}/>
+      </span>
+    }
+    if @effort is some(effort) {
+      <span class="outcome" class.stalled={not effort.is_free}>{outcome(vehicle, effort)}</span>
+    } else if vehicle.is_stuck() {
+      <span class="need">
+        <span><span class="word">"needs "</span>"{vehicle.depth()}"</span>
+        for eye in 0..rescue.spare_eyes(at) {
+          <i class="eye" role="img" aria-label="Free towing eye"></i>
+        }
+      </span>
+    } else if not game.is_pulling {
+      <button
+        class="plain recall"
+        aria-label="Recall from {vehicle.spot.label()}"
+        on.click={game.play(:recall(at))}
+      >
+        "recall"
+      </button>
+    }
+  </div>
+}
+
+fn outcome(vehicle: Vehicle, effort: Effort) -> Text {
+  if effort.sent_to is none {
+    "{effort.received} of {vehicle.depth()}"
+  } else {
+    "pulls {effort.sent}"
   }
 }
 
