@@ -1,5 +1,6 @@
 import widgets/dialog
 import widgets/tooltips
+import ./ending { Ending }
 import ./game
 import ./job { JobScreen }
 import ./panels/masthead { Masthead }
@@ -7,7 +8,11 @@ import ./panels/masthead { Masthead }
 view Page() {
   <div class="page dark">
     <Masthead shown={game.shown}/>
-    <JobScreen key={game.shown.job_number()} shown={game.shown}/>
+    if game.shown.stage == :finished {
+      <Ending finished={game.shown}/>
+    } else {
+      <JobScreen key={game.shown.job_number()} shown={game.shown}/>
+    }
     <dialog.ConfirmDialog/>
     <tooltips.Tooltips/>
   </div>

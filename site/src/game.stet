@@ -7,7 +7,7 @@ import ./rules/season { Move, Report, Season }
 const revving_time = 700ms
 const turn_time = 750ms
 
-data Saved { seed: u32, moves: List<Move> = [] }
+data Saved { seed: u32, moves: List<Move> = [], best: Int? = none }
 Saved is Json
 
 // A pull is saved as soon as it's made, so a reload can't undo it. It's then shown a turn at a
@@ -27,6 +27,9 @@ pub live current = season.replay(@saved.value.seed, @saved.value.moves)
 // The season as the page draws it, which doesn't give away how a pull will end.
 pub live shown = @playback?.before else @current
 pub live report = if @playback is some(playing) { some(playing.report) } else { @current.last_pull }
+
+// The most that a finished season made before this one.
+pub live earlier_best = @saved.value.best
 
 // This changes whenever a move is made or a new season is started, in any tab.
 pub live position = (@saved.value.seed, @saved.value.moves.size)
@@ -62,4 +65,16 @@ action show_pull(before: Season, made: Report) {
 pub fn end_playback() {
   show_pull.stop()
   @playback = none
+}
+
+pub fn start_over() {
+  profit = @current.profit()
+  best = if @current.stage == :finished {
+    some(max(profit, @earlier_best else profit))
+  } else {
+    @earlier_best
+  }
+
+  end_playback()
+  @saved.set(Saved { seed: new_seed(), best })
 }

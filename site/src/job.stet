@@ -13,7 +13,7 @@ import ./words { money }
 pub view JobScreen(shown: Season) {
   <main class="job">
     <div class="field">
-      <Scene rescue={shown.rescue}/>
+      <Scene shown={shown}/>
       <Prompt shown={shown}/>
       <Yard shown={shown}/>
     </div>

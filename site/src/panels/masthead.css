@@ -21,6 +21,7 @@ ol { display: flex; gap: 4px; padding: 0; list-style: none }
 .paid { background: var(--green) }
 .unpaid { background: var(--red) }
 
+.tools { display: flex }
 .profit { font-size: .85rem; color: var(--faded) }
 .profit b { font: 700 1.4rem var(--font-heading) }
 .profit b:not(.loss) { color: var(--cream) }

@@ -1,5 +1,8 @@
 // The title, the five jobs and the running profit.
+import icons { Icon }
+import widgets/dialog
 import ../art/sprites { Portrait }
+import ../game
 import ../rules/jobs
 import ../rules/season { Season }
 import ../words { money }
@@ -34,5 +37,27 @@ pub view Masthead(shown: Season) {
       }
     </ol>
     <p class="profit">"Profit " <b class.loss={shown.profit() < 0}>{money(shown.profit())}</b></p>
+    <div class="tools">
+      <button
+        class="ghost icon"
+        aria-label="New season"
+        data-tip="New season"
+        on.click={ask_to_start_over()}
+      >
+        <Icon name={icons.rotate_ccw}/>
+      </button>
+    </div>
   </header>
+}
+
+action ask_to_start_over() {
+  skip if running
+
+  is_sure = await dialog.confirm(
+    "Start a new season?",
+    detail: "You'll be back at the first job, with a full yard.",
+    accept: "Start over",
+    decline: "Carry on",
+  )
+  if is_sure { game.start_over() }
 }

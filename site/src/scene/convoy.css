@@ -6,6 +6,9 @@
 
 .gone .driving { translate: 150px 0; opacity: 0; transition: translate .8s ease-in, opacity .4s .4s }
 
+:global(.abandoned) .sunk .body { transform: translateY(70px); transition: transform 1.6s ease-in }
+:global(.abandoned) .line, :global(.abandoned) .figure:not(.sunk) { opacity: 0; transition: opacity .5s }
+
 .revving { --engine: running }
 .revving .body { animation: shudder .07s linear infinite alternate }
 

@@ -1,14 +1,21 @@
 // The picture of the job in hand.
-import ../rules/rescue { Rescue }
+import ../rules/season { Season }
 import ./backdrop { Backdrop, Veil }
+import ./banner { Banner }
 import ./convoy { Convoy, Preview }
 import ./land { Land }
 import ./layout
 import ./offers { Offers }
 import ./tags { Tags }
 
-pub view Scene(rescue: Rescue) {
-  <section class="scene {rescue.job.weather.name}" aria-label="The bog">
+pub view Scene(shown: Season) {
+  rescue = shown.rescue
+
+  <section
+    class="scene {rescue.job.weather.name}"
+    class.abandoned={shown.stage == :abandoned}
+    aria-label="The bog"
+  >
     <svg viewBox="0 0 {layout.width} {layout.height}" aria-hidden="true">
       <Backdrop/>
       <Land terrain={rescue.terrain}/>
@@ -16,7 +23,10 @@ pub view Scene(rescue: Rescue) {
       <Preview procession={rescue.procession}/>
       <Veil weather={rescue.job.weather}/>
     </svg>
-    <Tags rescue={rescue}/>
-    <Offers rescue={rescue}/>
+    if shown.stage == :working {
+      <Tags rescue={rescue}/>
+      <Offers rescue={rescue}/>
+    }
+    <Banner shown={shown}/>
   </section>
 }

@@ -1,0 +1,52 @@
+import test_tabs { css }
+import ./playing { big_pair, open_game, profit, send, walk_away }
+import ./rules/season { Move }
+
+with test_tabs
+
+fn give_up(count: Int) -> List<Move> {
+  List.filled_by(2 * count, at => if at % 2 == 0 { Move.abandon } else { Move.move_on })
+}
+
+// The first job is won, and the quad is left in the second.
+fn mixed_season() -> List<Move> {
+  big_pair() + [:pull, :move_on, send(:quad, "C3"), :pull] + give_up(4)
+}
+
+test "the books list each job, and the yard shows what came home" {
+  tab = open_game(moves: mixed_season())
+  expect tab.is_visible("Five jobs later, you've made £500") and tab.is_visible("Just About Afloat")
+  expect tab.count(css("tbody tr")) == 5
+  expect tab.texts(css("tbody tr > *"))[..12].join("|")
+    == "The Shortcut|1|£800|−£140|£0|£660|Heron's Causeway|1|£0|−£10|−£150|−£160"
+  expect tab.texts(css(".survivors .lost")) == ["Quad lost"]
+}
+
+test "another season starts with a full yard, and is compared with the best" {
+  tab = open_game(moves: mixed_season())
+  for _ in 0..2 {
+    tab.click("Play another season")
+    expect profit(tab) == "£0" and not tab.is_disabled("Quad")
+    for number in 1..=5 {
+      walk_away(tab)
+      tab.click(if number < 5 { "Next job" } else { "Close the books" })
+    }
+
+    expect tab.is_visible("Your best is £500.")
+  }
+}
+
+test "starting over asks first, and an unfinished season isn't a best" {
+  tab = open_game(moves: big_pair() + [:pull, :move_on])
+  tab.click("New season")
+  tab.click("Carry on")
+  expect profit(tab) == "£660"
+  tab.click("New season")
+  tab.click("Start over")
+  expect profit(tab) == "£0" and not (tab.stored(:local, "season") else "best").contains("best")
+}
+
+test "a rank starts exactly at its profit" {
+  expect verdict(4000).0 == "Master of Recovery" and verdict(3999).0 == "A Safe Pair of Wellies"
+  expect verdict(-1).0 == "In Up to the Axles"
+}
