@@ -1,6 +1,7 @@
 // The screen for a job: the bog and the yard, with the odds beside them.
 import ./game
 import ./panels/controls { Controls }
+import ./panels/help { Primer }
 import ./panels/prompt { Prompt }
 import ./panels/receipt { Receipt }
 import ./panels/story { Story }
@@ -26,7 +27,7 @@ pub view JobScreen(shown: Season) {
         <p class="story">{shown.rescue.job.story}</p>
       </section>
       if shown.stage == :working { <Controls shown={shown}/> } else { <Receipt shown={shown}/> }
-      if game.report is some(report) { <Story report={report}/> }
+      if game.report is some(report) { <Story report={report}/> } else { <Primer/> }
     </div>
   </main>
 }

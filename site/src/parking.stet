@@ -29,11 +29,24 @@ task forget_stale_choice {
 
 pub fn cancel() { (@picked, @spot, @pointed_at) = (none, none, none) }
 
+pub fn can_pick(kind: Kind) -> Bool {
+  not game.is_pulling and not game.current.placements(kind).is_empty()
+}
+
 // Picking the same machine again puts it back.
-pub fn pick(kind: Kind) {
+pub fn pick(kind: Kind, by_keyboard: Bool = false) {
+  if not can_pick(kind) { return }
   was_picked = @picked == kind
   cancel()
   if not was_picked { @picked = kind }
+  if by_keyboard { focus_first_offer() }
+}
+
+action focus_first_offer() {
+  restart if running
+
+  await next_draw()
+  Window.focus_match(".offer", 0)
 }
 
 pub fn preview(placement: Placement?) { @pointed_at = placement }

@@ -39,3 +39,9 @@ expect roll_call([:quad]) == "the quad"
 
 expect roll_call([:quad, :hired_tank, :winch, :hired_tank])
   == "the quad, 2 hired tanks and the winch"
+
+pub fn particulars(kind: Kind, price: Int) -> Text {
+  knack = if kind == :winch { " Reaches {kind.reach} patches, and loses no pull." } else { "" }
+  "Rolls 1 to {kind.sides}, for {money(price)} a pull.{knack} Sinks {kind.weight} deep, and then "
+    + "takes {kind.eyes.with_noun("line", "lines")}. Costs {money(kind.value)} to abandon."
+}

@@ -6,6 +6,7 @@ import ../game
 import ../rules/jobs
 import ../rules/season { Season }
 import ../words { money }
+import ./help
 
 table Progress | label: Str {
   waiting      | "still to come"
@@ -38,6 +39,9 @@ pub view Masthead(shown: Season) {
     </ol>
     <p class="profit">"Profit " <b class.loss={shown.profit() < 0}>{money(shown.profit())}</b></p>
     <div class="tools">
+      <button class="ghost icon" aria-label="Rules" data-tip="Rules" on.click={help.open()}>
+        <Icon name={icons.book_open}/>
+      </button>
       <button
         class="ghost icon"
         aria-label="New season"

@@ -1,7 +1,6 @@
 // The machines that can be sent.
 import ../art/dice { Die }
 import ../art/sprites { Portrait }
-import ../game
 import ../parking
 import ../rules/machines { Kind }
 import ../rules/season { Season }
@@ -24,12 +23,6 @@ pub view Yard(shown: Season) {
   </div>
 }
 
-fn particulars(kind: Kind, price: Int) -> Text {
-  knack = if kind == :winch { " Reaches {kind.reach} patches, and loses no pull." } else { "" }
-  "Rolls 1 to {kind.sides}, for {money(price)} a pull.{knack} Sinks {kind.weight} deep, and then "
-    + "takes {kind.eyes.with_noun("line", "lines")}. Costs {money(kind.value)} to abandon."
-}
-
 view Card(kind: Kind, shown: Season) {
   live whereabouts = shown.whereabouts(kind)
   live price = kind.price(shown.account.pulls)
@@ -37,11 +30,11 @@ view Card(kind: Kind, shown: Season) {
   <button
     class="plain machine {@whereabouts.name}"
     data-kind={kind.name}
-    data-tip={particulars(kind, @price)}
+    data-tip={words.particulars(kind, @price)}
     aria-label={words.title(kind)}
     aria-pressed={parking.picked == kind}
-    disabled={game.is_pulling or shown.placements(kind).is_empty()}
-    on.click={parking.pick(kind)}
+    disabled={not parking.can_pick(kind)}
+    on.click={parking.pick(kind, by_keyboard: event.click_count == 0)}
   >
     <span class="picture"><Portrait kind={kind}/></span>
     <span class="its-die"><Die sides={kind.sides}/></span>

@@ -1,0 +1,38 @@
+import test_tabs { css }
+import ./playing { big_pair, open_game, profit }
+
+with test_tabs
+
+test "a job can be won with the keyboard alone" {
+  tab = open_game(seed: 6)
+  for key in ["6", "enter", "5", "enter", "p", "escape"] { tab.press(key) }
+  expect profit(tab) == "£660" and tab.is_focused("Next job")
+}
+
+test "Escape puts a machine back" {
+  tab = open_game()
+  tab.press("1")
+  expect tab.is_visible("Cancel")
+  tab.press("escape")
+  expect not tab.is_visible("Cancel")
+}
+
+test "a key can't do what its button can't" {
+  tab = open_game(moves: big_pair())
+  tab.press("1")
+  expect tab.count(css(".machine[aria-pressed=true]")) == 0
+  tab.click("Recall from C2")
+  for key in ["p", "1", "p"] { tab.press(key) }
+  expect tab.count(css(".offer")) == 0
+  tab.press("escape")
+  expect profit(tab) == "−£80"
+}
+
+test "the keys don't play the game behind the rules" {
+  tab = open_game(moves: big_pair())
+  tab.press("?")
+  expect tab.is_visible("The Recovery Handbook")
+  tab.press("p")
+  tab.click("Close")
+  expect not tab.is_disabled("Pull! for £140")
+}

@@ -1,0 +1,77 @@
+// The rules, in short and in full.
+import widgets/dialog
+import widgets/shortcuts
+import ../art/sprites { Portrait }
+import ../keys
+import ../rules/machines { long_line_slack }
+import ../words
+
+var is_open = false
+
+pub fn open() { @is_open = true }
+
+pub view Primer() {
+  <section class="panel primer">
+    <h2 class="eyebrow">"How it goes"</h2>
+    <ol>
+      <li><b>"Park rescuers"</b>" near the truck. Each one is a die."</li>
+      <li><b>"Pull."</b>" Their rolls have to add up to what the truck needs."</li>
+      <li><b>"Fail, and they sink too,"</b>" unless they're on firm, green ground."</li>
+      <li>
+        <b>"Send another."</b>
+        " A machine that's freed adds its own roll, so one lucky pull can free the lot."
+      </li>
+    </ol>
+    <button class="link" on.click={open()}>"Read all the rules"</button>
+  </section>
+}
+
+pub view Handbook() {
+  if @is_open {
+    <dialog.Dialog class="handbook" aria-label="The rules" on.close={@is_open = false}>
+      <header>
+        <h2>"The Recovery Handbook"</h2>
+        <button on.click={@is_open = false}>"Close"</button>
+      </header>
+      <Rules/>
+      <h3 class="eyebrow">"Machines"</h3>
+      <ul>
+        for kind in machines.fleet + machines.for_hire {
+          <li>
+            <span><Portrait kind={kind}/></span>
+            <p><b>"{words.title(kind)}. "</b>{words.particulars(kind, kind.rate)}</p>
+          </li>
+        }
+      </ul>
+      <h3 class="eyebrow">"Keys"</h3>
+      <shortcuts.Sheet commands={keys.commands}/>
+    </dialog.Dialog>
+  }
+}
+
+view Rules() {
+  <h3 class="eyebrow">"Parking"</h3>
+  <p>
+    "A rescuer hooks to one stuck vehicle that has a free towing eye, which is shown as a yellow "
+    "ring. It can park next to it, or two patches away on a long line that loses {long_line_slack} "
+    "pull. You can recall it until it sinks, and you only pay when you pull."
+  </p>
+  <h3 class="eyebrow">"Pulling"</h3>
+  <p>
+    "The outermost machines roll first. A stuck machine that gets the pull it needs comes free, adds "
+    "its own roll to whatever pull was left over, and hauls on the next in line. One that stays "
+    "stuck passes nothing on. No machine rolls twice."
+  </p>
+  <h3 class="eyebrow">"Sinking"</h3>
+  <p>
+    "A machine only gets out if its whole line comes free, right to the inner end. Otherwise it has "
+    "failed, and it sinks, even if it had just been freed. Firm ground saves it once, and turns "
+    "soft. Whatever didn't budge goes 1 deeper, or 2 in the rain."
+  </p>
+  <h3 class="eyebrow">"Knowing when to stop"</h3>
+  <p>
+    "You're paid when the truck is out, and can then go back for stragglers. If you abandon a job, "
+    "you pay for each machine that's in the mud, and your own are gone for the season. Hire rates go "
+    "up by half the starting price with each pull of a job. Your credit, unfortunately, is unlimited."
+  </p>
+}
