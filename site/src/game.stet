@@ -3,6 +3,7 @@ import json { Json }
 import storage
 import ./rules/pull { Effort }
 import ./rules/season { Move, Report, Season }
+import ./sound
 
 const revving_time = 700ms
 const turn_time = 750ms
@@ -46,16 +47,28 @@ pub fn play(move: Move) {
   if not allows(move) { return }
   before = @current
   @saved.change(it => it.moves.push(move))
-  if move == :pull and @current.last_pull is some(made) { show_pull(before, made) }
+  match move {
+    :pull => if @current.last_pull is some(made) { show_pull(before, made) }
+    :send(_) | :recall(_) => sound.clank()
+    :abandon => sound.glop()
+    :move_on => {}
+  }
 }
 
 action show_pull(before: Season, made: Report) {
   restart if running
 
   @playback = Playback { before, report: made }
+  sound.rev()
   await sleep(revving_time)
-  for at in made.before.outermost_first() {
+  for turn, at in made.before.outermost_first() {
     if edit @playback is some(playing) { playing.turns_shown.push(at) }
+    match (made.efforts[at].is_free, made.before.vehicles[at].is_lead()) {
+      (true, true) => sound.fanfare()
+      (true, false) => sound.pop(turn)
+      (false, _) => sound.glop()
+    }
+
     await sleep(turn_time)
   }
 

@@ -5,6 +5,7 @@ import ../art/sprites { Portrait }
 import ../game
 import ../rules/jobs
 import ../rules/season { Season }
+import ../sound
 import ../words { money }
 import ./help
 
@@ -39,6 +40,10 @@ pub view Masthead(shown: Season) {
     </ol>
     <p class="profit">"Profit " <b class.loss={shown.profit() < 0}>{money(shown.profit())}</b></p>
     <div class="tools">
+      switch = if sound.is_muted { "Turn sound on" } else { "Turn sound off" }
+      <button class="ghost icon" aria-label={switch} data-tip={switch} on.click={sound.toggle()}>
+        <Icon name={if sound.is_muted { icons.volume_x } else { icons.volume_2 }}/>
+      </button>
       <button class="ghost icon" aria-label="Rules" data-tip="Rules" on.click={help.open()}>
         <Icon name={icons.book_open}/>
       </button>
