@@ -29,7 +29,8 @@ test "a failed pull sinks the rescuers, and puts up the price of help" {
   expect tab.texts(css(".need")) == ["needs 13", "needs 5", "needs 4"]
   expect tab.texts(css(".stakes b")) == ["£1,700"] and profit(tab) == "−£140"
   expect tab.texts(css("[data-kind=hired_bulldozer] small")) == ["£360 a pull", "sinks 5"]
-  expect prompt(tab) == "Hook a rescuer to a sunk machine. Once it's free, it pulls too."
+  expect prompt(tab)
+    == "Send another! Hook it to a sunk machine, which will pull too once it's free."
 }
 
 test "the chance and its chart include the die of a machine that's still stuck" {

@@ -35,7 +35,7 @@ test "with two vehicles in reach, you choose which to hook to" {
   expect prompt(tab) == "What should the bulldozer be hooked to?"
 
   // Through the tractor, a d12 and a d8 have to make 17, which they do in 10 throws of 96.
-  expect tab.texts(css(".offer")) == ["0% hook −2", "10% hook"]
+  expect tab.texts(css(".offer")) == ["4 short hook −2", "10% hook"]
   tab.click("Hook to the tractor at D3")
   expect tab.count(css("[data-ends='D2 D3']")) == 1
 }
@@ -54,4 +54,23 @@ test "a move in another tab ends a half-made choice" {
   tab.click("Bulldozer")
   park(open_tab("/"), "Bulldozer", "D3")
   expect prompt(tab) == "There's room for another line. Send one more machine, or pull."
+}
+
+test "pulling with a machine still picked puts it back" {
+  tab = open_game()
+  park(tab, "Tractor", "D3")
+  tab.click("Digger")
+  tab.click("Pull! for £40")
+  expect tab.count(css(".offer")) == 0 and prompt(tab) == "Heave…"
+}
+
+test "a pull that can't succeed is pointed out" {
+  tab = open_game()
+  park(tab, "Quad", "D3")
+  expect prompt(tab) == "Even perfect rolls would fall short. Send another machine."
+  tab.click("Tractor")
+  expect tab.texts(css("[aria-label='Park at C2']")) == ["3% soft"]
+  expect tab.texts(css("[aria-label='Park at E3']")) == ["2 short firm −2"]
+  tab.click("Park at E3")
+  expect prompt(tab).starts_with("Even perfect rolls would fall short. Try a bigger die")
 }

@@ -54,7 +54,8 @@ view Rules() {
   <p>
     "A rescuer hooks to one stuck vehicle that has a free towing eye, which is shown as a yellow "
     "ring. It can park next to it, or two patches away on a long line that loses {long_line_slack} "
-    "pull. You can recall it until it sinks, and you only pay when you pull."
+    "pull. You can recall it until it sinks, and you only pay when you pull. Each patch shows the "
+    "chance that it would give you, or how far short even perfect rolls would be."
   </p>
   <h3 class="eyebrow">"Pulling"</h3>
   <p>

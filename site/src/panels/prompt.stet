@@ -36,12 +36,22 @@ fn next_step(shown: Season) -> Text {
   if shown.stage == :abandoned { return "You walk home. Behind you, something goes “glop”." }
   kinds = machines.fleet + machines.for_hire
   can_send = kinds.any(kind => not shown.placements(kind).is_empty())
+  if shown.allows(:pull) and shown.rescue.is_hopeless() {
+    remedy = if can_send {
+      "Send another machine."
+    } else {
+      "Try a bigger die, or pull to sink them into a longer chain."
+    }
+
+    return "Even perfect rolls would fall short. {remedy}"
+  }
+
   suggestion(can_send, shown.allows(:pull), shown.sunk().is_empty())
 }
 
 table suggestion(can_send: Bool, can_pull: Bool, is_only_truck_stuck: Bool) -> Str {
   true  | false | true  => "Your truck is stuck. Pick a machine below to pull it out."
-  true  | false | false => "Hook a rescuer to a sunk machine. Once it's free, it pulls too."
+  true  | false | false => "Send another! Hook it to a sunk machine, which will pull too once it's free."
   true  | true  | _     => "There's room for another line. Send one more machine, or pull."
   false | true  | _     => "Every line is hooked up. Pull when you dare."
   false | false | _     => "There's no ground left in reach. It's time to walk away."

@@ -14,6 +14,9 @@ pub fn Odds.losses(self) -> F64 { @ways[..min(@depth, @ways.size)].sum() }
 
 pub fn Odds.chance(self) -> F64 { @wins() / @throws() }
 
+// How far even the best throw falls short, or 0 if it's enough.
+pub fn Odds.shortfall(self) -> Int { max(0, @depth - (@ways.size - 1)) }
+
 // The nearest whole percent, except that only a sure thing is called 0% or 100%.
 pub fn Odds.percent(self) -> Text {
   match (100.0 * @wins() / @throws()).round().to_int_clamped(0, 100) {

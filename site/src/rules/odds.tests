@@ -17,6 +17,7 @@ fn expect_true_odds(procession: Procession) {
     if not procession.vehicles[at].is_stuck() { continue }
     wins = outcomes.count(efforts => efforts[at].is_free)
     expect odds.wins() * F64(outcomes.size) == F64(wins) * odds.throws()
+    expect (odds.shortfall() > 0) == (wins == 0)
     for total, ways in odds.ways {
       count = outcomes.count(efforts => efforts[at].received == total)
       expect ways * F64(outcomes.size) == F64(count) * odds.throws()

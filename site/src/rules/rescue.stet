@@ -73,6 +73,12 @@ pub fn Rescue.odds_with(self, placement: Placement) -> Odds {
   odds.forecast(trial.procession)[@procession.lead_of(placement.towed)]
 }
 
+// Whether no throw of the dice could get anything out.
+pub fn Rescue.is_hopeless(self) -> Bool {
+  forecast = odds.forecast(@procession)
+  @procession.leads().all(lead => forecast[lead].shortfall() > 0)
+}
+
 pub fn Rescue.recall(edit self, at: Size) { @procession.recall(at) }
 
 pub fn Rescue.settle(edit self, efforts: [Effort]) {

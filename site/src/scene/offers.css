@@ -19,6 +19,7 @@
   animation: appear .18s ease-out;
 }
 
+.short { font-size: .8em }
 .offer small { display: block; font-size: .72em; color: inherit }
 
 /* The label makes way for the preview of the machine, or for the vehicle that's under it. */

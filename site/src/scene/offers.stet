@@ -20,8 +20,9 @@ pub view Offers(rescue: Rescue) {
 }
 
 // Where several vehicles are in reach, a patch shows the best of them.
-fn merit(rescue: Rescue, placement: Placement) -> (F64, Int) {
-  (rescue.odds_with(placement).chance(), -Int(rescue.slack(placement)))
+fn merit(rescue: Rescue, placement: Placement) -> (F64, Int, Int) {
+  odds = rescue.odds_with(placement)
+  (odds.chance(), -odds.shortfall(), -Int(rescue.slack(placement)))
 }
 
 view GroundOffer(rescue: Rescue, placement: Placement) {
@@ -50,6 +51,7 @@ view HookOffer(rescue: Rescue, placement: Placement, is_first: Bool) {
 }
 
 view Offer(rescue: Rescue, placement: Placement, spot: ground.Spot, caption: Str, ...button) {
+  odds = rescue.odds_with(placement)
   slack = rescue.slack(placement)
 
   <button
@@ -64,7 +66,12 @@ view Offer(rescue: Rescue, placement: Placement, spot: ground.Spot, caption: Str
     ...
   >
     <span id="offer-{spot.column}-{spot.row}">
-      <b>{rescue.odds_with(placement).percent()}</b>
+      // A field of "0%" wouldn't help with choosing a place for the first of several machines.
+      if odds.shortfall() > 0 {
+        <b class="short">"{odds.shortfall()} short"</b>
+      } else {
+        <b>{odds.percent()}</b>
+      }
       <small>
         " {caption}" if slack > 0 { " −{slack}" }
       </small>
