@@ -12,6 +12,13 @@ import ./scene/scene { Scene }
 import ./words { money }
 
 pub view JobScreen(shown: Season) {
+  // On a phone, the button that starts a pull or a job is well below the bog.
+  task bring_bog_into_view {
+    restart on game.is_pulling
+
+    if game.is_pulling or shown.last_pull is none { Window.scroll_into_view("bog") }
+  }
+
   <main class="job">
     <div class="field">
       <Scene shown={shown}/>

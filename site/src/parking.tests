@@ -25,7 +25,7 @@ test "each patch shows the chance that parking there would give" {
   expect tab.texts(css("[aria-label='Park at C2']")) == ["54% soft"]
   expect tab.texts(css("[aria-label='Park at E3']")) == ["38% firm −2"]
   tab.click("Park at E3")
-  expect prompt(tab) == "Every line is hooked up. Pull when you dare."
+  expect prompt(tab) == "There's no room for another line. Pull when you dare."
   expect tab.is_disabled("Quad") and tab.is_disabled("Hired tank")
 }
 

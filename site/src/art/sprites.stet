@@ -52,10 +52,9 @@ view Truck() {
 }
 
 view Quad() {
-  <path d="M-10-26l3-18h10l13 8l-2 4l-11-5l2 11z" fill="#3b6fb0"/>
-  <circle class="hub" cx="0" cy="-51" r="8"/>
-  <path class="tire" d="M2-54h7v5h-7zM21-25l-6-13"/>
-  <path class="paint" d="M-32-19l4-9h28l8-3l20 4l6 8l-22 1l-4 8h-16l-5-8z"/>
+  <path class="paint" d="M-26-30v-34l-17 7l17 7"/>
+  <path class="tire" d="M-20-32v-7h22v7zM19-33l-5-14h-8v-3h10z"/>
+  <path class="paint" d="M-34-20l4-13h30l8-6l22 7l6 12l-24 2l-4 8h-16l-5-8z"/>
   <Wheel x={-21} radius={10}/>
   <Wheel x={22} radius={10}/>
 }

@@ -14,7 +14,7 @@ pub view Primer() {
   <section class="panel primer">
     <h2 class="eyebrow">"How it goes"</h2>
     <ol>
-      <li><b>"Park rescuers"</b>" near the truck. Each one is a die."</li>
+      <li><b>"Park rescuers"</b>" near the truck. Each one rolls its own die."</li>
       <li><b>"Pull."</b>" Their rolls have to add up to what the truck needs."</li>
       <li><b>"Fail, and they sink too,"</b>" unless they're on firm, green ground."</li>
       <li>
@@ -52,8 +52,8 @@ pub view Handbook() {
 view Rules() {
   <h3 class="eyebrow">"Parking"</h3>
   <p>
-    "A rescuer hooks to one stuck vehicle that has a free towing eye, which is shown as a yellow "
-    "ring. It can park next to it, or two patches away on a long line that loses {long_line_slack} "
+    "A rescuer hooks to one stuck vehicle that has room for a line, which is shown as a yellow "
+    "link. It can park next to it, or two patches away on a long line that loses {long_line_slack} "
     "pull. You can recall it until it sinks, and you only pay when you pull. Each patch shows the "
     "chance that it would give you, or how far short even perfect rolls would be."
   </p>

@@ -53,6 +53,6 @@ table suggestion(can_send: Bool, can_pull: Bool, is_only_truck_stuck: Bool) -> S
   true  | false | true  => "Your truck is stuck. Pick a machine below to pull it out."
   true  | false | false => "Send another! Hook it to a sunk machine, which will pull too once it's free."
   true  | true  | _     => "There's room for another line. Send one more machine, or pull."
-  false | true  | _     => "Every line is hooked up. Pull when you dare."
+  false | true  | _     => "There's no room for another line. Pull when you dare."
   false | false | _     => "There's no ground left in reach. It's time to walk away."
 }

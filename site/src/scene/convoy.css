@@ -19,7 +19,7 @@
 
 .preview { opacity: .8 }
 
-.bubble {
+.sunk .bubble {
   fill: #6f5034;
   transform-box: fill-box;
   transform-origin: bottom;

@@ -3,6 +3,7 @@
   container-type: inline-size;
   overflow: clip;
   border-radius: 14px 14px 0 0;
+  scroll-margin-top: 110px;
   user-select: none;
 }
 

@@ -12,6 +12,7 @@ pub view Scene(shown: Season) {
   rescue = shown.rescue
 
   <section
+    id="bog"
     class="scene {rescue.job.weather.name}"
     class.abandoned={shown.stage == :abandoned}
     aria-label="The bog"

@@ -25,7 +25,7 @@
   font: inherit;
 }
 
-.eye { width: .75em; height: .75em; border: .17em solid var(--yellow); border-radius: 50% }
+.eye :global(svg) { display: block; width: .85em; height: .85em; color: var(--yellow); stroke-width: 3.5 }
 .outcome { background: var(--green); color: var(--peat); box-shadow: 0 0 0 2px var(--peat); animation: land .3s ease-out }
 .outcome.stalled { background: var(--red) }
 .recall { position: relative; background: var(--cream); color: var(--peat); cursor: pointer }
@@ -38,7 +38,7 @@
 .recall { animation: hold-off .4s }
 
 @container (max-width: 640px) {
-  .its-die + .need .word { display: none }
+  .tag + .tag .word, .tag:has(+ .tag) .word { display: none }
 }
 
 @keyframes tumble { to { rotate: 360deg } }

@@ -1,4 +1,5 @@
 // The labels on the vehicles: their dice, what it takes to free them, and how a pull is going.
+import icons { Icon }
 import ../art/dice { Die }
 import ../game
 import ../rules/procession { Vehicle }
@@ -39,7 +40,7 @@ view Tag(rescue: Rescue, at: Size, vehicle: Vehicle) {
       <span class="need">
         <span><span class="word">"needs "</span>"{vehicle.depth()}"</span>
         for eye in 0..rescue.spare_eyes(at) {
-          <i class="eye" role="img" aria-label="Free towing eye"></i>
+          <i class="eye" role="img" aria-label="Room for a line"><Icon name={icons.link}/></i>
         }
       </span>
     } else if not game.is_pulling {
