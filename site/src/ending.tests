@@ -36,6 +36,13 @@ test "another season starts with a full yard, and is compared with the best" {
   }
 }
 
+test "a better season is told that it beats the best" {
+  tab = open_game(moves: mixed_season())
+  saved = tab.stored(:local, "season") else ""
+  tab.store(:local, "season", saved.replace(`"seed"`, `"best":-20,"seed"`))
+  expect tab.is_visible("That beats your best of −£20!")
+}
+
 test "starting over asks first, and an unfinished season isn't a best" {
   tab = open_game(moves: big_pair() + [:pull, :move_on])
   tab.click("New season")

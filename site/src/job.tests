@@ -1,8 +1,9 @@
 import test_tabs { css, open_tab }
 import ./playing {
-  big_pair, chances, open_game, park, profit, prompt, pull, sunk_tractor, tank_on_tractor,
+  big_pair, chances, open_game, park, profit, prompt, pull, send, sunk_tractor, tank_on_tractor,
   walk_away,
 }
+import ./rules/season { Move }
 
 with test_tabs
 
@@ -51,10 +52,24 @@ test "a machine that the truck leaves behind can still be rescued" {
   tab = open_game(moves: tank_on_tractor(), seed: 5)
   pull(tab)
   expect chances(tab) == ["0% chance to free the quad"] and profit(tab) == "£0"
-  park(tab, "Bulldozer", "D1")
+  tab.click("Bulldozer")
+  expect tab.texts(css("[aria-label='Park at D1']")) == ["92% firm"]
+  tab.click("Park at D1")
   expect chances(tab) == ["92% chance to free the quad"]
   pull(tab)
   expect tab.texts(css(".receipt dd")) == ["£800", "−£880", "£0", "−£80"]
+}
+
+test "each straggler has a chance of its own" {
+  // With seed 8, the tank rolls 20, and pulls the third job's truck out from between the others.
+  to_third_job: List<Move> = [:abandon, :move_on, :abandon, :move_on]
+  rescue: List<Move> = [
+    send(:tractor, "F3"), send(:quad, "D2"), :pull, send(:hired_tank, "D4"), :pull,
+  ]
+  tab = open_game(moves: to_third_job + rescue, seed: 8)
+  park(tab, "Digger", "G3")
+  park(tab, "Pickup", "C2")
+  expect chances(tab) == ["70% chance to free the tractor", "83% chance to free the quad"]
 }
 
 test "abandoning says what it will cost, and then costs that" {

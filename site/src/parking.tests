@@ -31,7 +31,9 @@ test "each patch shows the chance that parking there would give" {
 
 test "with two vehicles in reach, you choose which to hook to" {
   tab = open_game(moves: sunk_tractor() + [:recall(3)])
-  park(tab, "Bulldozer", "D2")
+  tab.click("Bulldozer")
+  expect tab.texts(css("[aria-label='Park at D2']")) == ["10% soft"]
+  tab.click("Park at D2")
   expect prompt(tab) == "What should the bulldozer be hooked to?"
 
   // Through the tractor, a d12 and a d8 have to make 17, which they do in 10 throws of 96.

@@ -57,3 +57,11 @@ test "rounding never makes a gamble look certain" {
   expect Odds { ways: [0.0, 2.0], depth: 1 }.percent() == "100%"
   expect Odds { ways: [1.0], depth: 9 }.percent() == "0%"
 }
+
+test "a bog full of tanks can be forecast" {
+  var procession = Procession(spot(0), 410)
+  for _ in 0..39 { procession.hook(:hired_tank, spot(1), false, 0) }
+
+  // The totals of 39 d20s are symmetrical about 409.5.
+  expect forecast(procession)[0].percent() == "50%"
+}

@@ -48,3 +48,11 @@ test "a good pull clears the bog" {
   rescue.roll([0, 9])
   expect rescue.is_truck_out() and rescue.present().is_empty()
 }
+
+test "things settle twice as fast in the rain, and only then" {
+  job = jobs.all[each(0..5)]
+  var rescue = Rescue(job)
+  rescue.roll([0])
+  expect rescue.procession.vehicles[0].depth() - job.depth
+    == if job.weather == :rain { 2 } else { 1 }
+}

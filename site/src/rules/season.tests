@@ -42,3 +42,16 @@ test "a season ends after five jobs" {
 test "a saved game with any moves in it can be replayed" (seed: u32, moves: List<Move>) {
   expect replay(seed, moves).job_number() <= 5
 }
+
+test "each job has fresh dice" {
+  var season = Season(1), rolls = Set<u8>()
+  for _ in 0..5 {
+    season.play(:send(season.placements(:hired_tank)[0]))
+    season.play(:pull)
+    if season.last_pull is some(report) { rolls.add(report.efforts[1].roll) }
+    season.play(:abandon)
+    season.play(:move_on)
+  }
+
+  expect rolls.size > 1
+}
