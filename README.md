@@ -36,7 +36,8 @@ a pull back.
 ## The rules that it keeps
 
 These are **proved**, for every procession and every throw of the dice. A proof covers calls that
-return, and doesn't rule out a panic.
+return, and doesn't rule out a panic. The claims share a few one-line helpers with the code, which
+list the vehicles and read whether one is stuck and how deep, and those are only tested.
 
 - **Tow lines never form a loop.** Each line also runs from a machine that's still there to a vehicle
   that's still stuck.
