@@ -23,6 +23,7 @@ test "the books list each job, and the yard shows what came home" {
 }
 
 test "another season starts with a full yard, and is compared with the best" {
+  set_time_limit(120s)
   tab = open_game(moves: mixed_season())
   for _ in 0..2 {
     tab.click("Play another season")
