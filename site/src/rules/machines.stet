@@ -30,14 +30,23 @@ pub const for_hire: List<Kind> = [:hired_tractor, :hired_bulldozer, :hired_tank]
 // The pull that a long line loses.
 pub const long_line_slack: u8 = 2
 
-pub fn Kind.is_hired(self) -> Bool { for_hire.has(self) }
+pub fn Kind.is_hired(self) -> Bool {
+  claim result == (self is :hired_tractor | :hired_bulldozer | :hired_tank)
+  claim result == (self != :truck and not fleet.has(self))
+
+  for_hire.has(self)
+}
 
 // The pull that's lost in a line of this length. A winch keeps any line tight.
 pub fn Kind.slack(self, length: Int) -> u8 {
+  claim result == if length >= 2 and self != :winch { 2 } else { 0 }
+
   if length <= 1 or self == :winch { 0 } else { long_line_slack }
 }
 
 // The hire firm can smell desperation, and adds half its rate for each pull of a job.
 pub fn Kind.price(self, pulls_so_far: Int) -> Int {
+  claim 2 * result == @rate * if @is_hired() { 2 + pulls_so_far } else { 2 }
+
   if @is_hired() { @rate + @rate * pulls_so_far / 2 } else { @rate }
 }

@@ -15,14 +15,28 @@ pub data Vehicle {
   slack: u8 = 0,
 }
 
-pub fn Vehicle.is_stuck(self) -> Bool { @state is :stuck(_) }
+pub fn Vehicle.is_stuck(self) -> Bool {
+  claim result == (@state != :on_firm and @state != :on_soft and @state != :gone)
 
-pub fn Vehicle.is_parked(self) -> Bool { @state is :on_firm | :on_soft }
+  @state is :stuck(_)
+}
+
+pub fn Vehicle.is_parked(self) -> Bool {
+  claim result == (not @is_stuck() and @state != :gone)
+
+  @state is :on_firm | :on_soft
+}
 
 // A lead is a stuck vehicle at the inner end of a chain. At first, that's only the truck.
-pub fn Vehicle.is_lead(self) -> Bool { @is_stuck() and @tows is none }
+pub fn Vehicle.is_lead(self) -> Bool {
+  claim result == (self is Vehicle { state: :stuck(_), tows: none, .. })
+
+  @is_stuck() and @tows is none
+}
 
 pub fn Vehicle.depth(self) -> Int {
+  claim if @is_stuck() { result >= 1 and @state == :stuck(result) } else { result == 0 }
+
   if @state is :stuck(depth) { depth } else { 0 }
 }
 
@@ -39,6 +53,8 @@ pub type Procession { pub readonly vehicles: List<Vehicle> }
   }
 
 pub fn Procession.new(truck_spot: Spot, depth: Depth) -> Procession {
+  claim result.vehicles == [Vehicle { kind: :truck, spot: truck_spot, state: :stuck(depth) }]
+
   Procession { vehicles: [Vehicle { kind: :truck, spot: truck_spot, state: :stuck(depth) }] }
 }
 
@@ -56,6 +72,17 @@ pub fn Procession.recall(edit self, at: Size) {
   require at < @vehicles.size and @vehicles[at].is_parked()
 
   @vehicles[at] = Vehicle { ..@vehicles[at], state: :gone, tows: none }
+}
+
+// Whether `inner` is the vehicle at `from`, or one that you reach by following its line inward.
+pub spec fn is_on_line(vehicles: [Vehicle], from: Int, inner: Int) -> Bool {
+  decreases from
+  claim if result { inner <= from }
+
+  from == inner
+    or (vehicles.get(from)?.tows is some(towed)
+      and towed < from
+      and is_on_line(vehicles, towed, inner))
 }
 
 // Whether a vehicle gets out of the bog, given which ones a pull has freed. It's still chained up,
@@ -110,17 +137,36 @@ pub fn Procession.settle(edit self, freed: [Bool], settling: Depth) {
   @vehicles = List.filled_by(@vehicles.size, at => @vehicle_after(at, freed, settling))
 }
 
-pub fn Procession.positions(self) -> List<Size> { List.filled_by(@vehicles.size, at => at) }
+pub fn Procession.positions(self) -> List<Size> {
+  claim result.size == @vehicles.size and every at, position in result { position == at }
 
-pub fn Procession.leads(self) -> List<Size> { @positions().filter(at => @vehicles[at].is_lead()) }
+  List.filled_by(@vehicles.size, at => at)
+}
+
+pub fn Procession.leads(self) -> List<Size> {
+  claim every at: Size {
+    result.has(at) == (at < @vehicles.size and @vehicles[at].is_lead())
+  }
+
+  @positions().filter(at => @vehicles[at].is_lead())
+}
 
 // The machines that are hooked straight to this vehicle.
 pub fn Procession.rescuers(self, of: Size) -> List<Size> {
+  claim every at: Size {
+    result.has(at) == (at < @vehicles.size and @vehicles[at].tows == of)
+  }
+
+  claim result.size == @vehicles.count(vehicle => vehicle.tows == of)
+
   @positions().filter(at => @vehicles[at].tows == of)
 }
 
 // The lead at the inner end of this vehicle's chain.
 pub fn Procession.lead_of(self, at: Size) -> Size {
+  require at < @vehicles.size
+  claim result <= at and @vehicles[result].tows is none and is_on_line(@vehicles, at, result)
+
   if @vehicles[at].tows is some(towed) { @lead_of(towed) } else { at }
 }
 
