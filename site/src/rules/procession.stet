@@ -61,6 +61,16 @@ pub fn Procession.new(truck_spot: Spot, depth: Depth) -> Procession {
 // Parks a new arrival, and hooks it to a stuck vehicle.
 pub fn Procession.hook(edit self, kind: Kind, spot: Spot, is_firm: Bool, towed: Size) {
   require towed < @vehicles.size and @vehicles[towed].is_stuck()
+  claim @vehicles
+    == old @vehicles + [
+      Vehicle {
+        kind,
+        spot,
+        state: if is_firm { :on_firm } else { :on_soft },
+        tows: towed,
+        slack: kind.slack(spot.distance((old @vehicles)[towed].spot)),
+      },
+    ]
 
   slack = kind.slack(spot.distance(@vehicles[towed].spot))
   state: State = if is_firm { :on_firm } else { :on_soft }
@@ -70,6 +80,8 @@ pub fn Procession.hook(edit self, kind: Kind, spot: Spot, is_firm: Bool, towed: 
 // Unhooks a machine that hasn't sunk, and drives it away.
 pub fn Procession.recall(edit self, at: Size) {
   require at < @vehicles.size and @vehicles[at].is_parked()
+  claim @vehicles
+    == (old @vehicles).with_item_at(at, Vehicle { ..(old @vehicles)[at], state: :gone, tows: none })
 
   @vehicles[at] = Vehicle { ..@vehicles[at], state: :gone, tows: none }
 }
@@ -85,9 +97,19 @@ pub spec fn is_on_line(vehicles: [Vehicle], from: Int, inner: Int) -> Bool {
       and is_on_line(vehicles, towed, inner))
 }
 
+// Whether a vehicle has come free, and so has each one between it and the inner end of its line.
+pub spec fn is_line_free(vehicles: [Vehicle], at: Int, freed: [Bool]) -> Bool {
+  every inner, is_free in freed {
+    if is_on_line(vehicles, at, inner) { is_free }
+  }
+}
+
 // Whether a vehicle gets out of the bog, given which ones a pull has freed. It's still chained up,
 // so everything between it and its lead has to be free too.
 pub fn Procession.gets_out(self, at: Size, freed: [Bool]) -> Bool {
+  require at < @vehicles.size and freed.size == @vehicles.size
+  claim result == is_line_free(@vehicles, at, freed)
+
   freed[at] and (if @vehicles[at].tows is some(towed) { @gets_out(towed, freed) } else { true })
 }
 
@@ -112,11 +134,61 @@ fn Procession.vehicle_after(self, at: Size, freed: [Bool], settling: Depth) -> V
   }
 }
 
+// What becomes of a vehicle that didn't get out, in the words of the page's handbook.
+spec fn has_failed(was: Vehicle, now: Vehicle, was_freed: Bool, settling: Int) -> Bool {
+  match was.state {
+    // Firm ground forgives one failure, and the next is on soft ground.
+    :on_firm => now.state == :on_soft
+    :on_soft => now.state is :stuck(sunk) and sunk == was.kind.weight
+
+    // One that was freed in vain sinks afresh, and one that didn't budge goes deeper.
+    :stuck(_) if was_freed => now.state is :stuck(sunk) and sunk == was.kind.weight
+    :stuck(depth) => now.state is :stuck(sunk) and sunk == depth + settling
+    :gone => now.state == :gone
+  }
+}
+
+// All that the end of a pull does, which leaves only one possible `after`.
+pub spec fn is_settled(before: [Vehicle], after: [Vehicle], freed: [Bool], settling: Int) -> Bool {
+  after.size == before.size and freed.size == before.size and every at, was in before {
+    now = after[at]
+    keeps_line = was.tows is some(towed) and not is_line_free(before, towed, freed)
+    now.kind == was.kind
+      and now.spot == was.spot
+      and now.slack == was.slack
+      and (if keeps_line { now.tows == was.tows } else { now.tows is none })
+      and if is_line_free(before, at, freed) {
+        now.state == :gone
+      } else {
+        has_failed(was, now, freed[at], settling)
+      }
+  }
+}
+
 // Ends a pull. Those that got out drive off, the other rescuers churn their ground or sink, and
 // whatever didn't budge goes `settling` deeper.
 pub fn Procession.settle(edit self, freed: [Bool], settling: Depth) {
   require freed.size == @vehicles.size
   claim @vehicles.size == old @vehicles.size
+  claim is_settled(old @vehicles, @vehicles, freed, settling)
+
+  // A vehicle gets out exactly when its whole line comes free.
+  claim every at, was in old @vehicles {
+    if was.state != :gone {
+      (@vehicles[at].state == :gone) == is_line_free(old @vehicles, at, freed)
+    }
+  }
+
+  // Nothing is forgiven twice, comes back once it's gone, or drives off while what it tows is
+  // stuck.
+  claim every vehicle in @vehicles { vehicle.state != :on_firm }
+  claim every at, was in old @vehicles {
+    if was.state == :gone { @vehicles[at] == was }
+  }
+
+  claim every at, was in old @vehicles {
+    if was.tows is some(towed) and @vehicles[at].state == :gone { @vehicles[towed].state == :gone }
+  }
 
   // Nothing leaves the bog unless it was freed, and a lead that was freed always does.
   claim every at, was in old @vehicles {
