@@ -18,6 +18,8 @@ pub const spots: List<Spot> =
 
 // The fewest steps from patch to patch that lead to `other`.
 pub fn Spot.distance(self, other: Spot) -> Int {
+  claim result >= 0 and (result == 0) == (self == other)
+
   down = (Int(@row) - other.row).abs()
   across = (@half_columns() - other.half_columns()).abs()
 
@@ -50,5 +52,10 @@ pub fn Terrain.new(plan: Str) -> Terrain {
 pub fn Terrain.at(self, spot: Spot) -> Ground { @patches.get(spot) else :water }
 
 pub fn Terrain.churn(edit self, spot: Spot) {
+  claim every other: Spot {
+    was = old @at(other)
+    @at(other) == if other == spot and was == :firm { :churned } else { was }
+  }
+
   if @at(spot) == :firm { @patches[spot] = :churned }
 }

@@ -11,7 +11,7 @@ pub data Job {
   fee: Int,  // This is paid when the truck comes out.
   truck: Spot,
   depth: Depth,
-  eyes: Int,            // How many lines the truck can take.
+  eyes: Size,           // How many lines the truck can take.
   settling: Depth = 1,  // How much deeper a vehicle goes with each pull that doesn't free it.
   terrain: Terrain,
 }

@@ -16,8 +16,65 @@ pub type Rescue {
   pub readonly terrain: Terrain,
   pub readonly procession: Procession,
 }
+  // The truck comes first, and is the only one. It never tows anything.
+  claim @procession.vehicles.first() is some(truck) and truck.tows is none and not truck.is_parked()
+  claim every at, vehicle in @procession.vehicles { (vehicle.kind == :truck) == (at == 0) }
+  // A patch holds one vehicle.
+  claim every later, one in @procession.vehicles {
+    every earlier, other in @procession.vehicles {
+      if earlier < later and one.state != :gone and other.state != :gone { one.spot != other.spot }
+    }
+  }
+  // A vehicle takes no more lines than it has room for.
+  claim every at, vehicle in @procession.vehicles {
+    lines_on(@procession.vehicles, at) <= room_on(vehicle.kind, @job)
+  }
+  // A machine is forgiven a failure exactly if the ground under it is still firm.
+  claim every vehicle in @procession.vehicles {
+    if vehicle.is_parked() {
+      (vehicle.state == :on_firm) == (@terrain.at(vehicle.spot) == :firm)
+    }
+  }
+
+spec fn lines_on(vehicles: [Vehicle], at: Int) -> Int {
+  vehicles.count(vehicle => vehicle.tows == at)
+}
+
+spec fn room_on(kind: Kind, job: Job) -> Int {
+  if kind == :truck { job.eyes } else { kind.eyes }
+}
+
+// A machine parks on empty land, within its reach of a stuck vehicle that has room for its line.
+pub spec fn Rescue.has_room_for(self, placement: Placement) -> Bool {
+  vehicles = @procession.vehicles
+  towed = vehicles.get(placement.towed) else return false
+  ground.spots.has(placement.spot)
+    and @terrain.at(placement.spot) is not (:water | :trees)
+    and (every other in vehicles { other.state == :gone or other.spot != placement.spot })
+    and placement.spot.distance(towed.spot) <= placement.kind.reach
+    and towed.is_stuck()
+    and lines_on(vehicles, placement.towed) < room_on(towed.kind, @job)
+}
+
+// The vehicle that a placement adds to the procession.
+pub spec fn Rescue.arrival(self, placement: Placement) -> Vehicle {
+  require placement.towed < @procession.vehicles.size
+
+  towed = @procession.vehicles[placement.towed]
+  Vehicle {
+    kind: placement.kind,
+    spot: placement.spot,
+    state: if @terrain.at(placement.spot) == :firm { :on_firm } else { :on_soft },
+    tows: placement.towed,
+    slack: placement.kind.slack(placement.spot.distance(towed.spot)),
+  }
+}
 
 pub fn Rescue.new(job: Job) -> Rescue {
+  claim identical(result.job, job) and identical(result.terrain, job.terrain)
+  claim result.procession.vehicles
+    == [Vehicle { kind: :truck, spot: job.truck, state: :stuck(job.depth) }]
+
   Rescue { job, terrain: job.terrain, procession: Procession(job.truck, job.depth) }
 }
 
@@ -26,10 +83,22 @@ pub fn Rescue.present(self) -> List<Vehicle> {
   @procession.vehicles.filter(vehicle => vehicle.state != :gone)
 }
 
-pub fn Rescue.is_truck_out(self) -> Bool { not @present().any(vehicle => vehicle.kind == :truck) }
+pub fn Rescue.is_truck_out(self) -> Bool {
+  claim result == (@procession.vehicles[0].state == :gone)
+
+  not @present().any(vehicle => vehicle.kind == :truck)
+}
 
 // How many more lines can be hooked to a vehicle.
 pub fn Rescue.spare_eyes(self, at: Size) -> Int {
+  require at < @procession.vehicles.size
+  claim result
+    == if @procession.vehicles[at].is_stuck() {
+      room_on(@procession.vehicles[at].kind, @job) - lines_on(@procession.vehicles, at)
+    } else {
+      0
+    }
+
   vehicle = @procession.vehicles[at]
   if not vehicle.is_stuck() { return 0 }
   eyes = if vehicle.kind == :truck { @job.eyes } else { vehicle.kind.eyes }
@@ -41,24 +110,69 @@ fn Rescue.is_vacant(self, spot: Spot) -> Bool {
   @terrain.at(spot).takes_machines() and not is_taken
 }
 
+// Whether `found` has a placement at this spot for each of these vehicles that's in reach of it.
+spec fn Rescue.has_all(self, found: [Placement], kind: Kind, spot: Spot, hookable: [Size]) -> Bool {
+  every towed in hookable {
+    if @procession.vehicles.get(towed) is some(vehicle)
+        and spot.distance(vehicle.spot) <= kind.reach {
+      found.has(Placement { kind, spot, towed })
+    }
+  }
+}
+
 // Every way to park this kind of machine and hook it to something.
 pub fn Rescue.placements(self, kind: Kind) -> List<Placement> {
+  claim every placement in result { placement.kind == kind and @has_room_for(placement) }
+  claim every placement: Placement {
+    if placement.kind == kind and @has_room_for(placement) { result.has(placement) }
+  }
+
   hookable = @procession.positions().filter(at => @spare_eyes(at) > 0)
+  prove every at, vehicle in @procession.vehicles {
+    @procession.positions()[at] == at
+      and hookable.has(at)
+        == (vehicle.is_stuck() and lines_on(@procession.vehicles, at) < room_on(vehicle.kind, @job))
+  }
+
+  vacant = ground.spots.filter(spot => @is_vacant(spot))
   var found = List<Placement>()
-  for spot in ground.spots.filter(spot => @is_vacant(spot)) {
-    for towed in hookable {
+  for spots_done, spot in vacant {
+    invariant every placement in found { placement.kind == kind and @has_room_for(placement) }
+    invariant every earlier in vacant[..spots_done] { @has_all(found, kind, earlier, hookable) }
+
+    for tried, towed in hookable {
+      invariant every placement in found { placement.kind == kind and @has_room_for(placement) }
+      invariant every earlier in vacant[..spots_done] { @has_all(found, kind, earlier, hookable) }
+      invariant @has_all(found, kind, spot, hookable[..tried])
+
       length = spot.distance(@procession.vehicles[towed].spot)
       if length <= kind.reach { found.push(Placement { kind, spot, towed }) }
     }
   }
 
+  prove every placement: Placement {
+    if @has_room_for(placement) { vacant.has(placement.spot) and hookable.has(placement.towed) }
+  }
+
   found
 }
 
-// The placement has to be one of `placements`.
-pub fn Rescue.place(edit self, placement: Placement) {
+fn Rescue.procession_with(self, placement: Placement) -> Procession {
+  require placement.towed < @procession.vehicles.size
+  claim result.vehicles == @procession.vehicles + [@arrival(placement)]
+
+  var longer = @procession
   is_firm = @terrain.at(placement.spot) == :firm
-  @procession.hook(placement.kind, placement.spot, is_firm, placement.towed)
+  longer.hook(placement.kind, placement.spot, is_firm, placement.towed)
+  longer
+}
+
+pub fn Rescue.place(edit self, placement: Placement) {
+  proved require @has_room_for(placement)
+  claim @procession.vehicles == old @procession.vehicles + [old @arrival(placement)]
+  claim identical(@job, old @job) and identical(@terrain, old @terrain)
+
+  @procession = @procession_with(placement)
 }
 
 // The pull that this placement's line would lose.
@@ -68,9 +182,7 @@ pub fn Rescue.slack(self, placement: Placement) -> u8 {
 
 // What this placement would make the odds of getting its chain out.
 pub fn Rescue.odds_with(self, placement: Placement) -> Odds {
-  var trial = copy self
-  trial.place(placement)
-  odds.forecast(trial.procession)[@procession.lead_of(placement.towed)]
+  odds.forecast(@procession_with(placement))[@procession.lead_of(placement.towed)]
 }
 
 // Whether no throw of the dice could get anything out.
@@ -81,7 +193,27 @@ pub fn Rescue.is_hopeless(self) -> Bool {
 
 pub fn Rescue.recall(edit self, at: Size) { @procession.recall(at) }
 
+// Firm ground is churned under each vehicle that didn't get out, and no other ground changes.
+pub spec fn is_churned(before: Terrain, after: Terrain, vehicles: [Vehicle]) -> Bool {
+  every spot: Spot {
+    has_failure = any vehicle in vehicles { vehicle.spot == spot and vehicle.state != :gone }
+    after.at(spot)
+      == if before.at(spot) == :firm and has_failure { :churned } else { before.at(spot) }
+  }
+}
+
 pub fn Rescue.settle(edit self, efforts: [Effort]) {
+  claim identical(@job, old @job)
+  claim procession.is_settled(
+    old @procession.vehicles,
+    @procession.vehicles,
+    efforts.map(effort => effort.is_free),
+    @job.settling,
+  )
+  claim is_churned(old @terrain, @terrain, @procession.vehicles)
+
   @procession.settle(efforts.map(effort => effort.is_free), @job.settling)
-  for vehicle in @present() { @terrain.churn(vehicle.spot) }
+  for vehicle in @procession.vehicles {
+    if vehicle.state != :gone { @terrain.churn(vehicle.spot) }
+  }
 }
