@@ -45,20 +45,24 @@ spec fn plays_its_part(vehicle: Vehicle, roll: u8, effort: Effort) -> Bool {
     and if effort.is_free and vehicle.tows is not none {
       effort.roll == roll
         and effort.sent_to == vehicle.tows
-        and effort.sent == passed_on(vehicle, effort.received, roll)
+        and effort.sent == max(0, effort.received - vehicle.depth() + roll - vehicle.slack)
     } else {
       effort.roll == 0 and effort.sent == 0 and effort.sent_to is none
     }
 }
 
+// Each vehicle has played its part, and was only decided once all its rescuers' pull had reached
+// it.
+pub spec fn is_resolved(vehicles: [Vehicle], rolls: [u8], efforts: [Effort]) -> Bool {
+  efforts.size == vehicles.size and rolls.size == vehicles.size and every at, effort in efforts {
+    plays_its_part(vehicles[at], rolls[at], effort) and effort.received == sent_to(efforts, at)
+  }
+}
+
 // Works out a pull, given what each vehicle's die would show.
 pub fn resolve(procession: Procession, rolls: [u8]) -> List<Effort> {
   require rolls.size == procession.vehicles.size
-  claim result.size == procession.vehicles.size
-  claim every at, effort in result { plays_its_part(procession.vehicles[at], rolls[at], effort) }
-
-  // Outermost first: a vehicle's fate is only decided once all its rescuers' pull has reached it.
-  claim every at, effort in result { effort.received == sent_to(result, at) }
+  claim is_resolved(procession.vehicles, rolls, result)
 
   // No roll counts twice: the lines never deliver more than the dice show.
   claim delivered(result) <= rolled(result)
@@ -83,7 +87,41 @@ pub fn resolve(procession: Procession, rolls: [u8]) -> List<Effort> {
   efforts
 }
 
+// One draw from 1 to `sides`, and the dice as it leaves them. This is only for claims, which can't
+// make a call that edits.
+fn draw(take dice: random.Rng, sides: u8) -> (Int, random.Rng)? {
+  roll = dice.between(1, max(1, sides))
+  (roll, dice)
+}
+
+// The dice after a draw for each of the first `count` vehicles.
+spec fn dice_after(vehicles: [Vehicle], dice: random.Rng, count: Int) -> random.Rng? {
+  if count <= 0 or count > vehicles.size { return dice }
+  (try draw(try dice_after(vehicles, dice, count - 1), vehicles[count - 1].kind.sides)).1
+}
+
+// Each vehicle in turn gets a fresh draw, with the sides of its own die.
+pub spec fn is_thrown(vehicles: [Vehicle], dice: random.Rng, rolls: [u8]) -> Bool {
+  rolls.size <= vehicles.size and every at, roll in rolls {
+    dice_after(vehicles, dice, at) is some(fresh)
+      and draw(fresh, vehicles[at].kind.sides) is some(drawn)
+      and roll == drawn.0
+  }
+}
+
 // Throws one die for each vehicle. `resolve` ignores those of the machines that don't come free.
 pub fn throw_dice(procession: Procession, edit dice: random.Rng) -> List<u8> {
-  procession.vehicles.map(vehicle => u8(dice.between(1, max(1, vehicle.kind.sides))))
+  claim result.size == procession.vehicles.size and is_thrown(procession.vehicles, old dice, result)
+  claim every at, roll in result { 1 <= roll <= max(1, procession.vehicles[at].kind.sides) }
+
+  var rolls = List<u8>()
+  for at, vehicle in procession.vehicles {
+    invariant rolls.size == at and is_thrown(procession.vehicles, old dice, rolls)
+    invariant dice_after(procession.vehicles, old dice, at) is some(fresh)
+      and identical(fresh, dice)
+
+    rolls.push(u8(dice.between(1, max(1, vehicle.kind.sides))))
+  }
+
+  rolls
 }

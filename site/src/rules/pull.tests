@@ -27,3 +27,15 @@ test "a machine with two rescuers gets both their pulls, and still rolls once" {
   procession.hook(:winch, spot(3), false, 1)
   expect resolve(procession, [0, 10, 7, 6]).map(effort => effort.received) == [18, 13, 0, 0]
 }
+
+test "every throw of a d6, a d4 and a d8 comes up about as often as the others" {
+  procession = chain()
+  var seen = Map<List<u8>, Int>()
+  for pulls in 0..192 * 100 {
+    var dice = random.stream(1, pulls)
+    seen.get_or_insert(throw_dice(procession, edit dice), 0) += 1
+  }
+
+  // That's four standard deviations on each side of 100.
+  expect seen.size == 192 and seen.all((_, count) => 60 <= count <= 140)
+}
