@@ -191,7 +191,15 @@ pub fn Rescue.is_hopeless(self) -> Bool {
   @procession.leads().all(lead => forecast[lead].shortfall() > 0)
 }
 
-pub fn Rescue.recall(edit self, at: Size) { @procession.recall(at) }
+pub fn Rescue.recall(edit self, at: Size) {
+  require at < @procession.vehicles.size
+  spec was = old @procession.vehicles
+  claim @procession.vehicles
+    == was.with_item_at(at, Vehicle { ..was[at], state: :gone, tows: none })
+  claim identical(@job, old @job) and identical(@terrain, old @terrain)
+
+  @procession.recall(at)
+}
 
 // Firm ground is churned under each vehicle that didn't get out, and no other ground changes.
 pub spec fn is_churned(before: Terrain, after: Terrain, vehicles: [Vehicle]) -> Bool {

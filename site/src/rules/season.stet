@@ -3,7 +3,7 @@ import json { Json }
 import random
 import ./jobs
 import ./machines { Kind }
-import ./procession { Procession }
+import ./procession { Procession, Vehicle }
 import ./pull { Effort }
 import ./rescue { Placement, Rescue }
 
@@ -78,6 +78,58 @@ pub fn Season.placements(self, kind: Kind) -> List<Placement> {
   }
 }
 
+// The dice for the next pull. Each pull of a season has a stream of its own.
+fn Season.dice(self) -> random.Rng {
+  random.stream(@seed, @accounts().sum(account => account.pulls))
+}
+
+fn Season.next_rolls(self) -> List<u8> {
+  claim result.size == @rescue.procession.vehicles.size
+  claim pull.is_thrown(@rescue.procession.vehicles, @dice(), result)
+
+  var dice = @dice()
+  pull.throw_dice(@rescue.procession, edit dice)
+}
+
+// A pull resolves these rolls, settles just what that gave, and reports what really happened.
+spec fn is_pulled(was: Season, rolls: [u8], now: Season) -> Bool {
+  report = now.last_pull else return false
+  (before, after) = (was.rescue.procession.vehicles, now.rescue.procession.vehicles)
+  freed = report.efforts.map(effort => effort.is_free)
+  report.before.vehicles == before
+    and report.after.vehicles == after
+    and pull.is_thrown(before, was.dice(), rolls)
+    and pull.is_resolved(before, rolls, report.efforts)
+    and procession.is_settled(before, after, freed, was.rescue.job.settling)
+    and rescue.is_churned(was.rescue.terrain, now.rescue.terrain, after)
+    and now.stage == if after.all(vehicle => vehicle.state == :gone) { :cleared } else { :working }
+}
+
+// Nothing in the bog has changed but the vehicles, which are now these.
+spec fn is_rearranged(was: Season, vehicles: [Vehicle], now: Season) -> Bool {
+  now.rescue.procession.vehicles == vehicles
+    and identical(now.rescue.job, was.rescue.job)
+    and identical(now.rescue.terrain, was.rescue.terrain)
+    and now.stage == was.stage
+    and now.last_pull == was.last_pull
+}
+
+// The season ends after its fifth job. Before that, the next job starts with just its truck.
+spec fn has_moved_on(was: Season, now: Season) -> Bool {
+  next = was.earlier_accounts.size + 1
+  if next == 5 {
+    return now.stage == :finished and identical(now.rescue, was.rescue)
+  }
+
+  job = jobs.all.get(next) else return false
+  now.stage == :working
+    and now.last_pull is none
+    and identical(now.rescue.job, job)
+    and identical(now.rescue.terrain, job.terrain)
+    and now.rescue.procession.vehicles
+      == [Vehicle { kind: :truck, spot: job.truck, state: :stuck(job.depth) }]
+}
+
 pub fn Season.allows(self, move: Move) -> Bool {
   vehicles = @rescue.procession.vehicles
   match move {
@@ -91,6 +143,20 @@ pub fn Season.allows(self, move: Move) -> Bool {
 
 pub fn Season.play(edit self, move: Move) {
   claim if not old @allows(move) { identical(self, old self) }
+  claim if old @allows(move) {
+    vehicles = old @rescue.procession.vehicles
+    match move {
+      :send(placement) => is_rearranged(old self, vehicles + [old @rescue.arrival(placement)], self)
+      :recall(at) => is_rearranged(
+        old self,
+        vehicles.with_item_at(at, Vehicle { ..vehicles[at], state: :gone, tows: none }),
+        self,
+      )
+      :pull => is_pulled(old self, old @next_rolls(), self)
+      :abandon => @stage == :abandoned and identical(@rescue, old @rescue)
+      :move_on => has_moved_on(old self, self)
+    }
+  }
 
   if not @allows(move) { return }
   match move {
@@ -103,9 +169,11 @@ pub fn Season.play(edit self, move: Move) {
 }
 
 fn Season.make_pull(edit self) {
-  var dice = random.stream(@seed, @accounts().sum(account => account.pulls))
+  proved require @stage == :working
+  claim is_pulled(old self, old @next_rolls(), self)
+
   before = @rescue.procession
-  efforts = pull.resolve(before, pull.throw_dice(before, edit dice))
+  efforts = pull.resolve(before, @next_rolls())
   @account.spent += @bill()
   @account.pulls += 1
   @rescue.settle(efforts)
