@@ -31,6 +31,46 @@ pub type Season {
   pub readonly earlier_accounts: List<Account> = [],
   pub readonly last_pull: Report? = none,
 }
+  // A machine that you own is in one place, and one that an earlier job lost never returns.
+  claim every later, one in @rescue.procession.vehicles {
+    every earlier, other in @rescue.procession.vehicles {
+      if earlier < later and is_out_of_yard(one) and is_out_of_yard(other) {
+        one.kind != other.kind
+      }
+    }
+  }
+  claim every vehicle in @rescue.procession.vehicles {
+    every account in @earlier_accounts {
+      if is_out_of_yard(vehicle) { not account.lost.has(vehicle.kind) }
+    }
+  }
+  // You lose just the machines that are in the mud when you walk away.
+  claim @account.lost
+    == if @stage is :working | :cleared { [] } else { in_the_mud(@rescue.procession.vehicles) }
+  claim if @stage == :cleared {
+    every vehicle in @rescue.procession.vehicles { vehicle.state == :gone }
+  }
+
+// Whether this is one of your own machines, and is in the bog.
+spec fn is_out_of_yard(vehicle: Vehicle) -> Bool {
+  vehicle.kind != :truck and not vehicle.kind.is_hired() and vehicle.state != :gone
+}
+
+spec fn in_the_mud(vehicles: [Vehicle]) -> [Kind] {
+  vehicles.filter(it => it.state is :stuck(_) and it.kind != :truck).map(it => it.kind)
+}
+
+spec fn Season.has_lost(self, kind: Kind) -> Bool {
+  @account.lost.has(kind) or any account in @earlier_accounts { account.lost.has(kind) }
+}
+
+// There's always another to hire, but your own machine has to be in the yard.
+spec fn Season.can_send(self, kind: Kind) -> Bool {
+  kind.is_hired()
+    or (not @has_lost(kind) and every vehicle in @rescue.procession.vehicles {
+      vehicle.kind != kind or vehicle.state == :gone
+    })
+}
 
 pub fn Season.new(seed: u32) -> Season { Season { seed, rescue: Rescue(jobs.all[0]) } }
 
@@ -52,6 +92,9 @@ pub fn Season.profit(self) -> Int { @accounts().sum(account => account.profit())
 pub type Whereabouts = available | parked | stuck | lost
 
 pub fn Season.whereabouts(self, kind: Kind) -> Whereabouts {
+  claim (result == :available) == @can_send(kind)
+  claim (result == :lost) == (not kind.is_hired() and @has_lost(kind))
+
   if kind.is_hired() { return :available }
   if @accounts().any(account => account.lost.has(kind)) { return :lost }
   vehicle = @rescue.present().first_where(it => it.kind == kind) else return :available
@@ -66,7 +109,9 @@ pub fn Season.bill(self) -> Int {
 
 // The machines that would be lost if you walked away now.
 pub fn Season.sunk(self) -> List<Kind> {
-  stuck = @rescue.present().filter(vehicle => vehicle.is_stuck() and vehicle.kind != :truck)
+  claim result == in_the_mud(@rescue.procession.vehicles)
+
+  stuck = @rescue.procession.vehicles.filter(it => it.is_stuck() and it.kind != :truck)
   stuck.map(vehicle => vehicle.kind)
 }
 
@@ -131,6 +176,15 @@ spec fn has_moved_on(was: Season, now: Season) -> Bool {
 }
 
 pub fn Season.allows(self, move: Move) -> Bool {
+  spec in_bog = @rescue.procession.vehicles
+  claim result == match (@stage, move) {
+    (:working, :send(placement)) => @can_send(placement.kind) and @rescue.has_room_for(placement)
+    (:working, :recall(at)) => in_bog.get(at)?.state is some(:on_firm | :on_soft)
+    (:working, :pull) => any vehicle in in_bog { vehicle.state is :on_firm | :on_soft }
+    (:working, :abandon) | (:cleared | :abandoned, :move_on) => true
+    else => false
+  }
+
   vehicles = @rescue.procession.vehicles
   match move {
     :send(placement) => @placements(placement.kind).has(placement)
@@ -158,6 +212,11 @@ pub fn Season.play(edit self, move: Move) {
     }
   }
 
+  // No move brings a lost machine back.
+  claim every kind: Kind {
+    if old @has_lost(kind) { @has_lost(kind) }
+  }
+
   if not @allows(move) { return }
   match move {
     :send(placement) => @rescue.place(placement)
@@ -183,6 +242,8 @@ fn Season.make_pull(edit self) {
 }
 
 fn Season.move_on(edit self) {
+  proved require @stage is :cleared | :abandoned
+
   if @is_last_job() {
     @stage = :finished
   } else {
