@@ -50,6 +50,14 @@ pub type Season {
   claim if @stage == :cleared {
     every vehicle in @rescue.procession.vehicles { vehicle.state == :gone }
   }
+  // A job's books have its fee once if the truck is out, and otherwise have none.
+  claim jobs.all.get(@earlier_accounts.size)?.fee == @rescue.job.fee
+  claim @account.fee
+    == if @rescue.procession.vehicles[0].state == :gone { @rescue.job.fee } else { 0 }
+  claim every at, account in @earlier_accounts {
+    account.fee == 0 or account.fee == jobs.all[at].fee
+  }
+  claim @account.pulls >= 0
 
 // Whether this is one of your own machines, and is in the bog.
 spec fn is_out_of_yard(vehicle: Vehicle) -> Bool {
@@ -87,7 +95,17 @@ pub fn Season.is_last_job(self) -> Bool { @job_number() == jobs.all.size }
 
 pub fn Season.accounts(self) -> List<Account> { (copy @earlier_accounts) + [copy @account] }
 
-pub fn Season.profit(self) -> Int { @accounts().sum(account => account.profit()) }
+spec fn balance(account: Account) -> Int {
+  account.fee - account.spent - account.lost.sum(kind => kind.value)
+}
+
+spec fn Season.money(self) -> Int { @earlier_accounts.sum(balance) + balance(@account) }
+
+pub fn Season.profit(self) -> Int {
+  claim result == @money()
+
+  @accounts().sum(account => account.profit())
+}
 
 pub type Whereabouts = available | parked | stuck | lost
 
@@ -101,10 +119,22 @@ pub fn Season.whereabouts(self, kind: Kind) -> Whereabouts {
   if vehicle.is_stuck() { :stuck } else { :parked }
 }
 
+spec fn Season.cost_of_pull(self) -> Int {
+  @rescue.procession.vehicles.sum(vehicle => {
+    halves = if vehicle.kind.is_hired() { 2 + @account.pulls } else { 2 }
+    if vehicle.state is :on_firm | :on_soft { vehicle.kind.rate / 2 * halves } else { 0 }
+  })
+}
+
 // What the next pull will cost. Machines that have sunk aren't charged for.
 pub fn Season.bill(self) -> Int {
-  parked = @rescue.present().filter(vehicle => vehicle.is_parked())
-  parked.sum(vehicle => vehicle.kind.price(@account.pulls))
+  claim result == @cost_of_pull()
+
+  @rescue.procession.vehicles.sum(it => if it.is_parked() {
+    it.kind.price(@account.pulls)
+  } else {
+    0
+  })
 }
 
 // The machines that would be lost if you walked away now.
@@ -175,6 +205,11 @@ spec fn has_moved_on(was: Season, now: Season) -> Bool {
       == [Vehicle { kind: :truck, spot: job.truck, state: :stuck(job.depth) }]
 }
 
+spec fn fee_earned(was: Season, now: Season) -> Int {
+  (before, after) = (was.rescue.procession.vehicles[0], now.rescue.procession.vehicles[0])
+  if before.state != :gone and after.state == :gone { was.rescue.job.fee } else { 0 }
+}
+
 pub fn Season.allows(self, move: Move) -> Bool {
   spec in_bog = @rescue.procession.vehicles
   claim result == match (@stage, move) {
@@ -211,6 +246,30 @@ pub fn Season.play(edit self, move: Move) {
       :move_on => has_moved_on(old self, self)
     }
   }
+
+  // A pull costs the bill that was shown, and earns the fee if it's the one that gets the truck
+  // out. Walking away costs what's in the mud, and no other move touches the money.
+  claim if old @allows(move) {
+    @money() - old @money() == match move {
+      :pull => fee_earned(old self, self) - old @cost_of_pull()
+      :abandon => -in_the_mud(old @rescue.procession.vehicles).sum(kind => kind.value)
+      :send(_) | :recall(_) | :move_on => 0
+    }
+  }
+
+  // No pull is free, and a job's books are never touched once you've left it.
+  claim if old @allows(move) {
+    was = old @account
+    match move {
+      :pull => @account.pulls == was.pulls + 1 and @account.spent > was.spent
+      :move_on if @stage == :working => @account == Account {}
+      else => @account.pulls == was.pulls and @account.spent == was.spent
+    }
+  }
+
+  claim @earlier_accounts
+    == old @earlier_accounts
+      + if old @stage != :working and @stage == :working { [old @account] } else { [] }
 
   // No move brings a lost machine back.
   claim every kind: Kind {
