@@ -27,7 +27,7 @@ fn effort_of(vehicle: Vehicle, received: Size, roll: u8) -> Effort {
   Effort { received, is_free: true, roll, sent, sent_to: vehicle.tows }
 }
 
-spec fn sent_to(efforts: [Effort], at: Int) -> Int {
+pub spec fn sent_to(efforts: [Effort], at: Int) -> Int {
   efforts.sum(effort => if effort.sent_to == at { effort.sent } else { 0 })
 }
 
