@@ -1,5 +1,5 @@
 // What the odds have to be: a count of all the throws of the dice. Nothing here ever runs.
-import ./procession { Procession, Vehicle, is_on_line }
+import ./procession { Procession, Vehicle }
 import ./pull { Effort }
 
 part proofs/throws
@@ -57,4 +57,86 @@ pub proof fn pull_on_is_what_resolve_gives(
   }
 
   later_efforts_add_up(procession, rolls, efforts, at, 0)
+}
+
+// Plays out every throw of the dice at `from` and later, and counts those that put `total` on the
+// vehicle at `at`. The earlier dice show `rolls`.
+pub spec fn throws_giving(
+  vehicles: [Vehicle],
+  rolls: [Int],
+  from: Int,
+  at: Int,
+  total: Int,
+) -> Int {
+  decreases vehicles.size - from
+
+  next = vehicles.get(from) else return Int(pull_on(vehicles, rolls, at, 0) == total)
+  faces(next).sum(face => throws_giving(vehicles, rolls + [face], from + 1, at, total))
+}
+
+// Whether the pull of `machine` reaches `at` by way of a rescuer at `from` or later.
+pub spec fn is_behind(vehicles: [Vehicle], machine: Int, at: Int, from: Int) -> Bool {
+  decreases machine
+  claim if result { machine >= from and machine > at }
+
+  towed = vehicles.get(machine)?.tows else return false
+  towed < machine
+    and if towed == at { machine >= from } else { is_behind(vehicles, towed, at, from) }
+}
+
+// How many ways the dice at `from` and later can fall, of those that have no bearing on `at`.
+pub spec fn idle_throws(vehicles: [Vehicle], at: Int, from: Int) -> Int {
+  decreases vehicles.size - from
+  claim result >= 1
+
+  vehicle = vehicles.get(from) else return 1
+  later = idle_throws(vehicles, at, from + 1)
+  if is_behind(vehicles, from, at, 0) { later } else { sides(vehicle) * later }
+}
+
+// Counts a line at a time, and only over the dice that are behind `at`. The first dice have already
+// been thrown, and show `rolls`.
+pub spec fn ways_in(vehicles: [Vehicle], rolls: [Int], at: Int, from: Int, total: Int) -> Int {
+  decreases 2 * (vehicles.size - from) + 1
+
+  vehicle = vehicles.get(from) else return Int(total == 0)
+  if vehicle.tows != at { return ways_in(vehicles, rolls, at, from + 1, total) }
+  range_list(0, total + 1).sum(
+    others => ways_in(vehicles, rolls, at, from + 1, others)
+      * ways_out(vehicles, rolls, from, total - others)
+  )
+}
+
+// The ways for the machine at `at` to send `total` down its line.
+pub spec fn ways_out(vehicles: [Vehicle], rolls: [Int], at: Int, total: Int) -> Int {
+  decreases 2 * (vehicles.size - at)
+
+  vehicle = vehicles.get(at) else return 0
+  range_list(0, total + vehicle.depth() + vehicle.slack + 1).sum(
+    received => ways_in(vehicles, rolls, at, at + 1, received)
+      * faces_sending(vehicle, rolls, at, received, total)
+  )
+}
+
+pub spec fn faces_sending(
+  vehicle: Vehicle,
+  rolls: [Int],
+  at: Int,
+  received: Int,
+  total: Int,
+) -> Int {
+  claim result >= 0
+
+  if 0 <= at < rolls.size { return Int(sends(vehicle, received, rolls[at]) == total) }
+  faces(vehicle).sum(face => Int(sends(vehicle, received, face) == total))
+}
+
+// Counting a line at a time gives the same odds as playing out every throw. The idle dice multiply
+// the count for each total by the same number.
+pub proof fn lines_count_every_throw(procession: Procession, at: Int, total: Int) {
+  spec vehicles = procession.vehicles
+  claim throws_giving(vehicles, [], 0, at, total)
+    == ways_in(vehicles, [], at, 0, total) * idle_throws(vehicles, at, 0)
+
+  lines_count_the_rest(procession, [], at, total)
 }

@@ -32,3 +32,344 @@ proof fn later_efforts_add_up(
     earlier_efforts_add_nothing(efforts, from, from + 1)
   }
 }
+
+// Why counting a line at a time is right. Once all the dice are thrown, it counts the one total
+// that they give. And a count with one die left open is the sum of the counts for its faces,
+// because that die is behind just one of a vehicle's lines.
+
+proof fn only_one_term(size: Int, only: Int, term: fn(Int) -> Int) {
+  require every i in 0..size { i == only or term(i) == 0 }
+  decreases size
+  claim range_list(0, size).sum(term) == if 0 <= only < size { term(only) } else { 0 }
+
+  if size > 0 { only_one_term(size - 1, only, term) }
+}
+
+proof fn one_throw_counts_once(vehicles: [Vehicle], rolls: [Int], at: Int, from: Int, total: Int) {
+  require rolls.size == vehicles.size, from >= 0, every roll in rolls { roll >= 1 }
+  decreases (vehicles.size - from, 1)
+  claim ways_in(vehicles, rolls, at, from, total)
+    == Int(pull_on(vehicles, rolls, at, from) == total)
+
+  if from >= vehicles.size { return }
+  one_throw_counts_once(vehicles, rolls, at, from + 1, total)
+  if vehicles[from].tows != at { return }
+  only = pull_on(vehicles, rolls, at, from + 1)
+  prove every others in 0..total + 1 {
+    ways_in(vehicles, rolls, at, from + 1, others) == Int(only == others)
+  } by {
+    one_throw_counts_once(vehicles, rolls, at, from + 1, others)
+  }
+
+  one_throw_sends_once(vehicles, rolls, from, total - only)
+  only_one_term(
+    total + 1,
+    only,
+    others => ways_in(vehicles, rolls, at, from + 1, others)
+      * ways_out(vehicles, rolls, from, total - others),
+  )
+}
+
+proof fn one_throw_sends_once(vehicles: [Vehicle], rolls: [Int], at: Int, total: Int) {
+  require rolls.size == vehicles.size, 0 <= at < vehicles.size, every roll in rolls { roll >= 1 }
+  decreases (vehicles.size - at, 0)
+
+  spec only = pull_on(vehicles, rolls, at, at + 1)
+  claim ways_out(vehicles, rolls, at, total) == Int(sends(vehicles[at], only, rolls[at]) == total)
+
+  vehicle = vehicles[at]
+  size = total + vehicle.depth() + vehicle.slack + 1
+  prove every received in 0..size {
+    ways_in(vehicles, rolls, at, at + 1, received) == Int(only == received)
+  } by {
+    one_throw_counts_once(vehicles, rolls, at, at + 1, received)
+  }
+
+  only_one_term(
+    size,
+    only,
+    received => ways_in(vehicles, rolls, at, at + 1, received)
+      * faces_sending(vehicle, rolls, at, received, total),
+  )
+}
+
+proof fn behind_one_line(procession: Procession, machine: Int, at: Int, from: Int) {
+  require 0 <= from < procession.vehicles.size
+  decreases machine
+
+  spec vehicles = procession.vehicles
+  spec on_this =
+    vehicles[from].tows == at and (machine == from or is_behind(vehicles, machine, from, from + 1))
+  spec on_later = is_behind(vehicles, machine, at, from + 1)
+  claim is_behind(vehicles, machine, at, from) == (on_this or on_later)
+  claim not (on_this and on_later)
+
+  if vehicles.get(machine)?.tows is some(towed) { behind_one_line(procession, towed, at, from) }
+}
+
+proof fn idle_die_in(
+  procession: Procession,
+  rolls: [Int],
+  face: Int,
+  at: Int,
+  from: Int,
+  total: Int,
+) {
+  spec vehicles = procession.vehicles
+
+  require from >= 0, not is_behind(vehicles, rolls.size, at, from)
+  decreases (vehicles.size - from, 1)
+
+  claim ways_in(vehicles, rolls + [face], at, from, total)
+    == ways_in(vehicles, rolls, at, from, total)
+
+  if from >= vehicles.size { return }
+  behind_one_line(procession, rolls.size, at, from)
+  idle_die_in(procession, rolls, face, at, from + 1, total)
+  if vehicles[from].tows != at { return }
+  prove every others in range_list(0, total + 1) {
+    ways_in(vehicles, rolls + [face], at, from + 1, others)
+        == ways_in(vehicles, rolls, at, from + 1, others)
+      and ways_out(vehicles, rolls + [face], from, total - others)
+        == ways_out(vehicles, rolls, from, total - others)
+  } by {
+    idle_die_in(procession, rolls, face, at, from + 1, others)
+    idle_die_out(procession, rolls, face, from, total - others)
+  }
+}
+
+proof fn idle_die_out(procession: Procession, rolls: [Int], face: Int, at: Int, total: Int) {
+  spec vehicles = procession.vehicles
+
+  require 0 <= at < vehicles.size, at != rolls.size, not is_behind(vehicles, rolls.size, at, at + 1)
+  decreases (vehicles.size - at, 0)
+
+  claim ways_out(vehicles, rolls + [face], at, total) == ways_out(vehicles, rolls, at, total)
+
+  vehicle = vehicles[at]
+  prove every received in range_list(0, total + vehicle.depth() + vehicle.slack + 1) {
+    ways_in(vehicles, rolls + [face], at, at + 1, received)
+        == ways_in(vehicles, rolls, at, at + 1, received)
+      and faces_sending(vehicle, rolls + [face], at, received, total)
+        == faces_sending(vehicle, rolls, at, received, total)
+  } by {
+    idle_die_in(procession, rolls, face, at, at + 1, received)
+  }
+}
+
+// A product is a sum over the faces if one factor is, and the other doesn't depend on the face.
+proof fn product_splits(die: [Int], a: Int, b: Int, a_for: fn(Int) -> Int, b_for: fn(Int) -> Int) {
+  require (a == die.sum(a_for) and every face in die { b_for(face) == b })
+    or (b == die.sum(b_for) and every face in die { a_for(face) == a })
+  claim a * b == die.sum(face => a_for(face) * b_for(face))
+
+  if a == die.sum(a_for) and every face in die { b_for(face) == b } {
+    sum_scaled(die, b, a_for, face => a_for(face) * b_for(face))
+  } else {
+    sum_scaled(die, a, b_for, face => a_for(face) * b_for(face))
+  }
+}
+
+proof fn open_die_in(procession: Procession, rolls: [Int], at: Int, from: Int, total: Int) {
+  spec vehicles = procession.vehicles
+
+  require from >= 0, rolls.size < vehicles.size, is_behind(vehicles, rolls.size, at, from)
+  decreases (vehicles.size - from, 3)
+
+  spec die = faces(vehicles[rolls.size])
+  claim ways_in(vehicles, rolls, at, from, total)
+    == die.sum(face => ways_in(vehicles, rolls + [face], at, from, total))
+
+  behind_one_line(procession, rolls.size, at, from)
+  if vehicles[from].tows != at {
+    open_die_in(procession, rolls, at, from + 1, total)
+    return
+  }
+
+  prove every others in range_list(0, total + 1) {
+    ways_in(vehicles, rolls, at, from + 1, others) * ways_out(vehicles, rolls, from, total - others)
+      == die.sum(
+        face => ways_in(vehicles, rolls + [face], at, from + 1, others)
+          * ways_out(vehicles, rolls + [face], from, total - others)
+      )
+  } by {
+    open_die_on_two_lines(procession, rolls, at, from, others, total - others)
+  }
+
+  sum_by_rows_or_columns(
+    range_list(0, total + 1),
+    die,
+    (others, face) => ways_in(vehicles, rolls + [face], at, from + 1, others)
+      * ways_out(vehicles, rolls + [face], from, total - others),
+    others => ways_in(vehicles, rolls, at, from + 1, others)
+      * ways_out(vehicles, rolls, from, total - others),
+    face => ways_in(vehicles, rolls + [face], at, from, total),
+  )
+}
+
+proof fn open_die_on_two_lines(
+  procession: Procession,
+  rolls: [Int],
+  at: Int,
+  from: Int,
+  others: Int,
+  own: Int,
+) {
+  spec vehicles = procession.vehicles
+
+  require 0 <= from <= rolls.size < vehicles.size,
+    vehicles[from].tows == at,
+    is_behind(vehicles, rolls.size, at, from)
+  decreases (vehicles.size - from, 2)
+
+  spec die = faces(vehicles[rolls.size])
+  spec of_others = ways_in(vehicles, rolls, at, from + 1, others)
+  spec of_own = ways_out(vehicles, rolls, from, own)
+  claim of_others * of_own == die.sum(
+    face => ways_in(vehicles, rolls + [face], at, from + 1, others)
+      * ways_out(vehicles, rolls + [face], from, own)
+  )
+
+  behind_one_line(procession, rolls.size, at, from)
+  if is_behind(vehicles, rolls.size, at, from + 1) {
+    open_die_in(procession, rolls, at, from + 1, others)
+    prove every face in die { ways_out(vehicles, rolls + [face], from, own) == of_own } by {
+      idle_die_out(procession, rolls, face, from, own)
+    }
+  } else {
+    open_die_out(procession, rolls, from, own)
+    prove every face in die {
+      ways_in(vehicles, rolls + [face], at, from + 1, others) == of_others
+    } by {
+      idle_die_in(procession, rolls, face, at, from + 1, others)
+    }
+  }
+
+  product_splits(
+    die,
+    of_others,
+    of_own,
+    face => ways_in(vehicles, rolls + [face], at, from + 1, others),
+    face => ways_out(vehicles, rolls + [face], from, own),
+  )
+}
+
+proof fn open_die_out(procession: Procession, rolls: [Int], at: Int, total: Int) {
+  spec vehicles = procession.vehicles
+
+  require 0 <= at <= rolls.size < vehicles.size,
+    at == rolls.size or is_behind(vehicles, rolls.size, at, at + 1)
+  decreases (vehicles.size - at, 1)
+
+  spec die = faces(vehicles[rolls.size])
+  claim ways_out(vehicles, rolls, at, total)
+    == die.sum(face => ways_out(vehicles, rolls + [face], at, total))
+
+  vehicle = vehicles[at]
+  pulls = range_list(0, total + vehicle.depth() + vehicle.slack + 1)
+  prove every received in pulls {
+    ways_in(vehicles, rolls, at, at + 1, received)
+        * faces_sending(vehicle, rolls, at, received, total)
+      == die.sum(
+        face => ways_in(vehicles, rolls + [face], at, at + 1, received)
+          * faces_sending(vehicle, rolls + [face], at, received, total)
+      )
+  } by {
+    open_die_through(procession, rolls, at, received, total)
+  }
+
+  sum_by_rows_or_columns(
+    pulls,
+    die,
+    (received, face) => ways_in(vehicles, rolls + [face], at, at + 1, received)
+      * faces_sending(vehicle, rolls + [face], at, received, total),
+    received => ways_in(vehicles, rolls, at, at + 1, received)
+      * faces_sending(vehicle, rolls, at, received, total),
+    face => ways_out(vehicles, rolls + [face], at, total),
+  )
+}
+
+proof fn open_die_through(
+  procession: Procession,
+  rolls: [Int],
+  at: Int,
+  received: Int,
+  total: Int,
+) {
+  spec vehicles = procession.vehicles
+
+  require 0 <= at <= rolls.size < vehicles.size,
+    at == rolls.size or is_behind(vehicles, rolls.size, at, at + 1)
+  decreases (vehicles.size - at, 0)
+
+  spec die = faces(vehicles[rolls.size])
+  spec of_pull = ways_in(vehicles, rolls, at, at + 1, received)
+  spec of_roll = faces_sending(vehicles[at], rolls, at, received, total)
+  claim of_pull * of_roll == die.sum(
+    face => ways_in(vehicles, rolls + [face], at, at + 1, received)
+      * faces_sending(vehicles[at], rolls + [face], at, received, total)
+  )
+
+  vehicle = vehicles[at]
+  if at == rolls.size {
+    prove every face in die {
+      ways_in(vehicles, rolls + [face], at, at + 1, received) == of_pull
+    } by {
+      idle_die_in(procession, rolls, face, at, at + 1, received)
+    }
+
+    prove of_roll
+      == die.sum(face => faces_sending(vehicles[at], rolls + [face], at, received, total))
+  } else {
+    open_die_in(procession, rolls, at, at + 1, received)
+  }
+
+  product_splits(
+    die,
+    of_pull,
+    of_roll,
+    face => ways_in(vehicles, rolls + [face], at, at + 1, received),
+    face => faces_sending(vehicle, rolls + [face], at, received, total),
+  )
+}
+
+proof fn lines_count_the_rest(procession: Procession, rolls: [Int], at: Int, total: Int) {
+  spec vehicles = procession.vehicles
+
+  require rolls.size <= vehicles.size, every roll in rolls { roll >= 1 }
+  decreases vehicles.size - rolls.size
+
+  claim throws_giving(vehicles, rolls, rolls.size, at, total)
+    == ways_in(vehicles, rolls, at, 0, total) * idle_throws(vehicles, at, rolls.size)
+
+  if rolls.size == vehicles.size {
+    one_throw_counts_once(vehicles, rolls, at, 0, total)
+    return
+  }
+
+  die = faces(vehicles[rolls.size])
+  idle = idle_throws(vehicles, at, rolls.size + 1)
+  prove every face in die {
+    throws_giving(vehicles, rolls + [face], rolls.size + 1, at, total)
+      == idle * ways_in(vehicles, rolls + [face], at, 0, total)
+  } by {
+    lines_count_the_rest(procession, rolls + [face], at, total)
+  }
+
+  sum_scaled(
+    die,
+    idle,
+    face => ways_in(vehicles, rolls + [face], at, 0, total),
+    face => throws_giving(vehicles, rolls + [face], rolls.size + 1, at, total),
+  )
+  if is_behind(vehicles, rolls.size, at, 0) {
+    open_die_in(procession, rolls, at, 0, total)
+  } else {
+    ways = ways_in(vehicles, rolls, at, 0, total)
+    prove every face in die { ways_in(vehicles, rolls + [face], at, 0, total) == ways } by {
+      idle_die_in(procession, rolls, face, at, 0, total)
+    }
+
+    sum_bounds(die, face => ways_in(vehicles, rolls + [face], at, 0, total), ways, ways)
+  }
+}
