@@ -1,6 +1,43 @@
 // The chance that a pull frees each vehicle. It's counted over every way that the dice can fall.
 import ./procession { Procession, Vehicle }
 import ./pull
+import ./throws { all_throws, best_pull, faces, faces_sending, sends, ways_in, ways_out }
+
+part proofs/odds
+
+// A float holds every whole number up to this, which is 2^53.
+const most_exact = 9_007_199_254_740_992
+
+// The count that a float holds, or -1 if it isn't a whole number from 0 to `most_exact`.
+spec fn whole(count: F64) -> Int {
+  opaque
+
+  number = count.to_int() else return -1
+  if 0 <= number <= most_exact and F64(number) == count { number } else { -1 }
+}
+
+spec fn is_exact_for(a: F64, b: F64) -> Bool {
+  if whole(a) >= 0 and whole(b) >= 0 {
+    (whole(a) + whole(b) > most_exact or whole(a + b) == whole(a) + whole(b))
+      and (whole(a) * whole(b) > most_exact or whole(a * b) == whole(a) * whole(b))
+  }
+}
+
+// Floats add and multiply such counts without rounding. IEEE 754 promises that, but the prover
+// doesn't know it, so the claims below have it as a condition, and it's only tested.
+spec fn floats_are_exact() -> Bool {
+  opaque
+
+  every a: F64 {
+    every b: F64 { is_exact_for(a, b) }
+  }
+}
+
+pub proof fn floats_do_count_exactly(a: F64, b: F64, large: Size, small: u32) {
+  tested claim is_exact_for(a, b)
+  tested claim is_exact_for(F64(large % most_exact), F64(most_exact - large % most_exact))
+  tested claim is_exact_for(F64(most_exact / max(1, small)), F64(small))
+}
 
 // `ways[n]` is how many throws of the dice put a pull of n on a vehicle. The counts are floats
 // because a long procession has more throws than an Int can hold.
@@ -27,15 +64,50 @@ pub fn Odds.percent(self) -> Text {
 }
 
 fn tally(edit ways: List<F64>, total: Size, count: F64) {
+  claim ways.size == max(old ways.size, total + 1)
+  claim every other: Size {
+    other == total or count_in(ways, other) == count_in(old ways, other)
+  }
+
+  spec earlier = count_in(old ways, total)
+  claim if floats_are_exact() and earlier >= 0 and whole(count) >= 0 {
+    has_count(ways, total, earlier + whole(count))
+  }
+
   if total >= ways.size { ways.grow_by(total + 1 - ways.size, 0.0) }
+  proof counts_exactly(ways[total], count)
   ways[total] += count
 }
 
 // The ways for two lines to add up. They share no dice, since each machine has just one line.
 fn combine(first: [F64], second: [F64]) -> List<F64> {
+  spec is_exact = floats_are_exact() and are_counts(first) and are_counts(second)
+  claim if is_exact { is_combined(first, second, result) }
+
   var ways = List<F64>()
   for a, ways_of_a in first {
-    for b, ways_of_b in second { tally(edit ways, a + b, ways_of_a * ways_of_b) }
+    invariant if is_exact {
+      ways.size == if a == 0 { 0 } else { a + second.size - 1 }
+    }
+
+    invariant if is_exact {
+      every total: Size { has_count(ways, total, pairs(first, second, a, total)) }
+    }
+
+    for b, ways_of_b in second {
+      invariant if is_exact {
+        ways.size == if a == 0 { b } else { max(a + second.size - 1, a + b) }
+      }
+
+      invariant if is_exact {
+        every total: Size {
+          has_count(ways, total, pairs(first, second, if total < a + b { a + 1 } else { a }, total))
+        }
+      }
+
+      proof counts_exactly(ways_of_a, ways_of_b)
+      tally(edit ways, a + b, ways_of_a * ways_of_b)
+    }
   }
 
   ways
@@ -43,23 +115,88 @@ fn combine(first: [F64], second: [F64]) -> List<F64> {
 
 // The ways for a machine to pull, given the ways for it to be pulled.
 fn ways_to_send(vehicle: Vehicle, ways_to_receive: [F64]) -> List<F64> {
+  proved require is_rescuer(vehicle)
+  spec is_exact = floats_are_exact() and are_counts(ways_to_receive)
+  claim if is_exact { is_passed_on(vehicle, ways_to_receive, result) }
+
   var ways = List<F64>()
   for received, count in ways_to_receive {
-    for roll in 1..=vehicle.kind.sides {
-      sent = if received < vehicle.depth() { 0 } else { pull.passed_on(vehicle, received, roll) }
-      tally(edit ways, sent, count)
+    invariant ways.size == size_after(vehicle, received)
+    invariant if is_exact {
+      every total: Size {
+        has_count(ways, total, passes(vehicle, ways_to_receive, received, 0, total))
+      }
+    }
+
+    for face in 0..vehicle.kind.sides {
+      invariant ways.size == max(
+        size_after(vehicle, received),
+        if face == 0 { 0 } else { sends(vehicle, received, face) + 1 },
+      )
+      invariant if is_exact {
+        every total: Size {
+          has_count(ways, total, passes(vehicle, ways_to_receive, received, face, total))
+        }
+      }
+
+      tally(edit ways, pull.effort_of(vehicle, received, face + 1).sent, count)
     }
   }
 
   ways
 }
 
+// There's a count for each total up to the best, and it's the number of throws that give that
+// total. Dice that have no bearing on this vehicle are left out, which scales every count alike.
+spec fn counts_every_throw(ways: [F64], vehicles: [Vehicle], at: Int) -> Bool {
+  ways.size == best_pull(vehicles, at, 0) + 1 and every total: Size {
+    count_in(ways, total) * throws.idle_throws(vehicles, at, 0)
+      == throws.throws_giving(vehicles, [], 0, at, total)
+  }
+}
+
+spec fn count_in(ways: [F64], total: Int) -> Int {
+  if 0 <= total < ways.size { whole(ways[total]) } else { 0 }
+}
+
 // The odds for each vehicle of a procession, with the help of the machines freed along the way.
 pub fn forecast(procession: Procession) -> List<Odds> {
+  spec vehicles = procession.vehicles
+  spec is_exact = floats_are_exact() and all_throws(vehicles, 0) <= most_exact
+  claim result.size == vehicles.size
+  claim every at, odds in result { odds.depth == vehicles[at].depth() }
+  claim if is_exact {
+    every at, odds in result { counts_every_throw(odds.ways, vehicles, at) }
+  }
+
   var odds = procession.vehicles.map(vehicle => Odds { ways: [1.0], depth: vehicle.depth() })
+  proof counts_exactly(1.0, 1.0)
   for at, vehicle in reverse procession.vehicles {
+    invariant if is_exact {
+      every i, so_far in odds { counts_lines(so_far.ways, vehicles, i, at) }
+    }
+
+    prove if is_exact {
+      every i, so_far in odds {
+        vehicle.tows == i or counts_lines(so_far.ways, vehicles, i, at)
+      }
+    }
+
     towed = vehicle.tows else continue
-    odds[towed].ways = combine(odds[towed].ways, ways_to_send(vehicle, odds[at].ways))
+    sent = ways_to_send(vehicle, odds[at].ways)
+    combined = combine(odds[towed].ways, sent)
+    proof if is_exact {
+      line_is_counted(procession, at, odds[at].ways, sent)
+      line_is_added(procession, at, towed, odds[towed].ways, sent, combined)
+    }
+
+    odds[towed].ways = combined
+  }
+
+  prove every at, done in odds {
+    if is_exact { counts_every_throw(done.ways, vehicles, at) }
+  } by {
+    all_lines_are_counted(procession, at, done.ways)
   }
 
   odds

@@ -51,6 +51,8 @@ pub type Procession { pub readonly vehicles: List<Vehicle> }
   claim every vehicle in @vehicles {
     if vehicle.tows is some(towed) { vehicle.state != :gone and @vehicles[towed].is_stuck() }
   }
+  // Whatever has a line has a die to roll.
+  claim every vehicle in @vehicles { vehicle.tows is none or vehicle.kind.sides >= 1 }
 
 pub fn Procession.new(truck_spot: Spot, depth: Depth) -> Procession {
   claim result.vehicles == [Vehicle { kind: :truck, spot: truck_spot, state: :stuck(depth) }]
@@ -60,7 +62,7 @@ pub fn Procession.new(truck_spot: Spot, depth: Depth) -> Procession {
 
 // Parks a new arrival, and hooks it to a stuck vehicle.
 pub fn Procession.hook(edit self, kind: Kind, spot: Spot, is_firm: Bool, towed: Size) {
-  require towed < @vehicles.size and @vehicles[towed].is_stuck()
+  require kind != :truck and towed < @vehicles.size and @vehicles[towed].is_stuck()
   claim @vehicles
     == old @vehicles + [
       Vehicle {

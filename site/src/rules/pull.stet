@@ -20,7 +20,8 @@ pub fn passed_on(vehicle: Vehicle, received: Size, roll: u8) -> Size {
   max(0, spare + roll - vehicle.slack)
 }
 
-fn effort_of(vehicle: Vehicle, received: Size, roll: u8) -> Effort {
+// The odds call this too, so just one place decides who comes free.
+pub fn effort_of(vehicle: Vehicle, received: Size, roll: u8) -> Effort {
   if vehicle.state == :gone or received < vehicle.depth() { return Effort { received } }
   if vehicle.tows is none { return Effort { received, is_free: true } }
   sent = passed_on(vehicle, received, roll)

@@ -41,6 +41,11 @@ pub spec fn pull_on(vehicles: [Vehicle], rolls: [Int], at: Int, from: Int) -> In
   others + sends(vehicle, pull_on(vehicles, rolls, from, from + 1), rolls.get(from) else 0)
 }
 
+// The pull that perfect rolls would give.
+pub spec fn best_pull(vehicles: [Vehicle], at: Int, from: Int) -> Int {
+  pull_on(vehicles, vehicles.map(vehicle => sides(vehicle)), at, from)
+}
+
 // The odds and the real pull agree on what reaches each vehicle, and on who comes free.
 pub proof fn pull_on_is_what_resolve_gives(
   procession: Procession,

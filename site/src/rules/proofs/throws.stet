@@ -373,3 +373,94 @@ proof fn lines_count_the_rest(procession: Procession, rolls: [Int], at: Int, tot
     sum_bounds(die, face => ways_in(vehicles, rolls + [face], at, 0, total), ways, ways)
   }
 }
+
+// No count is negative or more than all the throws, and nothing beats perfect rolls.
+
+pub proof fn counts_are_bounded(
+  procession: Procession,
+  rolls: [Int],
+  at: Int,
+  from: Int,
+  total: Int,
+) {
+  spec vehicles = procession.vehicles
+
+  require rolls.size <= vehicles.size, 0 <= from < vehicles.size, every roll in rolls { roll >= 1 }
+  decreases vehicles.size - rolls.size
+
+  claim 0 <= ways_in(vehicles, rolls, at, from, total) <= all_throws(vehicles, rolls.size)
+  claim 0 <= ways_out(vehicles, rolls, from, total) <= all_throws(vehicles, rolls.size)
+
+  if rolls.size == vehicles.size {
+    one_throw_counts_once(vehicles, rolls, at, from, total)
+    one_throw_sends_once(vehicles, rolls, from, total)
+    return
+  }
+
+  die = faces(vehicles[rolls.size])
+  most = all_throws(vehicles, rolls.size + 1)
+  prove every face in die {
+    0 <= ways_in(vehicles, rolls + [face], at, from, total) <= most
+      and 0 <= ways_out(vehicles, rolls + [face], from, total) <= most
+  } by {
+    counts_are_bounded(procession, rolls + [face], at, from, total)
+  }
+
+  counts_are_bounded(procession, rolls + [1], at, from, total)
+  prove most <= most * die.size and most * die.size == all_throws(vehicles, rolls.size)
+  if is_behind(vehicles, rolls.size, at, from) {
+    open_die_in(procession, rolls, at, from, total)
+    sum_bounds(die, face => ways_in(vehicles, rolls + [face], at, from, total), 0, most)
+  } else {
+    idle_die_in(procession, rolls, 1, at, from, total)
+  }
+
+  if from == rolls.size or is_behind(vehicles, rolls.size, from, from + 1) {
+    open_die_out(procession, rolls, from, total)
+    sum_bounds(die, face => ways_out(vehicles, rolls + [face], from, total), 0, most)
+  } else {
+    idle_die_out(procession, rolls, 1, from, total)
+  }
+}
+
+pub proof fn none_beyond_best(vehicles: [Vehicle], at: Int, from: Int, total: Int) {
+  require from >= 0, total > best_pull(vehicles, at, from)
+  decreases (vehicles.size - from, 1)
+  claim ways_in(vehicles, [], at, from, total) == 0
+
+  if from >= vehicles.size { return }
+  none_beyond_best(vehicles, at, from + 1, total)
+  if vehicles[from].tows != at { return }
+  prove every others in range_list(0, total + 1) {
+    ways_in(vehicles, [], at, from + 1, others) * ways_out(vehicles, [], from, total - others) == 0
+  } by {
+    if others > best_pull(vehicles, at, from + 1) {
+      none_beyond_best(vehicles, at, from + 1, others)
+    } else {
+      none_sent_beyond_best(vehicles, from, total - others)
+    }
+  }
+}
+
+pub spec fn best_sent(vehicles: [Vehicle], at: Int) -> Int {
+  vehicle = vehicles.get(at) else return 0
+  sends(vehicle, best_pull(vehicles, at, at + 1), sides(vehicle))
+}
+
+pub proof fn none_sent_beyond_best(vehicles: [Vehicle], at: Int, total: Int) {
+  require 0 <= at < vehicles.size, total > best_sent(vehicles, at)
+  decreases (vehicles.size - at, 0)
+  claim ways_out(vehicles, [], at, total) == 0
+
+  vehicle = vehicles[at]
+  prove every received in range_list(0, total + vehicle.depth() + vehicle.slack + 1) {
+    ways_in(vehicles, [], at, at + 1, received) * faces_sending(vehicle, [], at, received, total)
+      == 0
+  } by {
+    if received > best_pull(vehicles, at, at + 1) {
+      none_beyond_best(vehicles, at, at + 1, received)
+    } else {
+      prove faces_sending(vehicle, [], at, received, total) == 0
+    }
+  }
+}
