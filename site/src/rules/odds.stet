@@ -56,6 +56,9 @@ pub fn Odds.shortfall(self) -> Int { max(0, @depth - (@ways.size - 1)) }
 
 // The nearest whole percent, except that only a sure thing is called 0% or 100%.
 pub fn Odds.percent(self) -> Text {
+  claim if @wins() > 0.0 { result != "0%" }
+  claim if @losses() > 0.0 { result != "100%" }
+
   match (100.0 * @wins() / @throws()).round().to_int_clamped(0, 100) {
     0 if @wins() > 0.0 => "<1%"
     100 if @losses() > 0.0 => ">99%"
@@ -155,6 +158,16 @@ spec fn counts_every_throw(ways: [F64], vehicles: [Vehicle], at: Int) -> Bool {
   }
 }
 
+// The wins, the losses and the throws that a chance is made of are the true ones, scaled alike.
+spec fn is_true_chance(odds: Odds, vehicles: [Vehicle], at: Int) -> Bool {
+  idle = throws.idle_throws(vehicles, at, 0)
+  freeing = throws.throws_reaching(vehicles, [], 0, at, odds.depth)
+  odds.depth >= 0
+    and whole(odds.wins()) * idle == freeing
+    and whole(odds.losses()) * idle == all_throws(vehicles, 0) - freeing
+    and whole(odds.throws()) * idle == all_throws(vehicles, 0)
+}
+
 spec fn count_in(ways: [F64], total: Int) -> Int {
   if 0 <= total < ways.size { whole(ways[total]) } else { 0 }
 }
@@ -167,6 +180,17 @@ pub fn forecast(procession: Procession) -> List<Odds> {
   claim every at, odds in result { odds.depth == vehicles[at].depth() }
   claim if is_exact {
     every at, odds in result { counts_every_throw(odds.ways, vehicles, at) }
+  }
+
+  claim if is_exact {
+    every at, odds in result { is_true_chance(odds, vehicles, at) }
+  }
+
+  // "So much short" is what perfect rolls would lack.
+  claim if is_exact {
+    every at, odds in result {
+      odds.shortfall() == max(0, vehicles[at].depth() - best_pull(vehicles, at, 0))
+    }
   }
 
   var odds = procession.vehicles.map(vehicle => Odds { ways: [1.0], depth: vehicle.depth() })
@@ -194,9 +218,12 @@ pub fn forecast(procession: Procession) -> List<Odds> {
   }
 
   prove every at, done in odds {
-    if is_exact { counts_every_throw(done.ways, vehicles, at) }
+    if is_exact {
+      counts_every_throw(done.ways, vehicles, at) and is_true_chance(done, vehicles, at)
+    }
   } by {
     all_lines_are_counted(procession, at, done.ways)
+    counts_make_the_chance(vehicles, at, done)
   }
 
   odds

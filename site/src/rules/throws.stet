@@ -79,6 +79,20 @@ pub spec fn throws_giving(
   faces(next).sum(face => throws_giving(vehicles, rolls + [face], from + 1, at, total))
 }
 
+// In the same way, this counts the throws that put `least` or more on it.
+pub spec fn throws_reaching(
+  vehicles: [Vehicle],
+  rolls: [Int],
+  from: Int,
+  at: Int,
+  least: Int,
+) -> Int {
+  decreases vehicles.size - from
+
+  next = vehicles.get(from) else return Int(pull_on(vehicles, rolls, at, 0) >= least)
+  faces(next).sum(face => throws_reaching(vehicles, rolls + [face], from + 1, at, least))
+}
+
 // Whether the pull of `machine` reaches `at` by way of a rescuer at `from` or later.
 pub spec fn is_behind(vehicles: [Vehicle], machine: Int, at: Int, from: Int) -> Bool {
   decreases machine

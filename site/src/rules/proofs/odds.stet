@@ -233,3 +233,52 @@ proof fn all_lines_are_counted(procession: Procession, at: Int, ways: [F64]) {
     if total >= ways.size { throws.none_beyond_best(vehicles, at, 0, total) }
   }
 }
+
+proof fn adds_exactly(ways: [F64]) {
+  decreases ways.size
+  claim if floats_are_exact()
+      and (every count in ways { whole(count) >= 0 })
+      and ways.sum(whole) <= most_exact {
+    whole(ways.sum()) == ways.sum(whole)
+  }
+
+  counts_exactly(0.0, 0.0)
+  if ways.last() is some(last) {
+    earlier = ways[..ways.size - 1]
+    adds_exactly(earlier)
+    counts_exactly(earlier.sum(), last)
+    prove identical(ways.sum(), earlier.sum() + last)
+  }
+}
+
+proof fn later_counts_add_up(vehicles: [Vehicle], at: Int, odds: Odds, least: Int) {
+  require counts_every_throw(odds.ways, vehicles, at), 0 <= least <= odds.ways.size
+  decreases odds.ways.size - least
+  claim odds.ways[least..].sum(whole) * throws.idle_throws(vehicles, at, 0)
+    == throws.throws_reaching(vehicles, [], 0, at, least)
+
+  throws.reaching_by_steps(vehicles, [], at, least)
+  if least < odds.ways.size {
+    later_counts_add_up(vehicles, at, odds, least + 1)
+    prove odds.ways[least..].sum(whole)
+      == count_in(odds.ways, least) + odds.ways[least + 1..].sum(whole)
+  }
+}
+
+proof fn counts_make_the_chance(vehicles: [Vehicle], at: Int, odds: Odds) {
+  require floats_are_exact(), all_throws(vehicles, 0) <= most_exact, odds.depth >= 0
+  require are_counts(odds.ways), counts_every_throw(odds.ways, vehicles, at)
+  claim is_true_chance(odds, vehicles, at)
+
+  cut = min(odds.depth, odds.ways.size)
+  (losing, winning) = (odds.ways[..cut], odds.ways[cut..])
+  later_counts_add_up(vehicles, at, odds, 0)
+  later_counts_add_up(vehicles, at, odds, cut)
+  throws.reaching_by_steps(vehicles, [], at, 0)
+  throws.reaching_by_steps(vehicles, [], at, odds.depth)
+  prove odds.ways.sum(whole) == losing.sum(whole) + winning.sum(whole)
+  prove losing.sum(whole) >= 0 and winning.sum(whole) >= 0 and odds.ways.sum(whole) <= most_exact
+  adds_exactly(odds.ways)
+  adds_exactly(losing)
+  adds_exactly(winning)
+}

@@ -464,3 +464,54 @@ pub proof fn none_sent_beyond_best(vehicles: [Vehicle], at: Int, total: Int) {
     }
   }
 }
+
+spec fn are_faces(vehicles: [Vehicle], rolls: [Int]) -> Bool {
+  rolls.size <= vehicles.size and every at, roll in rolls { 1 <= roll <= sides(vehicles[at]) }
+}
+
+proof fn nothing_beats_the_best(vehicles: [Vehicle], rolls: [Int], at: Int, from: Int) {
+  require are_faces(vehicles, rolls), from >= 0
+  decreases vehicles.size - from
+  claim pull_on(vehicles, rolls, at, from) <= best_pull(vehicles, at, from)
+
+  if from < vehicles.size {
+    nothing_beats_the_best(vehicles, rolls, at, from + 1)
+    nothing_beats_the_best(vehicles, rolls, from, from + 1)
+  }
+}
+
+// Every throw reaches 0, none passes the best, and each step between loses those that give just
+// that.
+pub proof fn reaching_by_steps(vehicles: [Vehicle], rolls: [Int], at: Int, least: Int) {
+  require are_faces(vehicles, rolls)
+  decreases vehicles.size - rolls.size
+
+  spec reaching = throws_reaching(vehicles, rolls, rolls.size, at, least)
+  claim if least <= 0 { reaching == all_throws(vehicles, rolls.size) }
+  claim if least > best_pull(vehicles, at, 0) { reaching == 0 }
+  claim reaching
+    == throws_giving(vehicles, rolls, rolls.size, at, least)
+      + throws_reaching(vehicles, rolls, rolls.size, at, least + 1)
+
+  if rolls.size == vehicles.size {
+    nothing_beats_the_best(vehicles, rolls, at, 0)
+    return
+  }
+
+  (die, next) = (faces(vehicles[rolls.size]), rolls.size + 1)
+  rest = all_throws(vehicles, next)
+  prove every face in die {
+    count = throws_reaching(vehicles, rolls + [face], next, at, least)
+    (least > 0 or count == rest)
+      and (least <= best_pull(vehicles, at, 0) or count == 0)
+      and count
+        == throws_giving(vehicles, rolls + [face], next, at, least)
+          + throws_reaching(vehicles, rolls + [face], next, at, least + 1)
+  } by {
+    reaching_by_steps(vehicles, rolls + [face], at, least)
+  }
+
+  if least <= 0 {
+    sum_bounds(die, face => throws_reaching(vehicles, rolls + [face], next, at, least), rest, rest)
+  }
+}
