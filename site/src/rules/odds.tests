@@ -1,4 +1,6 @@
-import ./tangles { Step, chain, spot, tangle }
+import random
+import ./exact_odds { expect_exact_odds, is_fair }
+import ./tangles { Link, Step, chain, pile_up, spot, tangle }
 
 fn every_throw(procession: Procession) -> List<List<u8>> {
   var throws: List<List<u8>> = [[0]]
@@ -35,6 +37,41 @@ test "the forecast is exact for a procession that forks twice" {
   procession.hook(:quad, spot(3), false, 1)
   procession.hook(:quad, spot(1), false, 0)
   expect_true_odds(procession)
+}
+
+// Two dozen machines have far more throws than a float can count exactly.
+test "long processions have the odds of the plain model" (depth: u8, links: [Link; 24], size: u8) {
+  set_time_limit(120s)
+  procession = pile_up(depth, links[..24 - Int(size % 21)])
+  for at, odds in forecast(procession) { expect_exact_odds(odds, procession.vehicles, at) }
+}
+
+test "with real dice, each of twelve machines comes free about as often as was forecast" {
+  set_time_limit(120s)
+  var dice = random.new(each(0..6))
+  links = List.filled_by(12, at => Link {
+    kind: u8(dice.below(9)),
+    is_long: dice.chance(0.3),
+    choice: u8(dice.below(3)),
+    sinks: at < 9,
+  })
+
+  procession = pile_up(20, links)
+  outcomes =
+    List.filled_by(4000, _ => pull.resolve(procession, pull.throw_dice(procession, edit dice)))
+  for at, odds in forecast(procession) {
+    // That's nearly four standard deviations, at worst.
+    expect (F64(outcomes.count(efforts => efforts[at].is_free)) / 4000.0 - odds.chance()).abs()
+      < 0.03
+  }
+}
+
+test "every chance out of up to 240 throws is shown as its nearest percent" {
+  for all in 1..=240 {
+    for wins in 0..=all {
+      expect is_fair(Odds { ways: [F64(all - wins), F64(wins)], depth: 1 }.percent(), wins, all)
+    }
+  }
 }
 
 test "the chance includes the help of a machine that's freed on the way" {

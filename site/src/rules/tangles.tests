@@ -41,3 +41,22 @@ pub fn tangle(steps: [Step], most: Int) -> Procession {
 
   procession
 }
+
+pub data Link { kind: u8, is_long: Bool, choice: u8, sinks: Bool }
+
+// Hooks a machine for each link. Unlike a tangle, it never gets anything out, so it grows long.
+pub fn pile_up(depth: u8, links: [Link]) -> Procession {
+  kinds = machines.fleet + machines.for_hire
+  var procession = Procession(spot(0), Int(depth % 40) + 1)
+  for link in links {
+    stuck = procession.positions().filter(at => procession.vehicles[at].is_stuck()).reversed()
+    towed = stuck[Int(link.choice) % stuck.size]
+    column = procession.vehicles[towed].spot.column + if link.is_long { 2 } else { 1 }
+    procession.hook(kinds[Int(link.kind) % kinds.size], spot(column), false, towed)
+    if link.sinks {
+      procession.settle(procession.positions().map(at => at > towed / 2), 1)
+    }
+  }
+
+  procession
+}
