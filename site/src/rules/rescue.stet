@@ -177,11 +177,16 @@ pub fn Rescue.place(edit self, placement: Placement) {
 
 // The pull that this placement's line would lose.
 pub fn Rescue.slack(self, placement: Placement) -> u8 {
+  claim result == @arrival(placement).slack
+
   placement.kind.slack(placement.spot.distance(@procession.vehicles[placement.towed].spot))
 }
 
 // What this placement would make the odds of getting its chain out.
 pub fn Rescue.odds_with(self, placement: Placement) -> Odds {
+  spec lead = @procession.lead_of(placement.towed)
+  claim identical(result, odds.forecast(@procession_with(placement))[lead])
+
   odds.forecast(@procession_with(placement))[@procession.lead_of(placement.towed)]
 }
 

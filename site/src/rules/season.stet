@@ -112,6 +112,12 @@ pub type Whereabouts = available | parked | stuck | lost
 pub fn Season.whereabouts(self, kind: Kind) -> Whereabouts {
   claim (result == :available) == @can_send(kind)
   claim (result == :lost) == (not kind.is_hired() and @has_lost(kind))
+  claim if result is :parked | :stuck {
+    any vehicle in @rescue.procession.vehicles {
+      vehicle.kind == kind
+        and if result == :stuck { vehicle.is_stuck() } else { vehicle.is_parked() }
+    }
+  }
 
   if kind.is_hired() { return :available }
   if @accounts().any(account => account.lost.has(kind)) { return :lost }
@@ -153,8 +159,14 @@ pub fn Season.placements(self, kind: Kind) -> List<Placement> {
   }
 }
 
+spec fn Season.pulls_made(self) -> Int {
+  @earlier_accounts.sum(account => account.pulls) + @account.pulls
+}
+
 // The dice for the next pull. Each pull of a season has a stream of its own.
 fn Season.dice(self) -> random.Rng {
+  claim identical(result, random.stream(@seed, @pulls_made()))
+
   random.stream(@seed, @accounts().sum(account => account.pulls))
 }
 
@@ -270,6 +282,10 @@ pub fn Season.play(edit self, move: Move) {
   claim @earlier_accounts
     == old @earlier_accounts
       + if old @stage != :working and @stage == :working { [old @account] } else { [] }
+
+  // Only a pull uses up a stream of dice, and no stream comes round again.
+  claim @seed == old @seed
+  claim @pulls_made() == old @pulls_made() + Int(move == :pull and old @allows(move))
 
   // No move brings a lost machine back.
   claim every kind: Kind {
