@@ -1,8 +1,11 @@
 // Whole seasons, played by simple strategies.
+import json
+import random
+import ./exact_odds { expect_exact_odds }
 import ./machines { Kind }
 import ./odds
 import ./rescue { Placement }
-import ./season { Season }
+import ./season { Move, Season }
 
 fn chance(season: Season) -> F64 {
   procession = season.rescue.procession
@@ -71,4 +74,64 @@ test "pulls succeed about as often as the forecast says" {
 test "going back for sunk machines beats walking away at the first failure" {
   set_time_limit(120s)
   expect play_seasons(20, machines.fleet, 9).profit > play_seasons(20, machines.fleet, 1).profit
+}
+
+// A careless player, who mostly sends and pulls, and so builds long processions.
+fn careless_move(season: Season, edit whim: random.Rng) -> Move {
+  if season.stage != :working { return :move_on }
+  kinds = machines.fleet + machines.for_hire
+  loop {
+    move: Move = match whim.below(40) {
+      0 => :abandon
+      1..=3 => :recall(whim.below(season.rescue.procession.vehicles.size))
+      4..=19 => :pull
+      else => :send(whim.choice(season.placements(kinds[whim.below(kinds.size)])) else continue)
+    }
+
+    if season.allows(move) { return move }
+  }
+}
+
+fn careless_season(seed: u32) -> List<Move> {
+  var played = Season(seed), whim = random.new(seed), moves = List<Move>()
+  while played.stage != :finished {
+    move = careless_move(played, edit whim)
+    played.play(move)
+    moves.push(move)
+  }
+
+  moves
+}
+
+// The proofs don't rule out a panic, so this also looks for a legal move that causes one.
+test "a careless season is shown the true odds before each pull" (seed: u32) {
+  set_time_limit(120s)
+  var played = Season(seed)
+  for move in careless_season(seed) {
+    procession = played.rescue.procession
+    if move == :pull {
+      forecast = odds.forecast(procession)
+      for lead in procession.leads() {
+        expect_exact_odds(forecast[lead], procession.vehicles, lead)
+      }
+
+      expect played.rescue.is_hopeless()
+        == procession.leads().all(lead => forecast[lead].percent() == "0%")
+    }
+
+    played.play(move)
+  }
+}
+
+test "a careless season's moves are read back as they were saved" (seed: u32) {
+  set_time_limit(120s)
+  moves = careless_season(seed)
+  expect json.decode<List<Move>>(json.encode(moves)) == moves
+}
+
+// A save is a seed and its moves. If this fails, then the dice, a map or a rule has changed, and
+// seasons that are under way will change too.
+test "seasons end as they always have" {
+  expect [1, 2, 3, 4, 5].map(seed => season.replay(u32(seed), careless_season(u32(seed))).profit())
+    == [-67290, -26660, -90950, -18550, -17420]
 }
