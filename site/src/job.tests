@@ -72,6 +72,26 @@ test "each straggler has a chance of its own" {
   expect chances(tab) == ["70% chance to free the tractor", "83% chance to free the quad"]
 }
 
+test "a fifth job's twelve machines show their chance, and cost what the button says" {
+  to_fifth_job = List.filled_by(8, at => if at % 2 == 0 { Move.abandon } else { Move.move_on })
+  pile_up: List<Move> = [
+    send(:pickup, "C2"), :pull, send(:hired_bulldozer, "C4"), :pull,
+    send(:hired_bulldozer, "B4", towed: 1), send(:bulldozer, "E5", towed: 2),
+    send(:hired_tank, "B2", towed: 2), :pull, send(:hired_tank, "D3", towed: 4), :pull,
+    send(:quad, "C5", towed: 3), :pull, send(:hired_tank, "D1", towed: 5),
+    send(:winch, "F2", towed: 6), send(:tractor, "D5", towed: 7), send(:hired_tank, "E1", towed: 6),
+  ]
+  tab = open_game(moves: to_fifth_job + pile_up + [send(:hired_tractor, "E4", towed: 4)], seed: 26)
+
+  // The truck comes free in 828,919,575,637 throws of 2,548,039,680,000.
+  expect chances(tab) == ["33% chance to free the truck"] and profit(tab) == "−£4,700"
+
+  // On a sixth pull, that's two tanks at £1,750, a hired tractor at £420, and £70 of diesel.
+  tab.click("Pull! for £3,990")
+  tab.click("Skip")
+  expect profit(tab) == "−£5,690" and tab.count(css(".need")) == 4
+}
+
 test "abandoning says what it will cost, and then costs that" {
   tab = open_game(moves: sunk_tractor())
   tab.click("Abandon")
