@@ -78,7 +78,6 @@ fn tally(edit ways: List<F64>, total: Size, count: F64) {
   }
 
   if total >= ways.size { ways.grow_by(total + 1 - ways.size, 0.0) }
-  proof counts_exactly(ways[total], count)
   ways[total] += count
 }
 
@@ -89,10 +88,6 @@ fn combine(first: [F64], second: [F64]) -> List<F64> {
 
   var ways = List<F64>()
   for a, ways_of_a in first {
-    invariant if is_exact {
-      ways.size == if a == 0 { 0 } else { a + second.size - 1 }
-    }
-
     invariant if is_exact {
       every total: Size { has_count(ways, total, pairs(first, second, a, total)) }
     }
@@ -108,7 +103,6 @@ fn combine(first: [F64], second: [F64]) -> List<F64> {
         }
       }
 
-      proof counts_exactly(ways_of_a, ways_of_b)
       tally(edit ways, a + b, ways_of_a * ways_of_b)
     }
   }
@@ -124,13 +118,6 @@ fn ways_to_send(vehicle: Vehicle, ways_to_receive: [F64]) -> List<F64> {
 
   var ways = List<F64>()
   for received, count in ways_to_receive {
-    invariant ways.size == size_after(vehicle, received)
-    invariant if is_exact {
-      every total: Size {
-        has_count(ways, total, passes(vehicle, ways_to_receive, received, 0, total))
-      }
-    }
-
     for face in 0..vehicle.kind.sides {
       invariant ways.size == max(
         size_after(vehicle, received),
@@ -198,12 +185,6 @@ pub fn forecast(procession: Procession) -> List<Odds> {
   for at, vehicle in reverse procession.vehicles {
     invariant if is_exact {
       every i, so_far in odds { counts_lines(so_far.ways, vehicles, i, at) }
-    }
-
-    prove if is_exact {
-      every i, so_far in odds {
-        vehicle.tows == i or counts_lines(so_far.ways, vehicles, i, at)
-      }
     }
 
     towed = vehicle.tows else continue

@@ -137,13 +137,11 @@ pub fn Rescue.placements(self, kind: Kind) -> List<Placement> {
   vacant = ground.spots.filter(spot => @is_vacant(spot))
   var found = List<Placement>()
   for spots_done, spot in vacant {
-    invariant every placement in found { placement.kind == kind and @has_room_for(placement) }
     invariant every earlier in vacant[..spots_done] { @has_all(found, kind, earlier, hookable) }
 
-    for tried, towed in hookable {
+    for towed in hookable {
       invariant every placement in found { placement.kind == kind and @has_room_for(placement) }
       invariant every earlier in vacant[..spots_done] { @has_all(found, kind, earlier, hookable) }
-      invariant @has_all(found, kind, spot, hookable[..tried])
 
       length = spot.distance(@procession.vehicles[towed].spot)
       if length <= kind.reach { found.push(Placement { kind, spot, towed }) }

@@ -133,10 +133,6 @@ proof fn passes_are_ways_out(vehicles: [Vehicle], at: Int, pulls: [F64], total: 
     if received >= pulls.size { throws.none_beyond_best(vehicles, at, at + 1, received) }
   }
 
-  prove every received in enough..pulls.size {
-    faces_sending(vehicle, [], at, received, total) == 0
-  }
-
   sums_agree(
     pulls.size,
     received => count_in(pulls, received) * faces_sending(vehicle, [], at, received, total),
@@ -188,7 +184,6 @@ proof fn line_is_counted(procession: Procession, at: Int, pulls: [F64], sent: [F
   } by {
     passes_are_ways_out(vehicles, at, pulls, total)
     throws.counts_are_bounded(procession, [], at, at, total)
-    prove has_count(sent, total, passes(vehicles[at], pulls, pulls.size, 0, total))
   }
 }
 
@@ -214,7 +209,6 @@ proof fn line_is_added(
   } by {
     pairs_are_ways_in(vehicles, at, towed, first, second, total)
     throws.counts_are_bounded(procession, [], towed, at, total)
-    prove has_count(ways, total, pairs(first, second, first.size, total))
   }
 }
 
@@ -242,12 +236,9 @@ proof fn adds_exactly(ways: [F64]) {
     whole(ways.sum()) == ways.sum(whole)
   }
 
-  counts_exactly(0.0, 0.0)
   if ways.last() is some(last) {
     earlier = ways[..ways.size - 1]
     adds_exactly(earlier)
-    counts_exactly(earlier.sum(), last)
-    prove identical(ways.sum(), earlier.sum() + last)
   }
 }
 

@@ -317,9 +317,6 @@ proof fn open_die_through(
     } by {
       idle_die_in(procession, rolls, face, at, at + 1, received)
     }
-
-    prove of_roll
-      == die.sum(face => faces_sending(vehicles[at], rolls + [face], at, received, total))
   } else {
     open_die_in(procession, rolls, at, at + 1, received)
   }
@@ -407,7 +404,6 @@ pub proof fn counts_are_bounded(
   }
 
   counts_are_bounded(procession, rolls + [1], at, from, total)
-  prove most <= most * die.size and most * die.size == all_throws(vehicles, rolls.size)
   if is_behind(vehicles, rolls.size, at, from) {
     open_die_in(procession, rolls, at, from, total)
     sum_bounds(die, face => ways_in(vehicles, rolls + [face], at, from, total), 0, most)
