@@ -118,6 +118,7 @@ fn ways_to_send(vehicle: Vehicle, ways_to_receive: [F64]) -> List<F64> {
 
   var ways = List<F64>()
   for received, count in ways_to_receive {
+    is_free = pull.comes_free(vehicle, received)
     for face in 0..vehicle.kind.sides {
       invariant ways.size == max(
         size_after(vehicle, received),
@@ -129,7 +130,8 @@ fn ways_to_send(vehicle: Vehicle, ways_to_receive: [F64]) -> List<F64> {
         }
       }
 
-      tally(edit ways, pull.effort_of(vehicle, received, face + 1).sent, count)
+      sent = if is_free { pull.passed_on(vehicle, received, face + 1) } else { 0 }
+      tally(edit ways, sent, count)
     }
   }
 

@@ -21,8 +21,12 @@ pub fn passed_on(vehicle: Vehicle, received: Size, roll: u8) -> Size {
 }
 
 // The odds call this too, so just one place decides who comes free.
-pub fn effort_of(vehicle: Vehicle, received: Size, roll: u8) -> Effort {
-  if vehicle.state == :gone or received < vehicle.depth() { return Effort { received } }
+pub fn comes_free(vehicle: Vehicle, received: Size) -> Bool {
+  vehicle.state is not :gone and received >= vehicle.depth()
+}
+
+fn effort_of(vehicle: Vehicle, received: Size, roll: u8) -> Effort {
+  if not comes_free(vehicle, received) { return Effort { received } }
   if vehicle.tows is none { return Effort { received, is_free: true } }
   sent = passed_on(vehicle, received, roll)
   Effort { received, is_free: true, roll, sent, sent_to: vehicle.tows }
