@@ -1,43 +1,10 @@
 // The chance that a pull frees each vehicle. It's counted over every way that the dice can fall.
+import ./counts { floats_are_exact, is_exact_for, most_exact, whole }
 import ./procession { Procession, Vehicle }
 import ./pull
-import ./throws { all_throws, best_pull, faces, faces_sending, sends, ways_in, ways_out }
+import ./throws { all_throws, best_pull, faces_sending, sends, ways_in, ways_out }
 
 part proofs/odds
-
-// A float holds every whole number up to this, which is 2^53.
-const most_exact = 9_007_199_254_740_992
-
-// The count that a float holds, or -1 if it isn't a whole number from 0 to `most_exact`.
-spec fn whole(count: F64) -> Int {
-  opaque
-
-  number = count.to_int() else return -1
-  if 0 <= number <= most_exact and F64(number) == count { number } else { -1 }
-}
-
-spec fn is_exact_for(a: F64, b: F64) -> Bool {
-  if whole(a) >= 0 and whole(b) >= 0 {
-    (whole(a) + whole(b) > most_exact or whole(a + b) == whole(a) + whole(b))
-      and (whole(a) * whole(b) > most_exact or whole(a * b) == whole(a) * whole(b))
-  }
-}
-
-// Floats add and multiply such counts without rounding. IEEE 754 promises that, but the prover
-// doesn't know it, so the claims below have it as a condition, and it's only tested.
-spec fn floats_are_exact() -> Bool {
-  opaque
-
-  every a: F64 {
-    every b: F64 { is_exact_for(a, b) }
-  }
-}
-
-pub proof fn floats_do_count_exactly(a: F64, b: F64, large: Size, small: u32) {
-  tested claim is_exact_for(a, b)
-  tested claim is_exact_for(F64(large % most_exact), F64(most_exact - large % most_exact))
-  tested claim is_exact_for(F64(most_exact / max(1, small)), F64(small))
-}
 
 // `ways[n]` is how many throws of the dice put a pull of n on a vehicle. The counts are floats
 // because a long procession has more throws than an Int can hold.
