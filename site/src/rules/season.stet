@@ -57,7 +57,9 @@ pub type Season {
   claim every at, account in @earlier_accounts {
     account.fee == 0 or account.fee == jobs.all[at].fee
   }
-  claim @account.pulls >= 0
+  // The hire firm never pays you, and nothing is spent or earned without a pull.
+  claim @account.pulls >= 0 and @account.spent >= 0
+  claim if @account.pulls == 0 { @account.spent == 0 and @account.fee == 0 }
 
 // Whether this is one of your own machines, and is in the bog.
 spec fn is_out_of_yard(vehicle: Vehicle) -> Bool {
@@ -80,7 +82,12 @@ spec fn Season.can_send(self, kind: Kind) -> Bool {
     })
 }
 
-pub fn Season.new(seed: u32) -> Season { Season { seed, rescue: Rescue(jobs.all[0]) } }
+pub fn Season.new(seed: u32) -> Season {
+  claim result.seed == seed and result.stage == :working
+  claim result.account == Account {} and result.earlier_accounts.is_empty()
+
+  Season { seed, rescue: Rescue(jobs.all[0]) }
+}
 
 // The same seed and moves always give the same season, so they're all that has to be saved.
 pub fn replay(seed: u32, moves: [Move]) -> Season {
@@ -136,11 +143,8 @@ spec fn Season.cost_of_pull(self) -> Int {
 pub fn Season.bill(self) -> Int {
   claim result == @cost_of_pull()
 
-  @rescue.procession.vehicles.sum(it => if it.is_parked() {
-    it.kind.price(@account.pulls)
-  } else {
-    0
-  })
+  vehicles = @rescue.procession.vehicles
+  vehicles.sum(it => if it.is_parked() { it.kind.price(@account.pulls) } else { 0 })
 }
 
 // The machines that would be lost if you walked away now.
