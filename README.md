@@ -35,9 +35,10 @@ a pull back.
 
 ## The rules that it keeps
 
-These are **proved**, for every procession and every throw of the dice. A proof covers calls that
-return, and doesn't rule out a panic. The claims share a few one-line helpers with the code, which
-list the vehicles and read whether one is stuck and how deep, and those are only tested.
+### Proved
+
+These hold for every procession, throw and move. A proof covers calls that return, and doesn't rule
+out a panic.
 
 - **Tow lines never form a loop.** Each line also runs from a machine that's still there to a vehicle
   that's still stuck.
@@ -46,32 +47,56 @@ list the vehicles and read whether one is stuck and how deep, and those are only
 - **Rescues resolve from the outermost machine inward.** A stuck vehicle comes free exactly when the
   pull from all of its rescuers, including those that were just freed, reaches its depth. The order
   that's worked out for showing a pull has each vehicle once, before the one that it tows.
-- When a pull is settled, a stuck vehicle that wasn't freed stays stuck, the inner end of a chain
-  leaves if it was freed, and a rescuer on soft ground sinks if what it tows wasn't.
-- A move that's refused changes nothing. Which moves are refused is only tested.
+- **The chance includes the help of machines freed along the way.** Its count of wins out of throws,
+  the count behind each bar of its chart, and how far short perfect rolls would be, are what playing
+  out every throw by the real rules would give. It never says 0% or 100% unless that's certain. This
+  proof has two limits, which are below.
+- **A machine gets out exactly when its whole line comes free.** Otherwise firm ground forgives it
+  once, and is churned for good. On soft ground it sinks by its weight, and so does one that was freed
+  in vain. Whatever didn't budge goes deeper by the job's amount.
+- **The pull that you make is that pull.** It takes a fresh draw from each machine's own die, resolves
+  those rolls, settles just that result, and reports it. No two pulls of a season use the same stream
+  of dice.
+- **A move is allowed exactly when the rules say so, and then does what it says.** A machine parks on
+  empty land, within its reach of a stuck vehicle that has room. A move that's refused changes nothing.
+- **The money.** A pull costs the bill that was worked out for its button. The fee is paid once, by
+  the pull that gets the truck out. Abandoning costs just the machines that are in the mud, and no
+  other move changes your profit.
+- **The yard.** A machine that you own is in one place, and never returns once it's lost. A patch
+  holds one vehicle, and a vehicle takes no more lines than it has room for.
 
-These are **only tested**.
+### Where the proofs stop, and what's only tested
 
-- **The displayed chance includes the help of machines freed along the way.** It's counted, and not
-  sampled. Tests compare it with playing out every throw of small processions, with how often pulls
-  succeed over 60 seasons, and, on the page, with sums done by hand. It's rounded to a whole percent,
-  but only says 0% or 100% when that's certain.
-- Throwing the dice, passing a pull's result on to be settled, where machines may park, the money,
-  saving, and what the page shows.
+- **The chance is counted in floats.** The proof takes for granted that they add and multiply whole
+  numbers exactly up to 2^53, as IEEE 754 promises. That's only tested.
+- **So it covers processions with up to 2^53 throws,** which includes any with twelve machines hooked
+  up. A real game can go past that, and the counts are then rounded. Tests compare up to 24 machines
+  with a plain model that counts in integers, to within a part in 10^12.
+- Dividing the wins by the throws, and rounding that to the nearest percent, is only tested. So is the
+  warning that a pull is hopeless.
+- That the dice are fair is only tested, by counting throws and how often pulls succeed.
+- The claims take the machines' figures, the maps and the distance between two patches from the code,
+  and those are only tested. The helpers that list the vehicles and read their state have claims of
+  their own.
+- The proofs end at the page. What it draws, which move a click makes, saving, replaying a save, and
+  playing in two tabs are only tested.
 
-No test listens to the sound.
+A few conditions are **checked at run time** wherever they aren't proved, such as that a position is
+in the procession, and that a line is hooked to something that's stuck. No test listens to the sound.
 
 ## The code
 
 | In site/src | What it has |
 |-|-|
 | rules/ | The game, with no vars or views. Start with procession, pull and odds |
+| rules/throws.stet, rules/counts.stet | What the odds have to be, and what's taken for granted about floats. These never run |
+| rules/proofs/ | The steps of the proof of the odds, which a reader can skip |
 | game.stet, parking.stet | The state: the saved season, the showing of a pull, and a half-made move |
 | app.stet, job.stet, ending.stet | The screens |
 | scene/, panels/, art/ | The bog, the panels round it, and the drawings of vehicles and dice |
 
 A saved game is a seed and a list of moves, which are replayed through the rules. So a change to the
-rules or the jobs changes a season that's under way.
+rules or the jobs changes a season that's under way. A test pins how five seasons end, to give warning.
 
 The page uses Stet's look, icons, dialog, tooltips, shortcuts and data_table. It leaves out toasts,
 since the story of a pull has to stay on the screen, and sortable, since machines are parked by
