@@ -1,12 +1,8 @@
 import test_tabs { css }
-import ./playing { big_pair, open_game, profit, send, walk_away }
+import ./playing { big_pair, give_up, open_game, profit, send, walk_away }
 import ./rules/season { Move }
 
 with test_tabs
-
-fn give_up(count: Int) -> List<Move> {
-  List.filled_by(2 * count, at => if at % 2 == 0 { Move.abandon } else { Move.move_on })
-}
 
 // The first job is won, and the quad is left in the second.
 fn mixed_season() -> List<Move> {

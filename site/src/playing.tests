@@ -16,10 +16,16 @@ pub fn sunk_tractor() -> List<Move> {
   [send(:quad, "E3"), :pull, :recall(1), send(:tractor, "D3"), :pull, send(:digger, "E3", towed: 2)]
 }
 
+// A save, as the browser keeps it.
+pub fn saved_text(seed: Int, moves: [Move], best: Int? = none) -> Text {
+  ending = if best is some(pounds) { ",\"best\":{pounds}" } else { "" }
+  "\{\"seed\":{seed},\"moves\":{json.encode(moves.list())}{ending}}"
+}
+
 // Opens the page on a saved game.
 pub fn open_game(moves: [Move] = [], seed: Int = 1) -> BrowserTab {
   tab = open_blank_tab()
-  tab.store(:local, "season", "\{\"seed\":{seed},\"moves\":{json.encode(moves.list())}}")
+  tab.store(:local, "season", saved_text(seed, moves))
   tab.visit("/")
   tab
 }
@@ -51,4 +57,9 @@ pub fn big_pair() -> List<Move> { [send(:bulldozer, "D3"), send(:digger, "C2")] 
 // With seed 5, the tank goes on to roll 11 and the tractor 7, which frees all but the quad.
 pub fn tank_on_tractor() -> List<Move> {
   [send(:tractor, "D3"), send(:quad, "C2"), :pull, send(:hired_tank, "E3", towed: 1)]
+}
+
+// Walks away from this many jobs.
+pub fn give_up(count: Int) -> List<Move> {
+  List.filled_by(2 * count, at => if at % 2 == 0 { Move.abandon } else { Move.move_on })
 }
