@@ -33,7 +33,7 @@ pub live report = if @playback is some(playing) { some(playing.report) } else { 
 pub live earlier_best = @saved.value.best
 
 // This changes whenever a move is made or a new season is started, in any tab.
-pub live position = (@saved.value.seed, @saved.value.moves.size)
+pub live position = (@saved.value.seed, @saved.value.moves)
 
 // A vehicle's part in the pull that's being shown, once its turn has come.
 pub fn revealed(at: Size) -> Effort? {
@@ -41,12 +41,23 @@ pub fn revealed(at: Size) -> Effort? {
   if playing.turns_shown.has(at) { playing.report.efforts[at] } else { none }
 }
 
+// Every change to the save comes through here. It returns false if another tab has saved something
+// that this one hadn't heard of, which is then shown, since the player chose without seeing it.
+fn save(next: Saved) -> Bool {
+  seen = @saved.value
+  @saved.change(newest => {
+    if newest != seen { return false }
+    newest = next
+    true
+  })
+}
+
 pub fn allows(move: Move) -> Bool { not @is_pulling and @current.allows(move) }
 
 pub fn play(move: Move) {
   if not allows(move) { return }
   before = @current
-  @saved.change(it => it.moves.push(move))
+  if not save(Saved { ..@saved.value, moves: @saved.value.moves + [move] }) { return }
   match move {
     :pull => if @current.last_pull is some(made) { show_pull(before, made) }
     :send(_) | :recall(_) => sound.clank()
@@ -89,5 +100,5 @@ pub fn start_over() {
   }
 
   end_playback()
-  @saved.set(Saved { seed: new_seed(), best })
+  _ = save(Saved { seed: new_seed(), best })
 }

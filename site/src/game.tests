@@ -1,4 +1,4 @@
-import test_tabs { css, open_tab, wait }
+import test_tabs { css, open_tab, role, wait }
 import ./playing { big_pair, open_game, park, profit, pull, send, sunk_tractor, tank_on_tractor }
 
 with test_tabs
@@ -101,4 +101,16 @@ test "a damaged save gives a new season" {
   tab.reload()
   park(tab, "Bulldozer", "C2")
   expect tab.count(css(".line")) == 1
+}
+
+test "a full device is reported, and the game goes on and is saved once there's room" {
+  tab = open_game(seed: 2)
+  tab.set_storage_full(true)
+  park(tab, "Bulldozer", "D3")
+  park(tab, "Digger", "C2")
+  expect tab.has_text(role(:alert), "couldn't be saved")
+  tab.set_storage_full(false)
+  pull(tab)
+  tab.reload()
+  expect tab.texts(css(".need")) == ["needs 13", "needs 5", "needs 4"]
 }

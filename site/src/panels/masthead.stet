@@ -62,11 +62,14 @@ pub view Masthead(shown: Season) {
 action ask_to_start_over() {
   skip if running
 
+  asked_at = game.position
   is_sure = await dialog.confirm(
     "Start a new season?",
     detail: "You'll be back at the first job, with a full yard.",
     accept: "Start over",
     decline: "Carry on",
   )
-  if is_sure { game.start_over() }
+
+  // Another tab may have played on while the question was open.
+  if is_sure and game.position == asked_at { game.start_over() }
 }
