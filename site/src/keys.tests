@@ -1,5 +1,5 @@
-import test_tabs { css }
-import ./playing { big_pair, open_game, profit }
+import test_tabs { css, wait }
+import ./playing { big_pair, open_game, profit, send }
 
 with test_tabs
 
@@ -35,4 +35,14 @@ test "the keys don't play the game behind the rules" {
   tab.press("p")
   tab.click("Close")
   expect not tab.is_disabled("Pull! for £140")
+}
+
+test "holding P pulls once, and doesn't sink the machine that firm ground saved" {
+  tab = open_game(moves: [send(:quad, "E3")])
+  tab.key_down("p")
+  wait(3s)
+  tab.key_repeat("p")
+  tab.key_up("p")
+  wait(3s)
+  expect profit(tab) == "−£10" and tab.is_visible("Recall from E3")
 }
