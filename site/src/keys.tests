@@ -46,3 +46,14 @@ test "holding P pulls once, and doesn't sink the machine that firm ground saved"
   wait(3s)
   expect profit(tab) == "−£10" and tab.is_visible("Recall from E3")
 }
+
+test "a shortcut that's held does no more than its first press did" {
+  set_time_limit(3m)
+  key = each(all_commands().map(command => command.keys))
+  tab = open_game(moves: [send(:hired_tractor, "E3")])
+  tab.key_down(key)
+  wait(3s)
+  after_one_press = tab.screen()
+  tab.key_repeat(key)
+  expect tab.screen() == after_one_press
+}
