@@ -26,6 +26,9 @@ var listener = shortcuts.Listener()
 
 pub fn press(event: KeyEvent) {
   chosen = @listener.press(event, commands) else return
+
+  // A key that's held down acts once, since a second pull would be paid for and can't be undone.
+  if event.repeat { return }
   match chosen {
     :pick(kind) => parking.pick(kind, by_keyboard: true)
     :pull => game.play(:pull)
