@@ -57,3 +57,9 @@ test "a shortcut that's held does no more than its first press did" {
   tab.key_repeat(key)
   expect tab.screen() == after_one_press
 }
+
+test "swapping machines by their keys previews the new one" {
+  tab = open_game()
+  for key in ["6", "5"] { tab.press(key) }
+  expect tab.is_focused("Park at D1") and tab.count(css(".preview [data-kind=digger]")) == 1
+}
