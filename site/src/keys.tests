@@ -1,5 +1,6 @@
+import random
 import test_tabs { css, wait }
-import ./playing { big_pair, open_game, profit, send }
+import ./playing { big_pair, open_game, profit, send, sunk_tractor }
 
 with test_tabs
 
@@ -62,4 +63,26 @@ test "swapping machines by their keys previews the new one" {
   tab = open_game()
   for key in ["6", "5"] { tab.press(key) }
   expect tab.is_focused("Park at D1") and tab.count(css(".preview [data-kind=digger]")) == 1
+}
+
+test "whatever keys are pressed, the offer that has the focus previews the picked machine" {
+  set_time_limit(3m)
+  tab = open_game(moves: sunk_tractor() + [:recall(3)])
+  keys = ["1", "3", "6", "9", "tab", "shift+tab", "enter"]
+  var whim = random.new(1), previews = 0
+  for _ in 0..60 {
+    // This keeps room for a line, without which there would be no offers.
+    if tab.count(css(".recall")) == 1 { tab.press_in(css(".recall"), "enter") }
+    tab.press(keys[whim.below(if tab.count(css(".offer:focus")) == 0 { 4 } else { 7 })])
+    if tab.count(css(".offer:focus")) == 0 { continue }
+
+    // An offer's label ends with its patch, which is at one end of the line.
+    label = tab.name_of(css(".offer:focus"))
+    expect tab.count(css(".preview [data-ends~={label[label.size - 2..]}]")) == 1
+    expect tab.attribute(css(".preview .figure"), "data-kind")
+      == tab.attribute(css(".machine[aria-pressed=true]"), "data-kind")
+    previews += 1
+  }
+
+  expect previews >= 20
 }
