@@ -1,4 +1,5 @@
 // The picture of the job in hand.
+import ../parking
 import ../rules/season { Season }
 import ./backdrop { Backdrop, Veil }
 import ./banner { Banner }
@@ -26,7 +27,8 @@ pub view Scene(shown: Season) {
     </svg>
     if shown.stage == :working {
       <Tags rescue={rescue}/>
-      <Offers rescue={rescue}/>
+      // Each machine gets new buttons, so that the one that has the focus or the pointer hears of it.
+      <Offers key={parking.picked} rescue={rescue}/>
     }
     <Banner shown={shown}/>
   </section>
