@@ -1,5 +1,8 @@
 import test_tabs { BrowserTab, css }
 import ../playing { chances, open_game, send }
+import ../rules/exact_odds { is_fair, pulls_on }
+import ../rules/players { careless_season }
+import ../rules/season
 
 with test_tabs
 
@@ -15,4 +18,28 @@ test "a long shot's winning pull can be seen on its chart" {
   // Of 72 throws, 48 leave the bulldozer stuck, and just a 6 and a 12 make 13.
   expect chances(tab) == ["1% chance to free the truck"]
   expect tab.count(css(".enough:nth-of-type(14)")) == 1 and is_bar_visible(tab, 14)
+}
+
+test "in a careless season, the gauge has the plain model's chance and shows every possible pull" {
+  set_time_limit(5m)
+  seed = u32(each(1..7))
+  moves = careless_season(seed)
+  before_pull = moves[..moves[..moves.size / 2].find_last_where(move => move == :pull) else 0]
+  procession = season.replay(seed, before_pull).rescue.procession
+  lead = procession.leads()[0]
+  pulls = pulls_on(procession.vehicles, lead)
+  var throws: i128 = 0, wins: i128 = 0, winning_pulls = 0
+  for total, ways in pulls {
+    throws += ways
+    if total >= procession.vehicles[lead].depth() {
+      wins += ways
+      winning_pulls += 1
+    }
+  }
+
+  tab = open_game(moves: before_pull, seed: seed)
+  expect is_fair(tab.texts(css(".gauge b"))[0], wins, throws)
+  expect tab.count(css(".gauge:first-child rect")) == if pulls.size == 1 { 0 } else { pulls.size }
+  expect tab.count(css(".gauge:first-child .enough")) == winning_pulls
+  for number in 1..=tab.count(css(".gauge:first-child rect")) { expect is_bar_visible(tab, number) }
 }

@@ -8,7 +8,7 @@ fn need(vehicle: Vehicle) -> Int {
 }
 
 // How many throws of the dice behind a vehicle give each pull on it.
-fn pulls_on(vehicles: [Vehicle], at: Int) -> Map<Int, i128> {
+pub fn pulls_on(vehicles: [Vehicle], at: Int) -> Map<Int, i128> {
   var totals = Map<Int, i128>()
   totals[0] = 1
   for from, rescuer in vehicles {

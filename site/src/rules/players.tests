@@ -92,7 +92,7 @@ fn careless_move(season: Season, edit whim: random.Rng) -> Move {
   }
 }
 
-fn careless_season(seed: u32) -> List<Move> {
+pub fn careless_season(seed: u32) -> List<Move> {
   var played = Season(seed), whim = random.new(seed), moves = List<Move>()
   while played.stage != :finished {
     move = careless_move(played, edit whim)
