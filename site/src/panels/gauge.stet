@@ -5,6 +5,7 @@ import ../words
 
 const chart_width = 300.0
 const tallest_bar = 44.0
+const lowest_bar = 2.5  // Its outline and the axis would hide one that was much lower.
 const baseline = 62.0
 
 pub view Gauge(kind: Kind, odds: Odds) {
@@ -29,7 +30,7 @@ view Chart(odds: Odds) {
     if odds.ways.size > 1 {
       for pull, ways in odds.ways key pull {
         if ways == 0.0 { continue }
-        height = max(1.0, tallest_bar * ways / most)
+        height = max(lowest_bar, tallest_bar * ways / most)
         <rect
           class.enough={pull >= odds.depth}
           x={step * F64(pull)}
