@@ -1,5 +1,7 @@
 import random
 import ./exact_odds { expect_exact_odds, is_fair }
+import ./ground
+import ./jobs
 import ./tangles { Link, Step, chain, pile_up, spot, tangle }
 
 fn every_throw(procession: Procession) -> List<List<u8>> {
@@ -39,10 +41,21 @@ test "the forecast is exact for a procession that forks twice" {
   expect_true_odds(procession)
 }
 
-// Two dozen machines have far more throws than a float can count exactly.
-test "long processions have the odds of the plain model" (depth: u8, links: [Link; 24], size: u8) {
+const most_machines = 26
+
+test "no bog has land for more machines than the odds are tested with" {
+  land = jobs.all.map(job => ground.spots.count(it => job.terrain.at(it).takes_machines()))
+  expect land.max() == most_machines + 1
+}
+
+// So many machines have far more throws than a float can count exactly.
+test "long processions have the odds of the plain model" (
+  depth: u8,
+  links: [Link; most_machines],
+  size: u8,
+) {
   set_time_limit(120s)
-  procession = pile_up(depth, links[..24 - Int(size % 21)])
+  procession = pile_up(depth, links[..most_machines - Int(size % 23)])
   for at, odds in forecast(procession) { expect_exact_odds(odds, procession.vehicles, at) }
 }
 
