@@ -6,6 +6,17 @@ import ./job { JobScreen }
 import ./keys
 import ./panels/help { Handbook }
 import ./panels/masthead { Masthead }
+import ./sound
+
+// No button or key abandons a job until the player has said yes to a question.
+claim before game.play(move) {
+  if move == :abandon { dialog.confirm returned true }
+}
+
+// The save is only changed by a move or a new season, and nothing goes round the check on other
+// tabs.
+claim never uses game.save except [game.play, game.start_over]
+claim never uses Storage.set except [game.save, sound.toggle]
 
 view Page() {
   <div class="page dark" on.keydown={keys.press(event)}>

@@ -20,12 +20,13 @@ fn all_commands() -> List<Command<Action>> {
   all
 }
 
-pub const commands = all_commands()
+// As a constant, this would stop the proof of the claims in app.stet.
+pub live commands = all_commands()
 
 var listener = shortcuts.Listener()
 
 pub fn press(event: KeyEvent) {
-  chosen = @listener.press(event, commands) else return
+  chosen = @listener.press(event, @commands) else return
 
   // A key that's held down acts once, since a second pull would be paid for and can't be undone.
   if event.repeat { return }

@@ -27,7 +27,8 @@ pub view Scene(shown: Season) {
     </svg>
     if shown.stage == :working {
       <Tags rescue={rescue}/>
-      // Each machine gets new buttons, so that the one that has the focus or the pointer hears of it.
+      // Each machine gets new buttons, so that the one that has the focus or the pointer hears of
+      // it.
       <Offers key={parking.picked} rescue={rescue}/>
     }
     <Banner shown={shown}/>
