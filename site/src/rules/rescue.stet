@@ -1,11 +1,13 @@
 // One job in progress: where machines may park, and what they may hook to.
 import json { Json }
+import ./counts
 import ./ground { Spot, Terrain }
 import ./jobs { Job }
 import ./machines { Kind }
 import ./odds { Odds }
 import ./procession { Procession, Vehicle }
 import ./pull { Effort }
+import ./throws
 
 // A machine to send, where to park it, and the position of the vehicle to hook it to.
 pub data Placement { kind: Kind, spot: Spot, towed: Size }
@@ -190,6 +192,13 @@ pub fn Rescue.odds_with(self, placement: Placement) -> Odds {
 
 // Whether no throw of the dice could get anything out.
 pub fn Rescue.is_hopeless(self) -> Bool {
+  spec vehicles = @procession.vehicles
+  claim if counts.floats_are_exact() and throws.all_throws(vehicles, 0) <= counts.most_exact {
+    result == every at, vehicle in vehicles {
+      if vehicle.is_lead() { throws.best_pull(vehicles, at, 0) < vehicle.depth() }
+    }
+  }
+
   forecast = odds.forecast(@procession)
   @procession.leads().all(lead => forecast[lead].shortfall() > 0)
 }

@@ -85,6 +85,7 @@ spec fn Season.can_send(self, kind: Kind) -> Bool {
 pub fn Season.new(seed: u32) -> Season {
   claim result.seed == seed and result.stage == :working
   claim result.account == Account {} and result.earlier_accounts.is_empty()
+  claim has_begun(result, 0)
 
   Season { seed, rescue: Rescue(jobs.all[0]) }
 }
@@ -189,6 +190,7 @@ spec fn is_pulled(was: Season, rolls: [u8], now: Season) -> Bool {
   freed = report.efforts.map(effort => effort.is_free)
   report.before.vehicles == before
     and report.after.vehicles == after
+    and identical(now.rescue.job, was.rescue.job)
     and pull.is_thrown(before, was.dice(), rolls)
     and pull.is_resolved(before, rolls, report.efforts)
     and procession.is_settled(before, after, freed, was.rescue.job.settling)
@@ -205,14 +207,19 @@ spec fn is_rearranged(was: Season, vehicles: [Vehicle], now: Season) -> Bool {
     and now.last_pull == was.last_pull
 }
 
-// The season ends after its fifth job. Before that, the next job starts with just its truck.
+// The season ends after its fifth job. Before that, the next job starts.
 spec fn has_moved_on(was: Season, now: Season) -> Bool {
   next = was.earlier_accounts.size + 1
   if next == 5 {
     return now.stage == :finished and identical(now.rescue, was.rescue)
   }
 
-  job = jobs.all.get(next) else return false
+  has_begun(now, next)
+}
+
+// A job starts on its own ground, with just its truck.
+spec fn has_begun(now: Season, job_index: Int) -> Bool {
+  job = jobs.all.get(job_index) else return false
   now.stage == :working
     and now.last_pull is none
     and identical(now.rescue.job, job)
