@@ -12,6 +12,21 @@ been tried in Chromium.
     stet test --thorough --scripts    # some page tests need Chromium
     stet release                      # writes the site to site/dist
 
+## Questions for the owner
+
+1. **Should the truck cost anything to abandon?** It's free, so walking away from all five jobs scores
+   £0, "Just About Afloat". It could have a value, as the machines do.
+2. **Should "short" count what a stalled chain lacks?** It's measured at the inner end. A quad on a
+   bulldozer that's 5 deep shows "13 short", the truck's whole depth, though 1 more would free the
+   bulldozer and its d12. It could name the machine where the pull stops.
+3. **Should a chance say where its vehicle is?** With two stragglers of one kind, both gauges have the
+   same caption, and a patch's percent doesn't name its straggler. They could add "at D3".
+4. **Should a save that can't be used be reported?** One that can't be read silently gives a new season
+   with no best score, and its text is kept under "season.unread". A saved move that the rules refuse is
+   skipped, as some would be after a change to them. The page could say so, or saves could have a version.
+5. **Should a save outlast a crash?** A browser that's killed can lose a minute of moves, and so take a
+   pull back. Stet's `:unsent` storage wouldn't, but existing saves would have to be moved there.
+
 ## How to play
 
 1. **Pick a machine** (or press 1 to 9), and park it. Each patch shows the chance that it would give
@@ -20,7 +35,7 @@ been tried in Chromium.
 3. If that fails, **send another**, or **abandon** the procession and pay for what's in the mud.
 
 The page has the full rules. The game is saved in the browser after each move, so a reload can't take
-a pull back.
+a pull back. If the device has no room for it, the page says so, and play goes on unsaved.
 
 ## What we decided where the brief is silent
 
@@ -32,6 +47,9 @@ a pull back.
   long loses 2 pull, unless it's the winch's.
 - The fee is paid when the truck is out. Any machine that's left behind can still be rescued.
 - Your own machines that you abandon are gone for the season. Credit is unlimited, so you can always hire.
+- Tabs share one season. In a tab that has missed a save, the first move or new season only brings it
+  up to date. A question lapses if another tab plays while it's open.
+- A key that's held down acts once.
 
 ## The rules that it keeps
 
@@ -51,6 +69,7 @@ out a panic.
   the count behind each bar of its chart, and how far short perfect rolls would be, are what playing
   out every throw by the real rules would give. It never says 0% or 100% unless that's certain. This
   proof has two limits, which are below.
+- **A pull is judged hopeless exactly when perfect rolls would free no chain,** within the same limits.
 - **A machine gets out exactly when its whole line comes free.** Otherwise firm ground forgives it
   once, and is churned for good. On soft ground it sinks by its weight, and so does one that was freed
   in vain. Whatever didn't budge goes deeper by the job's amount.
@@ -64,22 +83,23 @@ out a panic.
   other move changes your profit.
 - **The yard.** A machine that you own is in one place, and never returns once it's lost. A patch
   holds one vehicle, and a vehicle takes no more lines than it has room for.
+- **No button or key abandons a job without a yes to a question,** and only a move or a new season
+  changes the save. These cover the whole page, and rely on Stet's experimental model of pages.
 
 ### Where the proofs stop, and what's only tested
 
 - **The chance is counted in floats.** The proof takes for granted that they add and multiply whole
   numbers exactly up to 2^53, as IEEE 754 promises. That's only tested.
 - **So it covers processions with up to 2^53 throws,** which includes any with twelve machines hooked
-  up. A real game can go past that, and the counts are then rounded. Tests compare up to 24 machines
-  with a plain model that counts in integers, to within a part in 10^12.
-- Dividing the wins by the throws, and rounding that to the nearest percent, is only tested. So is the
-  warning that a pull is hopeless.
+  up. A real game can go past that, and the counts are then rounded. Tests compare up to 26 machines,
+  which is all that a bog can hold, with a plain model that counts in integers, to a part in 10^12.
+- Dividing the wins by the throws, and rounding that to the nearest percent, is only tested.
 - That the dice are fair is only tested, by counting throws and how often pulls succeed.
 - The claims take the machines' figures, the maps and the distance between two patches from the code,
   and those are only tested. The helpers that list the vehicles and read their state have claims of
   their own.
-- The proofs end at the page. What it draws, which move a click makes, saving, replaying a save, and
-  playing in two tabs are only tested.
+- What the page draws and asks, which move a click makes, what's saved, replaying a save, and playing
+  in two tabs are only tested. If two tabs save within a few milliseconds, one move may be lost.
 
 A few conditions are **checked at run time** wherever they aren't proved, such as that a position is
 in the procession, and that a line is hooked to something that's stuck. No test listens to the sound.
