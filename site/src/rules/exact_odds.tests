@@ -38,6 +38,22 @@ fn pulls_from(vehicles: [Vehicle], at: Int) -> Map<Int, i128> {
   totals
 }
 
+// The vehicle that an offer is about, what it would lack on perfect rolls, and how often it's freed.
+pub data Prospect { at: Size, lack: Int, wins: i128, throws: i128 }
+
+// Follows a line inward from `at`, to the first vehicle that no throw frees, or else to its end.
+pub fn prospect(vehicles: [Vehicle], at: Size) -> Prospect {
+  var throws: i128 = 0, wins: i128 = 0, best = 0
+  for total, ways in pulls_on(vehicles, at) {
+    throws += ways
+    best = max(best, total)
+    if total >= need(vehicles[at]) { wins += ways }
+  }
+
+  if wins > 0 and vehicles[at].tows is some(towed) { return prospect(vehicles, towed) }
+  Prospect { at, lack: max(0, need(vehicles[at]) - best), wins, throws }
+}
+
 // Checks all that the page shows of these odds: the percent, how far short, and the chart's bars.
 pub fn expect_exact_odds(odds: Odds, vehicles: [Vehicle], at: Int) {
   pulls = pulls_on(vehicles, at)

@@ -185,7 +185,16 @@ pub fn Rescue.slack(self, placement: Placement) -> u8 {
 // What this placement would make the odds of getting its chain out.
 pub fn Rescue.odds_with(self, placement: Placement) -> Odds {
   spec lead = @procession.lead_of(placement.towed)
+  spec vehicles = @procession_with(placement).vehicles
   claim identical(result, odds.forecast(@procession_with(placement))[lead])
+
+  // It's short exactly when perfect rolls would leave a vehicle stuck on the way in from its hook.
+  claim if counts.floats_are_exact() and throws.all_throws(vehicles, 0) <= counts.most_exact {
+    (result.shortfall() > 0) == any at, vehicle in vehicles {
+      procession.is_on_line(vehicles, placement.towed, at)
+        and throws.best_pull(vehicles, at, 0) < vehicle.depth()
+    }
+  }
 
   odds.forecast(@procession_with(placement))[@procession.lead_of(placement.towed)]
 }

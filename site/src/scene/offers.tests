@@ -1,6 +1,10 @@
 import test_tabs { BrowserTab, css }
 import ../playing { chances, open_game, park, send }
-import ../rules/season { Move }
+import ../rules/exact_odds { Prospect, is_fair, prospect }
+import ../rules/machines { Kind }
+import ../rules/players { careless_season }
+import ../rules/procession { Vehicle }
+import ../rules/season { Move, Season }
 
 with test_tabs
 
@@ -52,4 +56,92 @@ test "an offer can free the vehicle that it's hooked to, and stall at the next" 
     == "1 short of freeing the hired tank at D3, marked B hook"
   tab.click("Tractor")
   expect offer(tab, "Park at E1") == "3% soft"
+}
+
+// The moves of a careless season up to its widest choice of hooks, and the machine that's sent
+// next.
+fn widest_choice(seed: u32) -> (List<Move>, Kind) {
+  moves = careless_season(seed)
+  var played = Season(seed), choices = List<(Int, Size, Kind)>()
+  for done, move in moves {
+    if move is :send(next) {
+      choices.push((played.placements(next.kind).size, done, next.kind))
+    }
+
+    played.play(move)
+  }
+
+  (_, count, kind) = choices.max_by(choice => choice.0) else panic("some machine is sent")
+  (moves[..count].list(), kind)
+}
+
+// What the plain model says of a placement, and the pull that its line loses.
+fn model(take played: Season, placement: Placement) -> (Prospect, Int) {
+  played.play(:send(placement))
+  vehicles = played.rescue.procession.vehicles
+  (prospect(vehicles, placement.towed), vehicles[vehicles.size - 1].slack)
+}
+
+// The lowest is the best, in the order that the ticket gives.
+fn rank(truth: Prospect, slack: Int) -> (Bool, F64, Int) {
+  stalls = truth.lack > 0
+  (stalls, if stalls { F64(truth.lack) } else { -F64(truth.wins) / F64(truth.throws) }, slack)
+}
+
+// Names a vehicle by the letter that the map shows on it, which nothing else there may have.
+fn as_marked(tab: BrowserTab, vehicle: Vehicle) -> Text {
+  place = "at {vehicle.spot.label()}"
+  letter =
+    tab.texts(css(".tag[aria-label^='{words.title(vehicle.kind)} {place}'] .letter")).join("")
+  is_unique = tab.texts(css(".tag .letter")).count(other => other == letter) == 1
+  "the {words.name(vehicle.kind)} {place}, marked {if is_unique { letter } else { "ambiguously" }}"
+}
+
+fn is_told(tab: BrowserTab, label: Str, played: Season, placement: Placement) -> Bool {
+  (truth, slack) = model(played, placement)
+  vehicle = played.rescue.procession.vehicles[truth.at]
+  said = offer(tab, label)
+  if said.ends_with("−2") != (slack == 2) { return false }
+  if truth.lack > 0 {
+    return said.starts_with("{truth.lack} short of freeing {as_marked(tab, vehicle)} ")
+  }
+
+  is_fair(said.cut(' ').0, truth.wins, truth.throws)
+}
+
+test "in a careless season, each patch shows its best hook, and each hook what the model says" {
+  set_time_limit(5m)
+  seed = u32(each(1..7))
+  (moves, kind) = widest_choice(seed)
+  played = season.replay(seed, moves)
+  tab = open_game(moves: moves, seed: seed)
+  tab.click(words.title(kind))
+  patches = ground.spots
+    .map(spot => played.placements(kind).filter(placement => placement.spot == spot))
+    .filter(hooks => not hooks.is_empty())
+  expect tab.count(css(".offer")) == patches.size
+  for hooks in patches {
+    ranks = hooks.map(hook => model(played, hook)).map(((truth, slack)) => rank(truth, slack))
+    var is_best_told = false
+    for at, hook in hooks {
+      if ranks.all(other => ranks[at] <= other) {
+        is_best_told = is_best_told or is_told(tab, "Park at {hook.spot.label()}", played, hook)
+      }
+    }
+
+    expect is_best_told
+  }
+
+  hooks = patches.max_by(patch => patch.size) else []
+  expect hooks.size > 1
+  tab.click("Park at {hooks[0].spot.label()}")
+  for hook in hooks {
+    towed = played.rescue.procession.vehicles[hook.towed]
+    expect is_told(
+      tab,
+      "Hook to the {words.name(towed.kind)} at {towed.spot.label()}",
+      played,
+      hook,
+    )
+  }
 }
