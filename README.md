@@ -16,9 +16,6 @@ been tried in Chromium.
 
 1. **Should the truck cost anything to abandon?** It's free, so walking away from all five jobs scores
    £0, "Just About Afloat". It could have a value, as the machines do.
-2. **Should "short" count what a stalled chain lacks?** It's measured at the inner end. A quad on a
-   bulldozer that's 5 deep shows "13 short", the truck's whole depth, though 1 more would free the
-   bulldozer and its d12. It could name the machine where the pull stops.
 3. **Should a chance say where its vehicle is?** With two stragglers of one kind, both gauges have the
    same caption, and a patch's percent doesn't name its straggler. They could add "at D3".
 4. **Should a save that can't be used be reported?** One that can't be read silently gives a new season
@@ -30,7 +27,7 @@ been tried in Chromium.
 ## How to play
 
 1. **Pick a machine** (or press 1 to 9), and park it. Each patch shows the chance that it would give
-   you, or how far short even perfect rolls would be. If several stuck vehicles are in reach, pick one.
+   you, or how far short its line would stall, and where. If several stuck vehicles are in reach, pick one.
 2. **Pull** (or press P). You pay for each parked machine, and hiring gets dearer with every pull.
 3. If that fails, **send another**, or **abandon** the procession and pay for what's in the mud.
 
@@ -45,6 +42,12 @@ a pull back. If the device has no room for it, the page says so, and play goes o
   failed, and sinks, even if it had just been freed. Whatever didn't budge goes deeper.
 - Firm ground forgives one failure, and then turns soft. It's often two patches away, and a line that
   long loses 2 pull, unless it's the winch's.
+- An offer's line stalls at the first vehicle, from its hook inward, that would stay stuck with every
+  die at its best and every other line helping. The offer then shows what that vehicle lacks, as
+  "1 short", even if other lines give the chain a chance. It also shows a letter, which the map puts on
+  that vehicle. Any other offer shows the chance of freeing the inner end of its chain.
+- A patch shows its best hook: one that doesn't stall before one that does, then the higher chance or
+  the smaller lack, then the line that loses less pull.
 - The fee is paid when the truck is out. Any machine that's left behind can still be rescued.
 - Your own machines that you abandon are gone for the season. Credit is unlimited, so you can always hire.
 - Tabs share one season. In a tab that has missed a save, the first move or new season only brings it

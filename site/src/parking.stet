@@ -2,7 +2,7 @@
 import ./game
 import ./rules/ground { Spot }
 import ./rules/machines { Kind }
-import ./rules/rescue { Placement }
+import ./rules/rescue { Outlook, Placement }
 
 pub var picked: Kind? = none
 
@@ -12,10 +12,21 @@ pub var spot: Spot? = none
 // The placement that the pointer or the focus is on.
 var pointed_at: Placement? = none
 
-pub live placements: List<Placement> = if @picked is some(kind) {
+live placements: List<Placement> = if @picked is some(kind) {
   game.current.placements(kind).filter(placement => @spot is none or placement.spot == @spot)
 } else {
   []
+}
+
+// What's offered on the map: the best hook of each patch, or each hook of the patch that was
+// picked.
+pub live offers: List<Outlook> = {
+  hooks = @placements.map(placement => game.current.rescue.outlook(placement))
+  if @spot is none {
+    ground.spots.filter_map(patch => rescue.best_of(hooks.filter(it => it.placement.spot == patch)))
+  } else {
+    hooks
+  }
 }
 
 pub live previewed = @placements.first_where(placement => placement == @pointed_at)

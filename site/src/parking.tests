@@ -37,7 +37,8 @@ test "with two vehicles in reach, you choose which to hook to" {
   expect prompt(tab) == "What should the bulldozer be hooked to?"
 
   // Through the tractor, a d12 and a d8 have to make 17, which they do in 10 throws of 96.
-  expect tab.texts(css(".offer")) == ["4 short hook −2", "10% hook"]
+  expect tab.texts(css(".offer"))
+    == ["4 short of freeing the truck at C3, marked A hook −2", "10% hook"]
   tab.click("Hook to the tractor at D3")
   expect tab.count(css("[data-ends='D2 D3']")) == 1
 }
@@ -72,7 +73,8 @@ test "a pull that can't succeed is pointed out" {
   expect prompt(tab) == "Even perfect rolls would fall short. Send another machine."
   tab.click("Tractor")
   expect tab.texts(css("[aria-label='Park at C2']")) == ["3% soft"]
-  expect tab.texts(css("[aria-label='Park at E3']")) == ["2 short firm −2"]
+  expect tab.texts(css("[aria-label='Park at E3']"))
+    == ["2 short of freeing the truck at C3, marked A firm −2"]
   tab.click("Park at E3")
   expect prompt(tab).starts_with("Even perfect rolls would fall short. Try a bigger die")
 }

@@ -54,8 +54,14 @@ view Rules() {
   <p>
     "A rescuer hooks to one stuck vehicle that has room for a line, which is shown as a yellow "
     "link. It can park next to it, or two patches away on a long line that loses {long_line_slack} "
-    "pull. You can recall it until it sinks, and you only pay when you pull. Each patch shows the "
-    "chance that it would give you, or how far short even perfect rolls would be."
+    "pull. You can recall it until it sinks, and you only pay when you pull."
+  </p>
+  <h3 class="eyebrow">"Chances, and “short”"</h3>
+  <p>
+    "Each patch shows the chance that its best hook would give of freeing the vehicle at the inner "
+    "end of the chain. But a line stalls if a vehicle on the way in would stay stuck, even with "
+    "perfect rolls and the help of every other line. Then “1 short” is what the first such vehicle "
+    "would lack, and the letter beside it is on that vehicle too."
   </p>
   <h3 class="eyebrow">"Pulling"</h3>
   <p>

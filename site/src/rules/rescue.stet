@@ -175,28 +175,64 @@ pub fn Rescue.place(edit self, placement: Placement) {
   @procession = @procession_with(placement)
 }
 
-// The pull that this placement's line would lose.
-pub fn Rescue.slack(self, placement: Placement) -> u8 {
-  claim result == @arrival(placement).slack
+// What a placement would give. The odds are those of the vehicle at `about`, which is the one where
+// its line stalls, or its lead if it doesn't. `slack` is the pull that its line would lose.
+pub data Outlook { placement: Placement, about: Size, odds: Odds, slack: u8 }
 
-  placement.kind.slack(placement.spot.distance(@procession.vehicles[placement.towed].spot))
-}
+pub fn Outlook.stalls(self) -> Bool { @odds.shortfall() > 0 }
 
-// What this placement would make the odds of getting its chain out.
-pub fn Rescue.odds_with(self, placement: Placement) -> Odds {
-  spec lead = @procession.lead_of(placement.towed)
+pub fn Rescue.outlook(self, placement: Placement) -> Outlook {
   spec vehicles = @procession_with(placement).vehicles
-  claim identical(result, odds.forecast(@procession_with(placement))[lead])
+  spec is_exact = counts.floats_are_exact() and throws.all_throws(vehicles, 0) <= counts.most_exact
+  claim result.placement == placement and result.slack == @arrival(placement).slack
+  claim identical(result.odds, odds.forecast(@procession_with(placement))[result.about])
+  claim procession.is_on_line(vehicles, placement.towed, result.about)
+  claim result.stalls() or result.about == @procession_with(placement).lead_of(placement.towed)
 
   // It's short exactly when perfect rolls would leave a vehicle stuck on the way in from its hook.
-  claim if counts.floats_are_exact() and throws.all_throws(vehicles, 0) <= counts.most_exact {
-    (result.shortfall() > 0) == any at, vehicle in vehicles {
+  claim if is_exact {
+    result.stalls() == any at, vehicle in vehicles {
       procession.is_on_line(vehicles, placement.towed, at)
         and throws.best_pull(vehicles, at, 0) < vehicle.depth()
     }
   }
 
-  odds.forecast(@procession_with(placement))[@procession.lead_of(placement.towed)]
+  // It's about the first such vehicle, and is short by what that one would lack.
+  claim if is_exact {
+    every at, vehicle in vehicles {
+      if procession.is_on_line(vehicles, placement.towed, at) and at >= result.about {
+        max(0, vehicle.depth() - throws.best_pull(vehicles, at, 0))
+          == if at == result.about { result.odds.shortfall() } else { 0 }
+      }
+    }
+  }
+
+  longer = @procession_with(placement)
+  forecast = odds.forecast(longer)
+  about = stall_or_lead(longer, forecast, placement.towed)
+  slack = longer.vehicles[@procession.vehicles.size].slack
+  Outlook { placement, about, odds: forecast[about], slack }
+}
+
+// Follows a line inward, to the first vehicle that no throw would free, or else to its end.
+fn stall_or_lead(chains: Procession, forecast: [Odds], from: Size) -> Size {
+  require from < chains.vehicles.size and forecast.size == chains.vehicles.size
+  claim procession.is_on_line(chains.vehicles, from, result)
+  claim forecast[result].shortfall() > 0 or result == chains.lead_of(from)
+  claim every at, its_odds in forecast {
+    if procession.is_on_line(chains.vehicles, from, at) and at != result {
+      if at > result { its_odds.shortfall() == 0 } else { forecast[result].shortfall() > 0 }
+    }
+  }
+
+  if forecast[from].shortfall() > 0 { return from }
+  stall_or_lead(chains, forecast, chains.vehicles[from].tows else return from)
+}
+
+// Of the hooks in reach of a patch, this is the one that it shows. One that stalls has no chance, and
+// one that doesn't lacks nothing.
+pub fn best_of(hooks: [Outlook]) -> Outlook? {
+  hooks.max_by(hook => (hook.odds.chance(), -hook.odds.shortfall(), -Int(hook.slack)))
 }
 
 // Whether no throw of the dice could get anything out.

@@ -21,6 +21,7 @@
 
 .short { font-size: .8em }
 .offer small { display: block; font-size: .72em; color: inherit }
+.offer :global(.letter) { margin-left: .2em; font-size: .82em }
 
 /* The label makes way for the preview of the machine, or for the vehicle that's under it. */
 .offer:is(:hover, :focus-visible, [aria-label^=Hook]) {
@@ -29,7 +30,7 @@
   background: #ffc52e22;
 }
 
-.offer:is(:hover, :focus-visible, [aria-label^=Hook]) span {
+.offer:is(:hover, :focus-visible, [aria-label^=Hook]) > span {
   display: flex;
   align-items: baseline;
   gap: .25em;

@@ -4,6 +4,7 @@ import ../rules/exact_odds { Prospect, is_fair, prospect }
 import ../rules/machines { Kind }
 import ../rules/players { careless_season }
 import ../rules/procession { Vehicle }
+import ../rules/rescue { Placement }
 import ../rules/season { Move, Season }
 
 with test_tabs

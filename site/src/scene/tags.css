@@ -9,6 +9,9 @@
   line-height: 1.45;
 }
 
+/* This stands above the label of a hook, which covers the rest of the tag. */
+.pin { position: absolute; z-index: 2; display: flex; left: calc(50% - 4.6cqw); bottom: calc(50% + 3cqw); font-size: max(9px, 1.7cqw); pointer-events: none }
+
 .its-die { z-index: 1; width: max(17px, 3.3cqw) }
 .its-die:not(:last-child) { margin-right: -.5em }
 .tumbling { animation: tumble .35s linear infinite }

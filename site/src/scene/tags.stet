@@ -2,6 +2,8 @@
 import icons { Icon }
 import ../art/dice { Die }
 import ../game
+import ../letters { Letter }
+import ../parking
 import ../rules/procession { Vehicle }
 import ../rules/pull { Effort }
 import ../rules/rescue { Rescue }
@@ -25,6 +27,12 @@ view Tag(rescue: Rescue, at: Size, vehicle: Vehicle) {
     style.left="{layout.left(vehicle.spot)}%"
     style.top="{layout.top(vehicle.spot)}%"
   >
+    if parking.offers.any(offer => offer.about == at and offer.stalls()) {
+      <span class="pin">
+        <span class="sr-only">"Marked "</span>
+        <Letter procession={rescue.procession} at={at}/>
+      </span>
+    }
     if vehicle.tows is not none {
       <span
         class="its-die"
