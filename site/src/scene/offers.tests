@@ -59,6 +59,14 @@ test "an offer can free the vehicle that it's hooked to, and stall at the next" 
   expect offer(tab, "Park at E1") == "3% soft"
 }
 
+test "on a phone, the hooks of two neighbors can both be read" {
+  tab = open_game(moves: sunk_bulldozer())
+  tab.resize(390, 800)
+  park(tab, "Quad", "E3")
+  labels = tab.bounding_boxes(css(".offer > span"))
+  expect labels.size == 2 and not labels[0].overlaps(labels[1])
+}
+
 // The moves of a careless season up to its widest choice of hooks, and the machine that's sent
 // next.
 fn widest_choice(seed: u32) -> (List<Move>, Kind) {
