@@ -154,3 +154,34 @@ test "in a careless season, each patch shows its best hook, and each hook what t
     )
   }
 }
+
+// No offer's label or vehicle's letter is cut off, or lies over another, and a letter can be read.
+fn expect_room_for_labels(tab: BrowserTab) {
+  bog = tab.bounding_box(css("#bog"))
+  labels = tab.bounding_boxes(css(".offer > span, .tag .letter"))
+  for at, label in labels {
+    expect bog.x <= label.x and label.x + label.width <= bog.x + bog.width
+    expect bog.y <= label.y and label.y + label.height <= bog.y + bog.height
+    expect not labels[..at].any(other => other.overlaps(label))
+  }
+
+  expect tab.bounding_boxes(css(".letter")).all(letter => letter.height >= 10.0)
+}
+
+test "in a careless season, every offer and letter has room, on a phone and on a wide screen" {
+  set_time_limit(5m)
+  seed = u32(each(1..7))
+  (moves, kind) = widest_choice(seed)
+  placements = season.replay(seed, moves).placements(kind)
+  busiest = ground.spots.max_by(spot => placements.count(it => it.spot == spot))
+    else panic("a bog has patches")
+  tab = open_game(moves: moves, seed: seed)
+  for width in [390, 1280] {
+    tab.resize(width, 800)
+    tab.click(words.title(kind))
+    expect_room_for_labels(tab)
+    tab.click("Park at {busiest.label()}")
+    expect_room_for_labels(tab)
+    tab.click("Cancel")
+  }
+}
