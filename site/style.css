@@ -13,6 +13,7 @@
   --yellow: #ffc52e;
   --green: #a9dd6e;
   --red: #ff9478;
+  --blue: #9ff0ff;
 }
 
 html, body { background: var(--peat); color: var(--cream) }

@@ -1,12 +1,11 @@
 .letter {
   display: inline-block;
-  min-width: 1.15em;
+  min-width: 1.3em;
   border-radius: .25em;
-  background: #fff;
-  box-shadow: 0 0 0 1px var(--peat);
+  background: var(--blue);
   color: var(--peat);
   font-weight: 700;
-  line-height: 1.15;
+  line-height: 1.12;
   text-align: center;
   text-shadow: none;
 }

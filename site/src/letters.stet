@@ -11,13 +11,9 @@ fn letter(rank: Size) -> Text {
 
 expect letter(0) == "A" and letter(23) == "Z" and letter(24) == "AA" and letter(26) == "CC"
 
-// Stuck vehicles are lettered in the order in which they arrived, so only a pull changes a letter.
+// This follows a vehicle's name, and a screen reader is also told its patch. Stuck vehicles are
+// lettered in the order in which they arrived, so only a pull changes a letter.
 pub view Letter(procession: Procession, at: Size) {
-  <span class="letter">{letter(procession.vehicles[..at].count(it => it.is_stuck()))}</span>
-}
-
-// This follows a vehicle's name. A screen reader is also told its patch.
-pub view Reference(procession: Procession, at: Size) {
   <span class="sr-only">" at {procession.vehicles[at].spot.label()}, marked "</span>
-  <Letter procession={procession} at={at}/>
+  <span class="letter">{letter(procession.vehicles[..at].count(it => it.is_stuck()))}</span>
 }

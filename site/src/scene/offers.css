@@ -21,7 +21,9 @@
 
 .short { font-size: .8em }
 .offer small { display: block; font-size: .72em; color: inherit }
-.offer :global(.letter) { margin-left: .2em; font-size: .82em }
+
+/* These letters are dark, so that the one on the vehicle stands out from them. */
+.offer :global(.letter) { min-width: .85em; margin: -.1em 0 -.1em .1em; background: var(--peat); color: var(--blue); font-size: .82em }
 
 /* The label makes way for the preview of the machine, or for the vehicle that's under it. */
 .offer:is(:hover, :focus-visible, [aria-label^=Hook]) {
@@ -30,17 +32,21 @@
   background: #ffc52e22;
 }
 
+/* It's as wide as a patch, and ends above the letters of the next row. */
 .offer:is(:hover, :focus-visible, [aria-label^=Hook]) > span {
-  display: flex;
-  align-items: baseline;
-  gap: .25em;
-  padding: .15em .5em;
-  border-radius: 1em;
+  min-width: 11cqw;
+  border-radius: .4em;
   background: var(--yellow);
   color: var(--peat);
   text-shadow: none;
-  translate: 0 3.2cqw;
+  translate: 0 calc(50% + var(--drop, .8cqw));
   pointer-events: none;
+}
+
+/* On a phone the words are as wide as the ring, which is faint so that they can be read. */
+@container (max-width: 640px) {
+  .offer { --drop: .1cqw; border: 1px dashed #fff6dc77; line-height: max(9px, 1.7cqw) }
+  .offer b { font-family: Arial, sans-serif; letter-spacing: -.04em; line-height: 0 }
 }
 
 @keyframes appear { from { opacity: 0 } }

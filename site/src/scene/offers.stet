@@ -1,6 +1,6 @@
 // The buttons for parking the machine that's been picked. Each shows the chance that it would give,
 // or where its line would stall.
-import ../letters { Reference }
+import ../letters { Letter }
 import ../parking
 import ../rules/ground
 import ../rules/rescue { Outlook, Rescue }
@@ -65,7 +65,7 @@ view Offer(rescue: Rescue, outlook: Outlook, spot: ground.Spot, caption: Str, ..
       if outlook.stalls() {
         <b class="short">"{outlook.odds.shortfall()} short"</b>
         <span class="sr-only">" of freeing the {name}"</span>
-        <Reference procession={rescue.procession} at={outlook.about}/>
+        <Letter procession={rescue.procession} at={outlook.about}/>
       } else {
         <b>{outlook.odds.percent()}</b>
       }

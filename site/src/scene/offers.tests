@@ -1,5 +1,5 @@
-import test_tabs { BrowserTab, css }
-import ../playing { chances, open_game, park, send }
+import test_tabs { BoundingBox, BrowserTab, css }
+import ../playing { chances, give_up, open_game, park, send }
 import ../rules/exact_odds { Prospect, is_fair, prospect }
 import ../rules/machines { Kind }
 import ../rules/players { careless_season }
@@ -97,13 +97,21 @@ fn rank(truth: Prospect, slack: Int) -> (Bool, F64, Int) {
   (stalls, if stalls { F64(truth.lack) } else { -F64(truth.wins) / F64(truth.throws) }, slack)
 }
 
-// Names a vehicle by the letter that the map shows on it, which nothing else there may have.
+// Names a vehicle by the letter that stands on its patch, which no other vehicle may have.
 fn as_marked(tab: BrowserTab, vehicle: Vehicle) -> Text {
-  place = "at {vehicle.spot.label()}"
-  letter =
-    tab.texts(css(".tag[aria-label^='{words.title(vehicle.kind)} {place}'] .letter")).join("")
-  is_unique = tab.texts(css(".tag .letter")).count(other => other == letter) == 1
-  "the {words.name(vehicle.kind)} {place}, marked {if is_unique { letter } else { "ambiguously" }}"
+  patch = tab.bounding_box(css("[data-spot={vehicle.spot.label()}] .top"))
+  letters = tab.texts(css(".pin .letter"))
+  at = tab.bounding_boxes(css(".pin")).find_where(pin => is_inside(pin, patch))
+    else return "unmarked"
+  if letters.count(other => other == letters[at]) > 1 { return "ambiguous" }
+  "the {words.name(vehicle.kind)} at {vehicle.spot.label()}, marked {letters[at]}"
+}
+
+fn is_inside(inner: BoundingBox, outer: BoundingBox) -> Bool {
+  outer.x <= inner.x
+    and outer.y <= inner.y
+    and inner.x + inner.width <= outer.x + outer.width
+    and inner.y + inner.height <= outer.y + outer.height
 }
 
 fn is_told(tab: BrowserTab, label: Str, played: Season, placement: Placement) -> Bool {
@@ -158,14 +166,21 @@ test "in a careless season, each patch shows its best hook, and each hook what t
 // No offer's label or vehicle's letter is cut off, or lies over another, and a letter can be read.
 fn expect_room_for_labels(tab: BrowserTab) {
   bog = tab.bounding_box(css("#bog"))
-  labels = tab.bounding_boxes(css(".offer > span, .tag .letter"))
+  labels = tab.bounding_boxes(css(".offer > span, .pin"))
   for at, label in labels {
-    expect bog.x <= label.x and label.x + label.width <= bog.x + bog.width
-    expect bog.y <= label.y and label.y + label.height <= bog.y + bog.height
+    expect is_inside(label, bog)
     expect not labels[..at].any(other => other.overlaps(label))
   }
 
-  expect tab.bounding_boxes(css(".letter")).all(letter => letter.height >= 10.0)
+  expect tab.bounding_boxes(css(".offer > span, .letter")).all(box => box.height >= 10.0)
+}
+
+test "on a phone, patches side by side have room for two digits and a letter" {
+  tab = open_game(moves: give_up(2))
+  tab.resize(390, 800)
+  tab.click("Quad")
+  expect offer(tab, "Park at F3") == "14 short of freeing the truck at E3, marked A soft"
+  expect_room_for_labels(tab)
 }
 
 test "in a careless season, every offer and letter has room, on a phone and on a wide screen" {

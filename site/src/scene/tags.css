@@ -9,8 +9,17 @@
   line-height: 1.45;
 }
 
-/* This stands above the label of a hook, which covers the rest of the tag. */
-.pin { position: absolute; z-index: 2; display: flex; left: calc(50% - 4.6cqw); bottom: calc(50% + 3cqw); font-size: max(9px, 1.7cqw); pointer-events: none }
+/* A vehicle's letter stands above its tag, which the label of a hook may cover. */
+.pin {
+  position: absolute;
+  z-index: 2;
+  display: flex;
+  translate: -4.2cqw -100%;
+  font-size: max(9.5px, 1.9cqw);
+  pointer-events: none;
+}
+
+.pin :global(.letter) { box-shadow: 0 0 0 1px var(--peat) }
 
 .its-die { z-index: 1; width: max(17px, 3.3cqw) }
 .its-die:not(:last-child) { margin-right: -.5em }

@@ -14,6 +14,13 @@ pub view Tags(rescue: Rescue) {
   for at, vehicle in rescue.procession.vehicles key at {
     if vehicle.state != :gone { <Tag rescue={rescue} at={at} vehicle={vehicle}/> }
   }
+  for at, vehicle in rescue.procession.vehicles key at {
+    if not parking.offers.any(offer => offer.about == at and offer.stalls()) { continue }
+    <p class="pin" style.left="{layout.left(vehicle.spot)}%" style.top="{layout.top(vehicle.spot)}%">
+      <span class="sr-only">{words.title(vehicle.kind)}</span>
+      <Letter procession={rescue.procession} at={at}/>
+    </p>
+  }
 }
 
 view Tag(rescue: Rescue, at: Size, vehicle: Vehicle) {
@@ -27,12 +34,6 @@ view Tag(rescue: Rescue, at: Size, vehicle: Vehicle) {
     style.left="{layout.left(vehicle.spot)}%"
     style.top="{layout.top(vehicle.spot)}%"
   >
-    if parking.offers.any(offer => offer.about == at and offer.stalls()) {
-      <span class="pin">
-        <span class="sr-only">"Marked "</span>
-        <Letter procession={rescue.procession} at={at}/>
-      </span>
-    }
     if vehicle.tows is not none {
       <span
         class="its-die"
