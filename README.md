@@ -72,6 +72,10 @@ out a panic.
   the count behind each bar of its chart, and how far short perfect rolls would be, are what playing
   out every throw by the real rules would give. It never says 0% or 100% unless that's certain. This
   proof has two limits, which are below.
+- **An offer is short exactly when no throw of the real pull could free every vehicle from its hook to
+  the inner end.** It's then about the first one that stays stuck, and its number is what that one would
+  lack on perfect rolls. Otherwise it has the chance of its chain's inner end. This has the same limits.
+  Which of its hooks a patch shows is only tested.
 - **A pull is judged hopeless exactly when perfect rolls would free no chain,** within the same limits.
 - **A machine gets out exactly when its whole line comes free.** Otherwise firm ground forgives it
   once, and is churned for good. On soft ground it sinks by its weight, and so does one that was freed

@@ -38,7 +38,8 @@ fn pulls_from(vehicles: [Vehicle], at: Int) -> Map<Int, i128> {
   totals
 }
 
-// The vehicle that an offer is about, what it would lack on perfect rolls, and how often it's freed.
+// The vehicle that an offer is about, what it would lack on perfect rolls, and how often it's
+// freed.
 pub data Prospect { at: Size, lack: Int, wins: i128, throws: i128 }
 
 // Follows a line inward from `at`, to the first vehicle that no throw frees, or else to its end.

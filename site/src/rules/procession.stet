@@ -99,6 +99,17 @@ pub spec fn is_on_line(vehicles: [Vehicle], from: Int, inner: Int) -> Bool {
       and is_on_line(vehicles, towed, inner))
 }
 
+// Everything inward of a stuck vehicle is stuck too.
+pub proof fn line_is_stuck(procession: Procession, from: Int, inner: Int) {
+  require 0 <= from < procession.vehicles.size, procession.vehicles[from].is_stuck()
+  decreases from
+  claim if is_on_line(procession.vehicles, from, inner) {
+    inner >= 0 and procession.vehicles[inner].is_stuck()
+  }
+
+  if procession.vehicles[from].tows is some(towed) { line_is_stuck(procession, towed, inner) }
+}
+
 // Whether a vehicle has come free, and so has each one between it and the inner end of its line.
 pub spec fn is_line_free(vehicles: [Vehicle], at: Int, freed: [Bool]) -> Bool {
   every inner, is_free in freed {

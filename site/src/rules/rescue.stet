@@ -214,6 +214,44 @@ pub fn Rescue.outlook(self, placement: Placement) -> Outlook {
   Outlook { placement, about, odds: forecast[about], slack }
 }
 
+// "Short" never turns you away from a hook that could work, and a percent is never offered for one
+// that can't. This is about the real pull, with any rolls that the dice can show.
+pub proof fn short_means_no_throw_works(
+  rescue: Rescue,
+  placement: Placement,
+  rolls: [u8],
+  efforts: [Effort],
+) {
+  require placement.towed < rescue.procession.vehicles.size
+
+  spec longer = rescue.procession_with(placement)
+  spec vehicles = longer.vehicles
+
+  require counts.floats_are_exact(), throws.all_throws(vehicles, 0) <= counts.most_exact
+  require rescue.has_room_for(placement), pull.is_resolved(vehicles, rolls, efforts)
+  require every at, roll in rolls { roll <= max(1, vehicles[at].kind.sides) }
+
+  spec works = procession.is_line_free(vehicles, placement.towed, efforts.map(it => it.is_free))
+  spec is_perfect = every at, roll in rolls { roll == max(1, vehicles[at].kind.sides) }
+  claim if rescue.outlook(placement) returns offered {
+    if offered.stalls() { not works } else { works or not is_perfect }
+  }
+
+  prove every at, effort in efforts {
+    effort.received <= throws.best_pull(vehicles, at, 0)
+      and (not is_perfect or effort.received == throws.best_pull(vehicles, at, 0))
+  } by {
+    throws.pull_on_is_what_resolve_gives(longer, rolls, efforts, at)
+    throws.nothing_beats_the_best(vehicles, rolls.map(roll => Int(roll)), at, 0)
+  }
+
+  prove every at, vehicle in vehicles {
+    if procession.is_on_line(vehicles, placement.towed, at) { vehicle.is_stuck() }
+  } by {
+    procession.line_is_stuck(longer, placement.towed, at)
+  }
+}
+
 // Follows a line inward, to the first vehicle that no throw would free, or else to its end.
 fn stall_or_lead(chains: Procession, forecast: [Odds], from: Size) -> Size {
   require from < chains.vehicles.size and forecast.size == chains.vehicles.size
@@ -229,8 +267,8 @@ fn stall_or_lead(chains: Procession, forecast: [Odds], from: Size) -> Size {
   stall_or_lead(chains, forecast, chains.vehicles[from].tows else return from)
 }
 
-// Of the hooks in reach of a patch, this is the one that it shows. One that stalls has no chance, and
-// one that doesn't lacks nothing.
+// Of the hooks in reach of a patch, this is the one that it shows. One that stalls has no chance,
+// and one that doesn't lacks nothing.
 pub fn best_of(hooks: [Outlook]) -> Outlook? {
   hooks.max_by(hook => (hook.odds.chance(), -hook.odds.shortfall(), -Int(hook.slack)))
 }

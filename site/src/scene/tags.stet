@@ -16,7 +16,11 @@ pub view Tags(rescue: Rescue) {
   }
   for at, vehicle in rescue.procession.vehicles key at {
     if not parking.offers.any(offer => offer.about == at and offer.stalls()) { continue }
-    <p class="pin" style.left="{layout.left(vehicle.spot)}%" style.top="{layout.top(vehicle.spot)}%">
+    <p
+      class="pin"
+      style.left="{layout.left(vehicle.spot)}%"
+      style.top="{layout.top(vehicle.spot)}%"
+    >
       <span class="sr-only">{words.title(vehicle.kind)}</span>
       <Letter procession={rescue.procession} at={at}/>
     </p>

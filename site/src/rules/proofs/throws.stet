@@ -465,10 +465,14 @@ spec fn are_faces(vehicles: [Vehicle], rolls: [Int]) -> Bool {
   rolls.size <= vehicles.size and every at, roll in rolls { 1 <= roll <= sides(vehicles[at]) }
 }
 
-proof fn nothing_beats_the_best(vehicles: [Vehicle], rolls: [Int], at: Int, from: Int) {
-  require are_faces(vehicles, rolls), from >= 0
+pub proof fn nothing_beats_the_best(vehicles: [Vehicle], rolls: [Int], at: Int, from: Int) {
+  require rolls.size <= vehicles.size, from >= 0
+  require every i, roll in rolls { roll <= max(1, vehicles[i].kind.sides) }
   decreases vehicles.size - from
   claim pull_on(vehicles, rolls, at, from) <= best_pull(vehicles, at, from)
+  claim if every i, vehicle in vehicles { rolls.get(i) == max(1, vehicle.kind.sides) } {
+    pull_on(vehicles, rolls, at, from) == best_pull(vehicles, at, from)
+  }
 
   if from < vehicles.size {
     nothing_beats_the_best(vehicles, rolls, at, from + 1)
