@@ -59,6 +59,21 @@ test "an offer can free the vehicle that it's hooked to, and stall at the next" 
   expect offer(tab, "Park at E1") == "3% soft"
 }
 
+test "two stragglers of one kind can be told apart, on the gauges, the map and the offers" {
+  sunk: List<Move> = [send(:hired_tractor, "F3"), send(:hired_tractor, "D2"), :pull]
+  tab = open_game(moves: give_up(2) + sunk + [send(:hired_tank, "D4"), :pull], seed: 8)
+  (first, second) = ("the hired tractor at F3, marked A", "the hired tractor at D2, marked B")
+  expect tab.texts(css(".need")) == ["needs 4", "needs 4"]
+  expect chances(tab) == ["0% chance to free {first}", "0% chance to free {second}"]
+  expect tab.texts(css(".pin"))
+    == ["Hired tractor at F3, marked A", "Hired tractor at D2, marked B"]
+  tab.click("Pickup")
+  expect offer(tab, "Park at G3") == "50% chance to free {first} soft"
+  expect offer(tab, "Park at C2") == "50% chance to free {second} soft"
+  tab.click("Park at G3")
+  expect chances(tab) == ["50% chance to free {first}", "0% chance to free {second}"]
+}
+
 test "on a phone, the hooks of two neighbors can both be read" {
   tab = open_game(moves: sunk_bulldozer())
   tab.resize(390, 800)
