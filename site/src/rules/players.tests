@@ -103,6 +103,21 @@ pub fn careless_season(seed: u32) -> List<Move> {
   moves
 }
 
+// Few careless seasons have several chains at once, so this replays the third job until one does.
+pub fn careless_stragglers(seed: u32) -> List<Move> {
+  var whim = random.new(seed)
+  loop {
+    var moves: List<Move> = [:abandon, :move_on, :abandon, :move_on]
+    var played = season.replay(seed, moves)
+    while played.stage == :working and moves.size < 30 {
+      move = careless_move(played, edit whim)
+      played.play(move)
+      moves.push(move)
+      if played.rescue.procession.leads().size > 1 { return moves }
+    }
+  }
+}
+
 // The proofs don't rule out a panic, so this also looks for a legal move that causes one.
 test "a careless season is shown the true odds before each pull" (seed: u32) {
   set_time_limit(120s)

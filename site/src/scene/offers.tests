@@ -2,7 +2,7 @@ import test_tabs { BoundingBox, BrowserTab, css }
 import ../playing { chances, give_up, open_game, park, send }
 import ../rules/exact_odds { Prospect, is_fair, prospect }
 import ../rules/machines { Kind }
-import ../rules/players { careless_season }
+import ../rules/players { careless_season, careless_stragglers }
 import ../rules/procession { Vehicle }
 import ../rules/rescue { Placement }
 import ../rules/season { Move, Season }
@@ -99,6 +99,11 @@ fn widest_choice(seed: u32) -> (List<Move>, Kind) {
   (moves[..count].list(), kind)
 }
 
+// Half of these seeds have several chains.
+fn careless_choice(seed: u32) -> (List<Move>, Kind) {
+  if seed <= 6 { widest_choice(seed) } else { (careless_stragglers(seed), :hired_tractor) }
+}
+
 // What the plain model says of a placement, and the pull that its line loses.
 fn model(take played: Season, placement: Placement) -> (Prospect, Int) {
   played.play(:send(placement))
@@ -138,13 +143,39 @@ fn is_told(tab: BrowserTab, label: Str, played: Season, placement: Placement) ->
     return said.starts_with("{truth.lack} short of freeing {as_marked(tab, vehicle)} ")
   }
 
-  is_fair(said.cut(' ').0, truth.wins, truth.throws)
+  (percent, some(rest)) = said.cut(' ') else return false
+  is_fair(percent, truth.wins, truth.throws)
+    and if played.rescue.procession.leads().size > 1 {
+      rest.starts_with("chance to free {as_marked(tab, vehicle)} ")
+    } else {
+      rest.cut(' ').0 is "firm" | "soft" | "hook"
+    }
+}
+
+test "with several chains, each gauge has the model's chance for a vehicle that's marked" {
+  set_time_limit(5m)
+  seed = u32(each(1..=6))
+  moves = careless_stragglers(seed)
+  next = Move.send(season.replay(seed, moves).placements(:hired_bulldozer)[0])
+  procession = season.replay(seed, moves + [next]).rescue.procession
+  tab = open_game(moves: moves + [next], seed: seed)
+  tab.resize(390, 800)
+  expect chances(tab).size == procession.leads().size
+  for at, lead in procession.leads() {
+    truth = prospect(procession.vehicles, lead)
+    caption = chances(tab)[at]
+    (percent, rest) = caption.cut(' ')
+    expect is_fair(percent, truth.wins, truth.throws)
+    expect rest == "chance to free {as_marked(tab, procession.vehicles[lead])}"
+  }
+
+  expect not tab.overflows_horizontally(css("html"))
 }
 
 test "in a careless season, each patch shows its best hook, and each hook what the model says" {
   set_time_limit(5m)
-  seed = u32(each(1..7))
-  (moves, kind) = widest_choice(seed)
+  seed = u32(each(1..=12))
+  (moves, kind) = careless_choice(seed)
   played = season.replay(seed, moves)
   tab = open_game(moves: moves, seed: seed)
   tab.click(words.title(kind))
@@ -200,8 +231,8 @@ test "on a phone, patches side by side have room for two digits and a letter" {
 
 test "in a careless season, every offer and letter has room, on a phone and on a wide screen" {
   set_time_limit(5m)
-  seed = u32(each(1..7))
-  (moves, kind) = widest_choice(seed)
+  seed = u32(each(1..=12))
+  (moves, kind) = careless_choice(seed)
   placements = season.replay(seed, moves).placements(kind)
   busiest = ground.spots.max_by(spot => placements.count(it => it.spot == spot))
     else panic("a bog has patches")
