@@ -16,8 +16,6 @@ been tried in Chromium.
 
 1. **Should the truck cost anything to abandon?** It's free, so walking away from all five jobs scores
    £0, "Just About Afloat". It could have a value, as the machines do.
-3. **Should a chance say where its vehicle is?** With two stragglers of one kind, both gauges have the
-   same caption, and a patch's percent doesn't name its straggler. They could add "at D3".
 4. **Should a save that can't be used be reported?** One that can't be read silently gives a new season
    with no best score, and its text is kept under "season.unread". A saved move that the rules refuse is
    skipped, as some would be after a change to them. The page could say so, or saves could have a version.
@@ -48,6 +46,10 @@ a pull back. If the device has no room for it, the page says so, and play goes o
   that vehicle. Any other offer shows the chance of freeing the inner end of its chain.
 - A patch shows its best hook: one that doesn't stall before one that does, then the higher chance or
   the smaller lack, then the line that loses less pull.
+- With several chains, each gauge and each offer shows the letter of the vehicle that it's about, and
+  the map has the same letter on that vehicle. A screen reader also gets its name and its patch. With
+  one chain, a chance has no letter. Stuck vehicles are lettered in the order in which they arrived,
+  so a pull may change the letters.
 - The fee is paid when the truck is out. Any machine that's left behind can still be rescued.
 - Your own machines that you abandon are gone for the season. Credit is unlimited, so you can always hire.
 - Tabs share one season. In a tab that has missed a save, the first move or new season only brings it

@@ -69,7 +69,10 @@ test "each straggler has a chance of its own" {
   tab = open_game(moves: to_third_job + rescue, seed: 8)
   park(tab, "Digger", "G3")
   park(tab, "Pickup", "C2")
-  expect chances(tab) == ["70% chance to free the tractor", "83% chance to free the quad"]
+  expect chances(tab) == [
+    "70% chance to free the tractor at F3, marked A",
+    "83% chance to free the quad at D2, marked B",
+  ]
 }
 
 test "a fifth job's twelve machines show their chance, and cost what the button says" {

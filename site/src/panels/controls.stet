@@ -12,7 +12,7 @@ pub view Controls(shown: Season) {
 
   <section class="panel controls" aria-label="The next pull">
     for lead in @procession.leads() {
-      <Gauge kind={@procession.vehicles[lead].kind} odds={@forecast[lead]}/>
+      <Gauge procession={@procession} lead={lead} odds={@forecast[lead]}/>
     }
     <button class="plain lever" disabled={not game.allows(:pull)} on.click={game.play(:pull)}>
       "Pull! " if shown.allows(:pull) { <small>"for {money(shown.bill())}"</small> }

@@ -1,5 +1,7 @@
 figcaption { font-size: .85rem; color: var(--faded) }
 b { margin-right: 4px; font: 700 2.7rem/1 var(--font-heading); color: var(--yellow) }
+figcaption:has(:global(.letter)) { display: flex; align-items: center; gap: 4px; line-height: 1.2 }
+figcaption :global(.letter) { flex: none; margin-left: auto; font-size: 1.3rem }
 .good b { color: var(--green) }
 .poor b { color: var(--red) }
 

@@ -1,6 +1,7 @@
 // The chance of freeing a vehicle, and a chart of how much pull may reach it.
-import ../rules/machines { Kind }
+import ../letters { Letter }
 import ../rules/odds { Odds }
+import ../rules/procession { Procession }
 import ../words
 
 const chart_width = 300.0
@@ -8,9 +9,13 @@ const tallest_bar = 44.0
 const lowest_bar = 2.5  // Its outline and the axis would hide one that was much lower.
 const baseline = 62.0
 
-pub view Gauge(kind: Kind, odds: Odds) {
+pub view Gauge(procession: Procession, lead: Size, odds: Odds) {
   <figure class="gauge" class.good={odds.chance() >= 0.6} class.poor={odds.chance() < 0.3}>
-    <figcaption><b>{odds.percent()}</b>" chance to free the {words.name(kind)}"</figcaption>
+    <figcaption>
+      <b>{odds.percent()}</b>
+      " chance to free the {words.name(procession.vehicles[lead].kind)}"
+      if procession.has_several_chains() { <Letter procession={procession} at={lead}/> }
+    </figcaption>
     <Chart odds={odds}/>
   </figure>
 }

@@ -61,7 +61,8 @@ view Rules() {
     "Each patch shows the chance that its best hook would give of freeing the vehicle at the inner "
     "end of the chain. But a line stalls if a vehicle on the way in would stay stuck, even with "
     "perfect rolls and the help of every other line. Then “1 short” is what the first such vehicle "
-    "would lack, and the letter beside it is on that vehicle too."
+    "would lack, and the letter beside it is on that vehicle too. When there are several chains, "
+    "each chance also has the letter of the vehicle that it would free."
   </p>
   <h3 class="eyebrow">"Pulling"</h3>
   <p>

@@ -236,6 +236,8 @@ pub fn Procession.leads(self) -> List<Size> {
   @positions().filter(at => @vehicles[at].is_lead())
 }
 
+pub fn Procession.has_several_chains(self) -> Bool { @leads().size > 1 }
+
 // The machines that are hooked straight to this vehicle.
 pub fn Procession.rescuers(self, of: Size) -> List<Size> {
   claim every at: Size {

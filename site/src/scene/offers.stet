@@ -68,6 +68,10 @@ view Offer(rescue: Rescue, outlook: Outlook, spot: ground.Spot, caption: Str, ..
         <Letter procession={rescue.procession} at={outlook.about}/>
       } else {
         <b>{outlook.odds.percent()}</b>
+        if rescue.procession.has_several_chains() {
+          <span class="sr-only">" chance to free the {name}"</span>
+          <Letter procession={rescue.procession} at={outlook.about}/>
+        }
       }
       <small>
         " {caption}" if outlook.slack > 0 { " −{outlook.slack}" }

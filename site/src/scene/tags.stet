@@ -15,7 +15,7 @@ pub view Tags(rescue: Rescue) {
     if vehicle.state != :gone { <Tag rescue={rescue} at={at} vehicle={vehicle}/> }
   }
   for at, vehicle in rescue.procession.vehicles key at {
-    if not parking.offers.any(offer => offer.about == at and offer.stalls()) { continue }
+    if not needs_letter(rescue, at) { continue }
     <p
       class="pin"
       style.left="{layout.left(vehicle.spot)}%"
@@ -25,6 +25,12 @@ pub view Tags(rescue: Rescue) {
       <Letter procession={rescue.procession} at={at}/>
     </p>
   }
+}
+
+// A vehicle shows its letter while a gauge or an offer does.
+fn needs_letter(rescue: Rescue, at: Size) -> Bool {
+  (rescue.procession.vehicles[at].is_lead() and rescue.procession.has_several_chains())
+    or parking.offers.any(offer => offer.about == at and offer.stalls())
 }
 
 view Tag(rescue: Rescue, at: Size, vehicle: Vehicle) {
