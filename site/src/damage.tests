@@ -1,6 +1,10 @@
 // What the page says when it can't use all of a save.
-import test_tabs { BrowserTab, css, open_blank_tab, open_tab }
-import ./playing { open_game, park, profit, send }
+import random
+import test_tabs { BrowserTab, css, open_blank_tab, open_tab, wait }
+import ./playing { give_up, open_game, park, profit, saved_text, send, walk_away }
+import ./rules/players { careless_season }
+import ./rules/season { Move, Season }
+import ./words { money }
 
 with test_tabs
 
@@ -41,4 +45,142 @@ test "a first visit and a sound save get no notice" {
   expect notices(open_tab("/")).is_empty()
   tab = open_game(moves: [send(:bulldozer, "D3"), :pull])
   expect profit(tab) == "−£80" and notices(tab).is_empty()
+}
+
+// One save for each notice. Both open on the first job, with nothing parked.
+fn damaged(is_readable: Bool) -> (Text, Text) {
+  if is_readable { (saved_text(1, [Move.pull]), one_skipped) } else { ("glop", unreadable) }
+}
+
+fn start_over(tab: BrowserTab) {
+  tab.click("New season")
+  tab.click("Start over")
+}
+
+test "any text that isn't a save is reported, and is kept after a new season" {
+  set_time_limit(3m)
+  sound = saved_text(1, [send(:quad, "D3")], best: 500)
+  text = each(
+    "",
+    "null",
+    "[]",
+    "\{}",
+    sound[..sound.size - 1],
+    sound.replace("quad", "hovercraft"),
+    sound.replace("500", "true"),
+    sound.replace(`"seed":1`, `"seed":-1`),
+  )
+  tab = open_save(text)
+  expect notices(tab) == [unreadable]
+  start_over(tab)
+  tab.reload()
+  expect notices(tab).is_empty() and tab.stored(:local, "season.unread") == text
+}
+
+test "whichever moves of a season go missing, those that are then refused are counted" {
+  set_time_limit(5m)
+  seed = u32(each(1..=6))
+  var whim = random.new(seed), played = Season(seed), moves = List<Move>(), kept = List<Move>()
+  for move in careless_season(seed)[..40] {
+    if whim.chance(0.1) { continue }
+    moves.push(move)
+    if played.allows(move) { kept.push(move) }
+    played.play(move)
+  }
+
+  tab = open_save(saved_text(seed, moves, best: 500))
+  expect profit(tab) == money(played.profit())
+  expect notices(tab)[0].starts_with("{moves.size - kept.size} saved move")
+
+  // The next move saves the same season and best score, without the moves that were refused.
+  next: Move = if played.stage == :working { :abandon } else { :move_on }
+  if next == :abandon { walk_away(tab) } else { tab.click("Next job") }
+  expect tab.stored(:local, "season") == saved_text(seed, kept + [next], best: 500)
+  expect notices(tab).is_empty()
+}
+
+test "a notice outlasts everything but a dismissal, a move or a new season" {
+  set_time_limit(3m)
+  (text, notice) = damaged(each(false, true))
+  tab = open_save(text)
+  for label in ["Quad", "Cancel", "Abandon", "Keep trying", "New season", "Carry on"] {
+    tab.click(label)
+  }
+
+  tab.press("p")
+  wait(1m)
+  expect notices(tab) == [notice]
+  tab.reload()
+  expect notices(tab) == [notice]
+  tab.click("Dismiss")
+  expect notices(tab).is_empty() and tab.stored(:local, "season") == text
+  tab.reload()
+  start_over(tab)
+  expect notices(tab).is_empty()
+  tab.reload()
+  expect notices(tab).is_empty()
+}
+
+test "damage that's done while the page is open is reported, and isn't saved over unseen" {
+  set_time_limit(5m)
+  (text, notice) = damaged(each(false, true))
+  is_heard = each(false, true)
+
+  // The tab has nothing saved, a sound save, or other damage that it was told of.
+  tab = open_save(match each(0..4) {
+    0 => none
+    1 => saved_text(1, [])
+    2 => "gloop"
+    else => saved_text(2, [Move.move_on])
+  })
+
+  if not notices(tab).is_empty() { tab.click("Dismiss") }
+  tab.store(:local, "season", text, is_heard: is_heard)
+  if not is_heard { park(tab, "Quad", "D3") }
+  expect notices(tab) == [notice] and tab.stored(:local, "season") == text
+  park(tab, "Quad", "D3")
+  expect notices(tab).is_empty() and tab.is_visible("Recall from D3")
+}
+
+test "two tabs are both told, and a move in one mends the save for both" {
+  (text, notice) = damaged(each(false, true))
+  (tab, other) = (open_save(text), open_tab("/"))
+  tab.click("Dismiss")
+  expect notices(other) == [notice]
+  park(tab, "Bulldozer", "D3")
+  expect notices(other).is_empty()
+  park(other, "Digger", "C2")
+  expect notices(tab).is_empty() and tab.is_visible("Pull! for £140")
+}
+
+test "a move ends the notice even on a full device" {
+  (text, notice) = damaged(each(false, true))
+  tab = open_save(text)
+  tab.set_storage_full(true)
+  expect notices(tab) == [notice]
+  park(tab, "Bulldozer", "D3")
+  park(tab, "Digger", "C2")
+  expect notices(tab).is_empty() and tab.is_visible("Pull! for £140")
+}
+
+test "the ending reports skipped moves too" {
+  tab = open_game(moves: give_up(6))
+  expect tab.is_visible("Just About Afloat")
+  expect notices(tab) == [
+    "2 saved moves were skipped, because the rules don't allow them. This season may not be as you left it.",
+  ]
+  tab.click("Play another season")
+  expect notices(tab).is_empty()
+}
+
+test "on a short phone, scrolling to the bog leaves the notice in sight and every patch clear" {
+  tab = open_blank_tab()
+  tab.resize(390, 420)
+  tab.store(:local, "season", damaged(each(false, true)).0)
+  tab.visit("/")
+  tab.press("1")
+  wait(1s)
+  notice = tab.bounding_box(css(".notice"))
+  expect notice.y >= 0.0 and not tab.overflows_horizontally(css("html"))
+  expect not tab.bounding_boxes(css(".offer")).any(offer => offer.overlaps(notice))
 }
