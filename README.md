@@ -16,9 +16,6 @@ been tried in Chromium.
 
 1. **Should the truck cost anything to abandon?** It's free, so walking away from all five jobs scores
    £0, "Just About Afloat". It could have a value, as the machines do.
-4. **Should a save that can't be used be reported?** One that can't be read silently gives a new season
-   with no best score, and its text is kept under "season.unread". A saved move that the rules refuse is
-   skipped, as some would be after a change to them. The page could say so, or saves could have a version.
 5. **Should a save outlast a crash?** A browser that's killed can lose a minute of moves, and so take a
    pull back. Stet's `:unsent` storage wouldn't, but existing saves would have to be moved there.
 
@@ -52,6 +49,10 @@ a pull back. If the device has no room for it, the page says so, and play goes o
   so a pull may change the letters.
 - The fee is paid when the truck is out. Any machine that's left behind can still be rescued.
 - Your own machines that you abandon are gone for the season. Credit is unlimited, so you can always hire.
+- A save that can't be read gives a new season with no best score, and its text is kept under
+  "season.unread". A saved move that the rules refuse is skipped. A notice says which happened, and how
+  many moves were skipped, until you dismiss it, make a move or start a new season. Those last two save
+  over the damage. Dismissing doesn't, so a reload then shows the notice again.
 - Tabs share one season. In a tab that has missed a save, the first move or new season only brings it
   up to date. A question lapses if another tab plays while it's open.
 - A key that's held down acts once.
@@ -128,5 +129,6 @@ A saved game is a seed and a list of moves, which are replayed through the rules
 rules or the jobs changes a season that's under way. A test pins how five seasons end, to give warning.
 
 The page uses Stet's look, icons, dialog, tooltips, shortcuts and data_table. It leaves out toasts,
-since the story of a pull has to stay on the screen, and sortable, since machines are parked by
-clicking on a map and have no order to change.
+since the story of a pull has to stay on the screen, and a lasting toast about the save would cover
+the yard on a phone. It leaves out sortable, since machines are parked by clicking on a map and have
+no order to change.

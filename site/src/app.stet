@@ -6,6 +6,7 @@ import ./job { JobScreen }
 import ./keys
 import ./panels/help { Handbook }
 import ./panels/masthead { Masthead }
+import ./panels/notice { Notice }
 import ./sound
 
 // No button or key abandons a job until the player has said yes to a question.
@@ -21,6 +22,7 @@ claim never uses Storage.set except [game.save, sound.toggle]
 view Page() {
   <div class="page dark" on.keydown={keys.press(event)}>
     <Masthead shown={game.shown}/>
+    if game.damage is some(damage) { <Notice damage={damage}/> }
     if game.shown.stage == :finished {
       <Ending finished={game.shown}/>
     } else {

@@ -161,6 +161,13 @@ test "a move ends the notice even on a full device" {
   park(tab, "Bulldozer", "D3")
   park(tab, "Digger", "C2")
   expect notices(tab).is_empty() and tab.is_visible("Pull! for £140")
+  tab.set_storage_full(false)
+  tab.hide()
+  wait(1m)
+  tab.show()
+  tab.click("Recall from C2")
+  tab.reload()
+  expect notices(tab).is_empty() and tab.is_visible("Pull! for £80")
 }
 
 test "the ending reports skipped moves too" {

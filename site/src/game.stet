@@ -18,12 +18,38 @@ pub data Playback { before: Season, report: Report, turns_shown: List<Size> = []
 fn new_seed() -> u32 { u32(Random.below(1_000_000_000)) }
 
 var first_seed = new_seed()
-live saved = storage.slot("season", Saved { seed: @first_seed }, on.outside_change: end_playback())
+live saved = storage.slot("season", Saved { seed: @first_seed }, on.outside_change: catch_up())
+
+// To the slot, every text that can't be read has the same value as no save at all. So this tab also
+// keeps track of the text itself.
+fn saved_text() -> Text? { Storage.get(:local, "season") }
+
+var seen_text = saved_text()
+live other_tabs = storage.watch("season", on.outside_change: catch_up())
 
 pub var playback: Playback? = none
 pub live is_pulling = @playback is not none
 
-pub live current = season.replay(@saved.value.seed, @saved.value.moves)
+live replayed = season.replay(@saved.value.seed, @saved.value.moves)
+pub live current = @replayed.season
+
+// What the page couldn't use of the save. The next move or new season saves over it.
+pub type Damage = unreadable | skipped_moves(Int)
+
+live skipped = @saved.value.moves.size - @replayed.moves.size
+var is_damage_dismissed = false
+
+pub live damage: Damage? = if @is_damage_dismissed {
+  none
+} else if @saved.is_unreadable {
+  some(:unreadable)
+} else if @skipped > 0 {
+  some(:skipped_moves(@skipped))
+} else {
+  none
+}
+
+pub fn dismiss_damage() { @is_damage_dismissed = true }
 
 // The season as the page draws it, which doesn't give away how a pull will end.
 pub live shown = @playback?.before else @current
@@ -41,15 +67,26 @@ pub fn revealed(at: Size) -> Effort? {
   if playing.turns_shown.has(at) { playing.report.efforts[at] } else { none }
 }
 
+// Shows whatever another tab has saved, and returns false if there's nothing new.
+fn catch_up() -> ignorable Bool {
+  text = saved_text()
+  if text == @seen_text { return false }
+  (@seen_text, @is_damage_dismissed) = (text, false)
+  @saved.read_again()
+  end_playback()
+  true
+}
+
 // Every change to the save comes through here. It returns false if another tab has saved something
 // that this one hadn't heard of, which is then shown, since the player chose without seeing it.
 fn save(next: Saved) -> Bool {
-  seen = @saved.value
-  @saved.change(newest => {
-    if newest != seen { return false }
-    newest = next
-    true
-  })
+  if catch_up() { return false }
+  @saved.set(next)
+  @seen_text = saved_text()
+
+  // On a full device the damage is still there, but the player has moved on.
+  dismiss_damage()
+  true
 }
 
 pub fn allows(move: Move) -> Bool { not @is_pulling and @current.allows(move) }
@@ -57,7 +94,7 @@ pub fn allows(move: Move) -> Bool { not @is_pulling and @current.allows(move) }
 pub fn play(move: Move) {
   if not allows(move) { return }
   before = @current
-  if not save(Saved { ..@saved.value, moves: @saved.value.moves + [move] }) { return }
+  if not save(Saved { ..@saved.value, moves: @replayed.moves + [move] }) { return }
   match move {
     :pull => if @current.last_pull is some(made) { show_pull(before, made) }
     :send(_) | :recall(_) => sound.clank()

@@ -25,7 +25,7 @@ test "in a careless season, the gauge has the plain model's chance and shows eve
   seed = u32(each(1..7))
   moves = careless_season(seed)
   before_pull = moves[..moves[..moves.size / 2].find_last_where(move => move == :pull) else 0]
-  procession = season.replay(seed, before_pull).rescue.procession
+  procession = season.replay(seed, before_pull).season.rescue.procession
   lead = procession.leads()[0]
   pulls = pulls_on(procession.vehicles, lead)
   var throws: i128 = 0, wins: i128 = 0, winning_pulls = 0

@@ -108,7 +108,7 @@ pub fn careless_stragglers(seed: u32) -> List<Move> {
   var whim = random.new(seed)
   loop {
     var moves: List<Move> = [:abandon, :move_on, :abandon, :move_on]
-    var played = season.replay(seed, moves)
+    var played = season.replay(seed, moves).season
     while played.stage == :working and moves.size < 30 {
       move = careless_move(played, edit whim)
       played.play(move)
@@ -147,6 +147,6 @@ test "a careless season's moves are read back as they were saved" (seed: u32) {
 // A save is a seed and its moves. If this fails, then the dice, a map or a rule has changed, and
 // seasons that are under way will change too.
 test "seasons end as they always have" {
-  expect [1, 2, 3, 4, 5].map(seed => season.replay(u32(seed), careless_season(u32(seed))).profit())
+  expect [1, 2, 3, 4, 5].map(seed => season.replay(u32(seed), careless_season(u32(seed))).season.profit())
     == [-67290, -26660, -90950, -18550, -17420]
 }

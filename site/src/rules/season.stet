@@ -90,11 +90,17 @@ pub fn Season.new(seed: u32) -> Season {
   Season { seed, rescue: Rescue(jobs.all[0]) }
 }
 
+// A season, and the moves that led to it, which leave out any that the rules refused.
+pub data Replay { season: Season, moves: List<Move> }
+
 // The same seed and moves always give the same season, so they're all that has to be saved.
-pub fn replay(seed: u32, moves: [Move]) -> Season {
-  var season = Season(seed)
-  for move in moves { season.play(move) }
-  season
+pub fn replay(seed: u32, moves: [Move]) -> Replay {
+  var season = Season(seed), made = List<Move>()
+  for move in moves {
+    if season.play(move) { made.push(move) }
+  }
+
+  Replay { season, moves: made }
 }
 
 pub fn Season.job_number(self) -> Int { @earlier_accounts.size + 1 }
@@ -253,7 +259,9 @@ pub fn Season.allows(self, move: Move) -> Bool {
   }
 }
 
-pub fn Season.play(edit self, move: Move) {
+// Returns false if the rules refuse the move.
+pub fn Season.play(edit self, move: Move) -> ignorable Bool {
+  claim result == old @allows(move)
   claim if not old @allows(move) { identical(self, old self) }
   claim if old @allows(move) {
     vehicles = old @rescue.procession.vehicles
@@ -303,7 +311,7 @@ pub fn Season.play(edit self, move: Move) {
     if old @has_lost(kind) { @has_lost(kind) }
   }
 
-  if not @allows(move) { return }
+  if not @allows(move) { return false }
   match move {
     :send(placement) => @rescue.place(placement)
     :recall(at) => @rescue.recall(at)
@@ -311,6 +319,8 @@ pub fn Season.play(edit self, move: Move) {
     :abandon => (@account.lost, @stage) = (@sunk(), :abandoned)
     :move_on => @move_on()
   }
+
+  true
 }
 
 fn Season.make_pull(edit self) {

@@ -8,19 +8,19 @@ fn send(kind: Kind, column: u8, row: u8, towed: Size = 0) -> Move {
 const sink_tractor: List<Move> = [send(:tractor, 3, 2), :pull]
 
 test "parking is free, and a pull is charged for each parked machine" (seed: u32) {
-  var season = replay(seed, [send(:tractor, 3, 2), send(:hired_tank, 2, 1)])
+  var season = replay(seed, [send(:tractor, 3, 2), send(:hired_tank, 2, 1)]).season
   expect (season.profit(), season.bill()) == (0, 540)
-  season = replay(seed, sink_tractor + [send(:hired_tank, 2, 1)])
+  season = replay(seed, sink_tractor + [send(:hired_tank, 2, 1)]).season
   expect (season.profit(), season.bill()) == (-40, 750)
 }
 
 test "your own machine can't be in two places, but there's always another to hire" {
-  expect not replay(1, [send(:bulldozer, 3, 2)]).allows(send(:bulldozer, 2, 1))
-  expect replay(1, [send(:hired_bulldozer, 3, 2)]).allows(send(:hired_bulldozer, 2, 1))
+  expect not replay(1, [send(:bulldozer, 3, 2)]).season.allows(send(:bulldozer, 2, 1))
+  expect replay(1, [send(:hired_bulldozer, 3, 2)]).season.allows(send(:hired_bulldozer, 2, 1))
 }
 
 test "abandoning loses what has sunk for the whole season, and nothing else" (seed: u32) {
-  season = replay(seed, sink_tractor + [send(:digger, 2, 1), :abandon, :move_on])
+  season = replay(seed, sink_tractor + [send(:digger, 2, 1), :abandon, :move_on]).season
   expect season.earlier_accounts == [Account { pulls: 1, spent: 40, lost: [:tractor] }]
   expect season.profit() == -540
   expect (season.whereabouts(:tractor), season.whereabouts(:digger)) == (:lost, :available)
@@ -40,7 +40,18 @@ test "a season ends after five jobs" {
 }
 
 test "a saved game with any moves in it can be replayed" (seed: u32, moves: List<Move>) {
-  expect replay(seed, moves).job_number() <= 5
+  expect replay(seed, moves).season.job_number() <= 5
+}
+
+test "leaving out the refused moves gives the same season, with none refused" (
+  seed: u32,
+  moves: List<Move>,
+) {
+  first = replay(seed, sink_tractor + moves)
+  again = replay(seed, first.moves)
+  expect again.moves == first.moves and again.season.accounts() == first.season.accounts()
+  expect again.season.rescue.procession == first.season.rescue.procession
+  expect again.season.stage == first.season.stage
 }
 
 test "each job has fresh dice" {

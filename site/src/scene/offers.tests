@@ -156,8 +156,8 @@ test "with several chains, each gauge has the model's chance for a vehicle that'
   set_time_limit(5m)
   seed = u32(each(1..=6))
   moves = careless_stragglers(seed)
-  next = Move.send(season.replay(seed, moves).placements(:hired_bulldozer)[0])
-  procession = season.replay(seed, moves + [next]).rescue.procession
+  next = Move.send(season.replay(seed, moves).season.placements(:hired_bulldozer)[0])
+  procession = season.replay(seed, moves + [next]).season.rescue.procession
   tab = open_game(moves: moves + [next], seed: seed)
   tab.resize(390, 800)
   expect chances(tab).size == procession.leads().size
@@ -176,7 +176,7 @@ test "in a careless season, each patch shows its best hook, and each hook what t
   set_time_limit(5m)
   seed = u32(each(1..=12))
   (moves, kind) = careless_choice(seed)
-  played = season.replay(seed, moves)
+  played = season.replay(seed, moves).season
   tab = open_game(moves: moves, seed: seed)
   tab.click(words.title(kind))
   patches = ground.spots
@@ -233,7 +233,7 @@ test "in a careless season, every offer and letter has room, on a phone and on a
   set_time_limit(5m)
   seed = u32(each(1..=12))
   (moves, kind) = careless_choice(seed)
-  placements = season.replay(seed, moves).placements(kind)
+  placements = season.replay(seed, moves).season.placements(kind)
   busiest = ground.spots.max_by(spot => placements.count(it => it.spot == spot))
     else panic("a bog has patches")
   tab = open_game(moves: moves, seed: seed)
