@@ -12,13 +12,6 @@ been tried in Chromium.
     stet test --thorough --scripts    # some page tests need Chromium
     stet release                      # writes the site to site/dist
 
-## Questions for the owner
-
-1. **Should the truck cost anything to abandon?** It's free, so walking away from all five jobs scores
-   £0, "Just About Afloat". It could have a value, as the machines do.
-5. **Should a save outlast a crash?** A browser that's killed can lose a minute of moves, and so take a
-   pull back. Stet's `:unsent` storage wouldn't, but existing saves would have to be moved there.
-
 ## How to play
 
 1. **Pick a machine** (or press 1 to 9), and park it. Each patch shows the chance that it would give
@@ -29,7 +22,7 @@ been tried in Chromium.
 The page has the full rules. The game is saved in the browser after each move, so a reload can't take
 a pull back. If the device has no room for it, the page says so, and play goes on unsaved.
 
-## What we decided where the brief is silent
+## The rules where the brief is silent
 
 - A freed machine passes on its own roll and the pull that was left over from freeing it. Pull that
   the mud has used up isn't passed on, so no part of a roll is used twice.
@@ -48,11 +41,14 @@ a pull back. If the device has no room for it, the page says so, and play goes o
   one chain, a chance has no letter. Stuck vehicles are lettered in the order in which they arrived,
   so a pull may change the letters.
 - The fee is paid when the truck is out. Any machine that's left behind can still be rescued.
+- The truck is free to abandon, since losing the fee is its price. Walking away from every job scores £0.
 - Your own machines that you abandon are gone for the season. Credit is unlimited, so you can always hire.
 - A save that can't be read gives a new season with no best score, and its text is kept under
   "season.unread". A saved move that the rules refuse is skipped. A notice says which happened, and how
   many moves were skipped, until you dismiss it, make a move or start a new season. Those last two save
   over the damage. Dismissing doesn't, so a reload then shows the notice again.
+- A browser that's killed may lose about its last minute of moves, and so take a pull back. They never
+  reached the save, so there's no notice.
 - Tabs share one season. In a tab that has missed a save, the first move or new season only brings it
   up to date. A question lapses if another tab plays while it's open.
 - A key that's held down acts once.
@@ -108,8 +104,9 @@ out a panic.
 - The claims take the machines' figures, the maps and the distance between two patches from the code,
   and those are only tested. The helpers that list the vehicles and read their state have claims of
   their own.
-- What the page draws and asks, which move a click makes, what's saved, replaying a save, and playing
-  in two tabs are only tested. If two tabs save within a few milliseconds, one move may be lost.
+- What the page draws and asks, the letters, which move a click makes, what's saved, replaying a save,
+  the notice of a damaged one, and playing in two tabs are only tested. If two tabs save within a few
+  milliseconds, one move may be lost.
 
 A few conditions are **checked at run time** wherever they aren't proved, such as that a position is
 in the procession, and that a line is hooked to something that's stuck. No test listens to the sound.
@@ -122,11 +119,13 @@ in the procession, and that a line is hooked to something that's stuck. No test 
 | rules/throws.stet, rules/counts.stet | What the odds have to be, and what's taken for granted about floats. These never run |
 | rules/proofs/ | The steps of the proof of the odds, which a reader can skip |
 | game.stet, parking.stet | The state: the saved season, the showing of a pull, and a half-made move |
+| letters.stet | The letters that tie a gauge or an offer to a vehicle on the map |
 | app.stet, job.stet, ending.stet | The screens |
 | scene/, panels/, art/ | The bog, the panels round it, and the drawings of vehicles and dice |
 
 A saved game is a seed and a list of moves, which are replayed through the rules. So a change to the
-rules or the jobs changes a season that's under way. A test pins how five seasons end, to give warning.
+rules or the jobs changes a season that's under way, and the player is only told if a move is then
+refused. A test pins how five seasons end, to give warning.
 
 The page uses Stet's look, icons, dialog, tooltips, shortcuts and data_table. It leaves out toasts,
 since the story of a pull has to stay on the screen, and a lasting toast about the save would cover
