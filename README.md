@@ -15,7 +15,7 @@ been tried in Chromium.
 ## How to play
 
 1. **Pick a machine** (or press 1 to 9), and park it. Each patch shows the chance that it would give
-   you, or how far short its line would stall, and where. If several stuck vehicles are in reach, pick one.
+   you, or where its line would stall and by how much. If several stuck vehicles are in reach, pick one.
 2. **Pull** (or press P). You pay for each parked machine, and hiring gets dearer with every pull.
 3. If that fails, **send another**, or **abandon** the procession and pay for what's in the mud.
 
@@ -46,7 +46,8 @@ a pull back. If the device has no room for it, the page says so, and play goes o
 - A save that can't be read gives a new season with no best score, and its text is kept under
   "season.unread". A saved move that the rules refuse is skipped. A notice says which happened, and how
   many moves were skipped, until you dismiss it, make a move or start a new season. Those last two save
-  over the damage. Dismissing doesn't, so a reload then shows the notice again.
+  over the damage. Dismissing doesn't, so a reload then shows the notice again. A field that the page
+  doesn't know isn't counted as damage.
 - A browser that's killed may lose about its last minute of moves, and so take a pull back. They never
   reached the save, so there's no notice.
 - Tabs share one season. In a tab that has missed a save, the first move or new season only brings it

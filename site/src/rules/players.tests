@@ -147,6 +147,7 @@ test "a careless season's moves are read back as they were saved" (seed: u32) {
 // A save is a seed and its moves. If this fails, then the dice, a map or a rule has changed, and
 // seasons that are under way will change too.
 test "seasons end as they always have" {
-  expect [1, 2, 3, 4, 5].map(seed => season.replay(u32(seed), careless_season(u32(seed))).season.profit())
-    == [-67290, -26660, -90950, -18550, -17420]
+  expect [1, 2, 3, 4, 5].map(
+    seed => season.replay(u32(seed), careless_season(u32(seed))).season.profit()
+  ) == [-67290, -26660, -90950, -18550, -17420]
 }

@@ -99,7 +99,7 @@ fn widest_choice(seed: u32) -> (List<Move>, Kind) {
   (moves[..count].list(), kind)
 }
 
-// Half of these seeds have several chains.
+// The seeds above 6 give several chains.
 fn careless_choice(seed: u32) -> (List<Move>, Kind) {
   if seed <= 6 { widest_choice(seed) } else { (careless_stragglers(seed), :hired_tractor) }
 }
