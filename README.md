@@ -17,10 +17,35 @@ been tried in Chromium.
 1. **Pick a machine** (or press 1 to 9), and park it. Each patch shows the chance that it would give
    you, or where its line would stall and by how much. If several stuck vehicles are in reach, pick one.
 2. **Pull** (or press P). You pay for each parked machine, and hiring gets dearer with every pull.
-3. If that fails, **send another**, or **abandon** the procession and pay for what's in the mud.
+3. If that fails, **send another**, or **abandon** the procession. You then pay for what's in the mud,
+   and the dealer pays you for it as scrap.
+4. Between jobs, **visit the dealer**, who shows the next job and sells replacements and fittings.
 
 The page has the full rules. The game is saved in the browser after each move, so a reload can't take
 a pull back. If the device has no room for it, the page says so, and play goes on unsaved.
+
+## The dealer
+
+- **Scrap** is paid for each machine that you abandon, owned or hired, on any of the five jobs. It's
+  the machine's value, less a tenth of that for each 1 that it needs, and never below £0. The truck
+  and parked machines fetch nothing.
+- **A visit** follows each of jobs 1 to 4. A purchase comes off your profit at once, and goes in the
+  books of the job that follows it.
+- **A replacement** for one of your six machines that you've lost costs half its value. It comes with
+  no fitting, and can be lost again at its full value.
+- **A fitting** costs two fifths of the machine's value. Each machine that you own can take one, which
+  can't be swapped, is lost with the machine, and changes no rate or value.
+  - A big engine gives its die two more sides.
+  - Wide tracks halve how deep it sinks, rounded up, whenever it sinks. It settles as before. The quad
+    isn't offered them.
+  - A cable drum stops its long line from losing pull. The winch isn't offered one.
+  - A towing eye gives it room for one more line once it's stuck.
+- **Until you leave a visit, you can take back** anything that you bought on it, for its full price. A
+  replacement takes its fitting with it, and its button shows the refund for both. The second click of
+  a double click does nothing at the dealer's.
+- **A season that was saved before there was a dealer** opens as it was left, and the jobs that it had
+  already abandoned earn no scrap. The next job that you leave takes you to the dealer, even if it had
+  already ended. With nothing bought, a seed gives the same rolls and chances as it did.
 
 ## The rules where the brief is silent
 
@@ -29,7 +54,10 @@ a pull back. If the device has no room for it, the page says so, and play goes o
 - A machine only gets out if its line comes free all the way to the inner end. Otherwise it has
   failed, and sinks, even if it had just been freed. Whatever didn't budge goes deeper.
 - Firm ground forgives one failure, and then turns soft. It's often two patches away, and a line that
-  long loses 2 pull, unless it's the winch's.
+  long loses 2 pull, unless it's the winch's or has a cable drum.
+- A tow line has the color of the machine that pulls it. It has a ring on the vehicle that's towed, and
+  an arrow, which points the way that it pulls, on the machine. A longer line bows out further.
+- On a phone, the chance and Pull come straight after the map, and picking a machine scrolls to the map.
 - An offer's line stalls at the first vehicle, from its hook inward, that would stay stuck with every
   die at its best and every other line helping. The offer then shows what that vehicle lacks, as
   "1 short", even if other lines give the chain a chance. It also shows a letter, which the map puts on
@@ -42,7 +70,8 @@ a pull back. If the device has no room for it, the page says so, and play goes o
   so a pull may change the letters.
 - The fee is paid when the truck is out. Any machine that's left behind can still be rescued.
 - The truck is free to abandon, since losing the fee is its price. Walking away from every job scores £0.
-- Your own machines that you abandon are gone for the season. Credit is unlimited, so you can always hire.
+- Your own machines that you abandon are gone until you replace them. Credit is unlimited, so you can
+  always hire or buy.
 - A save that can't be read gives a new season with no best score, and its text is kept under
   "season.unread". A saved move that the rules refuse is skipped. A notice says which happened, and how
   many moves were skipped, until you dismiss it, make a move or start a new season. Those last two save
