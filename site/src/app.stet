@@ -9,10 +9,13 @@ import ./panels/masthead { Masthead }
 import ./panels/notice { Notice }
 import ./sound
 
-// No button or key abandons a job until the player has said yes to a question.
+// No button or key abandons a job until the player has said yes to a question, and none does it
+// without the scrap.
 claim before game.play(move) {
-  if move == :abandon { dialog.confirm returned true }
+  if move == :abandon_for_scrap { dialog.confirm returned true }
 }
+
+claim before game.play(move) { move != :abandon }
 
 // The save is only changed by a move or a new season, and nothing goes round the check on other
 // tabs.

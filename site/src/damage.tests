@@ -1,7 +1,7 @@
 // What the page says when it can't use all of a save.
 import random
 import test_tabs { BrowserTab, css, open_blank_tab, open_tab, wait }
-import ./playing { give_up, open_game, park, profit, saved_text, send, walk_away }
+import ./playing { give_up, open_game, open_save, park, profit, saved_text, send, walk_away }
 import ./rules/players { careless_season }
 import ./rules/season { Move, Season }
 import ./words { money }
@@ -13,13 +13,6 @@ const unreadable = "Your saved season and best score couldn't be read, so this i
 const one_skipped = "1 saved move was skipped, because the rules don't allow it. This season may not be as you left it."
 
 fn notices(tab: BrowserTab) -> List<Text> { tab.texts(css(".notice [role=alert]")) }
-
-fn open_save(text: Str?) -> BrowserTab {
-  tab = open_blank_tab()
-  tab.store(:local, "season", text)
-  tab.visit("/")
-  tab
-}
 
 test "a save that can't be read is reported until the first move" {
   tab = open_save("glop")
@@ -93,8 +86,8 @@ test "whichever moves of a season go missing, those that are then refused are co
   expect notices(tab)[0].starts_with("{moves.size - kept.size} saved move")
 
   // The next move saves the same season and best score, without the moves that were refused.
-  next: Move = if played.stage == :working { :abandon } else { :move_on }
-  if next == :abandon { walk_away(tab) } else { tab.click("Next job") }
+  next: Move = if played.stage == :working { :abandon_for_scrap } else { :move_on }
+  if next == :abandon_for_scrap { walk_away(tab) } else { tab.click("Next job") }
   expect tab.stored(:local, "season") == saved_text(seed, kept + [next], best: 500)
   expect notices(tab).is_empty()
 }

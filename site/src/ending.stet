@@ -17,7 +17,7 @@ table verdict(profit: Int) -> (Str, Str) {
   else    => ("Patron of Archaeology", "One day, someone will dig up your entire business.")
 }
 
-data Entry { job: Text, pulls: Int, fee: Int, spent: Int, lost: Int, profit: Int }
+data Entry { job: Text, pulls: Int, fee: Int, spent: Int, lost: Int, scrap: Int, profit: Int }
 Entry is fields.Fields
 
 fn entries(finished: Season) -> List<Entry> {
@@ -28,6 +28,7 @@ fn entries(finished: Season) -> List<Entry> {
     fee: accounts[at].fee,
     spent: -accounts[at].spent,
     lost: -accounts[at].written_off(),
+    scrap: accounts[at].scrap,
     profit: accounts[at].profit(),
   })
 }
@@ -79,6 +80,7 @@ view Books(finished: Season) {
     data_table.column("fee", "Fee", numeric: true),
     data_table.column("spent", "Diesel and hire", numeric: true),
     data_table.column("lost", "Machines lost", numeric: true),
+    data_table.column("scrap", "Scrap", numeric: true),
     data_table.column("profit", "Profit", numeric: true),
   ]
   live books = data_table.table(entries(finished), entry => entry.job, @columns)
@@ -89,6 +91,7 @@ view Books(finished: Season) {
         "fee" => "{money(entry.fee)}"
         "spent" => "{money(entry.spent)}"
         "lost" => "{money(entry.lost)}"
+        "scrap" => "{money(entry.scrap)}"
         "profit" => <b class.loss={entry.profit < 0}>{money(entry.profit)}</b>
         else => "{@books.cell_text(entry, field)}"
       }

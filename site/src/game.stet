@@ -98,7 +98,7 @@ pub fn play(move: Move) {
   match move {
     :pull => if @current.last_pull is some(made) { show_pull(before, made) }
     :send(_) | :recall(_) => sound.clank()
-    :abandon => sound.glop()
+    :abandon | :abandon_for_scrap => sound.glop()
     :move_on => {}
   }
 }

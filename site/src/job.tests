@@ -17,7 +17,7 @@ test "a good first pull earns the fee, and leads to the next job" {
   tab = open_game(moves: big_pair())
   expect chances(tab) == ["54% chance to free the truck"] and tab.is_visible("Pull! for £140")
   pull(tab)
-  expect tab.texts(css(".receipt dd")) == ["£800", "−£140", "£0", "£660"]
+  expect tab.texts(css(".receipt dd")) == ["£800", "−£140", "£0", "£0", "£660"]
   tab.double_click("Next job")
   expect tab.is_visible("Job 2 of 5 · pays £1,200") and profit(tab) == "£660"
   expect tab.texts(css(".pip")) == ["✓", "2", "3", "4", "5"]
@@ -28,7 +28,7 @@ test "a failed pull sinks the rescuers, and puts up the price of help" {
   tab = open_game(moves: big_pair(), seed: 2)
   pull(tab)
   expect tab.texts(css(".need")) == ["needs 13", "needs 5", "needs 4"]
-  expect tab.texts(css(".stakes b")) == ["£1,700"] and profit(tab) == "−£140"
+  expect tab.texts(css(".stakes b")) == ["£1,700", "£920"] and profit(tab) == "−£140"
   expect tab.texts(css("[data-kind=hired_bulldozer] small")) == ["£360 a pull", "sinks 5"]
   expect prompt(tab)
     == "Send another! Hook it to a sunk machine, which will pull too once it's free."
@@ -57,7 +57,7 @@ test "a machine that the truck leaves behind can still be rescued" {
   tab.click("Park at D1")
   expect chances(tab) == ["92% chance to free the quad"]
   pull(tab)
-  expect tab.texts(css(".receipt dd")) == ["£800", "−£880", "£0", "−£80"]
+  expect tab.texts(css(".receipt dd")) == ["£800", "−£880", "£0", "£0", "−£80"]
 }
 
 test "each straggler has a chance of its own" {
@@ -99,12 +99,12 @@ test "abandoning says what it will cost, and then costs that" {
   tab = open_game(moves: sunk_tractor())
   tab.click("Abandon")
   expect tab.is_visible(
-    "You lose the £800 fee. The bog keeps the tractor for good, which costs you £500."
+    "You lose the £800 fee. Leaving the tractor costs you £500. The dealer pays £350 for scrap, so the net cost is £150."
   )
   tab.click("Keep trying")
   expect profit(tab) == "−£50"
   walk_away(tab)
-  expect tab.texts(css(".receipt dd")) == ["£0", "−£50", "−£500", "−£550"]
+  expect tab.texts(css(".receipt dd")) == ["£0", "−£50", "−£500", "£350", "−£200"]
   tab.click("Next job")
   expect tab.texts(css(".machine.lost b")) == ["tractor"] and tab.is_disabled("Tractor")
   expect tab.texts(css(".pip")) == ["✗", "2", "3", "4", "5"]
@@ -114,10 +114,10 @@ test "abandoning a straggler keeps the fee" {
   tab = open_game(moves: tank_on_tractor() + [:pull], seed: 5)
   tab.click("Abandon")
   expect tab.is_visible(
-    "You keep the £800 fee. The bog keeps the quad for good, which costs you £150."
+    "You keep the £800 fee. Leaving the quad costs you £150. The dealer pays £120 for scrap, so the net cost is £30."
   )
   tab.click("Walk away")
-  expect tab.texts(css(".receipt dd")) == ["£800", "−£800", "−£150", "−£150"]
+  expect tab.texts(css(".receipt dd")) == ["£800", "−£800", "−£150", "£120", "−£30"]
 }
 
 test "an answer doesn't abandon machines that another tab sank after the question" {
@@ -126,4 +126,17 @@ test "an answer doesn't abandon machines that another tab sank after the questio
   pull(open_tab("/"))
   tab.click("Walk away")
   expect profit(tab) == "−£140"
+}
+
+test "the scrap follows what each wreck needs, and leaves out a machine that's parked" {
+  tab = open_game(moves: [send(:hired_tank, "D3"), :pull])
+  expect tab.texts(css(".stakes b")) == ["£2,000", "£200"]
+  park(tab, "Quad", "D2")
+  tab.click("Hook to the hired tank at D3")
+  expect tab.texts(css(".stakes b")) == ["£2,000", "£200"]
+  pull(tab)
+  expect tab.texts(css(".need")) == ["needs 14", "needs 10", "needs 1"]
+  expect tab.texts(css(".stakes b")) == ["£2,150", "£135"]
+  walk_away(tab)
+  expect profit(tab) == "−£2,525"
 }

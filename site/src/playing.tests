@@ -22,12 +22,16 @@ pub fn saved_text(seed: Int, moves: [Move], best: Int? = none) -> Text {
   "\{\"seed\":{seed},\"moves\":{json.encode(moves.list())}{ending}}"
 }
 
-// Opens the page on a saved game.
-pub fn open_game(moves: [Move] = [], seed: Int = 1) -> BrowserTab {
+pub fn open_save(text: Str?) -> BrowserTab {
   tab = open_blank_tab()
-  tab.store(:local, "season", saved_text(seed, moves))
+  tab.store(:local, "season", text)
   tab.visit("/")
   tab
+}
+
+// Opens the page on a saved game.
+pub fn open_game(moves: [Move] = [], seed: Int = 1) -> BrowserTab {
+  open_save(saved_text(seed, moves))
 }
 
 pub fn park(tab: BrowserTab, machine: Str, spot: Str) {

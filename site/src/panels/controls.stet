@@ -18,8 +18,15 @@ pub view Controls(shown: Season) {
       "Pull! " if shown.allows(:pull) { <small>"for {money(shown.bill())}"</small> }
     </button>
     <div class="stakes">
-      <p>"Machines in the mud: " <b>{money(sunk_value(shown))}</b></p>
-      <button class="small" disabled={not game.allows(:abandon)} on.click={ask_to_abandon()}>
+      <div>
+        <p>"Machines in the mud: " <b>{money(sunk_value(shown))}</b></p>
+        <p>"Dealer's offer for scrap: " <b>{money(shown.scrap())}</b></p>
+      </div>
+      <button
+        class="small"
+        disabled={not game.allows(:abandon_for_scrap)}
+        on.click={ask_to_abandon()}
+      >
         "Abandon"
       </button>
     </div>
@@ -32,7 +39,9 @@ fn cost_of_leaving(shown: Season) -> Text {
   outcome = if shown.rescue.is_truck_out() { "keep" } else { "lose" }
   fee = "You {outcome} the {money(shown.rescue.job.fee)} fee."
   if shown.sunk().is_empty() { return fee }
-  "{fee} The bog keeps {words.roll_call(shown.sunk())} for good, which costs you {money(sunk_value(shown))}."
+  (loss, scrap) = (sunk_value(shown), shown.scrap())
+  "{fee} Leaving {words.roll_call(shown.sunk())} costs you {money(loss)}. The dealer pays "
+    + "{money(scrap)} for scrap, so the net cost is {money(loss - scrap)}."
 }
 
 action ask_to_abandon() {
@@ -48,5 +57,5 @@ action ask_to_abandon() {
   )
 
   // Another tab may have changed the stakes while the question was open.
-  if is_sure and game.position == asked_at { game.play(:abandon) }
+  if is_sure and game.position == asked_at { game.play(:abandon_for_scrap) }
 }

@@ -82,4 +82,10 @@ view Rules() {
     "you pay for each machine that's in the mud, and your own are gone for the season. Hire rates go "
     "up by half the starting price with each pull of a job. Your credit, unfortunately, is unlimited."
   </p>
+  <h3 class="eyebrow">"The dealer"</h3>
+  <p>
+    "The dealer buys each machine that you abandon as scrap, even a hired one. It fetches its value, "
+    "less a tenth of that for each 1 that it needs, and never less than £0. The truck and parked "
+    "machines fetch nothing."
+  </p>
 }

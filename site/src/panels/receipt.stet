@@ -11,6 +11,7 @@ pub view Receipt(shown: Season) {
       <dt>"Fee"</dt><dd>{money(account.fee)}</dd>
       <dt>"Diesel and hire"</dt><dd>{money(-account.spent)}</dd>
       <dt>"Machines lost"</dt><dd>{money(-account.written_off())}</dd>
+      <dt>"Scrap"</dt><dd>{money(account.scrap)}</dd>
       <dt class="total">"Profit"</dt>
       <dd class="total" class.loss={account.profit() < 0}>{money(account.profit())}</dd>
     </dl>

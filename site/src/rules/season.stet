@@ -1,21 +1,30 @@
 // A whole game: five jobs, the yard that's left, and the money.
 import json { Json }
 import random
+import ./dealer
 import ./jobs
 import ./machines { Kind }
 import ./procession { Procession, Vehicle }
 import ./pull { Effort }
 import ./rescue { Placement, Rescue }
 
-pub type Move = send(Placement) | recall(Size) | pull | abandon | move_on
+// Saves are replayed, so a move never changes its meaning. A plain `abandon` earns no scrap, and is
+// only found in seasons that began before there was a dealer.
+pub type Move = send(Placement) | recall(Size) | pull | abandon | abandon_for_scrap | move_on
 pub Move is Json
 
 // The books for one job.
-pub data Account { pulls: Int = 0, fee: Int = 0, spent: Int = 0, lost: List<Kind> = [] }
+pub data Account {
+  pulls: Int = 0,
+  fee: Int = 0,
+  spent: Int = 0,
+  lost: List<Kind> = [],
+  scrap: Int = 0,
+}
 
 pub fn Account.written_off(self) -> Int { @lost.sum(kind => kind.value) }
 
-pub fn Account.profit(self) -> Int { @fee - @spent - @written_off() }
+pub fn Account.profit(self) -> Int { @fee - @spent - @written_off() + @scrap }
 
 // A pull that has been made, with the procession on each side of it.
 pub data Report { before: Procession, efforts: List<Effort>, after: Procession }
@@ -47,6 +56,12 @@ pub type Season {
   // You lose just the machines that are in the mud when you walk away.
   claim @account.lost
     == if @stage is :working | :cleared { [] } else { in_the_mud(@rescue.procession.vehicles) }
+  // Scrap is paid for those machines alone, and never makes up for them.
+  claim if @account.lost.is_empty() {
+    @account.scrap == 0
+  } else {
+    0 <= @account.scrap < @account.written_off()
+  }
   claim if @stage == :cleared {
     every vehicle in @rescue.procession.vehicles { vehicle.state == :gone }
   }
@@ -110,7 +125,7 @@ pub fn Season.is_last_job(self) -> Bool { @job_number() == jobs.all.size }
 pub fn Season.accounts(self) -> List<Account> { (copy @earlier_accounts) + [copy @account] }
 
 spec fn balance(account: Account) -> Int {
-  account.fee - account.spent - account.lost.sum(kind => kind.value)
+  account.fee - account.spent - account.lost.sum(kind => kind.value) + account.scrap
 }
 
 spec fn Season.money(self) -> Int { @earlier_accounts.sum(balance) + balance(@account) }
@@ -158,8 +173,15 @@ pub fn Season.bill(self) -> Int {
 pub fn Season.sunk(self) -> List<Kind> {
   claim result == in_the_mud(@rescue.procession.vehicles)
 
-  stuck = @rescue.procession.vehicles.filter(it => it.is_stuck() and it.kind != :truck)
-  stuck.map(vehicle => vehicle.kind)
+  @rescue.procession.vehicles.filter(dealer.is_wreck).map(vehicle => vehicle.kind)
+}
+
+// What the dealer would pay for them.
+pub fn Season.scrap(self) -> Int {
+  claim result == @rescue.procession.vehicles.sum(dealer.scrap)
+  claim if @sunk().is_empty() { result == 0 } else { 0 <= result < @sunk().sum(kind => kind.value) }
+
+  @rescue.procession.vehicles.sum(dealer.scrap)
 }
 
 pub fn Season.placements(self, kind: Kind) -> List<Placement> {
@@ -245,7 +267,7 @@ pub fn Season.allows(self, move: Move) -> Bool {
     (:working, :send(placement)) => @can_send(placement.kind) and @rescue.has_room_for(placement)
     (:working, :recall(at)) => in_bog.get(at)?.state is some(:on_firm | :on_soft)
     (:working, :pull) => any vehicle in in_bog { vehicle.state is :on_firm | :on_soft }
-    (:working, :abandon) | (:cleared | :abandoned, :move_on) => true
+    (:working, :abandon | :abandon_for_scrap) | (:cleared | :abandoned, :move_on) => true
     else => false
   }
 
@@ -254,7 +276,7 @@ pub fn Season.allows(self, move: Move) -> Bool {
     :send(placement) => @placements(placement.kind).has(placement)
     :recall(at) => @stage == :working and at < vehicles.size and vehicles[at].is_parked()
     :pull => @stage == :working and vehicles.any(vehicle => vehicle.is_parked())
-    :abandon => @stage == :working
+    :abandon | :abandon_for_scrap => @stage == :working
     :move_on => @stage is :cleared | :abandoned
   }
 }
@@ -273,17 +295,20 @@ pub fn Season.play(edit self, move: Move) -> ignorable Bool {
         self,
       )
       :pull => is_pulled(old self, old @next_rolls(), self)
-      :abandon => @stage == :abandoned and identical(@rescue, old @rescue)
+      :abandon | :abandon_for_scrap => @stage == :abandoned and identical(@rescue, old @rescue)
       :move_on => has_moved_on(old self, self)
     }
   }
 
   // A pull costs the bill that was shown, and earns the fee if it's the one that gets the truck
-  // out. Walking away costs what's in the mud, and no other move touches the money.
+  // out. Walking away costs what's in the mud, less the scrap that was offered, and no other move
+  // touches the money.
   claim if old @allows(move) {
     @money() - old @money() == match move {
       :pull => fee_earned(old self, self) - old @cost_of_pull()
       :abandon => -in_the_mud(old @rescue.procession.vehicles).sum(kind => kind.value)
+      :abandon_for_scrap =>
+        old @scrap() - in_the_mud(old @rescue.procession.vehicles).sum(kind => kind.value)
       :send(_) | :recall(_) | :move_on => 0
     }
   }
@@ -316,7 +341,8 @@ pub fn Season.play(edit self, move: Move) -> ignorable Bool {
     :send(placement) => @rescue.place(placement)
     :recall(at) => @rescue.recall(at)
     :pull => @make_pull()
-    :abandon => (@account.lost, @stage) = (@sunk(), :abandoned)
+    :abandon => @abandon(0)
+    :abandon_for_scrap => @abandon(@scrap())
     :move_on => @move_on()
   }
 
@@ -335,6 +361,12 @@ fn Season.make_pull(edit self) {
   @last_pull = Report { before, efforts, after: @rescue.procession }
   if @rescue.is_truck_out() { @account.fee = @rescue.job.fee }
   if @rescue.present().is_empty() { @stage = :cleared }
+}
+
+fn Season.abandon(edit self, scrap: Int) {
+  proved require @stage == :working and (scrap == 0 or scrap == @scrap())
+
+  (@account.lost, @account.scrap, @stage) = (@sunk(), scrap, :abandoned)
 }
 
 fn Season.move_on(edit self) {
