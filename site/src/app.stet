@@ -8,6 +8,7 @@ import ./panels/help { Handbook }
 import ./panels/masthead { Masthead }
 import ./panels/notice { Notice }
 import ./sound
+import ./visit { Visit }
 
 // No button or key abandons a job until the player has said yes to a question, and none does it
 // without the scrap.
@@ -26,10 +27,10 @@ view Page() {
   <div class="page dark" on.keydown={keys.press(event)}>
     <Masthead shown={game.shown}/>
     if game.damage is some(damage) { <Notice damage={damage}/> }
-    if game.shown.stage == :finished {
-      <Ending finished={game.shown}/>
-    } else {
-      <JobScreen key={game.shown.job_number()} shown={game.shown}/>
+    match game.shown.stage {
+      :finished => <Ending finished={game.shown}/>
+      :at_dealer => <Visit key={game.shown.job_number()} shown={game.shown}/>
+      else => <JobScreen key={game.shown.job_number()} shown={game.shown}/>
     }
     <Handbook/>
     <dialog.ConfirmDialog/>

@@ -86,8 +86,8 @@ test "whichever moves of a season go missing, those that are then refused are co
   expect notices(tab)[0].starts_with("{moves.size - kept.size} saved move")
 
   // The next move saves the same season and best score, without the moves that were refused.
-  next: Move = if played.stage == :working { :abandon_for_scrap } else { :move_on }
-  if next == :abandon_for_scrap { walk_away(tab) } else { tab.click("Next job") }
+  next: Move = if played.stage == :working { :abandon_for_scrap } else { :visit_dealer }
+  if next == :abandon_for_scrap { walk_away(tab) } else { tab.click("On to the dealer") }
   expect tab.stored(:local, "season") == saved_text(seed, kept + [next], best: 500)
   expect notices(tab).is_empty()
 }

@@ -1,5 +1,5 @@
 import test_tabs { css }
-import ./playing { big_pair, give_up, open_game, profit, send, walk_away }
+import ./playing { big_pair, give_up, go_to_next_job, open_game, profit, send, walk_away }
 import ./rules/season { Move }
 
 with test_tabs
@@ -26,7 +26,7 @@ test "another season starts with a full yard, and is compared with the best" {
     expect profit(tab) == "£0" and not tab.is_disabled("Quad")
     for number in 1..=5 {
       walk_away(tab)
-      tab.click(if number < 5 { "Next job" } else { "Close the books" })
+      if number < 5 { go_to_next_job(tab) } else { tab.click("Close the books") }
     }
 
     expect tab.is_visible("Your best is £500.")

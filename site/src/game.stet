@@ -99,7 +99,7 @@ pub fn play(move: Move) {
     :pull => if @current.last_pull is some(made) { show_pull(before, made) }
     :send(_) | :recall(_) => sound.clank()
     :abandon | :abandon_for_scrap => sound.glop()
-    :move_on => {}
+    :visit_dealer | :start_job | :move_on => {}
   }
 }
 

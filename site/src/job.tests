@@ -1,7 +1,7 @@
 import test_tabs { css, open_tab }
 import ./playing {
-  big_pair, chances, open_game, park, profit, prompt, pull, send, sunk_tractor, tank_on_tractor,
-  walk_away,
+  big_pair, chances, go_to_next_job, open_game, park, profit, prompt, pull, send, sunk_tractor,
+  tank_on_tractor, walk_away,
 }
 import ./rules/season { Move }
 
@@ -18,7 +18,8 @@ test "a good first pull earns the fee, and leads to the next job" {
   expect chances(tab) == ["54% chance to free the truck"] and tab.is_visible("Pull! for £140")
   pull(tab)
   expect tab.texts(css(".receipt dd")) == ["£800", "−£140", "£0", "£0", "£660"]
-  tab.double_click("Next job")
+  tab.double_click("On to the dealer")
+  tab.double_click("Start job 2")
   expect tab.is_visible("Job 2 of 5 · pays £1,200") and profit(tab) == "£660"
   expect tab.texts(css(".pip")) == ["✓", "2", "3", "4", "5"]
   expect not tab.is_disabled("Bulldozer")
@@ -105,7 +106,7 @@ test "abandoning says what it will cost, and then costs that" {
   expect profit(tab) == "−£50"
   walk_away(tab)
   expect tab.texts(css(".receipt dd")) == ["£0", "−£50", "−£500", "£350", "−£200"]
-  tab.click("Next job")
+  go_to_next_job(tab)
   expect tab.texts(css(".machine.lost b")) == ["tractor"] and tab.is_disabled("Tractor")
   expect tab.texts(css(".pip")) == ["✗", "2", "3", "4", "5"]
 }

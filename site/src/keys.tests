@@ -7,7 +7,7 @@ with test_tabs
 test "a job can be won with the keyboard alone" {
   tab = open_game(seed: 6)
   for key in ["6", "enter", "5", "enter", "p", "escape"] { tab.press(key) }
-  expect profit(tab) == "£660" and tab.is_focused("Next job")
+  expect profit(tab) == "£660" and tab.is_focused("On to the dealer")
 }
 
 test "Escape puts a machine back" {

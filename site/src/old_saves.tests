@@ -27,3 +27,10 @@ test "an old season's machines that are still in the mud earn scrap" {
   walk_away(tab)
   expect profit(tab) == "−£580"
 }
+
+test "an old season that was left on a receipt earns no scrap, and goes on to the dealer" {
+  tab = open_save(old_save(`"pull","abandon"`))
+  expect tab.texts(css(".receipt dd")) == ["£0", "−£80", "−£1,000", "£0", "−£1,080"]
+  tab.click("On to the dealer")
+  expect tab.is_visible("The dealer") and profit(tab) == "−£1,080"
+}

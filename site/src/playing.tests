@@ -51,6 +51,12 @@ pub fn walk_away(tab: BrowserTab) {
   tab.click("Walk away")
 }
 
+// Leaves a job that has ended, and buys nothing on the way to the next.
+pub fn go_to_next_job(tab: BrowserTab) {
+  tab.click("On to the dealer")
+  tab.click(css(".till .lever"))
+}
+
 pub fn chances(tab: BrowserTab) -> List<Text> { tab.texts(css(".gauge figcaption")) }
 
 pub fn profit(tab: BrowserTab) -> Text { tab.texts(css(".profit b")).join("") }

@@ -19,6 +19,7 @@ table Progress | label: Str {
 fn progress(shown: Season, index: Int) -> Progress {
   accounts = shown.accounts()
   account = accounts.get(index) else return :waiting
+  if index + 1 == shown.job_number() and shown.stage == :at_dealer { return :waiting }
   if index + 1 == shown.job_number() and shown.stage == :working { return :current }
   if account.fee > 0 { :paid } else { :unpaid }
 }

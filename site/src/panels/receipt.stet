@@ -1,10 +1,11 @@
 // The books for a job that has just ended.
 import ../game
-import ../rules/season { Season }
+import ../rules/season { Move, Season }
 import ../words { money }
 
 pub view Receipt(shown: Season) {
   account = shown.account
+  next: Move = if shown.is_last_job() { :move_on } else { :visit_dealer }
 
   <section class="panel receipt" aria-label="The books for this job">
     <dl>
@@ -15,8 +16,8 @@ pub view Receipt(shown: Season) {
       <dt class="total">"Profit"</dt>
       <dd class="total" class.loss={account.profit() < 0}>{money(account.profit())}</dd>
     </dl>
-    <button class="plain lever" autofocus on.click={game.play(:move_on)}>
-      if shown.is_last_job() { "Close the books" } else { "Next job" }
+    <button class="plain lever" autofocus on.click={game.play(next)}>
+      if next == :move_on { "Close the books" } else { "On to the dealer" }
     </button>
   </section>
 }

@@ -8,9 +8,18 @@ import ./procession { Procession, Vehicle }
 import ./pull { Effort }
 import ./rescue { Placement, Rescue }
 
-// Saves are replayed, so a move never changes its meaning. A plain `abandon` earns no scrap, and is
-// only found in seasons that began before there was a dealer.
-pub type Move = send(Placement) | recall(Size) | pull | abandon | abandon_for_scrap | move_on
+// Saves are replayed, so a move never changes its meaning. Only seasons from before the dealer have
+// an `abandon`, which earns no scrap, or `move_on` from one job straight to the next.
+pub type Move =
+  | send(Placement)
+  | recall(Size)
+  | pull
+  | abandon
+  | abandon_for_scrap
+  | visit_dealer
+  | start_job
+  | move_on
+
 pub Move is Json
 
 // The books for one job.
@@ -29,8 +38,9 @@ pub fn Account.profit(self) -> Int { @fee - @spent - @written_off() + @scrap }
 // A pull that has been made, with the procession on each side of it.
 pub data Report { before: Procession, efforts: List<Effort>, after: Procession }
 
-// A job ends when the bog has been cleared or abandoned, and the season when you leave the fifth.
-pub type Stage = working | cleared | abandoned | finished
+// Each job but the first opens at the dealer's. It ends when the bog has been cleared or abandoned,
+// and the season ends when you leave the fifth.
+pub type Stage = at_dealer | working | cleared | abandoned | finished
 
 pub type Season {
   seed: u32,
@@ -55,7 +65,11 @@ pub type Season {
   }
   // You lose just the machines that are in the mud when you walk away.
   claim @account.lost
-    == if @stage is :working | :cleared { [] } else { in_the_mud(@rescue.procession.vehicles) }
+    == if @stage is :at_dealer | :working | :cleared {
+      []
+    } else {
+      in_the_mud(@rescue.procession.vehicles)
+    }
   // Scrap is paid for those machines alone, and never makes up for them.
   claim if @account.lost.is_empty() {
     @account.scrap == 0
@@ -64,6 +78,10 @@ pub type Season {
   }
   claim if @stage == :cleared {
     every vehicle in @rescue.procession.vehicles { vehicle.state == :gone }
+  }
+  // Nothing happens in the bog until you've left the dealer's.
+  claim if @stage == :at_dealer {
+    @account.pulls == 0 and is_untouched(self, @earlier_accounts.size)
   }
   // A job's books have its fee once if the truck is out, and otherwise have none.
   claim jobs.all.get(@earlier_accounts.size)?.fee == @rescue.job.fee
@@ -100,7 +118,7 @@ spec fn Season.can_send(self, kind: Kind) -> Bool {
 pub fn Season.new(seed: u32) -> Season {
   claim result.seed == seed and result.stage == :working
   claim result.account == Account {} and result.earlier_accounts.is_empty()
-  claim has_begun(result, 0)
+  claim is_untouched(result, 0)
 
   Season { seed, rescue: Rescue(jobs.all[0]) }
 }
@@ -242,14 +260,13 @@ spec fn has_moved_on(was: Season, now: Season) -> Bool {
     return now.stage == :finished and identical(now.rescue, was.rescue)
   }
 
-  has_begun(now, next)
+  now.stage == :working and is_untouched(now, next)
 }
 
 // A job starts on its own ground, with just its truck.
-spec fn has_begun(now: Season, job_index: Int) -> Bool {
+spec fn is_untouched(now: Season, job_index: Int) -> Bool {
   job = jobs.all.get(job_index) else return false
-  now.stage == :working
-    and now.last_pull is none
+  now.last_pull is none
     and identical(now.rescue.job, job)
     and identical(now.rescue.terrain, job.terrain)
     and now.rescue.procession.vehicles
@@ -268,6 +285,8 @@ pub fn Season.allows(self, move: Move) -> Bool {
     (:working, :recall(at)) => in_bog.get(at)?.state is some(:on_firm | :on_soft)
     (:working, :pull) => any vehicle in in_bog { vehicle.state is :on_firm | :on_soft }
     (:working, :abandon | :abandon_for_scrap) | (:cleared | :abandoned, :move_on) => true
+    (:cleared | :abandoned, :visit_dealer) => @earlier_accounts.size < 4
+    (:at_dealer, :start_job) => true
     else => false
   }
 
@@ -277,6 +296,8 @@ pub fn Season.allows(self, move: Move) -> Bool {
     :recall(at) => @stage == :working and at < vehicles.size and vehicles[at].is_parked()
     :pull => @stage == :working and vehicles.any(vehicle => vehicle.is_parked())
     :abandon | :abandon_for_scrap => @stage == :working
+    :visit_dealer => @stage is :cleared | :abandoned and not @is_last_job()
+    :start_job => @stage == :at_dealer
     :move_on => @stage is :cleared | :abandoned
   }
 }
@@ -296,6 +317,8 @@ pub fn Season.play(edit self, move: Move) -> ignorable Bool {
       )
       :pull => is_pulled(old self, old @next_rolls(), self)
       :abandon | :abandon_for_scrap => @stage == :abandoned and identical(@rescue, old @rescue)
+      :visit_dealer => @stage == :at_dealer and is_untouched(self, old @earlier_accounts.size + 1)
+      :start_job => @stage == :working and is_untouched(self, old @earlier_accounts.size)
       :move_on => has_moved_on(old self, self)
     }
   }
@@ -309,7 +332,7 @@ pub fn Season.play(edit self, move: Move) -> ignorable Bool {
       :abandon => -in_the_mud(old @rescue.procession.vehicles).sum(kind => kind.value)
       :abandon_for_scrap =>
         old @scrap() - in_the_mud(old @rescue.procession.vehicles).sum(kind => kind.value)
-      :send(_) | :recall(_) | :move_on => 0
+      :send(_) | :recall(_) | :visit_dealer | :start_job | :move_on => 0
     }
   }
 
@@ -318,14 +341,18 @@ pub fn Season.play(edit self, move: Move) -> ignorable Bool {
     was = old @account
     match move {
       :pull => @account.pulls == was.pulls + 1 and @account.spent > was.spent
-      :move_on if @stage == :working => @account == Account {}
+      :visit_dealer | :move_on if @stage != :finished => @account == Account {}
       else => @account.pulls == was.pulls and @account.spent == was.spent
     }
   }
 
   claim @earlier_accounts
     == old @earlier_accounts
-      + if old @stage != :working and @stage == :working { [old @account] } else { [] }
+      + if old @stage is :cleared | :abandoned and @stage is :at_dealer | :working {
+        [old @account]
+      } else {
+        []
+      }
 
   // Only a pull uses up a stream of dice, and no stream comes round again.
   claim @seed == old @seed
@@ -343,7 +370,9 @@ pub fn Season.play(edit self, move: Move) -> ignorable Bool {
     :pull => @make_pull()
     :abandon => @abandon(0)
     :abandon_for_scrap => @abandon(@scrap())
-    :move_on => @move_on()
+    :visit_dealer => @open_next_job(:at_dealer)
+    :start_job => @stage = :working
+    :move_on => if @is_last_job() { @stage = :finished } else { @open_next_job(:working) }
   }
 
   true
@@ -369,16 +398,13 @@ fn Season.abandon(edit self, scrap: Int) {
   (@account.lost, @account.scrap, @stage) = (@sunk(), scrap, :abandoned)
 }
 
-fn Season.move_on(edit self) {
-  proved require @stage is :cleared | :abandoned
+fn Season.open_next_job(edit self, stage: Stage) {
+  proved require @stage is :cleared | :abandoned and stage is :at_dealer | :working
 
-  if @is_last_job() {
-    @stage = :finished
-  } else {
-    self = Season {
-      seed: @seed,
-      rescue: Rescue(jobs.all[@job_number()]),
-      earlier_accounts: @accounts(),
-    }
+  self = Season {
+    seed: @seed,
+    stage,
+    rescue: Rescue(jobs.all[@job_number()]),
+    earlier_accounts: @accounts(),
   }
 }

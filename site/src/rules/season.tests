@@ -39,6 +39,19 @@ test "a season ends after five jobs" {
   expect not season.allows(:move_on) and not season.allows(:abandon)
 }
 
+test "the dealer comes between jobs, and not after the last" {
+  var season = Season(1)
+  for number in 2..=5 {
+    expect not season.allows(:visit_dealer) and not season.allows(:start_job)
+    expect season.play(:abandon_for_scrap) and season.play(:visit_dealer)
+    expect season.job_number() == number and season.placements(:quad).is_empty()
+    expect not season.allows(:abandon_for_scrap) and not season.allows(:move_on)
+    expect season.play(:start_job)
+  }
+
+  expect season.play(:abandon_for_scrap) and not season.allows(:visit_dealer)
+}
+
 test "a saved game with any moves in it can be replayed" (seed: u32, moves: List<Move>) {
   expect replay(seed, moves).season.job_number() <= 5
 }

@@ -25,7 +25,7 @@ pub view Scene(shown: Season) {
       <Preview procession={rescue.procession}/>
       <Veil weather={rescue.job.weather}/>
     </svg>
-    if shown.stage == :working {
+    if shown.stage is :at_dealer | :working {
       <Tags rescue={rescue}/>
       // Each machine gets new buttons, so that the one that has the focus or the pointer hears of
       // it.

@@ -1,0 +1,52 @@
+// The screen for a visit to the dealer, with the job that comes next.
+import ./game
+import ./rules/jobs { Job, Weather }
+import ./rules/season { Move, Season }
+import ./scene/scene { Scene }
+import ./words { money }
+
+pub view Visit(shown: Season) {
+  <main class="visit">
+    <hgroup>
+      <h2 tabindex="-1" autofocus>"The dealer"</h2>
+      <p>"“Lost something? They all do.” Until you leave, you can take back whatever you buy."</p>
+    </hgroup>
+    <NextJob shown={shown}/>
+    <div class="panel till">
+      <button class="plain lever" on.click={deal(event, :start_job)}>
+        "Start job {shown.job_number()}"
+      </button>
+    </div>
+  </main>
+}
+
+// The first click of a double click may have put this button under the pointer.
+fn deal(click: PointerEvent, move: Move) {
+  if click.click_count <= 1 { game.play(move) }
+}
+
+table forecast(weather: Weather) -> Str {
+  :morning => "Fine morning"
+  :noon    => "Midday sun"
+  :mist    => "Mist"
+  :rain    => "Rain"
+  :dusk    => "Clear dusk"
+}
+
+view NextJob(shown: Season) {
+  job = shown.rescue.job
+
+  <section class="next" aria-label="The next job">
+    <Scene shown={shown}/>
+    <div class="panel">
+      <p class="eyebrow">"Next: job {shown.job_number()} of {jobs.all.size}"</p>
+      <h3>{job.title}</h3>
+      <dl>
+        <dt>"Fee"</dt><dd>{money(job.fee)}</dd>
+        <dt>"Weather"</dt><dd>"{forecast(job.weather)}, settles {job.settling} a pull"</dd>
+        <dt>"Truck"</dt>
+        <dd>"Needs {job.depth}, room for {job.eyes.with_noun("line", "lines")}"</dd>
+      </dl>
+    </div>
+  </section>
+}
