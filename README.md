@@ -41,8 +41,8 @@ a pull back. If the device has no room for it, the page says so, and play goes o
   - A cable drum stops its long line from losing pull. The winch isn't offered one.
   - A towing eye gives it room for one more line once it's stuck.
 - **Until you leave a visit, you can take back** anything that you bought on it, for its full price. A
-  replacement takes its fitting with it, and its button shows the refund for both. The second click of
-  a double click does nothing at the dealer's.
+  replacement takes its fitting with it, and its button shows the refund for both. A double click or a
+  held key makes one deal.
 - **A season that was saved before there was a dealer** opens as it was left, and the jobs that it had
   already abandoned earn no scrap. The next job that you leave takes you to the dealer, even if it had
   already ended. With nothing bought, a seed gives the same rolls and chances as it did.

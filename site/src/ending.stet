@@ -17,7 +17,17 @@ table verdict(profit: Int) -> (Str, Str) {
   else    => ("Patron of Archaeology", "One day, someone will dig up your entire business.")
 }
 
-data Entry { job: Text, pulls: Int, fee: Int, spent: Int, lost: Int, scrap: Int, profit: Int }
+data Entry {
+  job: Text,
+  pulls: Int,
+  fee: Int,
+  purchases: Int,
+  spent: Int,
+  lost: Int,
+  scrap: Int,
+  profit: Int,
+}
+
 Entry is fields.Fields
 
 fn entries(finished: Season) -> List<Entry> {
@@ -26,6 +36,7 @@ fn entries(finished: Season) -> List<Entry> {
     job: jobs.all[at].title,
     pulls: accounts[at].pulls,
     fee: accounts[at].fee,
+    purchases: -accounts[at].purchases(),
     spent: -accounts[at].spent,
     lost: -accounts[at].written_off(),
     scrap: accounts[at].scrap,
@@ -78,6 +89,7 @@ view Books(finished: Season) {
     data_table.column("job", "Job"),
     data_table.column("pulls", "Pulls", numeric: true),
     data_table.column("fee", "Fee", numeric: true),
+    data_table.column("purchases", "Purchases", numeric: true),
     data_table.column("spent", "Diesel and hire", numeric: true),
     data_table.column("lost", "Machines lost", numeric: true),
     data_table.column("scrap", "Scrap", numeric: true),
@@ -89,6 +101,7 @@ view Books(finished: Season) {
     view cell(entry, field) {
       match field {
         "fee" => "{money(entry.fee)}"
+        "purchases" => "{money(entry.purchases)}"
         "spent" => "{money(entry.spent)}"
         "lost" => "{money(entry.lost)}"
         "scrap" => "{money(entry.scrap)}"

@@ -13,8 +13,8 @@ test "the books list each job, and the yard shows what came home" {
   tab = open_game(moves: mixed_season())
   expect tab.is_visible("Five jobs later, you've made £500") and tab.is_visible("Just About Afloat")
   expect tab.count(css("tbody tr")) == 5
-  expect tab.texts(css("tbody tr > *"))[..14].join("|")
-    == "The Shortcut|1|£800|−£140|£0|£0|£660|Heron's Causeway|1|£0|−£10|−£150|£0|−£160"
+  expect tab.texts(css("tbody tr > *"))[..16].join("|")
+    == "The Shortcut|1|£800|£0|−£140|£0|£0|£660|Heron's Causeway|1|£0|£0|−£10|−£150|£0|−£160"
   expect tab.texts(css(".survivors .lost")) == ["Quad lost"]
 }
 

@@ -17,7 +17,7 @@ test "a good first pull earns the fee, and leads to the next job" {
   tab = open_game(moves: big_pair())
   expect chances(tab) == ["54% chance to free the truck"] and tab.is_visible("Pull! for £140")
   pull(tab)
-  expect tab.texts(css(".receipt dd")) == ["£800", "−£140", "£0", "£0", "£660"]
+  expect tab.texts(css(".receipt dd")) == ["£800", "£0", "−£140", "£0", "£0", "£660"]
   tab.double_click("On to the dealer")
   tab.double_click("Start job 2")
   expect tab.is_visible("Job 2 of 5 · pays £1,200") and profit(tab) == "£660"
@@ -58,7 +58,7 @@ test "a machine that the truck leaves behind can still be rescued" {
   tab.click("Park at D1")
   expect chances(tab) == ["92% chance to free the quad"]
   pull(tab)
-  expect tab.texts(css(".receipt dd")) == ["£800", "−£880", "£0", "£0", "−£80"]
+  expect tab.texts(css(".receipt dd")) == ["£800", "£0", "−£880", "£0", "£0", "−£80"]
 }
 
 test "each straggler has a chance of its own" {
@@ -105,7 +105,7 @@ test "abandoning says what it will cost, and then costs that" {
   tab.click("Keep trying")
   expect profit(tab) == "−£50"
   walk_away(tab)
-  expect tab.texts(css(".receipt dd")) == ["£0", "−£50", "−£500", "£350", "−£200"]
+  expect tab.texts(css(".receipt dd")) == ["£0", "£0", "−£50", "−£500", "£350", "−£200"]
   go_to_next_job(tab)
   expect tab.texts(css(".machine.lost b")) == ["tractor"] and tab.is_disabled("Tractor")
   expect tab.texts(css(".pip")) == ["✗", "2", "3", "4", "5"]
@@ -118,7 +118,7 @@ test "abandoning a straggler keeps the fee" {
     "You keep the £800 fee. Leaving the quad costs you £150. The dealer pays £120 for scrap, so the net cost is £30."
   )
   tab.click("Walk away")
-  expect tab.texts(css(".receipt dd")) == ["£800", "−£800", "−£150", "£120", "−£30"]
+  expect tab.texts(css(".receipt dd")) == ["£800", "£0", "−£800", "−£150", "£120", "−£30"]
 }
 
 test "an answer doesn't abandon machines that another tab sank after the question" {

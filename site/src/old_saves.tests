@@ -1,6 +1,6 @@
 // Seasons that were saved before there was a dealer. The texts are as that page wrote them.
 import test_tabs { css }
-import ./playing { open_save, park, profit, pull, walk_away }
+import ./playing { deals, open_save, park, profit, pull, walk_away }
 
 with test_tabs
 
@@ -20,6 +20,9 @@ test "an old season opens as it was left, and only its later wrecks earn scrap" 
   expect profit(tab) == "−£1,270"
   tab.reload()
   expect profit(tab) == "−£1,270" and tab.count(css(".notice")) == 0
+  tab.click("On to the dealer")
+  expect deals(tab, :tractor) == ["Buy a tractor, for £250"]
+  expect deals(tab, :bulldozer) == ["Buy a bulldozer, for £500"]
 }
 
 test "an old season's machines that are still in the mud earn scrap" {
@@ -30,7 +33,7 @@ test "an old season's machines that are still in the mud earn scrap" {
 
 test "an old season that was left on a receipt earns no scrap, and goes on to the dealer" {
   tab = open_save(old_save(`"pull","abandon"`))
-  expect tab.texts(css(".receipt dd")) == ["£0", "−£80", "−£1,000", "£0", "−£1,080"]
+  expect tab.texts(css(".receipt dd")) == ["£0", "£0", "−£80", "−£1,000", "£0", "−£1,080"]
   tab.click("On to the dealer")
   expect tab.is_visible("The dealer") and profit(tab) == "−£1,080"
 }

@@ -57,6 +57,12 @@ pub fn go_to_next_job(tab: BrowserTab) {
   tab.click(css(".till .lever"))
 }
 
+// The labels of the buttons that the dealer has for a machine.
+pub fn deals(tab: BrowserTab, kind: Kind) -> List<Text> {
+  buttons = ".bay[data-kind={kind.name}] button"
+  List.filled_by(tab.count(css(buttons)), at => tab.name_of(css("{buttons}:nth-of-type({at + 1})")))
+}
+
 pub fn chances(tab: BrowserTab) -> List<Text> { tab.texts(css(".gauge figcaption")) }
 
 pub fn profit(tab: BrowserTab) -> Text { tab.texts(css(".profit b")).join("") }

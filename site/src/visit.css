@@ -10,9 +10,18 @@ dl { display: grid; grid-template-columns: auto 1fr; gap: 2px 12px; font-size: .
 dt { color: var(--faded) }
 dd { text-align: right }
 
+.visit > :global(.stock) { grid-area: 2 / 1 / span 2 }
+
 .till { display: grid; gap: 10px; padding-bottom: 20px }
+.till p { display: flex; justify-content: space-between; font-size: .9rem; color: var(--faded) }
+.till b:not(.loss) { color: var(--cream) }
 
 @media (max-width: 1000px) {
   .visit { grid-template: none / minmax(0, 1fr) }
-  .next, .till { grid-column: 1 }
+  .next, .till, .visit > :global(.stock) { grid-area: auto }
+  .next { width: 100%; max-width: 520px; justify-self: center }
+
+  /* The profit stays in sight while you shop. */
+  .till { position: sticky; bottom: 0; z-index: 2; gap: 6px; padding: 8px 12px 14px; box-shadow: 0 0 0 4px var(--peat) }
+  .till .lever { padding-block: 6px; font-size: 1.3rem }
 }

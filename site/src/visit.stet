@@ -1,7 +1,8 @@
 // The screen for a visit to the dealer, with the job that comes next.
 import ./game
-import ./rules/jobs { Job, Weather }
-import ./rules/season { Move, Season }
+import ./panels/stock { Stock }
+import ./rules/jobs { Weather }
+import ./rules/season { Season }
 import ./scene/scene { Scene }
 import ./words { money }
 
@@ -12,17 +13,17 @@ pub view Visit(shown: Season) {
       <p>"“Lost something? They all do.” Until you leave, you can take back whatever you buy."</p>
     </hgroup>
     <NextJob shown={shown}/>
+    <Stock shown={shown}/>
     <div class="panel till">
-      <button class="plain lever" on.click={deal(event, :start_job)}>
+      <p role="status">
+        <span>"Purchases " <b>{money(shown.account.purchases())}</b></span>
+        <span>" Profit " <b class.loss={shown.profit() < 0}>{money(shown.profit())}</b></span>
+      </p>
+      <button class="plain lever" on.click={game.play(:start_job)}>
         "Start job {shown.job_number()}"
       </button>
     </div>
   </main>
-}
-
-// The first click of a double click may have put this button under the pointer.
-fn deal(click: PointerEvent, move: Move) {
-  if click.click_count <= 1 { game.play(move) }
 }
 
 table forecast(weather: Weather) -> Str {

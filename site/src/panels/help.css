@@ -8,6 +8,7 @@ header { display: flex; align-items: center; justify-content: space-between; gap
 header h2 { font: 700 1.5rem var(--font-heading) }
 h3 { margin: 16px 0 4px }
 .handbook p { margin: 0; font-size: .9rem; color: var(--faded) }
+.handbook p + p { margin-top: 8px }
 ul { display: grid; gap: 8px; margin: 0; padding: 0 }
 ul li { display: grid; grid-template-columns: 64px 1fr; align-items: center; gap: 12px; margin: 0 }
 ul span { padding: 3px; border-radius: 8px; background: var(--cream) }

@@ -79,7 +79,7 @@ view Rules() {
   <h3 class="eyebrow">"Knowing when to stop"</h3>
   <p>
     "You're paid when the truck is out, and can then go back for stragglers. If you abandon a job, "
-    "you pay for each machine that's in the mud, and your own are gone for the season. Hire rates go "
+    "you pay for each machine that's in the mud, and your own are gone until you replace them. Hire rates go "
     "up by half the starting price with each pull of a job. Your credit, unfortunately, is unlimited."
   </p>
   <h3 class="eyebrow">"The dealer"</h3>
@@ -87,5 +87,10 @@ view Rules() {
     "The dealer buys each machine that you abandon as scrap, even a hired one. It fetches its value, "
     "less a tenth of that for each 1 that it needs, and never less than £0. The truck and parked "
     "machines fetch nothing."
+  </p>
+  <p>
+    "You visit the dealer between jobs, see the next one, and needn't buy anything. A machine of your "
+    "own that you've lost costs half its value to replace, and can be lost again at its full value. "
+    "Until you leave, you can take back any purchase for its full price."
   </p>
 }

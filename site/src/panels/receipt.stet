@@ -10,6 +10,7 @@ pub view Receipt(shown: Season) {
   <section class="panel receipt" aria-label="The books for this job">
     <dl>
       <dt>"Fee"</dt><dd>{money(account.fee)}</dd>
+      <dt>"Purchases"</dt><dd>{money(-account.purchases())}</dd>
       <dt>"Diesel and hire"</dt><dd>{money(-account.spent)}</dd>
       <dt>"Machines lost"</dt><dd>{money(-account.written_off())}</dd>
       <dt>"Scrap"</dt><dd>{money(account.scrap)}</dd>

@@ -1,4 +1,6 @@
-// What the dealer pays for wrecks.
+// What the dealer pays for wrecks, and charges for gear.
+import json { Json }
+import ./machines { Kind }
 import ./procession { Vehicle }
 
 // Whether abandoning the job would lose this machine.
@@ -18,4 +20,17 @@ pub fn scrap(vehicle: Vehicle) -> Int {
   claim if is_wreck(vehicle) { 0 <= result < value } else { result == 0 }
 
   if is_wreck(vehicle) { vehicle.kind.value / 10 * max(0, 10 - vehicle.depth()) } else { 0 }
+}
+
+pub type Purchase = replacement(Kind)
+pub Purchase is Json
+
+pub fn Purchase.price(self) -> Int {
+  claim match self {
+    :replacement(kind) => 2 * result == kind.value
+  }
+
+  match self {
+    :replacement(kind) => kind.value / 2
+  }
 }

@@ -1,12 +1,13 @@
 // A whole game: five jobs, the yard that's left, and the money.
 import json { Json }
 import random
-import ./dealer
+import ./dealer { Purchase }
 import ./jobs
 import ./machines { Kind }
 import ./procession { Procession, Vehicle }
 import ./pull { Effort }
 import ./rescue { Placement, Rescue }
+import ./yard { Yard }
 
 // Saves are replayed, so a move never changes its meaning. Only seasons from before the dealer have
 // an `abandon`, which earns no scrap, or `move_on` from one job straight to the next.
@@ -17,6 +18,8 @@ pub type Move =
   | abandon
   | abandon_for_scrap
   | visit_dealer
+  | buy(Purchase)
+  | take_back(Purchase)
   | start_job
   | move_on
 
@@ -24,6 +27,7 @@ pub Move is Json
 
 // The books for one job.
 pub data Account {
+  bought: Map<Purchase, Int> = Map(),  // What was paid for each thing, on the visit before it.
   pulls: Int = 0,
   fee: Int = 0,
   spent: Int = 0,
@@ -31,9 +35,11 @@ pub data Account {
   scrap: Int = 0,
 }
 
+pub fn Account.purchases(self) -> Int { @bought.values().sum() }
+
 pub fn Account.written_off(self) -> Int { @lost.sum(kind => kind.value) }
 
-pub fn Account.profit(self) -> Int { @fee - @spent - @written_off() + @scrap }
+pub fn Account.profit(self) -> Int { @fee - @purchases() - @spent - @written_off() + @scrap }
 
 // A pull that has been made, with the procession on each side of it.
 pub data Report { before: Procession, efforts: List<Effort>, after: Procession }
@@ -46,11 +52,12 @@ pub type Season {
   seed: u32,
   pub readonly stage: Stage = :working,
   pub readonly rescue: Rescue,
+  pub readonly yard: Yard = Yard(),
   pub readonly account: Account = Account {},
   pub readonly earlier_accounts: List<Account> = [],
   pub readonly last_pull: Report? = none,
 }
-  // A machine that you own is in one place, and one that an earlier job lost never returns.
+  // A machine that you own is in one place, and is never at work while it's lost.
   claim every later, one in @rescue.procession.vehicles {
     every earlier, other in @rescue.procession.vehicles {
       if earlier < later and is_out_of_yard(one) and is_out_of_yard(other) {
@@ -59,9 +66,7 @@ pub type Season {
     }
   }
   claim every vehicle in @rescue.procession.vehicles {
-    every account in @earlier_accounts {
-      if is_out_of_yard(vehicle) { not account.lost.has(vehicle.kind) }
-    }
+    if @stage == :working and is_out_of_yard(vehicle) { not @yard.has_lost(vehicle.kind) }
   }
   // You lose just the machines that are in the mud when you walk away.
   claim @account.lost
@@ -103,14 +108,10 @@ spec fn in_the_mud(vehicles: [Vehicle]) -> [Kind] {
   vehicles.filter(it => it.state is :stuck(_) and it.kind != :truck).map(it => it.kind)
 }
 
-spec fn Season.has_lost(self, kind: Kind) -> Bool {
-  @account.lost.has(kind) or any account in @earlier_accounts { account.lost.has(kind) }
-}
-
 // There's always another to hire, but your own machine has to be in the yard.
 spec fn Season.can_send(self, kind: Kind) -> Bool {
   kind.is_hired()
-    or (not @has_lost(kind) and every vehicle in @rescue.procession.vehicles {
+    or (not @yard.has_lost(kind) and every vehicle in @rescue.procession.vehicles {
       vehicle.kind != kind or vehicle.state == :gone
     })
 }
@@ -143,7 +144,11 @@ pub fn Season.is_last_job(self) -> Bool { @job_number() == jobs.all.size }
 pub fn Season.accounts(self) -> List<Account> { (copy @earlier_accounts) + [copy @account] }
 
 spec fn balance(account: Account) -> Int {
-  account.fee - account.spent - account.lost.sum(kind => kind.value) + account.scrap
+  account.fee
+    - account.bought.values().sum()
+    - account.spent
+    - account.lost.sum(kind => kind.value)
+    + account.scrap
 }
 
 spec fn Season.money(self) -> Int { @earlier_accounts.sum(balance) + balance(@account) }
@@ -158,7 +163,7 @@ pub type Whereabouts = available | parked | stuck | lost
 
 pub fn Season.whereabouts(self, kind: Kind) -> Whereabouts {
   claim (result == :available) == @can_send(kind)
-  claim (result == :lost) == (not kind.is_hired() and @has_lost(kind))
+  claim (result == :lost) == (not kind.is_hired() and @yard.has_lost(kind))
   claim if result is :parked | :stuck {
     any vehicle in @rescue.procession.vehicles {
       vehicle.kind == kind
@@ -167,7 +172,7 @@ pub fn Season.whereabouts(self, kind: Kind) -> Whereabouts {
   }
 
   if kind.is_hired() { return :available }
-  if @accounts().any(account => account.lost.has(kind)) { return :lost }
+  if @yard.has_lost(kind) { return :lost }
   vehicle = @rescue.present().first_where(it => it.kind == kind) else return :available
   if vehicle.is_stuck() { :stuck } else { :parked }
 }
@@ -200,6 +205,11 @@ pub fn Season.scrap(self) -> Int {
   claim if @sunk().is_empty() { result == 0 } else { 0 <= result < @sunk().sum(kind => kind.value) }
 
   @rescue.procession.vehicles.sum(dealer.scrap)
+}
+
+// What you'd get for taking back a purchase, if it was made on this visit.
+pub fn Season.refund(self, purchase: Purchase) -> Int? {
+  if @stage == :at_dealer { @account.bought.get(purchase) } else { none }
 }
 
 pub fn Season.placements(self, kind: Kind) -> List<Placement> {
@@ -286,6 +296,8 @@ pub fn Season.allows(self, move: Move) -> Bool {
     (:working, :pull) => any vehicle in in_bog { vehicle.state is :on_firm | :on_soft }
     (:working, :abandon | :abandon_for_scrap) | (:cleared | :abandoned, :move_on) => true
     (:cleared | :abandoned, :visit_dealer) => @earlier_accounts.size < 4
+    (:at_dealer, :buy(:replacement(kind))) => @yard.has_lost(kind)
+    (:at_dealer, :take_back(purchase)) => @account.bought.has(purchase)
     (:at_dealer, :start_job) => true
     else => false
   }
@@ -297,6 +309,8 @@ pub fn Season.allows(self, move: Move) -> Bool {
     :pull => @stage == :working and vehicles.any(vehicle => vehicle.is_parked())
     :abandon | :abandon_for_scrap => @stage == :working
     :visit_dealer => @stage is :cleared | :abandoned and not @is_last_job()
+    :buy(purchase) => @stage == :at_dealer and @yard.lacks(purchase)
+    :take_back(purchase) => @refund(purchase) is not none
     :start_job => @stage == :at_dealer
     :move_on => @stage is :cleared | :abandoned
   }
@@ -318,6 +332,7 @@ pub fn Season.play(edit self, move: Move) -> ignorable Bool {
       :pull => is_pulled(old self, old @next_rolls(), self)
       :abandon | :abandon_for_scrap => @stage == :abandoned and identical(@rescue, old @rescue)
       :visit_dealer => @stage == :at_dealer and is_untouched(self, old @earlier_accounts.size + 1)
+      :buy(_) | :take_back(_) => is_rearranged(old self, vehicles, self)
       :start_job => @stage == :working and is_untouched(self, old @earlier_accounts.size)
       :move_on => has_moved_on(old self, self)
     }
@@ -332,6 +347,8 @@ pub fn Season.play(edit self, move: Move) -> ignorable Bool {
       :abandon => -in_the_mud(old @rescue.procession.vehicles).sum(kind => kind.value)
       :abandon_for_scrap =>
         old @scrap() - in_the_mud(old @rescue.procession.vehicles).sum(kind => kind.value)
+      :buy(purchase) => -purchase.price()
+      :take_back(purchase) => (old @refund(purchase)) else 0
       :send(_) | :recall(_) | :visit_dealer | :start_job | :move_on => 0
     }
   }
@@ -358,9 +375,9 @@ pub fn Season.play(edit self, move: Move) -> ignorable Bool {
   claim @seed == old @seed
   claim @pulls_made() == old @pulls_made() + Int(move == :pull and old @allows(move))
 
-  // No move brings a lost machine back.
+  // A lost machine only returns by being bought.
   claim every kind: Kind {
-    if old @has_lost(kind) { @has_lost(kind) }
+    if old @yard.has_lost(kind) and not @yard.has_lost(kind) { move == :buy(:replacement(kind)) }
   }
 
   if not @allows(move) { return false }
@@ -371,6 +388,8 @@ pub fn Season.play(edit self, move: Move) -> ignorable Bool {
     :abandon => @abandon(0)
     :abandon_for_scrap => @abandon(@scrap())
     :visit_dealer => @open_next_job(:at_dealer)
+    :buy(purchase) => @buy(purchase)
+    :take_back(purchase) => @take_back(purchase)
     :start_job => @stage = :working
     :move_on => if @is_last_job() { @stage = :finished } else { @open_next_job(:working) }
   }
@@ -396,6 +415,21 @@ fn Season.abandon(edit self, scrap: Int) {
   proved require @stage == :working and (scrap == 0 or scrap == @scrap())
 
   (@account.lost, @account.scrap, @stage) = (@sunk(), scrap, :abandoned)
+  @yard.lose(@account.lost)
+}
+
+fn Season.buy(edit self, purchase: Purchase) {
+  proved require @stage == :at_dealer and @yard.lacks(purchase)
+
+  @account.bought[purchase] = purchase.price()
+  @yard.add(purchase)
+}
+
+fn Season.take_back(edit self, purchase: Purchase) {
+  proved require @stage == :at_dealer and @account.bought.has(purchase)
+
+  _ = @account.bought.swap_remove(purchase)
+  @yard.remove(purchase)
 }
 
 fn Season.open_next_job(edit self, stage: Stage) {
@@ -405,6 +439,7 @@ fn Season.open_next_job(edit self, stage: Stage) {
     seed: @seed,
     stage,
     rescue: Rescue(jobs.all[@job_number()]),
+    yard: @yard,
     earlier_accounts: @accounts(),
   }
 }
