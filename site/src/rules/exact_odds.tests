@@ -26,10 +26,11 @@ pub fn pulls_on(vehicles: [Vehicle], at: Int) -> Map<Int, i128> {
 
 fn pulls_from(vehicles: [Vehicle], at: Int) -> Map<Int, i128> {
   machine = vehicles[at]
+  sides = machine.kind.sides + if machine.fitting == :big_engine { 2 } else { 0 }
   var totals = Map<Int, i128>()
   for received, ways in pulls_on(vehicles, at) {
     left_over = received - need(machine)
-    for roll in 1..=machine.kind.sides {
+    for roll in 1..=sides {
       sent = if left_over < 0 { 0 } else { max(0, left_over + roll - machine.slack) }
       totals.get_or_insert(sent, 0) += ways
     }

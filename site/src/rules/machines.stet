@@ -1,6 +1,7 @@
 // The kinds of vehicle, and what each is good for.
 import json { Json }
 
+// These are the figures with no fitting. A `Machine` has them as they're fitted.
 // - `sides` is the die that it rolls. The truck never tows anything, so it has none.
 // - `weight` is how deep it sinks when it fails.
 // - `eyes` is how many lines can be hooked to it once it's stuck. Each job sets the truck's.
@@ -37,16 +38,46 @@ pub fn Kind.is_hired(self) -> Bool {
   for_hire.has(self)
 }
 
-// The pull that's lost in a line of this length. A winch keeps any line tight.
-pub fn Kind.slack(self, length: Int) -> u8 {
-  claim result == if length >= 2 and self != :winch { 2 } else { 0 }
-
-  if length <= 1 or self == :winch { 0 } else { long_line_slack }
-}
-
 // The hire firm can smell desperation, and adds half its rate for each pull of a job.
 pub fn Kind.price(self, pulls_so_far: Int) -> Int {
   claim 2 * result == @rate * if @is_hired() { 2 + pulls_so_far } else { 2 }
 
   if @is_hired() { @rate + @rate * pulls_so_far / 2 } else { @rate }
+}
+
+pub type Fitting = big_engine | wide_tracks | cable_drum | towing_eye
+pub Fitting is Json
+
+pub data Machine { kind: Kind, fitting: Fitting? = none }
+
+pub fn Machine.sides(self) -> u8 {
+  claim result == @kind.sides + 2 * Int(@fitting == :big_engine)
+
+  if @fitting == :big_engine { @kind.sides + 2 } else { @kind.sides }
+}
+
+pub fn Machine.weight(self) -> u8 {
+  claim if @fitting == :wide_tracks {
+    2 * result == @kind.weight or 2 * result == @kind.weight + 1
+  } else {
+    result == @kind.weight
+  }
+
+  if @fitting == :wide_tracks { (@kind.weight + 1) / 2 } else { @kind.weight }
+}
+
+pub fn Machine.eyes(self) -> Int {
+  claim result == @kind.eyes + Int(@fitting == :towing_eye)
+
+  if @fitting == :towing_eye { @kind.eyes + 1 } else { @kind.eyes }
+}
+
+// A winch or a cable drum keeps any line tight.
+pub fn Machine.keeps_line_tight(self) -> Bool { @kind == :winch or @fitting == :cable_drum }
+
+// The pull that's lost in a line of this length.
+pub fn Machine.slack(self, length: Int) -> u8 {
+  claim result == if length >= 2 and @kind != :winch and @fitting != :cable_drum { 2 } else { 0 }
+
+  if length <= 1 or @keeps_line_tight() { 0 } else { long_line_slack }
 }

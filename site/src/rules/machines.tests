@@ -1,7 +1,7 @@
 test "only a long line loses pull, and a winch's never does" {
-  expect Kind.tractor.slack(1) == 0
-  expect Kind.tractor.slack(2) == 2
-  expect Kind.winch.slack(3) == 0
+  expect Machine { kind: :tractor }.slack(1) == 0
+  expect Machine { kind: :tractor }.slack(2) == 2
+  expect Machine { kind: :winch }.slack(3) == 0
 }
 
 test "hiring gets dearer with each pull, but your own diesel doesn't" {
@@ -25,4 +25,11 @@ test "each machine has the die, weight, eyes, reach, rate and value that saved g
     "hired_bulldozer d12 5 2 2 £240 £1000",
     "hired_tank d20 9 2 2 £500 £2000",
   ]
+}
+
+test "each fitting changes its own figure, and no other" {
+  bulldozers = Fitting.all.map(fitting => Machine { kind: :bulldozer, fitting })
+  expect bulldozers.map(it => "d{it.sides()} {it.weight()} {it.slack(2)} {it.eyes()}")
+    == ["d14 5 2 2", "d12 3 2 2", "d12 5 0 2", "d12 5 2 3"]
+  expect fleet.map(kind => Machine { kind, fitting: :wide_tracks }.weight()) == [1, 1, 1, 2, 2, 3]
 }

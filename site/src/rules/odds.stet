@@ -86,7 +86,7 @@ fn ways_to_send(vehicle: Vehicle, ways_to_receive: [F64]) -> List<F64> {
   var ways = List<F64>()
   for received, count in ways_to_receive {
     is_free = pull.comes_free(vehicle, received)
-    for face in 0..vehicle.kind.sides {
+    for face in 0..vehicle.machine().sides() {
       invariant ways.size == max(
         size_after(vehicle, received),
         if face == 0 { 0 } else { sends(vehicle, received, face) + 1 },

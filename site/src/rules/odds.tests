@@ -7,7 +7,7 @@ import ./tangles { Link, Step, chain, pile_up, spot, tangle }
 fn every_throw(procession: Procession) -> List<List<u8>> {
   var throws: List<List<u8>> = [[0]]
   for vehicle in procession.vehicles[1..] {
-    faces = List.filled_by(vehicle.kind.sides, face => u8(face + 1))
+    faces = List.filled_by(vehicle.machine().sides(), face => u8(face + 1))
     throws = throws.flat_map(earlier => faces.map(face => earlier + [face]))
   }
 

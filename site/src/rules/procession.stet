@@ -1,6 +1,6 @@
 // The vehicles at a job, and the tow lines between them.
 import ./ground { Spot }
-import ./machines { Kind }
+import ./machines { Fitting, Kind, Machine }
 
 // How much pull it takes to free a stuck vehicle.
 pub type Depth = Int where it >= 1
@@ -13,6 +13,13 @@ pub data Vehicle {
   state: State,
   tows: Size? = none,  // The position in the procession of the vehicle that it's hooked to.
   slack: u8 = 0,
+  fitting: Fitting? = none,
+}
+
+pub fn Vehicle.machine(self) -> Machine {
+  claim result.kind == @kind and result.fitting == @fitting
+
+  Machine { kind: @kind, fitting: @fitting }
 }
 
 pub fn Vehicle.is_stuck(self) -> Bool {
@@ -52,7 +59,7 @@ pub type Procession { pub readonly vehicles: List<Vehicle> }
     if vehicle.tows is some(towed) { vehicle.state != :gone and @vehicles[towed].is_stuck() }
   }
   // Whatever has a line has a die to roll.
-  claim every vehicle in @vehicles { vehicle.tows is none or vehicle.kind.sides >= 1 }
+  claim every vehicle in @vehicles { vehicle.tows is none or vehicle.machine().sides() >= 1 }
 
 pub fn Procession.new(truck_spot: Spot, depth: Depth) -> Procession {
   claim result.vehicles == [Vehicle { kind: :truck, spot: truck_spot, state: :stuck(depth) }]
@@ -61,7 +68,14 @@ pub fn Procession.new(truck_spot: Spot, depth: Depth) -> Procession {
 }
 
 // Parks a new arrival, and hooks it to a stuck vehicle.
-pub fn Procession.hook(edit self, kind: Kind, spot: Spot, is_firm: Bool, towed: Size) {
+pub fn Procession.hook(
+  edit self,
+  kind: Kind,
+  spot: Spot,
+  is_firm: Bool,
+  towed: Size,
+  fitting: Fitting? = none,
+) {
   require kind != :truck and towed < @vehicles.size and @vehicles[towed].is_stuck()
   claim @vehicles
     == old @vehicles + [
@@ -70,13 +84,14 @@ pub fn Procession.hook(edit self, kind: Kind, spot: Spot, is_firm: Bool, towed: 
         spot,
         state: if is_firm { :on_firm } else { :on_soft },
         tows: towed,
-        slack: kind.slack(spot.distance((old @vehicles)[towed].spot)),
+        slack: Machine { kind, fitting }.slack(spot.distance((old @vehicles)[towed].spot)),
+        fitting,
       },
     ]
 
-  slack = kind.slack(spot.distance(@vehicles[towed].spot))
+  slack = Machine { kind, fitting }.slack(spot.distance(@vehicles[towed].spot))
   state: State = if is_firm { :on_firm } else { :on_soft }
-  @vehicles.push(Vehicle { kind, spot, state, tows: towed, slack })
+  @vehicles.push(Vehicle { kind, spot, state, tows: towed, slack, fitting })
 }
 
 // Unhooks a machine that hasn't sunk, and drives it away.
@@ -131,7 +146,7 @@ fn Vehicle.after_failure(self, was_freed: Bool, settling: Depth) -> State {
   match @state {
     :on_firm => :on_soft
     :stuck(depth) if not was_freed => :stuck(depth + settling)
-    :on_soft | :stuck(_) => :stuck(@kind.weight)
+    :on_soft | :stuck(_) => :stuck(@machine().weight())
     :gone => :gone
   }
 }
@@ -152,10 +167,10 @@ spec fn has_failed(was: Vehicle, now: Vehicle, was_freed: Bool, settling: Int) -
   match was.state {
     // Firm ground forgives one failure, and the next is on soft ground.
     :on_firm => now.state == :on_soft
-    :on_soft => now.state is :stuck(sunk) and sunk == was.kind.weight
+    :on_soft => now.state is :stuck(sunk) and sunk == was.machine().weight()
 
     // One that was freed in vain sinks afresh, and one that didn't budge goes deeper.
-    :stuck(_) if was_freed => now.state is :stuck(sunk) and sunk == was.kind.weight
+    :stuck(_) if was_freed => now.state is :stuck(sunk) and sunk == was.machine().weight()
     :stuck(depth) => now.state is :stuck(sunk) and sunk == depth + settling
     :gone => now.state == :gone
   }
@@ -167,6 +182,7 @@ pub spec fn is_settled(before: [Vehicle], after: [Vehicle], freed: [Bool], settl
     now = after[at]
     keeps_line = was.tows is some(towed) and not is_line_free(before, towed, freed)
     now.kind == was.kind
+      and now.fitting == was.fitting
       and now.spot == was.spot
       and now.slack == was.slack
       and (if keeps_line { now.tows == was.tows } else { now.tows is none })

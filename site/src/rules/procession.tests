@@ -60,3 +60,12 @@ test "a machine that the truck leaves behind leads a chain of its own" {
   expect procession.leads() == [2]
   expect procession.lead_of(4) == 2 and procession.lines_to_lead(4) == 1
 }
+
+test "wide tracks halve each sinking, and don't slow the settling" {
+  var procession = Procession(spot(1), 20)
+  procession.hook(:bulldozer, spot(2), false, 0, fitting: :wide_tracks)
+  for (is_freed, need) in [(true, 3), (false, 5), (true, 3)] {
+    procession.settle([false, is_freed], 2)
+    expect procession.vehicles[1].state == :stuck(need)
+  }
+}

@@ -102,14 +102,14 @@ fn draw(take dice: random.Rng, sides: u8) -> (Int, random.Rng)? {
 // The dice after a draw for each of the first `count` vehicles.
 spec fn dice_after(vehicles: [Vehicle], dice: random.Rng, count: Int) -> random.Rng? {
   if count <= 0 or count > vehicles.size { return dice }
-  (try draw(try dice_after(vehicles, dice, count - 1), vehicles[count - 1].kind.sides)).1
+  (try draw(try dice_after(vehicles, dice, count - 1), vehicles[count - 1].machine().sides())).1
 }
 
 // Each vehicle in turn gets a fresh draw, with the sides of its own die.
 pub spec fn is_thrown(vehicles: [Vehicle], dice: random.Rng, rolls: [u8]) -> Bool {
   rolls.size <= vehicles.size and every at, roll in rolls {
     dice_after(vehicles, dice, at) is some(fresh)
-      and draw(fresh, vehicles[at].kind.sides) is some(drawn)
+      and draw(fresh, vehicles[at].machine().sides()) is some(drawn)
       and roll == drawn.0
   }
 }
@@ -117,7 +117,9 @@ pub spec fn is_thrown(vehicles: [Vehicle], dice: random.Rng, rolls: [u8]) -> Boo
 // Throws one die for each vehicle. `resolve` ignores those of the machines that don't come free.
 pub fn throw_dice(procession: Procession, edit dice: random.Rng) -> List<u8> {
   claim result.size == procession.vehicles.size and is_thrown(procession.vehicles, old dice, result)
-  claim every at, roll in result { 1 <= roll <= max(1, procession.vehicles[at].kind.sides) }
+  claim every at, roll in result {
+    1 <= roll <= max(1, procession.vehicles[at].machine().sides())
+  }
 
   var rolls = List<u8>()
   for at, vehicle in procession.vehicles {
@@ -125,7 +127,7 @@ pub fn throw_dice(procession: Procession, edit dice: random.Rng) -> List<u8> {
     invariant dice_after(procession.vehicles, old dice, at) is some(fresh)
       and identical(fresh, dice)
 
-    rolls.push(u8(dice.between(1, max(1, vehicle.kind.sides))))
+    rolls.push(u8(dice.between(1, max(1, vehicle.machine().sides()))))
   }
 
   rolls

@@ -39,3 +39,10 @@ test "every throw of a d6, a d4 and a d8 comes up about as often as the others" 
   // That's four standard deviations on each side of 100.
   expect seen.size == 192 and seen.all((_, count) => 60 <= count <= 140)
 }
+
+test "a big engine's die shows each of its fourteen faces, and no other" {
+  var procession = Procession(spot(0), 20), dice = random.new(1)
+  procession.hook(:bulldozer, spot(1), false, 0, fitting: :big_engine)
+  rolls = Set.of(List.filled_by(400, _ => throw_dice(procession, edit dice)[1]))
+  expect rolls.size == 14 and rolls.has(1) and rolls.has(14)
+}

@@ -3,7 +3,7 @@ import json { Json }
 import ./counts
 import ./ground { Spot, Terrain }
 import ./jobs { Job }
-import ./machines { Kind }
+import ./machines { Fitting, Kind, Machine }
 import ./odds { Odds }
 import ./procession { Procession, Vehicle }
 import ./pull { Effort }
@@ -29,7 +29,7 @@ pub type Rescue {
   }
   // A vehicle takes no more lines than it has room for.
   claim every at, vehicle in @procession.vehicles {
-    lines_on(@procession.vehicles, at) <= room_on(vehicle.kind, @job)
+    lines_on(@procession.vehicles, at) <= room_on(vehicle, @job)
   }
   // A machine is forgiven a failure exactly if the ground under it is still firm.
   claim every vehicle in @procession.vehicles {
@@ -42,8 +42,8 @@ spec fn lines_on(vehicles: [Vehicle], at: Int) -> Int {
   vehicles.count(vehicle => vehicle.tows == at)
 }
 
-spec fn room_on(kind: Kind, job: Job) -> Int {
-  if kind == :truck { job.eyes } else { kind.eyes }
+spec fn room_on(vehicle: Vehicle, job: Job) -> Int {
+  if vehicle.kind == :truck { job.eyes } else { vehicle.machine().eyes() }
 }
 
 // A machine parks on empty land, within its reach of a stuck vehicle that has room for its line.
@@ -55,11 +55,11 @@ pub spec fn Rescue.has_room_for(self, placement: Placement) -> Bool {
     and (every other in vehicles { other.state == :gone or other.spot != placement.spot })
     and placement.spot.distance(towed.spot) <= placement.kind.reach
     and towed.is_stuck()
-    and lines_on(vehicles, placement.towed) < room_on(towed.kind, @job)
+    and lines_on(vehicles, placement.towed) < room_on(towed, @job)
 }
 
-// The vehicle that a placement adds to the procession.
-pub spec fn Rescue.arrival(self, placement: Placement) -> Vehicle {
+// The vehicle that a placement adds to the procession, if its machine has this fitting.
+pub spec fn Rescue.arrival(self, placement: Placement, fitting: Fitting?) -> Vehicle {
   require placement.towed < @procession.vehicles.size
 
   towed = @procession.vehicles[placement.towed]
@@ -68,7 +68,8 @@ pub spec fn Rescue.arrival(self, placement: Placement) -> Vehicle {
     spot: placement.spot,
     state: if @terrain.at(placement.spot) == :firm { :on_firm } else { :on_soft },
     tows: placement.towed,
-    slack: placement.kind.slack(placement.spot.distance(towed.spot)),
+    slack: Machine { kind: placement.kind, fitting }.slack(placement.spot.distance(towed.spot)),
+    fitting,
   }
 }
 
@@ -96,14 +97,14 @@ pub fn Rescue.spare_eyes(self, at: Size) -> Int {
   require at < @procession.vehicles.size
   claim result
     == if @procession.vehicles[at].is_stuck() {
-      room_on(@procession.vehicles[at].kind, @job) - lines_on(@procession.vehicles, at)
+      room_on(@procession.vehicles[at], @job) - lines_on(@procession.vehicles, at)
     } else {
       0
     }
 
   vehicle = @procession.vehicles[at]
   if not vehicle.is_stuck() { return 0 }
-  eyes = if vehicle.kind == :truck { @job.eyes } else { vehicle.kind.eyes }
+  eyes = if vehicle.kind == :truck { @job.eyes } else { vehicle.machine().eyes() }
   eyes - @procession.rescuers(at).size
 }
 
@@ -133,7 +134,7 @@ pub fn Rescue.placements(self, kind: Kind) -> List<Placement> {
   prove every at, vehicle in @procession.vehicles {
     @procession.positions()[at] == at
       and hookable.has(at)
-        == (vehicle.is_stuck() and lines_on(@procession.vehicles, at) < room_on(vehicle.kind, @job))
+        == (vehicle.is_stuck() and lines_on(@procession.vehicles, at) < room_on(vehicle, @job))
   }
 
   vacant = ground.spots.filter(spot => @is_vacant(spot))
@@ -157,22 +158,22 @@ pub fn Rescue.placements(self, kind: Kind) -> List<Placement> {
   found
 }
 
-fn Rescue.procession_with(self, placement: Placement) -> Procession {
+fn Rescue.procession_with(self, placement: Placement, fitting: Fitting?) -> Procession {
   require placement.towed < @procession.vehicles.size
-  claim result.vehicles == @procession.vehicles + [@arrival(placement)]
+  claim result.vehicles == @procession.vehicles + [@arrival(placement, fitting)]
 
   var longer = @procession
   is_firm = @terrain.at(placement.spot) == :firm
-  longer.hook(placement.kind, placement.spot, is_firm, placement.towed)
+  longer.hook(placement.kind, placement.spot, is_firm, placement.towed, fitting: fitting)
   longer
 }
 
-pub fn Rescue.place(edit self, placement: Placement) {
+pub fn Rescue.place(edit self, placement: Placement, fitting: Fitting?) {
   proved require @has_room_for(placement)
-  claim @procession.vehicles == old @procession.vehicles + [old @arrival(placement)]
+  claim @procession.vehicles == old @procession.vehicles + [old @arrival(placement, fitting)]
   claim identical(@job, old @job) and identical(@terrain, old @terrain)
 
-  @procession = @procession_with(placement)
+  @procession = @procession_with(placement, fitting)
 }
 
 // What a placement would give. The odds are those of the vehicle at `about`, which is the one where
@@ -181,13 +182,14 @@ pub data Outlook { placement: Placement, about: Size, odds: Odds, slack: u8 }
 
 pub fn Outlook.stalls(self) -> Bool { @odds.shortfall() > 0 }
 
-pub fn Rescue.outlook(self, placement: Placement) -> Outlook {
-  spec vehicles = @procession_with(placement).vehicles
+pub fn Rescue.outlook(self, placement: Placement, fitting: Fitting?) -> Outlook {
+  spec vehicles = @procession_with(placement, fitting).vehicles
   spec is_exact = counts.floats_are_exact() and throws.all_throws(vehicles, 0) <= counts.most_exact
-  claim result.placement == placement and result.slack == @arrival(placement).slack
-  claim identical(result.odds, odds.forecast(@procession_with(placement))[result.about])
+  claim result.placement == placement and result.slack == @arrival(placement, fitting).slack
+  claim identical(result.odds, odds.forecast(@procession_with(placement, fitting))[result.about])
   claim procession.is_on_line(vehicles, placement.towed, result.about)
-  claim result.stalls() or result.about == @procession_with(placement).lead_of(placement.towed)
+  claim result.stalls()
+    or result.about == @procession_with(placement, fitting).lead_of(placement.towed)
 
   // It's short exactly when perfect rolls would leave a vehicle stuck on the way in from its hook.
   claim if is_exact {
@@ -207,7 +209,7 @@ pub fn Rescue.outlook(self, placement: Placement) -> Outlook {
     }
   }
 
-  longer = @procession_with(placement)
+  longer = @procession_with(placement, fitting)
   forecast = odds.forecast(longer)
   about = stall_or_lead(longer, forecast, placement.towed)
   slack = longer.vehicles[@procession.vehicles.size].slack
@@ -219,21 +221,22 @@ pub fn Rescue.outlook(self, placement: Placement) -> Outlook {
 pub proof fn short_means_no_throw_works(
   rescue: Rescue,
   placement: Placement,
+  fitting: Fitting?,
   rolls: [u8],
   efforts: [Effort],
 ) {
   require placement.towed < rescue.procession.vehicles.size
 
-  spec longer = rescue.procession_with(placement)
+  spec longer = rescue.procession_with(placement, fitting)
   spec vehicles = longer.vehicles
 
   require counts.floats_are_exact(), throws.all_throws(vehicles, 0) <= counts.most_exact
   require rescue.has_room_for(placement), pull.is_resolved(vehicles, rolls, efforts)
-  require every at, roll in rolls { roll <= max(1, vehicles[at].kind.sides) }
+  require every at, roll in rolls { roll <= max(1, vehicles[at].machine().sides()) }
 
   spec works = procession.is_line_free(vehicles, placement.towed, efforts.map(it => it.is_free))
-  spec is_perfect = every at, roll in rolls { roll == max(1, vehicles[at].kind.sides) }
-  claim if rescue.outlook(placement) returns offered {
+  spec is_perfect = every at, roll in rolls { roll == max(1, vehicles[at].machine().sides()) }
+  claim if rescue.outlook(placement, fitting) returns offered {
     if offered.stalls() { not works } else { works or not is_perfect }
   }
 

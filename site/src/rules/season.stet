@@ -323,7 +323,8 @@ pub fn Season.play(edit self, move: Move) -> ignorable Bool {
   claim if old @allows(move) {
     vehicles = old @rescue.procession.vehicles
     match move {
-      :send(placement) => is_rearranged(old self, vehicles + [old @rescue.arrival(placement)], self)
+      :send(placement) =>
+        is_rearranged(old self, vehicles + [old @rescue.arrival(placement, none)], self)
       :recall(at) => is_rearranged(
         old self,
         vehicles.with_item_at(at, Vehicle { ..vehicles[at], state: :gone, tows: none }),
@@ -382,7 +383,7 @@ pub fn Season.play(edit self, move: Move) -> ignorable Bool {
 
   if not @allows(move) { return false }
   match move {
-    :send(placement) => @rescue.place(placement)
+    :send(placement) => @rescue.place(placement, none)
     :recall(at) => @rescue.recall(at)
     :pull => @make_pull()
     :abandon => @abandon(0)

@@ -1,7 +1,7 @@
 // Processions for other tests to try.
 import random
 import ./ground { Spot }
-import ./machines { Kind }
+import ./machines { Fitting, Kind }
 import ./procession { Procession }
 import ./pull
 
@@ -19,17 +19,20 @@ pub fn chain() -> Procession {
   procession
 }
 
-pub type Step = hook(kind: Kind, column: u8, is_firm: Bool, choice: u8) | pull(seed: u8)
+pub type Step =
+  | hook(kind: Kind, column: u8, is_firm: Bool, choice: u8, fitting: Fitting?)
+  | pull(seed: u8)
 
 // Hooks up to `most` machines and pulls with real dice, which makes chains, forks and strays.
 pub fn tangle(steps: [Step], most: Int) -> Procession {
   var procession = Procession(spot(0), 9)
   for step in steps {
     match step {
-      :hook(kind, column, is_firm, choice) => {
+      :hook(kind, column, is_firm, choice, fitting) => {
         stuck = procession.positions().filter(at => procession.vehicles[at].is_stuck())
         if kind == :truck or stuck.is_empty() or procession.vehicles.size > most { continue }
-        procession.hook(kind, spot(column % 3), is_firm, stuck.reversed()[Int(choice) % stuck.size])
+        towed = stuck.reversed()[Int(choice) % stuck.size]
+        procession.hook(kind, spot(column % 3), is_firm, towed, fitting: fitting)
       }
       :pull(seed) => {
         var dice = random.new(seed)
@@ -42,7 +45,7 @@ pub fn tangle(steps: [Step], most: Int) -> Procession {
   procession
 }
 
-pub data Link { kind: u8, is_long: Bool, choice: u8, sinks: Bool }
+pub data Link { kind: u8, is_long: Bool, choice: u8, sinks: Bool, fitting: Fitting? = none }
 
 // Hooks a machine for each link. Unlike a tangle, it never gets anything out, so it grows long.
 pub fn pile_up(depth: u8, links: [Link]) -> Procession {
@@ -52,7 +55,13 @@ pub fn pile_up(depth: u8, links: [Link]) -> Procession {
     stuck = procession.positions().filter(at => procession.vehicles[at].is_stuck()).reversed()
     towed = stuck[Int(link.choice) % stuck.size]
     column = procession.vehicles[towed].spot.column + if link.is_long { 2 } else { 1 }
-    procession.hook(kinds[Int(link.kind) % kinds.size], spot(column), false, towed)
+    procession.hook(
+      kinds[Int(link.kind) % kinds.size],
+      spot(column),
+      false,
+      towed,
+      fitting: link.fitting,
+    )
     if link.sinks {
       procession.settle(procession.positions().map(at => at > towed / 2), 1)
     }

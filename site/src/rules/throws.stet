@@ -8,7 +8,7 @@ part proofs/throws
 pub spec fn sides(vehicle: Vehicle) -> Int {
   claim result >= 1
 
-  if vehicle.tows is none { 1 } else { max(1, vehicle.kind.sides) }
+  if vehicle.tows is none { 1 } else { max(1, vehicle.machine().sides()) }
 }
 
 pub spec fn faces(vehicle: Vehicle) -> [Int] { range_list(1, sides(vehicle) + 1) }

@@ -3,6 +3,7 @@ import ../art/sprites { Sprite }
 import ../game
 import ../parking
 import ../rules/ground { Spot }
+import ../rules/machines { Machine }
 import ../rules/procession { Procession, Vehicle }
 import ./layout
 
@@ -44,7 +45,7 @@ pub view Preview(procession: Procession) {
       faces_left={towed is some(end) and spot.half_columns() < end.half_columns()}
     />
     if towed is some(end) {
-      <Line from={spot} to={end} is_slack={kind.slack(spot.distance(end)) > 0}/>
+      <Line from={spot} to={end} is_slack={Machine { kind }.slack(spot.distance(end)) > 0}/>
     }
   </g>
 }

@@ -32,7 +32,7 @@ spec fn is_combined(first: [F64], second: [F64], ways: [F64]) -> Bool {
 }
 
 spec fn is_rescuer(vehicle: Vehicle) -> Bool {
-  vehicle.tows is not none and vehicle.state != :gone and vehicle.kind.sides >= 1
+  vehicle.tows is not none and vehicle.state != :gone and vehicle.machine().sides() >= 1
 }
 
 // What `ways_to_send` has counted for a total, after `done` pulls, and `rolled` faces of the next.
@@ -41,7 +41,11 @@ spec fn passes(vehicle: Vehicle, pulls: [F64], done: Int, rolled: Int, total: In
   claim if are_counts(pulls) { result >= 0 }
 
   if rolled <= 0 {
-    return if done <= 0 { 0 } else { passes(vehicle, pulls, done - 1, vehicle.kind.sides, total) }
+    return if done <= 0 {
+      0
+    } else {
+      passes(vehicle, pulls, done - 1, vehicle.machine().sides(), total)
+    }
   }
 
   passes(vehicle, pulls, done, rolled - 1, total)
@@ -49,7 +53,7 @@ spec fn passes(vehicle: Vehicle, pulls: [F64], done: Int, rolled: Int, total: In
 }
 
 spec fn size_after(vehicle: Vehicle, done: Int) -> Int {
-  if done == 0 { 0 } else { sends(vehicle, done - 1, vehicle.kind.sides) + 1 }
+  if done == 0 { 0 } else { sends(vehicle, done - 1, vehicle.machine().sides()) + 1 }
 }
 
 spec fn is_passed_on(vehicle: Vehicle, pulls: [F64], ways: [F64]) -> Bool {
@@ -113,7 +117,7 @@ proof fn passes_as_sum(vehicle: Vehicle, at: Int, pulls: [F64], done: Int, total
 
   if done > 0 {
     passes_as_sum(vehicle, at, pulls, done - 1, total)
-    faces_as_sum(vehicle, pulls, done - 1, vehicle.kind.sides, total)
+    faces_as_sum(vehicle, pulls, done - 1, vehicle.machine().sides(), total)
   }
 }
 

@@ -467,10 +467,10 @@ spec fn are_faces(vehicles: [Vehicle], rolls: [Int]) -> Bool {
 
 pub proof fn nothing_beats_the_best(vehicles: [Vehicle], rolls: [Int], at: Int, from: Int) {
   require rolls.size <= vehicles.size, from >= 0
-  require every i, roll in rolls { roll <= max(1, vehicles[i].kind.sides) }
+  require every i, roll in rolls { roll <= max(1, vehicles[i].machine().sides()) }
   decreases vehicles.size - from
   claim pull_on(vehicles, rolls, at, from) <= best_pull(vehicles, at, from)
-  claim if every i, vehicle in vehicles { rolls.get(i) == max(1, vehicle.kind.sides) } {
+  claim if every i, vehicle in vehicles { rolls.get(i) == max(1, vehicle.machine().sides()) } {
     pull_on(vehicles, rolls, at, from) == best_pull(vehicles, at, from)
   }
 
