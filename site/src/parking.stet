@@ -21,7 +21,7 @@ live placements: List<Placement> = if @picked is some(kind) {
 // What's offered on the map: the best hook of each patch, or each hook of the patch that was
 // picked.
 pub live offers: List<Outlook> = {
-  hooks = @placements.map(placement => game.current.rescue.outlook(placement, none))
+  hooks = @placements.map(placement => game.current.outlook(placement))
   if @spot is none {
     ground.spots.filter_map(patch => rescue.best_of(hooks.filter(it => it.placement.spot == patch)))
   } else {

@@ -7,7 +7,7 @@ h2 { font: 700 1.6rem var(--font-heading); outline: none }
 .next .panel { border-radius: 0 0 14px 14px }
 .next h3 { margin-bottom: 6px; font: 700 1.3rem var(--font-heading) }
 dl { display: grid; grid-template-columns: auto 1fr; gap: 2px 12px; font-size: .9rem }
-dt { color: var(--faded) }
+dt { font-size: inherit; color: var(--faded) }
 dd { text-align: right }
 
 .visit > :global(.stock) { grid-area: 2 / 1 / span 2 }

@@ -46,7 +46,7 @@ view NextJob(shown: Season) {
         <dt>"Fee"</dt><dd>{money(job.fee)}</dd>
         <dt>"Weather"</dt><dd>"{forecast(job.weather)}, settles {job.settling} a pull"</dd>
         <dt>"Truck"</dt>
-        <dd>"Needs {job.depth}, room for {job.eyes.with_noun("line", "lines")}"</dd>
+        <dd>"Needs {job.depth}, room for {words.lines(job.eyes)}"</dd>
       </dl>
     </div>
   </section>

@@ -1,5 +1,5 @@
-import test_tabs { css, open_tab }
-import ./playing { give_up, open_game, profit, walk_away }
+import test_tabs { css, open_tab, wait }
+import ./playing { deals, give_up, go_to_next_job, open_game, park, profit, pull, walk_away }
 import ./rules/season { Move }
 
 with test_tabs
@@ -42,4 +42,81 @@ test "a visit survives a reload, and is shared between tabs" {
   expect tab.is_visible("The dealer") and other.is_visible("The dealer")
   other.click("Start job 3")
   expect tab.is_visible("Job 3 of 5 · pays £1,500")
+}
+
+test "a season in which the tractor is lost, replaced, fitted and lost again" {
+  set_time_limit(3m)
+  tab = open_game(seed: each(1, 77))
+  park(tab, "Tractor", "D3")
+  pull(tab)
+  expect tab.texts(css(".stakes b")) == ["£500", "£350"]
+  walk_away(tab)
+  expect profit(tab) == "−£190"
+
+  tab.click("On to the dealer")
+  (buy_tractor, buy_tracks) =
+    ("Buy a tractor, for £250", "Buy wide tracks for the tractor, for £200")
+  take_backs: List<Text> = [
+    "Take back a tractor and its fitting, for £450",
+    "Take back wide tracks for the tractor, for £200",
+  ]
+  for label in [buy_tractor, buy_tracks] { tab.click(label) }
+  expect profit(tab) == "−£640" and deals(tab, :tractor) == take_backs
+  tab.click(take_backs[0])
+  expect profit(tab) == "−£190" and deals(tab, :tractor) == [buy_tractor]
+  for label in [buy_tractor, buy_tracks] { tab.click(label) }
+  tab.reload()
+  expect profit(tab) == "−£640" and deals(tab, :tractor) == take_backs
+
+  tab.click("Start job 2")
+  park(tab, "Tractor", "C3")
+  pull(tab)
+  expect tab.texts(css(".need")) == ["needs 10", "needs 2"]
+  expect tab.texts(css(".stakes b")) == ["£500", "£400"]
+  walk_away(tab)
+  expect profit(tab) == "−£780"
+  tab.click("On to the dealer")
+  expect deals(tab, :tractor) == [buy_tractor] and tab.count(css(".fitted, .bought")) == 0
+
+  tab.click("Start job 3")
+  for number in 3..=5 {
+    walk_away(tab)
+    if number < 5 { go_to_next_job(tab) } else { tab.click("Close the books") }
+  }
+
+  expect tab.texts(css("thead th")).join("|")
+    == "Job|Pulls|Fee|Purchases|Diesel and hire|Machines lost|Scrap|Profit"
+  books = tab.texts(css("tbody tr > *"))
+  expect books[..8].join("|") == "The Shortcut|1|£0|£0|−£40|−£500|£350|−£190"
+  expect books[8..16].join("|") == "Heron's Causeway|1|£0|−£450|−£40|−£500|£400|−£590"
+  expect profit(tab) == "−£780" and tab.texts(css(".survivors .lost")) == ["Tractor lost"]
+}
+
+test "a visit can be made with the keyboard alone" {
+  tab = open_game(moves: [Move.abandon_for_scrap])
+  tab.press("enter")
+  expect tab.is_focused(css(".visit h2"))
+  for key in ["tab", "enter"] { tab.press(key) }
+  expect tab.texts(css(".fitted")) == ["Has a big engine"] and profit(tab) == "−£60"
+  wait(1s)
+  for key in ["tab", "enter"] { tab.press(key) }
+  expect profit(tab) == "£0"
+
+  // The six machines have 22 fittings between them.
+  for _ in 0..23 { tab.press("tab") }
+  tab.press("enter")
+  expect tab.is_visible("Job 2 of 5 · pays £1,200")
+}
+
+test "on a phone, the visit fits, and the till never hides the button that has the focus" {
+  set_time_limit(2m)
+  tab = open_game(moves: [Move.abandon_for_scrap])
+  tab.resize(390, 800)
+  tab.click("On to the dealer")
+  expect not tab.overflows_horizontally(css("html"))
+  for _ in 0..22 {
+    tab.press("tab")
+    (button, till) = (tab.bounding_box(css(".deal:focus")), tab.bounding_box(css(".till")))
+    expect button.y >= 0.0 and button.y + button.height <= till.y and till.y + till.height <= 800.5
+  }
 }

@@ -1,5 +1,5 @@
 // How the page names things.
-import ./rules/machines { Kind }
+import ./rules/machines { Fitting, Kind }
 
 pub table title(kind: Kind) -> Str {
   :truck           => "Truck"
@@ -15,6 +15,21 @@ pub table title(kind: Kind) -> Str {
 }
 
 pub fn name(kind: Kind) -> Text { title(kind).lower_ascii() }
+
+pub table fitting_title(fitting: Fitting) -> Str {
+  :big_engine  => "Big engine"
+  :wide_tracks => "Wide tracks"
+  :cable_drum  => "Cable drum"
+  :towing_eye  => "Towing eye"
+}
+
+// A fitting's name as it goes in a sentence.
+pub fn a_fitting(fitting: Fitting) -> Text {
+  article = if fitting == :wide_tracks { "" } else { "a " }
+  "{article}{fitting_title(fitting).lower_ascii()}"
+}
+
+pub fn lines(count: Int) -> Text { count.with_noun("line", "lines") }
 
 pub fn money(pounds: Int) -> Text {
   sign = if pounds < 0 { "−" } else { "" }
@@ -43,5 +58,5 @@ expect roll_call([:quad, :hired_tank, :winch, :hired_tank])
 pub fn particulars(kind: Kind, price: Int) -> Text {
   knack = if kind == :winch { " Reaches {kind.reach} patches, and loses no pull." } else { "" }
   "Rolls 1 to {kind.sides}, for {money(price)} a pull.{knack} Sinks {kind.weight} deep, and then "
-    + "takes {kind.eyes.with_noun("line", "lines")}. Costs {money(kind.value)} to abandon."
+    + "takes {lines(kind.eyes)}. Costs {money(kind.value)} to abandon."
 }

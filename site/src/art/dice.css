@@ -8,4 +8,5 @@ text { fill: #221b14; font: 700 17px Arial, sans-serif; text-anchor: middle }
 .sides-8 { --color: #b0e59a }
 .sides-10 { --color: #ffbb7d }
 .sides-12 { --color: #ffdd75 }
+.sides-14 { --color: #ffb0a0 }
 .sides-20 { --color: #d5c2ff }

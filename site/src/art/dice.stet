@@ -6,6 +6,7 @@ table outline(sides: u8) -> Literal {
   8    => "M0-22L21 0L0 22L-21 0z"
   10   => "M0-22L21-2V8L0 20L-21 8V-2z"
   12   => "M0-21L21-6L13 19H-13L-21-6z"
+  14   => "M0-22L17-14L21 5L10 20H-10L-21 5L-17-14z"
   else => "M0-22L19-11V11L0 22L-19 11V-11z"
 }
 

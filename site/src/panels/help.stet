@@ -1,9 +1,10 @@
 // The rules, in short and in full.
 import widgets/dialog
 import widgets/shortcuts
+import ../art/badges { Badge }
 import ../art/sprites { Portrait }
 import ../keys
-import ../rules/machines { long_line_slack }
+import ../rules/machines { Fitting, long_line_slack }
 import ../words
 
 var is_open = false
@@ -93,4 +94,19 @@ view Rules() {
     "own that you've lost costs half its value to replace, and can be lost again at its full value. "
     "Until you leave, you can take back any purchase for its full price."
   </p>
+  <p>
+    "Each machine that you own can take one fitting, for two fifths of its value. It changes no rate "
+    "or value, can't be swapped, and is lost with its machine. Taking back a replacement takes back "
+    "its fitting too."
+  </p>
+  for fitting in Fitting.all {
+    <p><Badge fitting={fitting}/><b>" {words.fitting_title(fitting)}. "</b>{effect(fitting)}</p>
+  }
+}
+
+table effect(fitting: Fitting) -> Str {
+  :big_engine  => "Its die has two more sides."
+  :wide_tracks => "It sinks half as deep, rounded up, and then settles as usual. Not for the quad."
+  :cable_drum  => "Its long line loses no pull, and reaches no further. Not for the winch."
+  :towing_eye  => "Once it's stuck, it has room for one more line."
 }

@@ -9,6 +9,8 @@ h3 { font: 700 1.05rem/1.2 var(--font-heading) }
 .lost .picture, .lost .its-die { filter: grayscale(1); opacity: .5 }
 .lost .figures { color: var(--red); font-weight: 700; text-transform: uppercase }
 
+.fitted { display: flex; align-items: center; gap: 6px; padding: 4px 0; font-size: .85rem; font-weight: 600 }
+
 .deal {
   display: flex;
   align-items: center;
@@ -27,7 +29,7 @@ h3 { font: 700 1.05rem/1.2 var(--font-heading) }
 
 .deal:hover { background: #5d513d }
 .deal small { display: block; font-size: .72rem; font-weight: 400; color: inherit }
-.deal b { margin-left: auto; color: var(--yellow) }
+.deal b { margin-left: auto; color: var(--yellow); white-space: nowrap }
 .deal.bought { background: none; box-shadow: inset 0 0 0 2px var(--green) }
 .bought b { color: var(--green) }
 

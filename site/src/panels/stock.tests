@@ -1,5 +1,6 @@
 import test_tabs { css, open_tab }
-import ../playing { deals, open_game, park, profit, pull, saved_text, send, walk_away }
+import ../playing { chances, deals, open_game, park, profit, pull, saved_text, send, walk_away }
+import ../rules/machines
 import ../rules/season { Move }
 
 with test_tabs
@@ -60,4 +61,54 @@ test "two tabs share their purchases, and one that's behind isn't charged or ref
   tab.store(:local, "season", saved_text(1, bought), is_heard: false)
   tab.click("Buy a tractor, for £250")
   expect profit(tab) == "−£440" and tab.stored(:local, "season") == saved_text(1, bought)
+}
+
+test "each machine is offered the fittings that suit it, at two fifths of its value" {
+  tab = open_game(moves: lost_tractor() + [:buy(:replacement(:tractor))])
+  prices = machines.fleet.map(
+    kind => tab.texts(css("[data-kind={kind.name}] .deal:not(.bought) b")).join(" ")
+  )
+  expect prices == [
+    "£60 £60 £60", "£100 £100 £100 £100", "£160 £160 £160", "£200 £200 £200 £200",
+    "£280 £280 £280 £280", "£400 £400 £400 £400",
+  ]
+  expect tab.texts(css("[data-kind=quad] .deal small"))
+    == ["rolls a d6", "loses no pull", "takes 2 lines"]
+  expect tab.texts(css("[data-kind=winch] .deal small"))
+    == ["rolls a d8", "sinks 1", "takes 2 lines"]
+}
+
+test "a fitting can be taken back for another, but not after its visit" {
+  tab = open_game(moves: lost_tractor())
+  tab.click("Buy a big engine for the digger, for £280")
+  expect tab.texts(css(".bay[data-kind=digger] .die")) == ["d12"] and profit(tab) == "−£470"
+  tab.click("Take back a big engine for the digger, for £280")
+  expect tab.texts(css(".bay[data-kind=digger] .die")) == ["d10"] and profit(tab) == "−£190"
+  tab.click("Buy a towing eye for the digger, for £280")
+  tab.click("Start job 2")
+  walk_away(tab)
+  tab.click("On to the dealer")
+  expect tab.texts(css(".fitted")) == ["Has a towing eye"] and deals(tab, :digger).is_empty()
+  expect tab.texts(css("[data-kind=digger] .figures")) == ["sinks 4, takes 3 lines"]
+}
+
+test "the chances are those of the machines as they're fitted" {
+  tab = open_game(moves: [Move.abandon_for_scrap, Move.visit_dealer], seed: each(1, 2))
+  tab.click("Buy a towing eye for the quad, for £60")
+  tab.click("Buy a big engine for the bulldozer, for £400")
+  tab.click("Buy a cable drum for the digger, for £280")
+  expect profit(tab) == "−£740"
+  tab.click("Start job 2")
+  tab.click("Bulldozer")
+  expect tab.texts(css("[aria-label='Park at C3']")) == ["43% soft"]
+  tab.click("Digger")
+  expect tab.texts(css("[aria-label='Park at D3']")) == ["20% soft"]
+  park(tab, "Quad", "C3")
+  pull(tab)
+  expect tab.texts(css(".need")) == ["needs 10", "needs 1"] and tab.count(css(".eye")) == 2
+  park(tab, "Digger", "D2")
+  expect chances(tab) == ["25% chance to free the truck"]
+  park(tab, "Bulldozer", "D3")
+  expect chances(tab) == ["82% chance to free the truck"]
+  expect tab.is_visible("There's no room for another line. Pull when you dare.")
 }

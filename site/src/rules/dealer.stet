@@ -1,6 +1,6 @@
 // What the dealer pays for wrecks, and charges for gear.
 import json { Json }
-import ./machines { Kind }
+import ./machines { Fitting, Kind }
 import ./procession { Vehicle }
 
 // Whether abandoning the job would lose this machine.
@@ -22,15 +22,25 @@ pub fn scrap(vehicle: Vehicle) -> Int {
   if is_wreck(vehicle) { vehicle.kind.value / 10 * max(0, 10 - vehicle.depth()) } else { 0 }
 }
 
-pub type Purchase = replacement(Kind)
+pub type Purchase = replacement(Kind) | fitting(Kind, Fitting)
 pub Purchase is Json
 
 pub fn Purchase.price(self) -> Int {
   claim match self {
     :replacement(kind) => 2 * result == kind.value
+    :fitting(kind, _) => 5 * result == 2 * kind.value
   }
 
   match self {
     :replacement(kind) => kind.value / 2
+    :fitting(kind, _) => kind.value / 5 * 2
   }
+}
+
+// Only your own machines take a fitting, and none is offered one that would do nothing for it.
+pub table fits(kind: Kind, fitting: Fitting) -> Bool {
+  :quad  | :wide_tracks => false
+  :winch | :cable_drum  => false
+  :quad or :pickup or :winch or :tractor or :digger or :bulldozer | _ => true
+  _      | _            => false
 }

@@ -6,7 +6,7 @@ import ./jobs
 import ./machines { Kind }
 import ./procession { Procession, Vehicle }
 import ./pull { Effort }
-import ./rescue { Placement, Rescue }
+import ./rescue { Outlook, Placement, Rescue }
 import ./yard { Yard }
 
 // Saves are replayed, so a move never changes its meaning. Only seasons from before the dealer have
@@ -209,7 +209,10 @@ pub fn Season.scrap(self) -> Int {
 
 // What you'd get for taking back a purchase, if it was made on this visit.
 pub fn Season.refund(self, purchase: Purchase) -> Int? {
-  if @stage == :at_dealer { @account.bought.get(purchase) } else { none }
+  if @stage != :at_dealer { return none }
+  paid = try @account.bought.get(purchase)
+  fitting = @yard.fitted_to(purchase) else return paid
+  paid + @account.bought[fitting]
 }
 
 pub fn Season.placements(self, kind: Kind) -> List<Placement> {
@@ -218,6 +221,13 @@ pub fn Season.placements(self, kind: Kind) -> List<Placement> {
   } else {
     []
   }
+}
+
+// What a placement would give, with its machine as it's fitted.
+pub fn Season.outlook(self, placement: Placement) -> Outlook {
+  claim identical(result, @rescue.outlook(placement, @yard.fitting(placement.kind)))
+
+  @rescue.outlook(placement, @yard.fitting(placement.kind))
 }
 
 spec fn Season.pulls_made(self) -> Int {
@@ -297,6 +307,10 @@ pub fn Season.allows(self, move: Move) -> Bool {
     (:working, :abandon | :abandon_for_scrap) | (:cleared | :abandoned, :move_on) => true
     (:cleared | :abandoned, :visit_dealer) => @earlier_accounts.size < 4
     (:at_dealer, :buy(:replacement(kind))) => @yard.has_lost(kind)
+    (:at_dealer, :buy(:fitting(kind, fitting))) => machines.fleet.has(kind)
+      and not @yard.has_lost(kind)
+      and @yard.fitting(kind) is none
+      and (kind, fitting) is not ((:quad, :wide_tracks) | (:winch, :cable_drum))
     (:at_dealer, :take_back(purchase)) => @account.bought.has(purchase)
     (:at_dealer, :start_job) => true
     else => false
@@ -323,8 +337,11 @@ pub fn Season.play(edit self, move: Move) -> ignorable Bool {
   claim if old @allows(move) {
     vehicles = old @rescue.procession.vehicles
     match move {
-      :send(placement) =>
-        is_rearranged(old self, vehicles + [old @rescue.arrival(placement, none)], self)
+      :send(placement) => is_rearranged(
+        old self,
+        vehicles + [old @rescue.arrival(placement, @yard.fitting(placement.kind))],
+        self,
+      )
       :recall(at) => is_rearranged(
         old self,
         vehicles.with_item_at(at, Vehicle { ..vehicles[at], state: :gone, tows: none }),
@@ -383,7 +400,7 @@ pub fn Season.play(edit self, move: Move) -> ignorable Bool {
 
   if not @allows(move) { return false }
   match move {
-    :send(placement) => @rescue.place(placement, none)
+    :send(placement) => @rescue.place(placement, @yard.fitting(placement.kind))
     :recall(at) => @rescue.recall(at)
     :pull => @make_pull()
     :abandon => @abandon(0)
@@ -429,6 +446,7 @@ fn Season.buy(edit self, purchase: Purchase) {
 fn Season.take_back(edit self, purchase: Purchase) {
   proved require @stage == :at_dealer and @account.bought.has(purchase)
 
+  if @yard.fitted_to(purchase) is some(fitting) { _ = @account.bought.swap_remove(fitting) }
   _ = @account.bought.swap_remove(purchase)
   @yard.remove(purchase)
 }

@@ -1,22 +1,30 @@
-// Which of your six machines you still have.
+// Which of your six machines you still have, and how they're fitted.
 import ./dealer { Purchase }
-import ./machines { Kind }
+import ./machines { Fitting, Kind, Machine }
 
-pub type Yard { lost: Set<Kind> = Set() }
+// There's one place for each machine, and one for its fitting, so neither can be doubled.
+pub type Yard { lost: Set<Kind> = Set(), fittings: Map<Kind, Fitting> = Map() }
   claim every kind in @lost { machines.fleet.has(kind) }
+  claim every kind, fitting in @fittings { dealer.fits(kind, fitting) and not @lost.has(kind) }
 
 pub fn Yard.new() -> Yard {
-  claim every kind: Kind { not result.has_lost(kind) }
+  claim every kind: Kind { not result.has_lost(kind) and result.fitting(kind) is none }
 
   Yard {}
 }
 
 pub fn Yard.has_lost(self, kind: Kind) -> Bool { @lost.has(kind) }
 
+pub fn Yard.fitting(self, kind: Kind) -> Fitting? { @fittings.get(kind) }
+
+pub fn Yard.machine(self, kind: Kind) -> Machine { Machine { kind, fitting: @fitting(kind) } }
+
 // Whether the dealer would sell you this.
 pub fn Yard.lacks(self, purchase: Purchase) -> Bool {
   match purchase {
     :replacement(kind) => @has_lost(kind)
+    :fitting(kind, fitting) =>
+      dealer.fits(kind, fitting) and not @has_lost(kind) and @fitting(kind) is none
   }
 }
 
@@ -25,18 +33,27 @@ pub fn Yard.add(edit self, purchase: Purchase) {
 
   match purchase {
     :replacement(kind) => _ = @lost.swap_remove(kind)
+    :fitting(kind, fitting) => @fittings[kind] = fitting
   }
 }
 
 pub fn Yard.remove(edit self, purchase: Purchase) {
   match purchase {
     :replacement(kind) => @lose([kind])
+    :fitting(kind, _) => _ = @fittings.swap_remove(kind)
   }
+}
+
+// The fitting that would go too, if this purchase were taken back.
+pub fn Yard.fitted_to(self, purchase: Purchase) -> Purchase? {
+  :replacement(kind) = purchase else return none
+  some(:fitting(kind, try @fitting(kind)))
 }
 
 // The hire firm's machines were never yours, so they leave no gap.
 pub fn Yard.lose(edit self, kinds: [Kind]) {
   for kind in kinds {
+    _ = @fittings.swap_remove(kind)
     if machines.fleet.has(kind) { @lost.add(kind) }
   }
 }
