@@ -1,5 +1,5 @@
 // How the page names things.
-import ./rules/machines { Fitting, Kind }
+import ./rules/machines { Fitting, Kind, Machine }
 
 pub table title(kind: Kind) -> Str {
   :truck           => "Truck"
@@ -55,8 +55,21 @@ expect roll_call([:quad]) == "the quad"
 expect roll_call([:quad, :hired_tank, :winch, :hired_tank])
   == "the quad, 2 hired tanks and the winch"
 
-pub fn particulars(kind: Kind, price: Int) -> Text {
-  knack = if kind == :winch { " Reaches {kind.reach} patches, and loses no pull." } else { "" }
-  "Rolls 1 to {kind.sides}, for {money(price)} a pull.{knack} Sinks {kind.weight} deep, and then "
-    + "takes {lines(kind.eyes)}. Costs {money(kind.value)} to abandon."
+// A machine's title, with its fitting if it has one.
+pub fn full_title(machine: Machine) -> Text {
+  fitting = machine.fitting else return title(machine.kind)
+  "{title(machine.kind)} with {a_fitting(fitting)}"
+}
+
+pub fn particulars(machine: Machine, price: Int) -> Text {
+  kind = machine.kind
+  gear = if machine.fitting is some(fitting) { "Has {a_fitting(fitting)}. " } else { "" }
+  knack = if machine.keeps_line_tight() {
+    " Reaches {kind.reach} patches, and loses no pull."
+  } else {
+    ""
+  }
+
+  "{gear}Rolls 1 to {machine.sides()}, for {money(price)} a pull.{knack} Sinks {machine.weight()} deep, "
+    + "and then takes {lines(machine.eyes())}. Costs {money(kind.value)} to abandon, before scrap."
 }

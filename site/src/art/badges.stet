@@ -7,7 +7,7 @@ fn drawing(fitting: Fitting) -> icons.Drawing {
     :big_engine => icons.zap
     :wide_tracks => icons.equal
     :cable_drum => icons.disc_2
-    :towing_eye => icons.link
+    :towing_eye => icons.anchor
   }
 }
 

@@ -3,6 +3,7 @@ import widgets/dialog
 import widgets/shortcuts
 import ../art/badges { Badge }
 import ../art/sprites { Portrait }
+import ../game
 import ../keys
 import ../rules/machines { Fitting, long_line_slack }
 import ../words
@@ -40,7 +41,10 @@ pub view Handbook() {
         for kind in machines.fleet + machines.for_hire {
           <li>
             <span><Portrait kind={kind}/></span>
-            <p><b>"{words.title(kind)}. "</b>{words.particulars(kind, kind.rate)}</p>
+            <p>
+              <b>"{words.title(kind)}. "</b>
+              {words.particulars(game.shown.yard.machine(kind), kind.rate)}
+            </p>
           </li>
         }
       </ul>
@@ -55,7 +59,8 @@ view Rules() {
   <p>
     "A rescuer hooks to one stuck vehicle that has room for a line, which is shown as a yellow "
     "link. It can park next to it, or two patches away on a long line that loses {long_line_slack} "
-    "pull. You can recall it until it sinks, and you only pay when you pull."
+    "pull, unless it's the winch or has a cable drum. You can recall it until it sinks, and you only "
+    "pay when you pull."
   </p>
   <h3 class="eyebrow">"Chances, and “short”"</h3>
   <p>

@@ -21,7 +21,7 @@ fn advice(shown: Season) -> Text {
   kind = parking.picked else return next_step(shown)
   name = words.name(kind)
   if parking.spot is not none { return "What should the {name} be hooked to?" }
-  line = if kind == :winch {
+  line = if shown.yard.machine(kind).keeps_line_tight() {
     "Its line never loses pull."
   } else {
     "A long line loses {long_line_slack} pull."

@@ -21,7 +21,7 @@ pub view Story(report: Report) {
           >
             <span>
               if effort.roll > 0 {
-                <Die sides={vehicle.kind.sides} roll={effort.roll}/>
+                <Die sides={vehicle.machine().sides()} roll={effort.roll}/>
               } else {
                 <Portrait kind={vehicle.kind}/>
               }

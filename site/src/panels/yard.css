@@ -30,6 +30,12 @@ h2 small { font: .75rem var(--font-sans); letter-spacing: 0; color: var(--faded)
 .picture { height: 62px; padding: 14px 14px 0 2px; background: linear-gradient(#f8efd9, #dccba4) }
 .hired .picture { background: linear-gradient(#efe9fb, #cabfe0) }
 .its-die { position: absolute; top: 2px; right: 2px; width: 33px }
+.its-badge { position: absolute; top: 3px; left: 3px; display: flex; font-size: .8rem }
+
+/* This lies across the foot of the picture, so that a fitted card is no taller. */
+.its-fitting { height: 13px; margin-top: -13px; z-index: 1; background: #1d1913d9; font-size: .68rem; font-weight: 700; line-height: 12px }
+.picture:has(~ .its-fitting) { padding-top: 12px; padding-bottom: 13px }
+
 .parked .picture, .stuck .picture, .lost .picture { filter: grayscale(1) }
 :is(.stuck, .lost) b + small { color: var(--red); font-weight: 700; text-transform: uppercase }
 .lost b { text-decoration: line-through }
@@ -42,4 +48,5 @@ h2 small { font: .75rem var(--font-sans); letter-spacing: 0; color: var(--faded)
   .picture { height: 54px; padding: 18px 2px 0 }
   .hired .picture { height: 42px; padding-top: 4px }
   .its-die { width: 26px }
+  .its-fitting { font-size: .6rem }
 }

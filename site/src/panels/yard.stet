@@ -1,4 +1,5 @@
 // The machines that can be sent.
+import ../art/badges { Badge }
 import ../art/dice { Die }
 import ../art/sprites { Portrait }
 import ../parking
@@ -25,23 +26,28 @@ pub view Yard(shown: Season) {
 
 view Card(kind: Kind, shown: Season) {
   live whereabouts = shown.whereabouts(kind)
+  live machine = shown.yard.machine(kind)
   live price = kind.price(shown.account.pulls)
 
   <button
     class="plain machine {@whereabouts.name}"
     data-kind={kind.name}
-    data-tip={words.particulars(kind, @price)}
+    data-tip={words.particulars(@machine, @price)}
     aria-label={words.title(kind)}
     aria-pressed={parking.picked == kind}
     disabled={not parking.can_pick(kind)}
     on.click={parking.pick(kind, by_keyboard: event.click_count == 0)}
   >
     <span class="picture"><Portrait kind={kind}/></span>
-    <span class="its-die"><Die sides={kind.sides}/></span>
+    <span class="its-die"><Die sides={@machine.sides()}/></span>
+    if @machine.fitting is some(fitting) {
+      <span class="its-badge"><Badge fitting={fitting}/></span>
+      <span class="its-fitting">{words.fitting_title(fitting).lower_ascii()}</span>
+    }
     <b>{words.name(kind).replace("hired ", "")}</b>
     <small>
       if @whereabouts == :available { "{money(@price)} a pull" } else { {@whereabouts.name} }
     </small>
-    <small>"sinks {kind.weight}"</small>
+    <small>"sinks {@machine.weight()}"</small>
   </button>
 }

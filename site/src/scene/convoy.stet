@@ -3,7 +3,6 @@ import ../art/sprites { Sprite }
 import ../game
 import ../parking
 import ../rules/ground { Spot }
-import ../rules/machines { Machine }
 import ../rules/procession { Procession, Vehicle }
 import ./layout
 
@@ -45,7 +44,11 @@ pub view Preview(procession: Procession) {
       faces_left={towed is some(end) and spot.half_columns() < end.half_columns()}
     />
     if towed is some(end) {
-      <Line from={spot} to={end} is_slack={Machine { kind }.slack(spot.distance(end)) > 0}/>
+      <Line
+        from={spot}
+        to={end}
+        is_slack={game.current.yard.machine(kind).slack(spot.distance(end)) > 0}
+      />
     }
   </g>
 }

@@ -21,6 +21,9 @@
 
 .pin :global(.letter) { box-shadow: 0 0 0 1px var(--peat) }
 
+/* A fitting's badge is on the roof, which the mud never covers. */
+.fitted { position: absolute; display: flex; translate: -50% calc(-2.9cqw - 50%); font-size: max(8.5px, 1.7cqw) }
+
 .its-die { z-index: 1; width: max(17px, 3.3cqw) }
 .its-die:not(:last-child) { margin-right: -.5em }
 .tumbling { animation: tumble .35s linear infinite }

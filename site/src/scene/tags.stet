@@ -1,9 +1,12 @@
 // The labels on the vehicles: their dice, what it takes to free them, and how a pull is going.
 import icons { Icon }
+import ../art/badges { Badge }
 import ../art/dice { Die }
 import ../game
 import ../letters { Letter }
 import ../parking
+import ../rules/ground { Spot }
+import ../rules/machines { Fitting }
 import ../rules/procession { Vehicle }
 import ../rules/pull { Effort }
 import ../rules/rescue { Rescue }
@@ -11,6 +14,11 @@ import ../words
 import ./layout
 
 pub view Tags(rescue: Rescue) {
+  for at, vehicle in rescue.procession.vehicles key at {
+    if vehicle.state != :gone and vehicle.fitting is some(fitting) {
+      <Fitted spot={vehicle.spot} fitting={fitting}/>
+    }
+  }
   for at, vehicle in rescue.procession.vehicles key at {
     if vehicle.state != :gone { <Tag rescue={rescue} at={at} vehicle={vehicle}/> }
   }
@@ -25,6 +33,20 @@ pub view Tags(rescue: Rescue) {
       <Letter procession={rescue.procession} at={at}/>
     </p>
   }
+}
+
+// A screen reader gets the fitting from the vehicle's tag.
+view Fitted(spot: Spot, fitting: Fitting) {
+  <span
+    class="fitted"
+    data-at={spot.label()}
+    title={words.fitting_title(fitting)}
+    aria-hidden="true"
+    style.left="{layout.left(spot)}%"
+    style.top="{layout.top(spot)}%"
+  >
+    <Badge fitting={fitting}/>
+  </span>
 }
 
 // A vehicle shows its letter while a gauge or an offer does.
@@ -50,7 +72,7 @@ view Tag(rescue: Rescue, at: Size, vehicle: Vehicle) {
         class.rolled={@roll is not none}
         class.tumbling={game.is_pulling and vehicle.is_parked()}
       >
-        <Die sides={vehicle.kind.sides} roll={@roll}/>
+        <Die sides={vehicle.machine().sides()} roll={@roll}/>
       </span>
     }
     if @effort is some(effort) {
@@ -83,7 +105,7 @@ fn outcome(vehicle: Vehicle, effort: Effort) -> Text {
 }
 
 fn describe(rescue: Rescue, vehicle: Vehicle) -> Text {
-  place = "{words.title(vehicle.kind)} at {vehicle.spot.label()}"
+  place = "{words.full_title(vehicle.machine())} at {vehicle.spot.label()}"
   towed = rescue.procession.vehicles[vehicle.tows else return place]
   "{place}, towing the {words.name(towed.kind)} at {towed.spot.label()}"
 }
