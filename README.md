@@ -55,8 +55,9 @@ a pull back. If the device has no room for it, the page says so, and play goes o
   failed, and sinks, even if it had just been freed. Whatever didn't budge goes deeper.
 - Firm ground forgives one failure, and then turns soft. It's often two patches away, and a line that
   long loses 2 pull, unless it's the winch's or has a cable drum.
-- A tow line has the color of the machine that pulls it. It has a ring on the vehicle that's towed, and
-  an arrow, which points the way that it pulls, on the machine. A longer line bows out further.
+- A tow line has a ring on the vehicle that's towed, and an arrow, which points the way that it pulls,
+  on the machine. It has that machine's color, though hired machines take turns at three. A line that
+  would run through other patches arches over them, and one that loses pull is dashed.
 - On a phone, the chance and Pull come straight after the map, and picking a machine scrolls to the map.
 - An offer's line stalls at the first vehicle, from its hook inward, that would stay stuck with every
   die at its best and every other line helping. The offer then shows what that vehicle lacks, as

@@ -39,6 +39,16 @@ h1, h2, h3, p, dl, dd, ol, ul, figure { margin: 0 }
   color: var(--yellow);
 }
 
+/* A vehicle and its tow line have the same paint. */
+.truck { --paint: #e2483a }
+.quad { --paint: #f27fb2 }
+.pickup { --paint: #4a9be8 }
+.winch { --paint: #2fc4b2 }
+.tractor { --paint: #56b445 }
+.digger { --paint: #fb8a2a }
+.bulldozer { --paint: #ffc52e }
+.hired_tractor, .hired_bulldozer, .hired_tank { --paint: #b596f2 }
+
 /* The one big button on a screen. */
 .lever {
   display: block;

@@ -75,6 +75,12 @@ pub fn tank_on_tractor() -> List<Move> {
   [send(:tractor, "D3"), send(:quad, "C2"), :pull, send(:hired_tank, "E3", towed: 1)]
 }
 
+// The truck, the bulldozer, the pickup and the quad stand in a row. The bulldozer and the pickup
+// tow the truck, and the quad tows the bulldozer.
+pub fn lines_in_a_row() -> List<Move> {
+  [send(:bulldozer, "D3"), :pull, send(:quad, "F3", towed: 1), send(:pickup, "E3")]
+}
+
 // Walks away from this many jobs.
 pub fn give_up(count: Int) -> List<Move> {
   List.filled_by(2 * count, at => if at % 2 == 0 { Move.abandon } else { Move.move_on })

@@ -1,15 +1,6 @@
 .portrait { display: block; width: 100%; height: 100% }
 .sprite { stroke: #221b14; stroke-width: 2; stroke-linejoin: round }
 
-.truck { --paint: #e2483a }
-.quad { --paint: #f27fb2 }
-.pickup { --paint: #4a9be8 }
-.winch { --paint: #2fc4b2 }
-.tractor { --paint: #56b445 }
-.digger { --paint: #fb8a2a }
-.bulldozer { --paint: #ffc52e }
-.hired_tractor, .hired_bulldozer, .hired_tank { --paint: #b596f2 }
-
 .paint { fill: var(--paint) }
 .glass { fill: #cdeefa }
 .steel { fill: #aab0b3 }

@@ -62,6 +62,10 @@ view Rules() {
     "pull, unless it's the winch or has a cable drum. You can recall it until it sinks, and you only "
     "pay when you pull."
   </p>
+  <p>
+    "A tow line has a ring on the vehicle that's towed. At the other end, on the machine that tows "
+    "it, an arrow points the way that it pulls."
+  </p>
   <h3 class="eyebrow">"Chances, and “short”"</h3>
   <p>
     "Each patch shows the chance that its best hook would give of freeing the vehicle at the inner "

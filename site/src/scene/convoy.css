@@ -7,7 +7,7 @@
 .gone .driving { translate: 150px 0; opacity: 0; transition: translate .8s ease-in, opacity .4s .4s }
 
 :global(.abandoned) .sunk .body { transform: translateY(70px); transition: transform 1.6s ease-in }
-:global(.abandoned) .line, :global(.abandoned) .figure:not(.sunk) { opacity: 0; transition: opacity .5s }
+:global(.abandoned) :is(.line, .ends), :global(.abandoned) .figure:not(.sunk) { opacity: 0; transition: opacity .5s }
 
 .revving { --engine: running }
 .revving .body { animation: shudder .07s linear infinite alternate }
@@ -28,11 +28,21 @@
 
 .bubble.late { animation-delay: -1.1s; animation-duration: 3.3s }
 
-.line path { fill: none }
-.edge { stroke: #221b14; stroke-width: 8 }
-.strands { stroke: #ffe9ad; stroke-width: 4.5; stroke-dasharray: 7 2 }
-.taut .strands { stroke: var(--yellow); animation: haul .12s linear infinite }
-.line circle { fill: #ffe9ad; stroke: #221b14; stroke-width: 2.5 }
+.edge, .strands { fill: none }
+.edge { stroke: #221b14; stroke-width: 10 }
+.strands { stroke: currentColor; stroke-width: 5.5 }
+.slack .strands { stroke-dasharray: 24 3 }
+.taut .strands { stroke: var(--yellow); stroke-dasharray: 7 2; animation: haul .12s linear infinite }
+.ring, .arrow { fill: currentColor; stroke: #221b14; stroke-width: 3; stroke-linejoin: round }
+.arrow { fill: #fff }
+.hole { fill: #221b14 }
+
+/* A phone draws the bog at a third of its size. */
+@container (max-width: 640px) {
+  .edge { stroke-width: 13 }
+  .strands { stroke-width: 8 }
+  .ring, .arrow { scale: 1.25 }
+}
 
 @keyframes bubble { 0% { scale: 0 } 85% { scale: 1; opacity: 1 } 100% { scale: 1.5; opacity: 0 } }
 @keyframes shudder { to { transform: translate(3px, -1.5px) } }

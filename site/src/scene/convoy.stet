@@ -3,12 +3,15 @@ import ../art/sprites { Sprite }
 import ../game
 import ../parking
 import ../rules/ground { Spot }
+import ../rules/machines { Kind }
 import ../rules/procession { Procession, Vehicle }
 import ./layout
+import ./rigging { Rope }
 
 pub view Convoy(procession: Procession) {
   live vehicles = procession.vehicles
   live back_to_front = procession.positions().sorted_by(at => @vehicles[at].spot.row)
+  live ropes = rigging.rig(procession)
 
   <clipPath id="above-mud"><rect x="-90" y="-120" width="180" height="123"/></clipPath>
   for at in @back_to_front {
@@ -18,14 +21,20 @@ pub view Convoy(procession: Procession) {
       is_freed={is_freed(at)}
     />
   }
-  for at, vehicle in @vehicles key at {
-    towed = vehicle.tows else continue
+  for at, rope in @ropes key at {
+    towed = @vehicles[at].tows else continue
     <Line
-      from={vehicle.spot}
+      rope={rope}
+      machine={@vehicles[at]}
+      paint={color(@vehicles[at].kind, @vehicles[..at])}
       to={@vehicles[towed].spot}
-      is_slack={vehicle.slack > 0}
       is_taut={is_freed(at)}
     />
+  }
+
+  // These come last, so that no line crosses over another's end.
+  for at, rope in @ropes key at {
+    <Ends rope={rope} machine={@vehicles[at]} paint={color(@vehicles[at].kind, @vehicles[..at])}/>
   }
 }
 
@@ -44,11 +53,11 @@ pub view Preview(procession: Procession) {
       faces_left={towed is some(end) and spot.half_columns() < end.half_columns()}
     />
     if towed is some(end) {
-      <Line
-        from={spot}
-        to={end}
-        is_slack={game.current.yard.machine(kind).slack(spot.distance(end)) > 0}
-      />
+      slack = game.current.yard.machine(kind).slack(spot.distance(end))
+      machine = Vehicle { kind, spot, state: :on_soft, slack }
+      rope = rigging.next_rope(rigging.rig(procession).values(), spot, end)
+      <Line rope={rope} machine={machine} paint={color(kind, procession.vehicles)} to={end}/>
+      <Ends rope={rope} machine={machine} paint={color(kind, procession.vehicles)}/>
     }
   </g>
 }
@@ -95,19 +104,42 @@ view Figure(vehicle: Vehicle, faces_left: Bool, is_freed: Bool = false) {
   </g>
 }
 
-// A line runs from the back of a machine to the near end of the vehicle that it tows.
-view Line(from: Spot, to: Spot, is_slack: Bool, is_taut: Bool = false) {
-  (tower, towed) = (layout.center(from), layout.center(to))
-  inset = if tower.x < towed.x { -32 } else { 32 }
-  (start, end) = (tower.x - inset, towed.x + inset)
-  sag = if is_taut { 0 } else if is_slack { 30 } else { 4 }
-  curve =
-    "M{start} {tower.y - 3}Q{(start + end) / 2} {(tower.y + towed.y) / 2 + sag} {end} {towed.y}"
+// A line has its machine's paint. Hired machines are all alike, so theirs take turns at three
+// colors.
+fn color(kind: Kind, earlier: [Vehicle]) -> Literal {
+  if not kind.is_hired() { return "var(--paint)" }
+  match earlier.count(other => other.kind.is_hired()) % 3 {
+    0 => "var(--paint)"
+    1 => "#ffffff"
+    else => "#d4f542"
+  }
+}
 
-  <g class="line" class.taut={is_taut} data-ends="{from.label()} {to.label()}">
+view Line(rope: Rope, machine: Vehicle, paint: Literal, to: Spot, is_taut: Bool = false) {
+  Rope { start, bend, end } = rope
+  curve = "M{start.x} {start.y}Q{bend.x} {bend.y} {end.x} {end.y}"
+
+  <g
+    class="line {machine.kind.name}"
+    class.slack={machine.slack > 0}
+    class.taut={is_taut}
+    style.color={paint}
+    data-ends="{machine.spot.label()} {to.label()}"
+  >
     <path class="edge" d={curve}/>
     <path class="strands" d={curve}/>
-    <circle cx={start} cy={tower.y - 3} r="3"/>
-    <circle cx={end} cy={towed.y} r="6"/>
+  </g>
+}
+
+// There's a ring on the vehicle that's towed, and an arrow on the machine, which points the way
+// that it pulls.
+view Ends(rope: Rope, machine: Vehicle, paint: Literal) {
+  <g class="ends {machine.kind.name}" style.color={paint} data-from={machine.spot.label()}>
+    <g transform="translate({rope.end.x} {rope.end.y})">
+      <g class="ring"><circle r="9"/><circle class="hole" r="2"/></g>
+    </g>
+    <g transform="translate({rope.start.x} {rope.start.y}) rotate({rope.pull_angle().to_fixed(0)})">
+      <path class="arrow" d="M18 0L-12-11L-7 0L-12 11z"/>
+    </g>
   </g>
 }

@@ -9,12 +9,12 @@
   line-height: 1.45;
 }
 
-/* A vehicle's letter stands above its tag, which the label of a hook may cover. */
+/* A vehicle's letter stands above its tag, which the label of a hook may cover, and between its lines. */
 .pin {
   position: absolute;
   z-index: 2;
   display: flex;
-  translate: -4.2cqw -100%;
+  translate: -50% -100%;
   font-size: max(9.5px, 1.9cqw);
   pointer-events: none;
 }
@@ -23,6 +23,7 @@
 
 /* A fitting's badge is on the roof, which the mud never covers. */
 .fitted { position: absolute; display: flex; translate: -50% calc(-2.9cqw - 50%); font-size: max(8.5px, 1.7cqw) }
+.fitted.raised { translate: -50% calc(-2.9cqw - 100%) }
 
 .its-die { z-index: 1; width: max(17px, 3.3cqw) }
 .its-die:not(:last-child) { margin-right: -.5em }

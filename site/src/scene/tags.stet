@@ -16,7 +16,7 @@ import ./layout
 pub view Tags(rescue: Rescue) {
   for at, vehicle in rescue.procession.vehicles key at {
     if vehicle.state != :gone and vehicle.fitting is some(fitting) {
-      <Fitted spot={vehicle.spot} fitting={fitting}/>
+      <Fitted spot={vehicle.spot} fitting={fitting} is_over_letter={needs_letter(rescue, at)}/>
     }
   }
   for at, vehicle in rescue.procession.vehicles key at {
@@ -36,9 +36,10 @@ pub view Tags(rescue: Rescue) {
 }
 
 // A screen reader gets the fitting from the vehicle's tag.
-view Fitted(spot: Spot, fitting: Fitting) {
+view Fitted(spot: Spot, fitting: Fitting, is_over_letter: Bool) {
   <span
     class="fitted"
+    class.raised={is_over_letter}
     data-at={spot.label()}
     title={words.fitting_title(fitting)}
     aria-hidden="true"
