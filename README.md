@@ -58,7 +58,8 @@ a pull back. If the device has no room for it, the page says so, and play goes o
 - A tow line has a ring on the vehicle that's towed, and an arrow, which points the way that it pulls,
   on the machine. It has that machine's color, though hired machines take turns at three. A line that
   would run through other patches arches over them, and one that loses pull is dashed.
-- On a phone, the chance and Pull come straight after the map, and picking a machine scrolls to the map.
+- On a phone, with one chain, Pull is beside the chance. Parking a machine scrolls the map and both of
+  them into view.
 - An offer's line stalls at the first vehicle, from its hook inward, that would stay stuck with every
   die at its best and every other line helping. The offer then shows what that vehicle lacks, as
   "1 short", even if other lines give the chain a chance. It also shows a letter, which the map puts on

@@ -1,5 +1,6 @@
-import test_tabs { css, wait }
-import ./playing { big_pair, open_game, tank_on_tractor }
+import test_tabs { BrowserTab, css, wait }
+import ./playing { big_pair, give_up, lines_in_a_row, open_game, tank_on_tractor }
+import ./rules/season
 
 with test_tabs
 
@@ -23,6 +24,41 @@ test "on a phone, pulling scrolls back up to the bog" {
   tab.click("Pull! for £140")
   wait(1s)
   expect tab.bounding_box(css("#bog")).y >= 0.0
+}
+
+fn expect_ready_to_pull(tab: BrowserTab) {
+  boxes = tab.bounding_boxes(css("#bog, .gauge figcaption, #pull"))
+  expect boxes.size == 3 and not boxes[1].overlaps(boxes[2])
+  expect boxes.all(box => box.y >= 0.0 and box.y + box.height <= 800.0)
+  expect not tab.overflows_horizontally(css("html"))
+}
+
+test "at 390 by 800, the map, the chance and Pull are in view together" {
+  tab = open_game(moves: lines_in_a_row())
+  tab.resize(390, 800)
+  expect tab.texts(css(".gauge b")) == ["0%"]
+  expect_ready_to_pull(tab)
+}
+
+test "they come into view when a machine is parked on any job, even under a notice" {
+  set_time_limit(3m)
+  moves = give_up(each(0..5))
+  first = season.replay(1, moves).season.placements(:hired_tank)[0]
+
+  tab = open_game(moves: moves)
+  tab.resize(390, 800)
+  tab.focus("Read all the rules")
+  tab.click("Hired tank")
+  tab.click("Park at {first.spot.label()}")
+  wait(1s)
+  expect_ready_to_pull(tab)
+
+  // This pull has nothing to pull with, so it's skipped and reported.
+  tab.store(:local, "season", playing.saved_text(1, moves + [:pull, :send(first)]))
+  tab.reload()
+  wait(1s)
+  expect tab.count(css(".notice")) == 1
+  expect_ready_to_pull(tab)
 }
 
 test "clicking at random never breaks the page" {

@@ -10,3 +10,8 @@ h2 { margin: 2px 0 4px; font: 700 1.6rem var(--font-heading) }
   h2 { margin: 0; font-size: 1.25rem }
   .story { font-size: .8rem; line-height: 1.3 }
 }
+
+@media (max-width: 700px) {
+  .job { gap: 6px }
+  .brief { padding-block: 6px }
+}

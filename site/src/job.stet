@@ -12,11 +12,22 @@ import ./scene/scene { Scene }
 import ./words { money }
 
 pub view JobScreen(shown: Season) {
-  // On a phone, the button that starts a pull or a job is well below the bog.
+  // On a small screen, the button that starts a pull or a job may be well below the bog.
   task bring_bog_into_view {
     restart on game.is_pulling
 
     if game.is_pulling or shown.last_pull is none { Window.scroll_into_view("bog") }
+  }
+
+  // With one chain, a phone has room for everything from the bog down to Pull.
+  task bring_pull_into_view {
+    restart on game.position
+
+    is_phone = Window.matches_media("(max-width: 700px)")
+    if is_phone and shown.allows(:pull) and not shown.rescue.procession.has_several_chains() {
+      Window.scroll_into_view("pull")
+      Window.scroll_into_view("bog")
+    }
   }
 
   <main class="job">

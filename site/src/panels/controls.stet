@@ -10,11 +10,20 @@ pub view Controls(shown: Season) {
   live procession = shown.rescue.procession
   live forecast = odds.forecast(@procession)
 
-  <section class="panel controls" aria-label="The next pull">
+  <section
+    class="panel controls"
+    class.one-chain={not @procession.has_several_chains()}
+    aria-label="The next pull"
+  >
     for lead in @procession.leads() {
       <Gauge procession={@procession} lead={lead} odds={@forecast[lead]}/>
     }
-    <button class="plain lever" disabled={not game.allows(:pull)} on.click={game.play(:pull)}>
+    <button
+      id="pull"
+      class="plain lever"
+      disabled={not game.allows(:pull)}
+      on.click={game.play(:pull)}
+    >
       "Pull! " if shown.allows(:pull) { <small>"for {money(shown.bill())}"</small> }
     </button>
     <div class="stakes">

@@ -15,5 +15,5 @@
 button, button:hover { flex: none; background: var(--peat); color: var(--cream) }
 
 @media (max-width: 700px) {
-  .prompt { min-height: 54px; padding-left: 10px; font-size: .78rem; line-height: 1.2 }
+  .prompt { min-height: 54px; margin-bottom: 6px; padding-left: 10px; font-size: .78rem; line-height: 1.2 }
 }

@@ -41,12 +41,13 @@ h2 small { font: .75rem var(--font-sans); letter-spacing: 0; color: var(--faded)
 .lost b { text-decoration: line-through }
 
 @media (max-width: 700px) {
-  .depot { grid-template-columns: minmax(0, 1fr) }
+  .depot { grid-template-columns: minmax(0, 1fr); gap: 4px }
   section > div { gap: 4px }
   .machine b { font-size: .68rem }
   .machine small { font-size: .64rem }
   .picture { height: 54px; padding: 18px 2px 0 }
-  .hired .picture { height: 42px; padding-top: 4px }
+  .hired .picture { height: 36px; padding-top: 3px }
+  h2 { margin-bottom: 2px; font-size: .9rem }
   .its-die { width: 26px }
   .its-fitting { font-size: .6rem }
 }
