@@ -61,6 +61,12 @@ test "they come into view when a machine is parked on any job, even under a noti
   expect_ready_to_pull(tab)
 }
 
+test "clicking at random never breaks a visit to the dealer" {
+  set_time_limit(3m)
+  tab = open_game(moves: big_pair() + [:pull, :abandon_for_scrap, :visit_dealer], seed: 2)
+  tab.run_random_steps(40)
+}
+
 test "clicking at random never breaks the page" {
   set_time_limit(3m)
   tab = open_game(moves: big_pair() + [:pull], seed: 2)

@@ -1,6 +1,7 @@
 // A tab that's frozen, or kept for the Back button, doesn't hear what the other tabs save.
 import test_tabs { css, open_tab }
 import ./playing { big_pair, give_up, open_game, park, profit, saved_text, send, walk_away }
+import ./rules/machines { Kind }
 import ./rules/season { Move }
 
 with test_tabs
@@ -69,6 +70,17 @@ test "no control of a receipt or the ending changes a save that its tab hasn't s
 
   // The receipt's save has the same seed as the newer one, and as many moves.
   expect press_every_control(each(big_pair() + [:abandon], give_up(5))) == 2
+}
+
+test "no control at the dealer's changes a save that its tab hasn't seen" {
+  set_time_limit(5m)
+  fitted = [Kind.quad, Kind.pickup, Kind.winch, Kind.digger].map(
+    kind => Move.buy(:fitting(kind, :big_engine))
+  )
+
+  // These are four to take back, a tractor, the bulldozer's four fittings, Start and New season.
+  arrival: List<Move> = [send(:tractor, "D3"), :pull, :abandon_for_scrap, :visit_dealer]
+  expect press_every_control(arrival + fitted) == 11
 }
 
 test "two tabs that opened with nothing saved come to share one season" {

@@ -77,7 +77,7 @@ test "going back for sunk machines beats walking away at the first failure" {
 }
 
 // A careless player, who mostly sends and pulls, and so builds long processions.
-fn careless_move(season: Season, edit whim: random.Rng) -> Move {
+pub fn careless_move(season: Season, edit whim: random.Rng) -> Move {
   if season.stage != :working { return :move_on }
   kinds = machines.fleet + machines.for_hire
   loop {
