@@ -3,7 +3,7 @@ import json { Json }
 import random
 import ./dealer { Purchase }
 import ./jobs
-import ./machines { Kind }
+import ./machines { Fitting, Kind }
 import ./procession { Procession, Vehicle }
 import ./pull { Effort }
 import ./rescue { Outlook, Placement, Rescue }
@@ -67,6 +67,19 @@ pub type Season {
   }
   claim every vehicle in @rescue.procession.vehicles {
     if @stage == :working and is_out_of_yard(vehicle) { not @yard.has_lost(vehicle.kind) }
+  }
+  // A machine in the bog has the fitting that it has in the yard.
+  claim every vehicle in @rescue.procession.vehicles {
+    if @stage == :working { vehicle.fitting == @yard.fitting(vehicle.kind) }
+  }
+  // Each purchase cost its price. Whatever can be taken back is still in the yard, and a
+  // replacement's fitting came from the same visit.
+  claim every purchase, paid in @account.bought { paid == purchase.price() }
+  claim every purchase, _ in @account.bought {
+    if @stage == :at_dealer {
+      @yard.has(purchase)
+        and if @yard.fitted_to(purchase) is some(fitting) { @account.bought.has(fitting) }
+    }
   }
   // You lose just the machines that are in the mud when you walk away.
   claim @account.lost
@@ -209,6 +222,16 @@ pub fn Season.scrap(self) -> Int {
 
 // What you'd get for taking back a purchase, if it was made on this visit.
 pub fn Season.refund(self, purchase: Purchase) -> Int? {
+  claim (result is none) == (@stage != :at_dealer or not @account.bought.has(purchase))
+  claim if result is some(pounds) {
+    pounds
+      == purchase.price() + match purchase {
+        :replacement(kind) if @yard.fitting(kind) is some(fitting) =>
+          Purchase.fitting(kind, fitting).price()
+        else => 0
+      }
+  }
+
   if @stage != :at_dealer { return none }
   paid = try @account.bought.get(purchase)
   fitting = @yard.fitted_to(purchase) else return paid
@@ -298,6 +321,19 @@ spec fn fee_earned(was: Season, now: Season) -> Int {
   if before.state != :gone and after.state == :gone { was.rescue.job.fee } else { 0 }
 }
 
+// Whether a move leaves a machine lost, and the fitting that it leaves on it.
+spec fn fate(was: Season, move: Move, kind: Kind) -> (Bool, Fitting?) {
+  is_sunk = machines.fleet.has(kind) and in_the_mud(was.rescue.procession.vehicles).has(kind)
+  match move {
+    :abandon | :abandon_for_scrap if is_sunk => (true, none)
+    :buy(:replacement(its)) if its == kind => (false, none)
+    :buy(:fitting(its, fitting)) if its == kind => (false, some(fitting))
+    :take_back(:replacement(its)) if its == kind => (true, none)
+    :take_back(:fitting(its, _)) if its == kind => (false, none)
+    else => (was.yard.has_lost(kind), was.yard.fitting(kind))
+  }
+}
+
 pub fn Season.allows(self, move: Move) -> Bool {
   spec in_bog = @rescue.procession.vehicles
   claim result == match (@stage, move) {
@@ -357,8 +393,8 @@ pub fn Season.play(edit self, move: Move) -> ignorable Bool {
   }
 
   // A pull costs the bill that was shown, and earns the fee if it's the one that gets the truck
-  // out. Walking away costs what's in the mud, less the scrap that was offered, and no other move
-  // touches the money.
+  // out. Walking away costs what's in the mud, less the scrap that was offered. The dealer
+  // charges the price or pays the refund, and no other move touches the money.
   claim if old @allows(move) {
     @money() - old @money() == match move {
       :pull => fee_earned(old self, self) - old @cost_of_pull()
@@ -392,6 +428,32 @@ pub fn Season.play(edit self, move: Move) -> ignorable Bool {
   // Only a pull uses up a stream of dice, and no stream comes round again.
   claim @seed == old @seed
   claim @pulls_made() == old @pulls_made() + Int(move == :pull and old @allows(move))
+
+  claim if old @allows(move) {
+    every kind: Kind {
+      (@yard.has_lost(kind), @yard.fitting(kind)) == fate(old self, move, kind)
+    }
+  }
+
+  // A purchase stays in the books until it's taken back, or the replacement that it's fitted to is.
+  claim if old @allows(move) and @earlier_accounts.size == old @earlier_accounts.size {
+    every purchase: Purchase {
+      was_bought = old @account.bought.has(purchase)
+      @account.bought.has(purchase) == match move {
+        :buy(added) => was_bought or purchase == added
+        :take_back(returned) =>
+          was_bought and purchase != returned and old @yard.fitted_to(returned) != purchase
+        else => was_bought
+      }
+    }
+  }
+
+  // The dealer can't be milked. No deal makes you richer or poorer, counting the yard at its price,
+  // and abandoning machines always costs something.
+  claim if old @stage == :at_dealer { @money() + @yard.worth() == old @money() + old @yard.worth() }
+  claim if move == :abandon_for_scrap and old @allows(move) and not old @sunk().is_empty() {
+    @money() < old @money()
+  }
 
   // A lost machine only returns by being bought.
   claim every kind: Kind {
@@ -446,8 +508,13 @@ fn Season.buy(edit self, purchase: Purchase) {
 fn Season.take_back(edit self, purchase: Purchase) {
   proved require @stage == :at_dealer and @account.bought.has(purchase)
 
+  spec was = @yard
   if @yard.fitted_to(purchase) is some(fitting) { _ = @account.bought.swap_remove(fitting) }
   _ = @account.bought.swap_remove(purchase)
+  prove every kept, _ in @account.bought {
+    was.has(kept) and kept != purchase and was.fitted_to(purchase) != kept
+  }
+
   @yard.remove(purchase)
 }
 

@@ -19,6 +19,24 @@ pub fn Yard.fitting(self, kind: Kind) -> Fitting? { @fittings.get(kind) }
 
 pub fn Yard.machine(self, kind: Kind) -> Machine { Machine { kind, fitting: @fitting(kind) } }
 
+pub spec fn Yard.has(self, purchase: Purchase) -> Bool {
+  match purchase {
+    :replacement(kind) => machines.fleet.has(kind) and not @has_lost(kind)
+    :fitting(kind, fitting) => @fitting(kind) == fitting
+  }
+}
+
+// What the dealer would charge for all that's in it.
+pub spec fn Yard.worth(self) -> Int {
+  machines.fleet.sum(kind => {
+    if @has_lost(kind) {
+      0
+    } else {
+      kind.value / 2 + if @fitting(kind) is none { 0 } else { 2 * kind.value / 5 }
+    }
+  })
+}
+
 // Whether the dealer would sell you this.
 pub fn Yard.lacks(self, purchase: Purchase) -> Bool {
   match purchase {
@@ -30,6 +48,7 @@ pub fn Yard.lacks(self, purchase: Purchase) -> Bool {
 
 pub fn Yard.add(edit self, purchase: Purchase) {
   require @lacks(purchase)
+  claim @worth() == old @worth() + purchase.price()
 
   match purchase {
     :replacement(kind) => _ = @lost.swap_remove(kind)
@@ -38,6 +57,15 @@ pub fn Yard.add(edit self, purchase: Purchase) {
 }
 
 pub fn Yard.remove(edit self, purchase: Purchase) {
+  proved require @has(purchase)
+  claim @worth()
+    == old @worth()
+      - purchase.price()
+      - if old @fitted_to(purchase) is some(fitting) { fitting.price() } else { 0 }
+  claim every other: Purchase {
+    if old @has(other) and other != purchase and old @fitted_to(purchase) != other { @has(other) }
+  }
+
   match purchase {
     :replacement(kind) => @lose([kind])
     :fitting(kind, _) => _ = @fittings.swap_remove(kind)
@@ -52,6 +80,11 @@ pub fn Yard.fitted_to(self, purchase: Purchase) -> Purchase? {
 
 // The hire firm's machines were never yours, so they leave no gap.
 pub fn Yard.lose(edit self, kinds: [Kind]) {
+  claim every kind: Kind {
+    @has_lost(kind) == (old @has_lost(kind) or (kinds.has(kind) and machines.fleet.has(kind)))
+      and @fitting(kind) == if kinds.has(kind) { none } else { old @fitting(kind) }
+  }
+
   for kind in kinds {
     _ = @fittings.swap_remove(kind)
     if machines.fleet.has(kind) { @lost.add(kind) }
