@@ -1,6 +1,7 @@
 // The screen for the end of a season.
 import fields
 import extra/data_table
+import ./art/badges { Badge }
 import ./art/sprites { Portrait }
 import ./game
 import ./rules/jobs
@@ -75,6 +76,9 @@ view Survivors(finished: Season) {
       is_lost = finished.whereabouts(kind) == :lost
       <li class.lost={is_lost}>
         <div><span><Portrait kind={kind}/></span></div>
+        if finished.yard.fitting(kind) is some(fitting) {
+          <i role="img" aria-label={words.fitting_title(fitting)}><Badge fitting={fitting}/></i>
+        }
         "{words.title(kind)} "
         <small>
           if is_lost { "lost" } else { "home" }

@@ -1,6 +1,6 @@
 // A fitting shows wherever its machine does.
 import test_tabs { css }
-import ./playing { open_game, park, prompt, pull, send, walk_away }
+import ./playing { give_up, open_game, park, prompt, pull, send, walk_away }
 import ./rules/season { Move }
 
 with test_tabs
@@ -81,4 +81,12 @@ test "a fitting is lost with its machine" {
   walk_away(tab)
   expect tab.texts(css(".its-fitting")) == ["towing eye", "cable drum", "big engine"]
   expect tab.texts(css(".machine[data-kind=tractor] small")) == ["lost", "sinks 3"]
+}
+
+test "the ending shows the fittings that came home, and its books fit a phone" {
+  tab = open_game(moves: fitted_out() + [send(:tractor, "C3"), :pull] + give_up(4))
+  tab.resize(390, 800)
+  expect tab.count(css(".survivors [data-fitting]")) == 3
+  expect tab.count(css(".survivors .lost [data-fitting]")) == 0
+  expect not tab.overflows_horizontally(css("html"))
 }
