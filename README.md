@@ -117,12 +117,21 @@ out a panic.
 - **A move is allowed exactly when the rules say so, and then does what it says.** A machine parks on
   empty land, within its reach of a stuck vehicle that has room. A move that's refused changes nothing.
 - **The money.** A pull costs the bill that was worked out for its button. The fee is paid once, by
-  the pull that gets the truck out. Abandoning costs just the machines that are in the mud, and no
-  other move changes your profit.
-- **The yard.** A machine that you own is in one place, and never returns once it's lost. A patch
-  holds one vehicle, and a vehicle takes no more lines than it has room for.
-- **No button or key abandons a job without a yes to a question,** and only a move or a new season
-  changes the save. These cover the whole page, and rely on Stet's experimental model of pages.
+  the pull that gets the truck out. Abandoning costs just the machines that are in the mud, less the
+  scrap that was worked out for the offer. A purchase costs its price, taking one back pays the refund
+  that was worked out for its button, and no other move changes your profit.
+- **The dealer can't be milked.** Scrap and prices are as above, and a machine's scrap is always less
+  than its loss. A refund is just what was paid on this visit for what goes back. No deal changes the
+  sum of your profit and what the dealer would charge for your yard.
+- **The yard.** A machine that you own is in one place, and once it's lost, it only returns by being
+  bought. It can only be replaced while it's lost, and only be fitted while it has no fitting. A
+  fitting stays until its machine is lost or it's taken back. A patch holds one vehicle, and a vehicle
+  takes no more lines than it has room for.
+- **A machine goes to the bog with the fitting that it has in the yard,** and each fitting changes its
+  own figure as above. The dice, the sinking, the lines, the chances and the offers in these claims are
+  all those of the machines as they're fitted.
+- **No button or key abandons a job without a yes to a question, or without its scrap,** and only a
+  move or a new season changes the save. These cover the whole page, and rely on Stet's experimental model of pages.
 
 ### Where the proofs stop, and what's only tested
 
@@ -133,12 +142,17 @@ out a panic.
   which is all that a bog can hold, with a plain model that counts in integers, to a part in 10^12.
 - Dividing the wins by the throws, and rounding that to the nearest percent, is only tested.
 - That the dice are fair is only tested, by counting throws and how often pulls succeed.
-- The claims take the machines' figures, the maps and the distance between two patches from the code,
+- The claims take the machines' unfitted figures, the maps and the distance between two patches from the code,
   and those are only tested. The helpers that list the vehicles and read their state have claims of
   their own.
 - What the page draws and asks, the letters, which move a click makes, what's saved, replaying a save,
   the notice of a damaged one, and playing in two tabs are only tested. If two tabs save within a few
   milliseconds, one move may be lost.
+- So it's only tested that the page shows the sums and figures that the rules work out, that leaving a
+  job leads to the dealer, and that older saves open as they were. Whole seasons of buying, taking back
+  and scrapping are also compared with a plain model.
+- The lines and the layout are only tested, at 390 and 1280 wide. In a crowded bog on a phone, the
+  labels cover the middles of some lines, and the colors of their rings have to be followed.
 
 A few conditions are **checked at run time** wherever they aren't proved, such as that a position is
 in the procession, and that a line is hooked to something that's stuck. No test listens to the sound.
@@ -148,18 +162,22 @@ in the procession, and that a line is hooked to something that's stuck. No test 
 | In site/src | What it has |
 |-|-|
 | rules/ | The game, with no vars or views. Start with procession, pull and odds |
+| rules/dealer.stet, rules/yard.stet | Scrap and prices, and which machines and fittings you have |
 | rules/throws.stet, rules/counts.stet | What the odds have to be, and what's taken for granted about floats. These never run |
 | rules/proofs/ | The steps of the proof of the odds, which a reader can skip |
 | game.stet, parking.stet | The state: the saved season, the showing of a pull, and a half-made move |
 | letters.stet | The letters that tie a gauge or an offer to a vehicle on the map |
-| app.stet, job.stet, ending.stet | The screens |
+| app.stet, job.stet, visit.stet, ending.stet | The screens |
 | scene/, panels/, art/ | The bog, the panels round it, and the drawings of vehicles and dice |
 
 A saved game is a seed and a list of moves, which are replayed through the rules. So a change to the
 rules or the jobs changes a season that's under way, and the player is only told if a move is then
-refused. A test pins how five seasons end, to give warning.
+refused. Tests pin how five seasons end from before the dealer, and five since, to give warning. The
+dealer came with new moves, and the old ones kept their meanings: `abandon` earns no scrap, and `move_on`
+skips the visit. A page from before the dealer can't read a save that has the new moves, and says so.
 
 The page uses Stet's look, icons, dialog, tooltips, shortcuts and data_table. It leaves out toasts,
 since the story of a pull has to stay on the screen, and a lasting toast about the save would cover
 the yard on a phone. It leaves out sortable, since machines are parked by clicking on a map and have
-no order to change.
+no order to change. The dealer's six machines are cards of buttons, with no columns to compare or
+sort, so they aren't a data_table.
