@@ -131,7 +131,8 @@ out a panic.
   own figure as above. The dice, the sinking, the lines, the chances and the offers in these claims are
   all those of the machines as they're fitted.
 - **No button or key abandons a job without a yes to a question, or without its scrap,** and only a
-  move or a new season changes the save. These cover the whole page, and rely on Stet's experimental model of pages.
+  move or a new season changes the save. These cover the whole page, and rely on Stet's experimental
+  model of pages.
 
 ### Where the proofs stop, and what's only tested
 
@@ -142,9 +143,9 @@ out a panic.
   which is all that a bog can hold, with a plain model that counts in integers, to a part in 10^12.
 - Dividing the wins by the throws, and rounding that to the nearest percent, is only tested.
 - That the dice are fair is only tested, by counting throws and how often pulls succeed.
-- The claims take the machines' unfitted figures, the maps and the distance between two patches from the code,
-  and those are only tested. The helpers that list the vehicles and read their state have claims of
-  their own.
+- The claims take the machines' unfitted figures, the maps and the distance between two patches from
+  the code, and those are only tested. The helpers that list the vehicles and read their state have
+  claims of their own.
 - What the page draws and asks, the letters, which move a click makes, what's saved, replaying a save,
   the notice of a damaged one, and playing in two tabs are only tested. If two tabs save within a few
   milliseconds, one move may be lost.
