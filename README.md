@@ -18,11 +18,26 @@ been tried in Chromium.
    you, or where its line would stall and by how much. If several stuck vehicles are in reach, pick one.
 2. **Pull** (or press P). You pay for each parked machine, and hiring gets dearer with every pull.
 3. If that fails, **send another**, or **abandon** the procession. You then pay for what's in the mud,
-   and the dealer pays you for it as scrap.
+   and the dealer pays you for it as scrap. Between pulls, you can also **move a sunk machine's line**.
 4. Between jobs, **visit the dealer**, who shows the next job and sells replacements and fittings.
 
 The page has the full rules. The game is saved in the browser after each move, so a reload can't take
 a pull back. If the device has no room for it, the page says so, and play goes on unsaved.
+
+## Moving a line
+
+- **Between pulls, a sunk machine's line can be moved** to another stuck vehicle that's within the
+  machine's reach and has room for a line. The machine may be owned or hired, or a straggler with no
+  line, and it doesn't matter which of the two arrived first. The truck tows nothing, and a parked
+  machine is recalled and sent again.
+- **Tow lines never form a loop,** so a machine isn't offered a vehicle that tows it, whether directly
+  or through others. A machine whose line has nowhere to go doesn't offer the move.
+- **Each hook shows its chance, or how far short it is,** as for a new machine. That's judged from the
+  hook inward, with the line gone from where it was.
+- The machine stays where it is, and whatever is hooked to it stays hooked. The vehicle that it towed
+  gets that room back. The new line loses pull by its own length.
+- It's free, it isn't a pull, and there's no limit. It changes no vehicle's letter, and no die's next
+  roll, so moving a line and moving it back changes nothing.
 
 ## The dealer
 
