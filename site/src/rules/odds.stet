@@ -78,13 +78,13 @@ fn combine(first: [F64], second: [F64]) -> List<F64> {
 }
 
 // The ways for a machine to pull, given the ways for it to be pulled.
-fn ways_to_send(vehicle: Vehicle, ways_to_receive: [F64]) -> List<F64> {
+fn ways_to_send(vehicle: Vehicle, pulls: [F64]) -> List<F64> {
   proved require is_rescuer(vehicle)
-  spec is_exact = floats_are_exact() and are_counts(ways_to_receive)
-  claim if is_exact { is_passed_on(vehicle, ways_to_receive, result) }
+  spec is_exact = floats_are_exact() and are_counts(pulls)
+  claim if is_exact { is_passed_on(vehicle, pulls, result) }
 
   var ways = List<F64>()
-  for received, count in ways_to_receive {
+  for received, count in pulls {
     is_free = pull.comes_free(vehicle, received)
     for face in 0..vehicle.machine().sides() {
       invariant ways.size == max(
@@ -93,13 +93,34 @@ fn ways_to_send(vehicle: Vehicle, ways_to_receive: [F64]) -> List<F64> {
       )
       invariant if is_exact {
         every total: Size {
-          has_count(ways, total, passes(vehicle, ways_to_receive, received, face, total))
+          has_count(ways, total, passes(vehicle, pulls, received, face, total))
         }
       }
 
       sent = if is_free { pull.passed_on(vehicle, received, face + 1) } else { 0 }
       tally(edit ways, sent, count)
     }
+  }
+
+  ways
+}
+
+// The ways for a vehicle to be pulled, given the odds of its rescuers.
+fn ways_to_receive(procession: Procession, odds: [Odds], at: Size) -> List<F64> {
+  spec is_exact = floats_are_exact() and all_throws(procession.vehicles, 0) <= most_exact
+
+  var ways: List<F64> = [1.0]
+  proof counts_exactly(1.0, 1.0)
+  for from, vehicle in reverse procession.vehicles {
+    if vehicle.tows != at { continue }
+    sent = ways_to_send(vehicle, odds[from].ways)
+    combined = combine(ways, sent)
+    proof if is_exact {
+      line_is_counted(procession, from, odds[from].ways, sent)
+      line_is_added(procession, from, at, ways, sent, combined)
+    }
+
+    ways = combined
   }
 
   ways
@@ -151,21 +172,7 @@ pub fn forecast(procession: Procession) -> List<Odds> {
 
   var odds = procession.vehicles.map(vehicle => Odds { ways: [1.0], depth: vehicle.depth() })
   proof counts_exactly(1.0, 1.0)
-  for at, vehicle in reverse procession.vehicles {
-    invariant if is_exact {
-      every i, so_far in odds { counts_lines(so_far.ways, vehicles, i, at) }
-    }
-
-    towed = vehicle.tows else continue
-    sent = ways_to_send(vehicle, odds[at].ways)
-    combined = combine(odds[towed].ways, sent)
-    proof if is_exact {
-      line_is_counted(procession, at, odds[at].ways, sent)
-      line_is_added(procession, at, towed, odds[towed].ways, sent, combined)
-    }
-
-    odds[towed].ways = combined
-  }
+  for at in procession.outermost_first() { odds[at].ways = ways_to_receive(procession, odds, at) }
 
   prove every at, done in odds {
     if is_exact {

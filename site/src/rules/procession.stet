@@ -278,7 +278,7 @@ pub fn Procession.lines_to_lead(self, at: Size) -> Size {
   if @vehicles[at].tows is some(towed) { @lines_to_lead(towed) + 1 } else { 0 }
 }
 
-// The vehicles that are still here, in the order in which a pull is shown.
+// The vehicles that are still here, in the order in which a pull is worked out and shown.
 pub fn Procession.outermost_first(self) -> List<Size> {
   claim is_permutation(result, @positions().filter(at => @vehicles[at].state != :gone))
   claim every turn, at in result {

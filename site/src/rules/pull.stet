@@ -75,16 +75,20 @@ pub fn resolve(procession: Procession, rolls: [u8]) -> List<Effort> {
   var efforts = List.filled(rolls.size, Effort {})
   var arriving = List.filled(rolls.size, Size(0))
 
-  // A rescuer always arrived after the vehicle that it tows, so this goes inward along each chain.
-  for at, vehicle in reverse procession.vehicles {
-    invariant every i in 0..at {
-      efforts[i] == Effort {} and arriving[i] == sent_to(efforts, i)
+  order = procession.outermost_first()
+  for turn, at in order {
+    invariant every i, effort in efforts {
+      if order[..turn].has(i) {
+        plays_its_part(procession.vehicles[i], rolls[i], effort)
+          and effort.received == sent_to(efforts, i)
+      } else {
+        effort == Effort {} and arriving[i] == sent_to(efforts, i)
+      }
     }
 
-    invariant every i in at..efforts.size { efforts[i].received == sent_to(efforts, i) }
     invariant delivered(efforts) + arriving.sum() <= rolled(efforts)
 
-    effort = effort_of(vehicle, replace(edit arriving[at], 0), rolls[at])
+    effort = effort_of(procession.vehicles[at], replace(edit arriving[at], 0), rolls[at])
     if effort.sent_to is some(towed) { arriving[towed] += effort.sent }
     efforts[at] = effort
   }
