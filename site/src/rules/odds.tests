@@ -2,7 +2,7 @@ import random
 import ./exact_odds { expect_exact_odds, is_fair }
 import ./ground
 import ./jobs
-import ./tangles { Link, Step, chain, pile_up, spot, tangle }
+import ./tangles { Link, Step, chain, move_a_line, pile_up, reversed_chain, spot, tangle }
 
 fn every_throw(procession: Procession) -> List<List<u8>> {
   var throws: List<List<u8>> = [[0]]
@@ -41,6 +41,10 @@ test "the forecast is exact for a procession that forks twice" {
   expect_true_odds(procession)
 }
 
+test "the forecast is exact when a machine tows one that arrived after it" {
+  expect_true_odds(reversed_chain())
+}
+
 const most_machines = 26
 
 test "no bog has land for more machines than the odds are tested with" {
@@ -56,6 +60,17 @@ test "long processions have the odds of the plain model" (
 ) {
   set_time_limit(120s)
   procession = pile_up(depth, links[..most_machines - Int(size % 23)])
+  for at, odds in forecast(procession) { expect_exact_odds(odds, procession.vehicles, at) }
+}
+
+test "long processions still have the odds of the plain model once their lines have moved" (
+  depth: u8,
+  links: [Link; most_machines],
+  choices: [u8; 12],
+) {
+  set_time_limit(120s)
+  var procession = pile_up(depth, links)
+  for choice in choices { move_a_line(edit procession, choice) }
   for at, odds in forecast(procession) { expect_exact_odds(odds, procession.vehicles, at) }
 }
 

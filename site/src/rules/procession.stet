@@ -50,9 +50,11 @@ pub fn Vehicle.depth(self) -> Int {
 // Vehicles are listed as they arrived. One that leaves is marked as gone, so positions never
 // change.
 pub type Procession { pub readonly vehicles: List<Vehicle> }
-  // Every line leads to an earlier arrival, which is why there can't be a loop.
+  // Every line leads nearer to the inner end of its chain, which is why there can't be a loop.
   claim every at, vehicle in @vehicles {
-    if vehicle.tows is some(towed) { towed < at }
+    if vehicle.tows is some(towed) {
+      towed < @vehicles.size and rank(@vehicles, towed) < rank(@vehicles, at)
+    }
   }
   // A line always runs from a machine that's still here to a vehicle that's still stuck.
   claim every vehicle in @vehicles {
@@ -60,6 +62,25 @@ pub type Procession { pub readonly vehicles: List<Vehicle> }
   }
   // Whatever has a line has a die to roll.
   claim every vehicle in @vehicles { vehicle.tows is none or vehicle.machine().sides() >= 1 }
+
+// How many lines you can follow inward from a vehicle, if you stop after `most`.
+spec fn lines_followed(vehicles: [Vehicle], from: Int, most: Int) -> Int {
+  decreases most
+  claim 0 <= result <= max(0, most)
+
+  if most <= 0 { return 0 }
+  towed = vehicles.get(from)?.tows else return 0
+  1 + lines_followed(vehicles, towed, most - 1)
+}
+
+// How many lines there are between a vehicle and its lead. Vehicles in a loop would all tie.
+pub spec fn rank(vehicles: [Vehicle], at: Int) -> Int {
+  opaque
+
+  claim 0 <= result <= vehicles.size
+
+  lines_followed(vehicles, at, vehicles.size)
+}
 
 pub fn Procession.new(truck_spot: Spot, depth: Depth) -> Procession {
   claim result.vehicles == [Vehicle { kind: :truck, spot: truck_spot, state: :stuck(depth) }]
@@ -105,19 +126,48 @@ pub fn Procession.recall(edit self, at: Size) {
 
 // Whether `inner` is the vehicle at `from`, or one that you reach by following its line inward.
 pub spec fn is_on_line(vehicles: [Vehicle], from: Int, inner: Int) -> Bool {
-  decreases from
-  claim if result { inner <= from }
+  decreases rank(vehicles, from)
+  claim if result {
+    from == inner or rank(vehicles, inner) < rank(vehicles, from)
+  }
 
   from == inner
     or (vehicles.get(from)?.tows is some(towed)
-      and towed < from
+      and rank(vehicles, towed) < rank(vehicles, from)
       and is_on_line(vehicles, towed, inner))
+}
+
+pub fn Procession.leads_to(self, from: Size, inner: Size) -> Bool {
+  require from < @vehicles.size
+  claim result == is_on_line(@vehicles, from, inner)
+
+  from == inner or (@vehicles[from].tows is some(towed) and @leads_to(towed, inner))
+}
+
+// The vehicles once the machine at `at` has a line to `towed`, with nothing else changed.
+pub spec fn rehooked(vehicles: [Vehicle], at: Size, towed: Size) -> [Vehicle] {
+  require at < vehicles.size and towed < vehicles.size
+
+  vehicle = vehicles[at]
+  slack = vehicle.machine().slack(vehicle.spot.distance(vehicles[towed].spot))
+  vehicles.with_item_at(at, Vehicle { ..vehicle, tows: towed, slack })
+}
+
+// Hooks a sunk machine to a stuck vehicle, which mustn't be one whose line leads back to it.
+pub fn Procession.move_line(edit self, at: Size, towed: Size) {
+  require at < @vehicles.size and @vehicles[at].is_stuck() and @vehicles[at].kind != :truck
+  require towed < @vehicles.size and @vehicles[towed].is_stuck() and not @leads_to(towed, at)
+  claim @vehicles == rehooked(old @vehicles, at, towed)
+
+  vehicle = @vehicles[at]
+  slack = vehicle.machine().slack(vehicle.spot.distance(@vehicles[towed].spot))
+  @vehicles[at] = Vehicle { ..vehicle, tows: towed, slack }
 }
 
 // Everything inward of a stuck vehicle is stuck too.
 pub proof fn line_is_stuck(procession: Procession, from: Int, inner: Int) {
   require 0 <= from < procession.vehicles.size, procession.vehicles[from].is_stuck()
-  decreases from
+  decreases rank(procession.vehicles, from)
   claim if is_on_line(procession.vehicles, from, inner) {
     inner >= 0 and procession.vehicles[inner].is_stuck()
   }
@@ -268,7 +318,9 @@ pub fn Procession.rescuers(self, of: Size) -> List<Size> {
 // The lead at the inner end of this vehicle's chain.
 pub fn Procession.lead_of(self, at: Size) -> Size {
   require at < @vehicles.size
-  claim result <= at and @vehicles[result].tows is none and is_on_line(@vehicles, at, result)
+  claim result < @vehicles.size
+    and @vehicles[result].tows is none
+    and is_on_line(@vehicles, at, result)
 
   if @vehicles[at].tows is some(towed) { @lead_of(towed) } else { at }
 }
@@ -302,7 +354,9 @@ spec fn follow(procession: Procession, from: Int, lines: Int) -> Int? {
 pub proof fn lines_never_loop(procession: Procession, from: Int, lines: Int) {
   require lines >= 1
   claim follow(procession, from, lines) != from
-  claim if follow(procession, from, lines) is some(end) { end < from }
+  claim if follow(procession, from, lines) is some(end) {
+    rank(procession.vehicles, end) < rank(procession.vehicles, from)
+  }
 
   if lines > 1 and procession.vehicles.get(from)?.tows is some(towed) {
     lines_never_loop(procession, towed, lines - 1)

@@ -69,3 +69,21 @@ test "wide tracks halve each sinking, and don't slow the settling" {
     expect procession.vehicles[1].state == :stuck(need)
   }
 }
+
+test "a moved line has its own slack, and takes its machine's rescuers along" {
+  var procession = after_one_failure()
+  procession.move_line(1, 2)
+  expect procession.vehicles.map(vehicle => vehicle.tows) == [none, some(2), some(0), some(1)]
+  expect procession.vehicles[1].slack == 2 and procession.lines_to_lead(3) == 3
+  expect procession.leads_to(3, 2) and not procession.leads_to(2, 1)
+  procession.move_line(1, 0)
+  expect procession == after_one_failure()
+}
+
+test "a machine that tows a later arrival only gets out if that one does" {
+  var procession = after_one_failure()
+  procession.move_line(1, 2)
+  procession.settle([true, true, false, true], 1)
+  expect states(procession) == [:gone, :stuck(3), :stuck(5), :on_soft]
+  expect procession.leads() == [2] and procession.lead_of(3) == 2
+}

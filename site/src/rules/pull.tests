@@ -1,4 +1,4 @@
-import ./tangles { chain, spot }
+import ./tangles { chain, reversed_chain, spot }
 
 test "one lucky pull runs down the whole chain" {
   efforts = resolve(chain(), [0, 4, 3, 6])
@@ -7,6 +7,15 @@ test "one lucky pull runs down the whole chain" {
   expect efforts.map(effort => effort.sent) == [0, 8, 6, 4]
   expect efforts.map(effort => effort.received) == [8, 6, 4, 0]
   expect efforts.all(effort => effort.is_free)
+}
+
+test "a pull follows the lines, and not the order of arrival" {
+  efforts = resolve(reversed_chain(), [0, 4, 3, 0, 8])
+
+  // The tractor sends 8 - 2, the pickup 6 - 2 + 4, and the quad 8 - 1 + 3 - 2.
+  expect efforts.map(effort => effort.sent) == [0, 8, 8, 0, 6]
+  expect efforts.map(effort => effort.received) == [8, 6, 8, 0, 0]
+  expect reversed_chain().outermost_first() == [4, 1, 2, 0]
 }
 
 test "one short isn't enough" {

@@ -19,11 +19,35 @@ pub fn chain() -> Procession {
   procession
 }
 
+// The same vehicles, but the quad now tows the truck, the pickup tows the quad, which arrived after
+// it, and the tractor is ready to pull the pickup.
+pub fn reversed_chain() -> Procession {
+  var procession = chain()
+  procession.recall(3)
+  procession.move_line(2, 0)
+  procession.move_line(1, 2)
+  procession.hook(:tractor, spot(3), true, 1)
+  procession
+}
+
 pub type Step =
   | hook(kind: Kind, column: u8, is_firm: Bool, choice: u8, fitting: Fitting?)
   | pull(seed: u8)
+  | move_line(choice: u8)
 
-// Hooks up to `most` machines and pulls with real dice, which makes chains, forks and strays.
+// Makes one of the moves of a line that wouldn't close a loop, if there are any.
+pub fn move_a_line(edit procession: Procession, choice: u8) {
+  stuck = procession.positions().filter(at => procession.vehicles[at].is_stuck())
+  moves = stuck
+    .flat_map(at => stuck.map(towed => (at, towed)))
+    .filter(((at, towed)) => at > 0 and not procession.leads_to(towed, at))
+  if moves.is_empty() { return }
+  (at, towed) = moves[Int(choice) % moves.size]
+  procession.move_line(at, towed)
+}
+
+// Hooks up to `most` machines, moves their lines and pulls with real dice, which makes chains,
+// forks and strays.
 pub fn tangle(steps: [Step], most: Int) -> Procession {
   var procession = Procession(spot(0), 9)
   for step in steps {
@@ -39,6 +63,7 @@ pub fn tangle(steps: [Step], most: Int) -> Procession {
         efforts = pull.resolve(procession, pull.throw_dice(procession, edit dice))
         procession.settle(efforts.map(effort => effort.is_free), 1)
       }
+      :move_line(choice) => move_a_line(edit procession, choice)
     }
   }
 
