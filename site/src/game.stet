@@ -97,7 +97,7 @@ pub fn play(move: Move) {
   if not save(Saved { ..@saved.value, moves: @replayed.moves + [move] }) { return }
   match move {
     :pull => if @current.last_pull is some(made) { show_pull(before, made) }
-    :send(_) | :recall(_) | :buy(_) | :take_back(_) => sound.clank()
+    :send(_) | :recall(_) | :move_line(_, _) | :buy(_) | :take_back(_) => sound.clank()
     :abandon | :abandon_for_scrap => sound.glop()
     :visit_dealer | :start_job | :move_on => {}
   }

@@ -176,25 +176,83 @@ pub fn Rescue.place(edit self, placement: Placement, fitting: Fitting?) {
   @procession = @procession_with(placement, fitting)
 }
 
-// What a placement would give. The odds are those of the vehicle at `about`, which is the one where
-// its line stalls, or its lead if it doesn't. `slack` is the pull that its line would lose.
+// A sunk machine's line can go to another stuck vehicle that's within its reach and has room,
+// unless that would close a loop.
+pub spec fn Rescue.can_move_line(self, at: Size, to: Size) -> Bool {
+  vehicles = @procession.vehicles
+  machine = vehicles.get(at) else return false
+  towed = vehicles.get(to) else return false
+  machine.is_stuck()
+    and machine.kind != :truck
+    and machine.tows != to
+    and towed.is_stuck()
+    and machine.spot.distance(towed.spot) <= machine.kind.reach
+    and lines_on(vehicles, to) < room_on(towed, @job)
+    and not procession.is_on_line(vehicles, to, at)
+}
+
+// The vehicles that the line of the machine at `at` could be moved to.
+pub fn Rescue.other_hooks(self, at: Size) -> List<Size> {
+  claim every to: Size { result.has(to) == @can_move_line(at, to) }
+
+  machine = @procession.vehicles.get(at) else return []
+  if not machine.is_stuck() or machine.kind == :truck { return [] }
+  @procession.positions().filter(
+    to => machine.tows != to
+      and machine.spot.distance(@procession.vehicles[to].spot) <= machine.kind.reach
+      and @spare_eyes(to) > 0
+      and not @procession.leads_to(to, at)
+  )
+}
+
+pub fn Rescue.move_line(edit self, at: Size, to: Size) {
+  proved require @can_move_line(at, to)
+  claim @procession.vehicles == procession.rehooked(old @procession.vehicles, at, to)
+  claim identical(@job, old @job) and identical(@terrain, old @terrain)
+
+  @procession.move_line(at, to)
+}
+
+// What a placement would give, or a line that's moved while its machine stays where it is. The odds
+// are those of the vehicle at `about`, which is the one where its line stalls, or its lead if it
+// doesn't. `slack` is the pull that its line would lose.
 pub data Outlook { placement: Placement, about: Size, odds: Odds, slack: u8 }
 
 pub fn Outlook.stalls(self) -> Bool { @odds.shortfall() > 0 }
 
 pub fn Rescue.outlook(self, placement: Placement, fitting: Fitting?) -> Outlook {
-  spec vehicles = @procession_with(placement, fitting).vehicles
-  spec is_exact = counts.floats_are_exact() and throws.all_throws(vehicles, 0) <= counts.most_exact
   claim result.placement == placement and result.slack == @arrival(placement, fitting).slack
-  claim identical(result.odds, odds.forecast(@procession_with(placement, fitting))[result.about])
-  claim procession.is_on_line(vehicles, placement.towed, result.about)
-  claim result.stalls()
-    or result.about == @procession_with(placement, fitting).lead_of(placement.towed)
+  claim identical(
+    result,
+    outlook_in(@procession_with(placement, fitting), @procession.vehicles.size, placement.towed),
+  )
+
+  outlook_in(@procession_with(placement, fitting), @procession.vehicles.size, placement.towed)
+}
+
+pub fn Rescue.outlook_of_move(self, at: Size, to: Size) -> Outlook {
+  var moved = @procession
+  moved.move_line(at, to)
+  outlook_in(moved, at, to)
+}
+
+// The outlook of the line from `machine` to `towed`, in a procession that has it.
+fn outlook_in(chains: Procession, machine: Size, towed: Size) -> Outlook {
+  require machine < chains.vehicles.size and chains.vehicles[machine].tows == towed
+
+  spec vehicles = chains.vehicles
+  spec is_exact = counts.floats_are_exact() and throws.all_throws(vehicles, 0) <= counts.most_exact
+  claim result.placement
+    == Placement { kind: vehicles[machine].kind, spot: vehicles[machine].spot, towed }
+  claim result.slack == vehicles[machine].slack
+  claim identical(result.odds, odds.forecast(chains)[result.about])
+  claim procession.is_on_line(vehicles, towed, result.about)
+  claim result.stalls() or result.about == chains.lead_of(towed)
 
   // It's short exactly when perfect rolls would leave a vehicle stuck on the way in from its hook.
   claim if is_exact {
     result.stalls() == any at, vehicle in vehicles {
-      procession.is_on_line(vehicles, placement.towed, at)
+      procession.is_on_line(vehicles, towed, at)
         and throws.best_pull(vehicles, at, 0) < vehicle.depth()
     }
   }
@@ -202,41 +260,38 @@ pub fn Rescue.outlook(self, placement: Placement, fitting: Fitting?) -> Outlook 
   // It's about the first such vehicle, and is short by what that one would lack.
   claim if is_exact {
     every at, vehicle in vehicles {
-      if procession.is_on_line(vehicles, placement.towed, at) and at >= result.about {
+      if procession.is_on_line(vehicles, towed, at)
+          and procession.is_on_line(vehicles, at, result.about) {
         max(0, vehicle.depth() - throws.best_pull(vehicles, at, 0))
           == if at == result.about { result.odds.shortfall() } else { 0 }
       }
     }
   }
 
-  longer = @procession_with(placement, fitting)
-  forecast = odds.forecast(longer)
-  about = stall_or_lead(longer, forecast, placement.towed)
-  slack = longer.vehicles[@procession.vehicles.size].slack
-  Outlook { placement, about, odds: forecast[about], slack }
+  Vehicle { kind, spot, slack, .. } = chains.vehicles[machine]
+  forecast = odds.forecast(chains)
+  about = stall_or_lead(chains, forecast, towed)
+  Outlook { placement: Placement { kind, spot, towed }, about, odds: forecast[about], slack }
 }
 
 // "Short" never turns you away from a hook that could work, and a percent is never offered for one
 // that can't. This is about the real pull, with any rolls that the dice can show.
 pub proof fn short_means_no_throw_works(
-  rescue: Rescue,
-  placement: Placement,
-  fitting: Fitting?,
+  chains: Procession,
+  machine: Size,
+  towed: Size,
   rolls: [u8],
   efforts: [Effort],
 ) {
-  require placement.towed < rescue.procession.vehicles.size
-
-  spec longer = rescue.procession_with(placement, fitting)
-  spec vehicles = longer.vehicles
+  spec vehicles = chains.vehicles
 
   require counts.floats_are_exact(), throws.all_throws(vehicles, 0) <= counts.most_exact
-  require rescue.has_room_for(placement), pull.is_resolved(vehicles, rolls, efforts)
+  require vehicles.get(machine)?.tows == towed, pull.is_resolved(vehicles, rolls, efforts)
   require every at, roll in rolls { roll <= max(1, vehicles[at].machine().sides()) }
 
-  spec works = procession.is_line_free(vehicles, placement.towed, efforts.map(it => it.is_free))
+  spec works = procession.is_line_free(vehicles, towed, efforts.map(it => it.is_free))
   spec is_perfect = every at, roll in rolls { roll == max(1, vehicles[at].machine().sides()) }
-  claim if rescue.outlook(placement, fitting) returns offered {
+  claim if outlook_in(chains, machine, towed) returns offered {
     if offered.stalls() { not works } else { works or not is_perfect }
   }
 
@@ -244,25 +299,29 @@ pub proof fn short_means_no_throw_works(
     effort.received <= throws.best_pull(vehicles, at, 0)
       and (not is_perfect or effort.received == throws.best_pull(vehicles, at, 0))
   } by {
-    throws.pull_on_is_what_resolve_gives(longer, rolls, efforts, at)
+    throws.pull_on_is_what_resolve_gives(chains, rolls, efforts, at)
     throws.nothing_beats_the_best(vehicles, rolls.map(roll => Int(roll)), at, 0)
   }
 
   prove every at, vehicle in vehicles {
-    if procession.is_on_line(vehicles, placement.towed, at) { vehicle.is_stuck() }
+    if procession.is_on_line(vehicles, towed, at) { vehicle.is_stuck() }
   } by {
-    procession.line_is_stuck(longer, placement.towed, at)
+    procession.line_is_stuck(chains, towed, at)
   }
 }
 
 // Follows a line inward, to the first vehicle that no throw would free, or else to its end.
 fn stall_or_lead(chains: Procession, forecast: [Odds], from: Size) -> Size {
   require from < chains.vehicles.size and forecast.size == chains.vehicles.size
-  claim procession.is_on_line(chains.vehicles, from, result)
+  claim result < chains.vehicles.size and procession.is_on_line(chains.vehicles, from, result)
   claim forecast[result].shortfall() > 0 or result == chains.lead_of(from)
   claim every at, its_odds in forecast {
     if procession.is_on_line(chains.vehicles, from, at) and at != result {
-      if at > result { its_odds.shortfall() == 0 } else { forecast[result].shortfall() > 0 }
+      if procession.is_on_line(chains.vehicles, at, result) {
+        its_odds.shortfall() == 0
+      } else {
+        forecast[result].shortfall() > 0
+      }
     }
   }
 

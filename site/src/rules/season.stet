@@ -22,6 +22,7 @@ pub type Move =
   | take_back(Purchase)
   | start_job
   | move_on
+  | move_line(machine: Size, towed: Size)
 
 pub Move is Json
 
@@ -246,6 +247,15 @@ pub fn Season.placements(self, kind: Kind) -> List<Placement> {
   }
 }
 
+// The vehicles that a sunk machine's line could be moved to.
+pub fn Season.other_hooks(self, machine: Size) -> List<Size> {
+  claim every towed: Size {
+    result.has(towed) == (@stage == :working and @rescue.can_move_line(machine, towed))
+  }
+
+  if @stage == :working { @rescue.other_hooks(machine) } else { [] }
+}
+
 // What a placement would give, with its machine as it's fitted.
 pub fn Season.outlook(self, placement: Placement) -> Outlook {
   claim identical(result, @rescue.outlook(placement, @yard.fitting(placement.kind)))
@@ -339,6 +349,7 @@ pub fn Season.allows(self, move: Move) -> Bool {
   claim result == match (@stage, move) {
     (:working, :send(placement)) => @can_send(placement.kind) and @rescue.has_room_for(placement)
     (:working, :recall(at)) => in_bog.get(at)?.state is some(:on_firm | :on_soft)
+    (:working, :move_line(machine, towed)) => @rescue.can_move_line(machine, towed)
     (:working, :pull) => any vehicle in in_bog { vehicle.state is :on_firm | :on_soft }
     (:working, :abandon | :abandon_for_scrap) | (:cleared | :abandoned, :move_on) => true
     (:cleared | :abandoned, :visit_dealer) => @earlier_accounts.size < 4
@@ -356,6 +367,7 @@ pub fn Season.allows(self, move: Move) -> Bool {
   match move {
     :send(placement) => @placements(placement.kind).has(placement)
     :recall(at) => @stage == :working and at < vehicles.size and vehicles[at].is_parked()
+    :move_line(machine, towed) => @other_hooks(machine).has(towed)
     :pull => @stage == :working and vehicles.any(vehicle => vehicle.is_parked())
     :abandon | :abandon_for_scrap => @stage == :working
     :visit_dealer => @stage is :cleared | :abandoned and not @is_last_job()
@@ -383,6 +395,8 @@ pub fn Season.play(edit self, move: Move) -> ignorable Bool {
         vehicles.with_item_at(at, Vehicle { ..vehicles[at], state: :gone, tows: none }),
         self,
       )
+      :move_line(machine, towed) =>
+        is_rearranged(old self, procession.rehooked(vehicles, machine, towed), self)
       :pull => is_pulled(old self, old @next_rolls(), self)
       :abandon | :abandon_for_scrap => @stage == :abandoned and identical(@rescue, old @rescue)
       :visit_dealer => @stage == :at_dealer and is_untouched(self, old @earlier_accounts.size + 1)
@@ -403,7 +417,7 @@ pub fn Season.play(edit self, move: Move) -> ignorable Bool {
         old @scrap() - in_the_mud(old @rescue.procession.vehicles).sum(kind => kind.value)
       :buy(purchase) => -purchase.price()
       :take_back(purchase) => (old @refund(purchase)) else 0
-      :send(_) | :recall(_) | :visit_dealer | :start_job | :move_on => 0
+      :send(_) | :recall(_) | :move_line(_, _) | :visit_dealer | :start_job | :move_on => 0
     }
   }
 
@@ -464,6 +478,7 @@ pub fn Season.play(edit self, move: Move) -> ignorable Bool {
   match move {
     :send(placement) => @rescue.place(placement, @yard.fitting(placement.kind))
     :recall(at) => @rescue.recall(at)
+    :move_line(machine, towed) => @rescue.move_line(machine, towed)
     :pull => @make_pull()
     :abandon => @abandon(0)
     :abandon_for_scrap => @abandon(@scrap())

@@ -79,3 +79,50 @@ test "each job has fresh dice" {
 
   expect rolls.size > 1
 }
+
+// The pickup and the quad have sunk beside the truck, and beside each other.
+const sunk_pair: List<Move> = [send(:pickup, 3, 2), send(:quad, 2, 1), :pull]
+
+test "a line can't be moved to where it is, or to its own machine" (seed: u32) {
+  season = replay(seed, sunk_pair).season
+  expect (season.other_hooks(1), season.other_hooks(2)) == ([2], [1])
+}
+
+test "a line can't close a loop, of two machines or of three" (seed: u32) {
+  // The pickup's line is long, so that no throw frees the truck.
+  sunk: List<Move> = [send(:pickup, 3, 1), send(:quad, 2, 1), :pull]
+  var season = replay(seed, sunk + [:move_line(2, 1)]).season
+  expect season.rescue.spare_eyes(2) == 1 and season.other_hooks(1).is_empty()
+  expect season.play(send(:winch, 3, 2, towed: 2)) and season.play(:pull)
+  expect season.rescue.spare_eyes(3) == 1 and season.other_hooks(1).is_empty()
+  expect season.other_hooks(2) == [0] and season.other_hooks(3) == [0]
+}
+
+test "only a sunk machine's line moves, only to a stuck vehicle, and only during a job" {
+  var season = replay(1, sunk_pair + [send(:winch, 3, 1, towed: 2)]).season
+  for machine in [0, 3, 4] { expect season.other_hooks(machine).is_empty() }
+  expect not season.allows(:move_line(2, 3)) and not season.allows(:move_line(2, 4))
+  expect season.allows(:move_line(2, 1)) and season.play(:abandon_for_scrap)
+  expect not season.allows(:move_line(2, 1))
+}
+
+test "a winch's line can be moved three patches, and a quad's can't" {
+  season = replay(1, [send(:quad, 3, 4), send(:winch, 2, 1), :pull]).season
+  expect season.other_hooks(1).is_empty() and season.other_hooks(2) == [1]
+  expect season.rescue.outlook_of_move(2, 1).slack == 0
+}
+
+test "a towing eye has room for a moved line, and a cable drum keeps it tight" {
+  fitted: List<Move> = [:buy(:fitting(:quad, :towing_eye)), :buy(:fitting(:pickup, :cable_drum))]
+  visit: List<Move> = [:abandon, :move_on, :abandon, :visit_dealer] + fitted + [:start_job]
+  sunk: List<Move> = [send(:quad, 5, 2), send(:pickup, 3, 3), :pull, send(:winch, 6, 2, towed: 1)]
+  var season = replay(1, visit + sunk).season
+  expect season.play(:move_line(2, 1)) and season.rescue.spare_eyes(1) == 0
+  expect season.rescue.procession.vehicles[2].slack == 0
+}
+
+test "moving a line and moving it back doesn't change the next pull" (seed: u32) {
+  ready = sunk_pair + [send(:hired_tank, 4, 2, towed: 1)]
+  expect replay(seed, ready + [:move_line(1, 2), :move_line(1, 0), :pull]).season.last_pull
+    == replay(seed, ready + [:pull]).season.last_pull
+}
