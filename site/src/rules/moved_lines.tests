@@ -1,0 +1,103 @@
+// Whole seasons in which lines are moved, beside a plain model that's written from the ticket.
+import json
+import random
+import ./exact_odds { expect_exact_odds, prospect }
+import ./odds
+import ./players { careless_move }
+import ./procession { Vehicle }
+import ./season { Move, Season }
+
+// A careless player, who also moves a line whenever the whim takes them.
+pub fn restless_season(seed: u32) -> List<Move> {
+  var played = Season(seed), whim = random.new(seed), moves = List<Move>()
+  while played.stage != :finished {
+    line_moves = played.rescue.procession.positions()
+      .flat_map(at => played.other_hooks(at).map(towed => Move.move_line(at, towed)))
+    move = if whim.chance(0.4) and whim.choice(line_moves) is some(chosen) {
+      chosen
+    } else {
+      careless_move(played, edit whim)
+    }
+
+    played.play(move)
+    moves.push(move)
+  }
+
+  moves
+}
+
+fn has_loop(vehicles: [Vehicle]) -> Bool {
+  for start in 0..vehicles.size {
+    var at: Size? = start
+    for _ in 0..=vehicles.size {
+      if at is some(here) { at = vehicles[here].tows }
+    }
+
+    if at is not none { return true }
+  }
+
+  false
+}
+
+// The vehicles after a line has moved, or none if it can't. It makes the move, and then looks for
+// what's wrong with the result.
+fn model(played: Season, at: Size, to: Size) -> List<Vehicle>? {
+  var vehicles = played.rescue.procession.vehicles
+  (machine, towed) = (copy vehicles[at], copy vehicles[to])
+  length = machine.spot.distance(towed.spot)
+  if played.stage != :working or at == 0 or machine.tows == to { return none }
+  if machine.state is not :stuck(_) or towed.state is not :stuck(_) { return none }
+  if length > (if machine.kind == :winch { 3 } else { 2 }) { return none }
+
+  is_tight = length == 1 or machine.kind == :winch or machine.fitting == :cable_drum
+  vehicles[at] = Vehicle { ..machine, tows: to, slack: if is_tight { 0 } else { 2 } }
+  room = if to == 0 { played.rescue.job.eyes } else { towed.machine().eyes() }
+  if vehicles.count(it => it.tows == to) > room or has_loop(vehicles) { none } else { vehicles }
+}
+
+test "after each pull of a restless season, just the model's lines can move" (seed: u32) {
+  set_time_limit(120s)
+  var played = Season(seed)
+  for move in restless_season(seed) {
+    played.play(move)
+    if move is :send(_) | :recall(_) | :move_line(_, _) { continue }
+    positions = played.rescue.procession.positions()
+    for at in positions {
+      expect played.other_hooks(at) == positions.filter(to => model(played, at, to) is not none)
+    }
+  }
+}
+
+test "a line moves as the model's does, for free, and gives the odds that were offered" (
+  seed: u32,
+) {
+  set_time_limit(120s)
+  var played = Season(seed)
+  for move in restless_season(seed) {
+    before = copy played
+    played.play(move)
+    :move_line(at, to) = move else continue
+    vehicles = played.rescue.procession.vehicles
+    expect model(before, at, to) == vehicles
+    expect (played.profit(), played.scrap(), played.bill(), played.account.pulls)
+      == (before.profit(), before.scrap(), before.bill(), before.account.pulls)
+
+    offered = before.rescue.outlook_of_move(at, to)
+    expect offered.about == prospect(vehicles, to).at and offered.slack == vehicles[at].slack
+    expect offered.odds == odds.forecast(played.rescue.procession)[offered.about]
+    expect_exact_odds(offered.odds, vehicles, offered.about)
+  }
+}
+
+// If this fails, then the rules for a moved line have changed, and seasons under way will too.
+test "seasons with moved lines are read back as they were saved, and end as they always have" {
+  var profits = List<Int>()
+  for seed in u32(1)..=5 {
+    moves = restless_season(seed)
+    expect moves.any(move => move is :move_line(at, to) and at < to)
+    expect json.decode<List<Move>>(json.encode(moves)) == moves
+    profits.push(season.replay(seed, moves).season.profit())
+  }
+
+  expect profits == [-34100, -79260, -4130, -12060, -103060]
+}
