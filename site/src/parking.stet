@@ -1,4 +1,5 @@
-// The steps of sending a machine: pick it, pick its ground, and pick what to hook it to.
+// The steps of sending a machine: pick it, pick its ground, and pick what to hook it to. Moving a
+// sunk machine's line is the same, without the ground.
 import ./game
 import ./rules/ground { Spot }
 import ./rules/machines { Kind }
@@ -9,6 +10,11 @@ pub var picked: Kind? = none
 // This is only set while there's a choice of vehicles to hook to from the ground that was picked.
 pub var spot: Spot? = none
 
+// The position of the sunk machine whose line has been picked. It's never set along with `picked`.
+pub var line: Size? = none
+
+pub live is_choosing = @picked is not none or @line is not none
+
 // The placement that the pointer or the focus is on.
 var pointed_at: Placement? = none
 
@@ -18,9 +24,11 @@ live placements: List<Placement> = if @picked is some(kind) {
   []
 }
 
-// What's offered on the map: the best hook of each patch, or each hook of the patch that was
-// picked.
-pub live offers: List<Outlook> = {
+// What's offered on the map: the best hook of each patch, or each hook of the patch or the line
+// that was picked.
+pub live offers: List<Outlook> = if @line is some(at) {
+  game.current.other_hooks(at).map(towed => game.current.rescue.outlook_of_move(at, towed))
+} else {
   hooks = @placements.map(placement => game.current.outlook(placement))
   if @spot is none {
     ground.spots.filter_map(patch => rescue.best_of(hooks.filter(it => it.placement.spot == patch)))
@@ -29,7 +37,8 @@ pub live offers: List<Outlook> = {
   }
 }
 
-pub live previewed = @placements.first_where(placement => placement == @pointed_at)
+pub live previewed =
+  @offers.map(offer => offer.placement).first_where(placement => placement == @pointed_at)
 
 // Any move ends a half-made choice, even a move that's made in another tab.
 task forget_stale_choice {
@@ -38,7 +47,9 @@ task forget_stale_choice {
   cancel()
 }
 
-pub fn cancel() { (@picked, @spot, @pointed_at) = (none, none, none) }
+pub fn cancel() {
+  (@picked, @spot, @line, @pointed_at) = (none, none, none, none)
+}
 
 pub fn can_pick(kind: Kind) -> Bool {
   not game.is_pulling and not game.current.placements(kind).is_empty()
@@ -53,6 +64,17 @@ pub fn pick(kind: Kind, by_keyboard: Bool = false) {
   if by_keyboard { focus_first_offer() }
 }
 
+pub fn can_pick_line(at: Size) -> Bool {
+  not game.is_pulling and not game.current.other_hooks(at).is_empty()
+}
+
+// Picking the same line again leaves it where it is.
+pub fn pick_line(at: Size) {
+  was_picked = @line == at
+  cancel()
+  if not was_picked { @line = at }
+}
+
 action focus_first_offer() {
   restart if running
 
@@ -64,10 +86,10 @@ pub fn preview(placement: Placement?) { @pointed_at = placement }
 
 pub fn park_at(chosen: Spot) {
   (@spot, @pointed_at) = (chosen, none)
-  if @placements is [only] { send(only) }
+  if @placements is [only] { choose(only) }
 }
 
-pub fn send(placement: Placement) {
-  game.play(:send(placement))
+pub fn choose(placement: Placement) {
+  game.play(if @line is some(at) { :move_line(at, placement.towed) } else { :send(placement) })
   cancel()
 }

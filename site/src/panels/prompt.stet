@@ -8,7 +8,7 @@ import ../words
 pub view Prompt(shown: Season) {
   <div class="prompt">
     <p role="status">{advice(shown)}</p>
-    if parking.picked is not none {
+    if parking.is_choosing {
       <button class="small" on.click={parking.cancel()}>"Cancel"</button>
     }
     if game.is_pulling {
@@ -18,6 +18,10 @@ pub view Prompt(shown: Season) {
 }
 
 fn advice(shown: Season) -> Text {
+  if parking.line is some(at) and shown.rescue.procession.vehicles.get(at) is some(machine) {
+    return "Where should the {words.name(machine.kind)}'s line go? Moving it is free."
+  }
+
   kind = parking.picked else return next_step(shown)
   name = words.name(kind)
   if parking.spot is not none { return "What should the {name} be hooked to?" }

@@ -18,6 +18,7 @@
 .revving .clod:nth-of-type(3) { --rise: -54px; animation-delay: -.3s }
 
 .preview { opacity: .8 }
+.faint { opacity: .3 }
 
 .sunk .bubble {
   fill: #6f5034;

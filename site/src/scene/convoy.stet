@@ -29,17 +29,38 @@ pub view Convoy(procession: Procession) {
       paint={color(@vehicles[at].kind, @vehicles[..at])}
       to={@vehicles[towed].spot}
       is_taut={is_freed(at)}
+      is_faint={is_moving(at)}
     />
   }
 
   // These come last, so that no line crosses over another's end.
   for at, rope in @ropes key at {
+    if is_moving(at) { continue }
     <Ends rope={rope} machine={@vehicles[at]} paint={color(@vehicles[at].kind, @vehicles[..at])}/>
   }
 }
 
 // Whether the pull that's being shown has reached this vehicle, and it's free.
 fn is_freed(at: Size) -> Bool { game.revealed(at)?.is_free else false }
+
+// Whether this vehicle's line is being shown on another hook.
+fn is_moving(at: Size) -> Bool { parking.line == at and parking.previewed is not none }
+
+// The line that's about to be moved, as it would be.
+pub view LinePreview(procession: Procession) {
+  at = parking.line else return
+  offer = parking.offers.first_where(it => it.placement == parking.previewed) else return
+  machine = Vehicle { ..procession.vehicles[at], slack: offer.slack }
+  paint = color(machine.kind, procession.vehicles[..at])
+  to = procession.vehicles[offer.placement.towed].spot
+  others = rigging.rig(procession).filter((its, _) => its != at)
+  rope = rigging.next_rope(others.values(), machine.spot, to)
+
+  <g class="preview">
+    <Line rope={rope} machine={machine} paint={paint} to={to}/>
+    <Ends rope={rope} machine={machine} paint={paint}/>
+  </g>
+}
 
 // The machine that's about to be sent, and the line that it would have.
 pub view Preview(procession: Procession) {
@@ -115,7 +136,7 @@ fn color(kind: Kind, earlier: [Vehicle]) -> Literal {
   }
 }
 
-view Line(rope: Rope, machine: Vehicle, paint: Literal, to: Spot, is_taut: Bool = false) {
+view Line(rope: Rope, machine: Vehicle, paint: Literal, to: Spot, is_taut: Bool = false, is_faint: Bool = false) {
   Rope { start, bend, end } = rope
   curve = "M{start.x} {start.y}Q{bend.x} {bend.y} {end.x} {end.y}"
 
@@ -123,6 +144,7 @@ view Line(rope: Rope, machine: Vehicle, paint: Literal, to: Spot, is_taut: Bool 
     class="line {machine.kind.name}"
     class.slack={machine.slack > 0}
     class.taut={is_taut}
+    class.faint={is_faint}
     style.color={paint}
     data-ends="{machine.spot.label()} {to.label()}"
   >

@@ -1,5 +1,5 @@
-// The buttons for parking the machine that's been picked. Each shows the chance that it would give,
-// or where its line would stall.
+// The buttons for parking the machine that's been picked, or for moving its line. Each shows the
+// chance that it would give, or where its line would stall.
 import ../letters { Letter }
 import ../parking
 import ../rules/ground
@@ -8,7 +8,7 @@ import ../words
 import ./layout
 
 pub view Offers(rescue: Rescue) {
-  if parking.spot is not none {
+  if parking.spot is not none or parking.line is not none {
     for at, outlook in parking.offers key outlook.placement.towed {
       <HookOffer rescue={rescue} outlook={outlook} is_first={at == 0}/>
     }
@@ -42,7 +42,7 @@ view HookOffer(rescue: Rescue, outlook: Outlook, is_first: Bool) {
     caption="hook"
     aria-label="Hook to the {words.name(towed.kind)} at {towed.spot.label()}"
     autofocus={is_first}
-    on.click={parking.send(outlook.placement)}
+    on.click={parking.choose(outlook.placement)}
   />
 }
 

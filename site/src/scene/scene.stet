@@ -3,7 +3,7 @@ import ../parking
 import ../rules/season { Season }
 import ./backdrop { Backdrop, Veil }
 import ./banner { Banner }
-import ./convoy { Convoy, Preview }
+import ./convoy { Convoy, LinePreview, Preview }
 import ./land { Land }
 import ./layout
 import ./offers { Offers }
@@ -23,13 +23,14 @@ pub view Scene(shown: Season) {
       <Land terrain={rescue.terrain}/>
       <Convoy procession={rescue.procession}/>
       <Preview procession={rescue.procession}/>
+      <LinePreview procession={rescue.procession}/>
       <Veil weather={rescue.job.weather}/>
     </svg>
     if shown.stage is :at_dealer | :working {
       <Tags rescue={rescue}/>
       // Each machine gets new buttons, so that the one that has the focus or the pointer hears of
       // it.
-      <Offers key={parking.picked} rescue={rescue}/>
+      <Offers key={(parking.picked, parking.line)} rescue={rescue}/>
     }
     <Banner shown={shown}/>
   </section>

@@ -7,7 +7,23 @@
   font-size: max(9.5px, 1.4cqw);
   font-weight: 700;
   line-height: 1.45;
+  pointer-events: none;
 }
+
+/* This covers its machine, and lies under the tags, so that it takes no press from a recall. */
+.line-picker {
+  position: absolute;
+  translate: -50% -42%;
+  width: 10.2cqw;
+  height: 8.4cqw;
+  padding: 0;
+  border-radius: 2.5cqw;
+  background: none;
+  cursor: pointer;
+}
+
+.line-picker:is(:hover, [aria-pressed=true]) { box-shadow: 0 0 0 2px var(--cream) }
+.movable { box-shadow: inset 0 0 0 max(1px, .2cqw) var(--cream) }
 
 /* A vehicle's letter stands above its tag, which the label of a hook may cover, and between its lines. */
 .pin {
@@ -44,7 +60,7 @@
 .eye :global(svg) { display: block; width: .85em; height: .85em; color: var(--yellow); stroke-width: 3.5 }
 .outcome { background: var(--green); color: var(--peat); box-shadow: 0 0 0 2px var(--peat); animation: land .3s ease-out }
 .outcome.stalled { background: var(--red) }
-.recall { position: relative; background: var(--cream); color: var(--peat); cursor: pointer }
+.recall { position: relative; background: var(--cream); color: var(--peat); cursor: pointer; pointer-events: auto }
 .recall:hover { background: var(--yellow) }
 
 /* This gives a finger more to hit. */

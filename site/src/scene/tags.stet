@@ -20,6 +20,9 @@ pub view Tags(rescue: Rescue) {
     }
   }
   for at, vehicle in rescue.procession.vehicles key at {
+    if offers_line(at) { <LinePicker at={at} vehicle={vehicle}/> }
+  }
+  for at, vehicle in rescue.procession.vehicles key at {
     if vehicle.state != :gone { <Tag rescue={rescue} at={at} vehicle={vehicle}/> }
   }
   for at, vehicle in rescue.procession.vehicles key at {
@@ -48,6 +51,25 @@ view Fitted(spot: Spot, fitting: Fitting, is_over_letter: Bool) {
   >
     <Badge fitting={fitting}/>
   </span>
+}
+
+// While a choice is half made, the other machines leave the map to its offers.
+fn offers_line(at: Size) -> Bool {
+  if parking.is_choosing { parking.line == at } else { parking.can_pick_line(at) }
+}
+
+// The whole machine is the button, since a phone's map has no room for another label.
+view LinePicker(at: Size, vehicle: Vehicle) {
+  <button
+    id="line-{at}"
+    class="plain line-picker"
+    aria-label="Move the line of the {words.name(vehicle.kind)} at {vehicle.spot.label()}"
+    aria-pressed={parking.line == at}
+    title="{words.full_title(vehicle.machine())}: move its line"
+    style.left="{layout.left(vehicle.spot)}%"
+    style.top="{layout.top(vehicle.spot)}%"
+    on.click={parking.pick_line(at)}
+  ></button>
 }
 
 // A vehicle shows its letter while a gauge or an offer does.
@@ -79,7 +101,7 @@ view Tag(rescue: Rescue, at: Size, vehicle: Vehicle) {
     if @effort is some(effort) {
       <span class="outcome" class.stalled={not effort.is_free}>{outcome(vehicle, effort)}</span>
     } else if vehicle.is_stuck() {
-      <span class="need">
+      <span class="need" class.movable={offers_line(at)}>
         <span><span class="word">"needs "</span>"{vehicle.depth()}"</span>
         for eye in 0..rescue.spare_eyes(at) {
           <i class="eye" role="img" aria-label="Room for a line"><Icon name={icons.link}/></i>

@@ -1,0 +1,121 @@
+// Moving a sunk machine's line, which begins with the ticket's cases.
+import test_tabs { BrowserTab, css, open_tab }
+import ./playing { chances, open_game, park, profit, prompt, pull, send }
+import ./rules/machines { Kind }
+import ./rules/season { Move }
+
+with test_tabs
+
+// Parks a machine and hooks it to this vehicle, whether or not there's a choice.
+fn hook(tab: BrowserTab, machine: Str, spot: Str, towed: Str) {
+  park(tab, machine, spot)
+  if tab.count(css(".offer")) > 0 { tab.click("Hook to the {towed}") }
+  expect tows(tab, "{machine} at {spot}", towed)
+}
+
+fn tows(tab: BrowserTab, machine: Str, towed: Str) -> Bool {
+  tab.count(css("[aria-label='{machine}, towing the {towed}']")) == 1
+}
+
+fn pick_line(tab: BrowserTab, machine: Str) { tab.click("Move the line of the {machine}") }
+
+fn offers_move(tab: BrowserTab, machine: Str) -> Bool {
+  tab.count(css("[aria-label='Move the line of the {machine}']")) == 1
+}
+
+fn offers(tab: BrowserTab) -> List<Text> { tab.texts(css(".offer")) }
+
+fn gauge(tab: BrowserTab) -> Text { tab.texts(css(".gauge b")).join(" and ") }
+
+fn sunk_pair() -> List<Move> { [send(:pickup, "D3"), send(:quad, "C2"), :pull] }
+
+fn bulldozer_on_pickup() -> List<Move> { sunk_pair() + [send(:bulldozer, "E3", towed: 1)] }
+
+test "a line that's picked shows how far short each hook is, and cancelling changes nothing" {
+  tab = open_game(moves: sunk_pair(), seed: each(1, 77))
+  (screen, save) = (tab.screen(), tab.stored(:local, "season"))
+  expect tab.texts(css(".need")) == ["needs 13", "needs 2", "needs 1"]
+  pick_line(tab, "quad at C2")
+  expect prompt(tab) == "Where should the quad's line go? Moving it is free."
+  expect offers(tab) == ["2 short of freeing the pickup at D3, marked B hook"]
+  expect tab.texts(css(".pin")) == ["Pickup at D3, marked B"]
+  tab.click("Cancel")
+  expect tab.screen() == screen and tab.stored(:local, "season") == save
+  expect tows(tab, "Quad at C2", "truck at C3")
+}
+
+fn expect_pickup_on_quad(tab: BrowserTab) {
+  expect gauge(tab) == "25%" and tab.count(css(".notice")) == 0
+  expect tows(tab, "Pickup at D3", "quad at C2") and tows(tab, "Bulldozer at E3", "pickup at D3")
+  expect tab.count(css(".line")) == 3 and tab.count(css("[data-ends='D3 C2']")) == 1
+  expect tab.count(css(".eye")) == 1 and tab.count(css("[aria-label='Truck at C3'] .eye")) == 1
+  expect tab.texts(css(".need")) == ["needs 13", "needs 2", "needs 1"]
+  expect profit(tab) == "−£30" and tab.texts(css(".stakes b")) == ["£400", "£335"]
+  expect tab.is_visible("Pull! for £80")
+}
+
+test "a line moves to a later arrival for free, and stays after a reload and in another tab" {
+  tab = open_game(moves: sunk_pair())
+  other = open_tab("/")
+  hook(tab, "Bulldozer", "E3", "pickup at D3")
+  expect gauge(tab) == "14%"
+  pick_line(tab, "pickup at D3")
+  expect offers(tab) == ["25% hook"]
+  tab.click("Hook to the quad at C2")
+  expect_pickup_on_quad(tab)
+  expect_pickup_on_quad(other)
+  tab.reload()
+  expect_pickup_on_quad(tab)
+}
+
+test "a line can only go back while the truck has room" {
+  tab = open_game(moves: bulldozer_on_pickup() + [:move_line(1, 2)])
+  hook(tab, "Digger", "C4", "truck at C3")
+  expect gauge(tab) == "67%" and not offers_move(tab, "pickup at D3")
+  tab.click("Recall from C4")
+  pick_line(tab, "pickup at D3")
+  expect offers(tab) == ["14% hook"]
+  tab.click("Hook to the truck at C3")
+  expect gauge(tab) == "14%"
+}
+
+test "a long line that's moved to a neighbor no longer loses pull" {
+  tab = open_game(moves: [send(:quad, "D3"), send(:tractor, "D2"), :pull])
+  hook(tab, "Bulldozer", "E2", "tractor at D2")
+  expect gauge(tab) == "6%" and tab.count(css(".line.slack")) == 1
+  pick_line(tab, "tractor at D2")
+  tab.click("Hook to the quad at D3")
+  expect gauge(tab) == "26%" and tab.count(css(".line.slack")) == 0
+}
+
+test "a line that's moved two patches loses pull, unless it's the winch's" {
+  (kind, offer) = each((Kind.pickup, "12% hook −2"), (Kind.winch, "25% hook"))
+  tab = open_game(moves: [send(:quad, "C4"), send(kind, "C2"), :pull])
+  hook(tab, "Bulldozer", "D2", "{kind.name} at C2")
+  expect gauge(tab) == "14%"
+  pick_line(tab, "{kind.name} at C2")
+  expect offers(tab) == [offer]
+  expect tab.count(css(".preview .slack")) == Int(kind == :pickup)
+  tab.click("Hook to the quad at C4")
+  expect offer.starts_with(gauge(tab)) and tab.count(css(".line.slack")) == Int(kind == :pickup)
+}
+
+test "machines that are out of each other's reach don't offer the move" {
+  tab = open_game(moves: [send(:quad, "D5"), send(:pickup, "C2"), :pull])
+  expect tab.count(css(".need")) == 3 and tab.count(css(".line-picker, .movable")) == 0
+}
+
+test "a straggler can be hooked to another, which makes one chain" {
+  sunk: List<Move> = [send(:quad, "F3"), send(:pickup, "D4"), :pull]
+  between: List<Move> = [:abandon_for_scrap, :visit_dealer, :start_job]
+  tab = open_game(moves: between + between + sunk, seed: 8)
+  hook(tab, "Hired tank", "D2", "truck at E3")
+  pull(tab)
+  expect profit(tab) == "£720" and tab.count(css("[aria-label^=Truck]")) == 0
+  hook(tab, "Bulldozer", "C4", "pickup at D4")
+  expect gauge(tab) == "0% and 83%"
+  pick_line(tab, "pickup at D4")
+  expect offers(tab) == ["75% chance to free the quad at F3, marked A hook −2"]
+  tab.click("Hook to the quad at F3")
+  expect chances(tab) == ["75% chance to free the quad"]
+}
