@@ -33,7 +33,7 @@ pub fn press(event: KeyEvent) {
   match chosen {
     :pick(kind) => parking.pick(kind, by_keyboard: true)
     :pull => game.play(:pull)
-    :cancel => if game.is_pulling { game.end_playback() } else { parking.cancel() }
+    :cancel => if game.is_pulling { game.end_playback() } else { parking.finish() }
     :help => help.open()
   }
 }

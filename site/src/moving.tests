@@ -1,6 +1,6 @@
 // Moving a sunk machine's line, which begins with the ticket's cases.
-import test_tabs { BrowserTab, css, open_tab }
-import ./playing { chances, open_game, park, profit, prompt, pull, send }
+import test_tabs { BrowserTab, css, open_tab, wait }
+import ./playing { chances, open_game, park, profit, prompt, pull, saved_text, send }
 import ./rules/machines { Kind }
 import ./rules/season { Move }
 
@@ -118,4 +118,97 @@ test "a straggler can be hooked to another, which makes one chain" {
   expect offers(tab) == ["75% chance to free the quad at F3, marked A hook −2"]
   tab.click("Hook to the quad at F3")
   expect chances(tab) == ["75% chance to free the quad"]
+}
+
+test "a line can be picked, put back and moved with the keyboard alone, and keeps the focus" {
+  tab = open_game(moves: bulldozer_on_pickup())
+  tab.focus("New season")
+  tab.press("tab")
+  for (key, then_focused) in [
+    ("enter", "Hook to the quad at C2"),
+    ("escape", "Move the line of the pickup at D3"),
+    ("space", "Hook to the quad at C2"),
+    ("enter", "Move the line of the pickup at D3"),
+  ] {
+    tab.press(key)
+    expect tab.is_focused(then_focused)
+  }
+
+  expect_pickup_on_quad(tab)
+}
+
+test "a held key only picks a line, and then only moves it once" {
+  tab = open_game(moves: bulldozer_on_pickup())
+  tab.focus("Move the line of the pickup at D3")
+  for (chance, hooks) in [("14%", 1), ("25%", 0)] {
+    tab.key_down("enter")
+    for _ in 0..3 {
+      wait(1s)
+      tab.key_repeat("enter")
+      expect gauge(tab) == chance and offers(tab).size == hooks
+    }
+
+    tab.key_up("enter")
+  }
+}
+
+test "a double click on a hook doesn't pick the machine that's under it" {
+  tab = open_game(moves: sunk_pair() + [send(:winch, "D2", towed: 2), :pull], seed: 2)
+  pick_line(tab, "pickup at D3")
+  tab.double_click("Hook to the winch at D2")
+  expect tows(tab, "Pickup at D3", "winch at D2") and offers_move(tab, "winch at D2")
+  expect offers(tab).is_empty()
+}
+
+test "the hook that has the focus shows the new line, and fades the old one" {
+  tab = open_game(moves: sunk_pair())
+  pick_line(tab, "quad at C2")
+  expect tab.count(css(".preview [data-ends='C2 D3']")) == 1
+  expect tab.attribute(css(".faint"), "data-ends") == "C2 C3"
+  pick_line(tab, "quad at C2")
+  expect tab.count(css(".preview, .faint, .offer")) == 0
+}
+
+test "a line and a machine from the yard are never picked together" {
+  tab = open_game(moves: sunk_pair())
+  pick_line(tab, "quad at C2")
+  expect not offers_move(tab, "pickup at D3")
+  tab.click("Winch")
+  expect tab.count(css(".line-picker, .movable")) == 0 and tab.is_visible("Park at E3")
+  tab.click("Cancel")
+  expect tab.count(css(".line-picker")) == 2 and tab.count(css(".movable")) == 2
+}
+
+test "no line moves while a pull is shown, or once the job is abandoned" {
+  tab = open_game(moves: sunk_pair() + [send(:winch, "E3", towed: 1)])
+  pick_line(tab, "pickup at D3")
+  tab.press("p")
+  expect tab.count(css(".line-picker, .offer")) == 0
+  tab.press("escape")
+  expect offers_move(tab, "pickup at D3")
+  playing.walk_away(tab)
+  expect tab.count(css(".line-picker")) == 0
+}
+
+test "when two tabs each pick one of two lines, only the first moves, so there's no loop" {
+  tab = open_game(moves: sunk_pair())
+  pick_line(tab, "quad at C2")
+  newer = saved_text(1, sunk_pair() + [:move_line(1, 2)])
+  is_heard = each(true, false)
+  tab.store(:local, "season", newer, is_heard: is_heard)
+  if not is_heard { tab.click("Hook to the pickup at D3") }
+  expect tab.stored(:local, "season") == newer and offers(tab).is_empty()
+  expect tows(tab, "Quad at C2", "truck at C3") and not offers_move(tab, "quad at C2")
+}
+
+test "a new season in another tab drops a line that was picked" {
+  tab = open_game(moves: sunk_pair())
+  pick_line(tab, "quad at C2")
+  tab.store(:local, "season", saved_text(2, []))
+  expect prompt(tab) == "Your truck is stuck. Pick a machine below to pull it out."
+}
+
+test "a saved move that would close a loop is skipped, and reported" {
+  tab = open_game(moves: sunk_pair() + [:move_line(1, 2), :move_line(2, 1)])
+  expect tab.count(css(".notice")) == 1 and tows(tab, "Quad at C2", "truck at C3")
 }

@@ -51,6 +51,12 @@ pub fn cancel() {
   (@picked, @spot, @line, @pointed_at) = (none, none, none, none)
 }
 
+// Ends a choice. The focus goes back to a line that was picked, since its hooks are about to go.
+pub fn finish() {
+  if @line is some(at) { Window.focus("line-{at}") }
+  cancel()
+}
+
 pub fn can_pick(kind: Kind) -> Bool {
   not game.is_pulling and not game.current.placements(kind).is_empty()
 }
@@ -91,5 +97,5 @@ pub fn park_at(chosen: Spot) {
 
 pub fn choose(placement: Placement) {
   game.play(if @line is some(at) { :move_line(at, placement.towed) } else { :send(placement) })
-  cancel()
+  finish()
 }

@@ -9,7 +9,7 @@ pub view Prompt(shown: Season) {
   <div class="prompt">
     <p role="status">{advice(shown)}</p>
     if parking.is_choosing {
-      <button class="small" on.click={parking.cancel()}>"Cancel"</button>
+      <button class="small" on.click={parking.finish()}>"Cancel"</button>
     }
     if game.is_pulling {
       <button class="small" on.click={game.end_playback()}>"Skip"</button>
