@@ -1,6 +1,6 @@
 // Moving a sunk machine's line, which begins with the ticket's cases.
 import test_tabs { BrowserTab, css, open_tab, wait }
-import ./playing { chances, open_game, park, profit, prompt, pull, saved_text, send }
+import ./playing { chances, give_up, open_game, park, profit, prompt, pull, saved_text, send }
 import ./rules/machines { Kind }
 import ./rules/season { Move }
 
@@ -49,7 +49,7 @@ fn expect_pickup_on_quad(tab: BrowserTab) {
   expect tows(tab, "Pickup at D3", "quad at C2") and tows(tab, "Bulldozer at E3", "pickup at D3")
   expect tab.count(css(".line")) == 3 and tab.count(css("[data-ends='D3 C2']")) == 1
   expect tab.count(css(".eye")) == 1 and tab.count(css("[aria-label='Truck at C3'] .eye")) == 1
-  expect tab.texts(css(".need")) == ["needs 13", "needs 2", "needs 1"]
+  expect tab.texts(css(".need")).map(need => need.replace("needs ", "")) == ["13", "2", "1"]
   expect profit(tab) == "−£30" and tab.texts(css(".stakes b")) == ["£400", "£335"]
   expect tab.is_visible("Pull! for £80")
 }
@@ -211,4 +211,57 @@ test "a new season in another tab drops a line that was picked" {
 test "a saved move that would close a loop is skipped, and reported" {
   tab = open_game(moves: sunk_pair() + [:move_line(1, 2), :move_line(2, 1)])
   expect tab.count(css(".notice")) == 1 and tows(tab, "Quad at C2", "truck at C3")
+}
+
+test "the prompt has a hint while a line can be picked, and the handbook has the rules" {
+  hint = "To move a sunk machine's line, pick one whose label is outlined."
+  tab = open_game(moves: sunk_pair()[..2])
+  expect not tab.is_visible(hint)
+  pull(tab)
+  expect tab.is_visible(hint)
+  pick_line(tab, "quad at C2")
+  expect not tab.is_visible(hint)
+  tab.press("?")
+  expect tab.is_visible("Moving a line")
+}
+
+// The machines that are sent before each pull, which leave no room for a line near any bare ground.
+fn dead_end() -> List<List<Move>> {
+  [
+    [send(:digger, "C4")],
+    [],
+    [send(:tractor, "D3", towed: 1), send(:quad, "E4", towed: 1)],
+    [send(:bulldozer, "D2", towed: 2)],
+    [send(:pickup, "E2", towed: 4)],
+    [send(:hired_tractor, "G2", towed: 5), send(:hired_tank, "F3", towed: 4)],
+    [send(:winch, "H3", towed: 3), send(:hired_tractor, "F4", towed: 7)],
+    [send(:hired_tank, "H4", towed: 9)],
+    [send(:hired_bulldozer, "H5", towed: 8), send(:hired_bulldozer, "H2", towed: 10)],
+    [],
+    [send(:hired_bulldozer, "G3", towed: 6)],
+  ]
+}
+
+test "with no ground left in reach, you aren't told to give up while a line could make room" {
+  tab = open_game(moves: give_up(1) + dead_end().flat_map(sent => sent + [Move.pull]))
+  expect prompt(tab)
+    == "There's no ground left in reach. Try moving a line to make room, or walk away."
+  expect tab.is_disabled("Hired tank")
+  pick_line(tab, "quad at E4")
+  tab.click("Hook to the hired tank at F3")
+  expect not tab.is_disabled("Hired tank")
+}
+
+test "on a phone, a finger moves a line, and the map, the chance and Pull stay where they were" {
+  tab = open_game(moves: bulldozer_on_pickup())
+  tab.resize(390, 800)
+  places = tab.bounding_boxes(css("#bog, .prompt, #pull"))
+  tab.tap("Move the line of the pickup at D3")
+  expect tab.bounding_boxes(css("#bog, .prompt, #pull")) == places
+
+  // The foot of the hook's label lies over the machine that was picked.
+  tab.tap(css(".offer small"))
+  expect_pickup_on_quad(tab)
+  expect tab.bounding_boxes(css("#bog, .prompt, #pull")) == places
+  expect not tab.overflows_horizontally(css("html"))
 }

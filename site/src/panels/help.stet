@@ -66,6 +66,18 @@ view Rules() {
     "A tow line has a ring on the vehicle that's towed. At the other end, on the machine that tows "
     "it, an arrow points the way that it pulls."
   </p>
+  <h3 class="eyebrow">"Moving a line"</h3>
+  <p>
+    "Between pulls, you can move a sunk machine's line to another stuck vehicle that's within its "
+    "reach and has room, or hook up a straggler that has no line. Pick the machine on the map, or Tab "
+    "to it and press Enter, and then pick a hook. Each shows its chance, or how far short it is. A "
+    "machine's label is outlined when its line has somewhere to go."
+  </p>
+  <p>
+    "It's free, it isn't a pull, and you can do it as often as you like. The machine stays where it "
+    "is, and whatever is hooked to it stays hooked. The new line loses pull if it's long. Lines never "
+    "form a loop, so a machine can't tow anything that's hooked behind it. The truck tows nothing."
+  </p>
   <h3 class="eyebrow">"Chances, and “short”"</h3>
   <p>
     "Each patch shows the chance that its best hook would give of freeing the vehicle at the inner "

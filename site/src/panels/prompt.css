@@ -12,6 +12,10 @@
   font-weight: 600;
 }
 
+/* The hint is set tight, so that the yard doesn't move when it comes and goes. */
+.prompt div:has(small) { line-height: 1.15 }
+small { display: block; color: #5c4f3a; font-size: .85em; font-weight: 400 }
+
 button, button:hover { flex: none; background: var(--peat); color: var(--cream) }
 
 @media (max-width: 700px) {

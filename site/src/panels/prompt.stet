@@ -7,7 +7,12 @@ import ../words
 
 pub view Prompt(shown: Season) {
   <div class="prompt">
-    <p role="status">{advice(shown)}</p>
+    <div>
+      <p role="status">{advice(shown)}</p>
+      if not parking.is_choosing and can_move_a_line(shown) {
+        <small>"To move a sunk machine's line, pick one whose label is outlined."</small>
+      }
+    </div>
     if parking.is_choosing {
       <button class="small" on.click={parking.finish()}>"Cancel"</button>
     }
@@ -15,6 +20,10 @@ pub view Prompt(shown: Season) {
       <button class="small" on.click={game.end_playback()}>"Skip"</button>
     }
   </div>
+}
+
+fn can_move_a_line(shown: Season) -> Bool {
+  shown.rescue.procession.positions().any(at => parking.can_pick_line(at))
 }
 
 fn advice(shown: Season) -> Text {
@@ -48,6 +57,10 @@ fn next_step(shown: Season) -> Text {
     }
 
     return "Even perfect rolls would fall short. {remedy}"
+  }
+
+  if not can_send and not shown.allows(:pull) and can_move_a_line(shown) {
+    return "There's no ground left in reach. Try moving a line to make room, or walk away."
   }
 
   suggestion(can_send, shown.allows(:pull), shown.sunk().is_empty())

@@ -43,6 +43,9 @@
   pointer-events: none;
 }
 
+/* A hook's label hangs over the next row, where a press that missed it would hit a picked line. */
+.offer[aria-label^=Hook] > span { pointer-events: auto }
+
 /* On a phone the words are as wide as the ring, which is faint so that they can be read. */
 @container (max-width: 640px) {
   .offer { --drop: .1cqw; border: 1px dashed #fff6dc77; line-height: max(9px, 1.7cqw) }

@@ -2,9 +2,9 @@ import test_tabs { BoundingBox, BrowserTab, css }
 import ../playing { chances, give_up, open_game, park, send }
 import ../rules/exact_odds { Prospect, is_fair, prospect }
 import ../rules/machines { Kind }
+import ../rules/moved_lines { restless_season }
 import ../rules/players { careless_season, careless_stragglers }
 import ../rules/procession { Vehicle }
-import ../rules/rescue { Placement }
 import ../rules/season { Move, Season }
 
 with test_tabs
@@ -104,11 +104,17 @@ fn careless_choice(seed: u32) -> (List<Move>, Kind) {
   if seed <= 6 { widest_choice(seed) } else { (careless_stragglers(seed), :hired_tractor) }
 }
 
-// What the plain model says of a placement, and the pull that its line loses.
-fn model(take played: Season, placement: Placement) -> (Prospect, Int) {
-  played.play(:send(placement))
+// What the plain model says of a placement or a moved line, and the pull that its line loses.
+fn model(take played: Season, move: Move) -> (Prospect, Int) {
+  (machine, towed) = match move {
+    :send(placement) => (played.rescue.procession.vehicles.size, placement.towed)
+    :move_line(at, to) => (at, to)
+    else => panic("no other move has an offer")
+  }
+
+  played.play(move)
   vehicles = played.rescue.procession.vehicles
-  (prospect(vehicles, placement.towed), vehicles[vehicles.size - 1].slack)
+  (prospect(vehicles, towed), vehicles[machine].slack)
 }
 
 // The lowest is the best, in the order that the ticket gives.
@@ -134,8 +140,8 @@ fn is_inside(inner: BoundingBox, outer: BoundingBox) -> Bool {
     and inner.y + inner.height <= outer.y + outer.height
 }
 
-fn is_told(tab: BrowserTab, label: Str, played: Season, placement: Placement) -> Bool {
-  (truth, slack) = model(played, placement)
+fn is_told(tab: BrowserTab, label: Str, played: Season, move: Move) -> Bool {
+  (truth, slack) = model(played, move)
   vehicle = played.rescue.procession.vehicles[truth.at]
   said = offer(tab, label)
   if said.ends_with("−2") != (slack == 2) { return false }
@@ -184,11 +190,11 @@ test "in a careless season, each patch shows its best hook, and each hook what t
     .filter(hooks => not hooks.is_empty())
   expect tab.count(css(".offer")) == patches.size
   for hooks in patches {
-    ranks = hooks.map(hook => model(played, hook)).map(((truth, slack)) => rank(truth, slack))
+    ranks = hooks.map(hook => model(played, :send(hook))).map(((truth, slack)) => rank(truth, slack))
     var is_best_told = false
     for at, hook in hooks {
       if ranks.all(other => ranks[at] <= other) {
-        is_best_told = is_best_told or is_told(tab, "Park at {hook.spot.label()}", played, hook)
+        is_best_told = is_best_told or is_told(tab, "Park at {hook.spot.label()}", played, :send(hook))
       }
     }
 
@@ -204,7 +210,7 @@ test "in a careless season, each patch shows its best hook, and each hook what t
       tab,
       "Hook to the {words.name(towed.kind)} at {towed.spot.label()}",
       played,
-      hook,
+      :send(hook),
     )
   }
 }
@@ -243,6 +249,41 @@ test "in a careless season, every offer and letter has room, on a phone and on a
     expect_room_for_labels(tab)
     tab.click("Park at {busiest.label()}")
     expect_room_for_labels(tab)
+    tab.click("Cancel")
+  }
+}
+
+// The moves of a restless season up to its widest choice of hooks for a line, and that line.
+fn widest_line_choice(seed: u32) -> (List<Move>, Size) {
+  moves = restless_season(seed)
+  var played = Season(seed), choices = List<(Int, Size, Size)>()
+  for done, move in moves {
+    if move is :move_line(at, _) { choices.push((played.other_hooks(at).size, done, at)) }
+    played.play(move)
+  }
+
+  (_, count, at) = choices.max_by(choice => choice.0) else panic("some line is moved")
+  (moves[..count].list(), at)
+}
+
+test "in a restless season, each hook for a line has room, and says what the model does" {
+  set_time_limit(5m)
+  seed = u32(each(1..=6))
+  (moves, at) = widest_line_choice(seed)
+  played = season.replay(seed, moves).season
+  vehicles = played.rescue.procession.vehicles
+  tab = open_game(moves: moves, seed: seed)
+  for width in [390, 1280] {
+    tab.resize(width, 800)
+    expect tab.bounding_boxes(css(".line-picker")).all(box => min(box.width, box.height) >= 24.0)
+    tab.click(css("#line-{at}"))
+    expect tab.count(css(".offer")) == played.other_hooks(at).size
+    expect_room_for_labels(tab)
+    for to in played.other_hooks(at) {
+      label = "Hook to the {words.name(vehicles[to].kind)} at {vehicles[to].spot.label()}"
+      expect is_told(tab, label, played, :move_line(at, to))
+    }
+
     tab.click("Cancel")
   }
 }
