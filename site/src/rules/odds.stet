@@ -107,11 +107,21 @@ fn ways_to_send(vehicle: Vehicle, pulls: [F64]) -> List<F64> {
 
 // The ways for a vehicle to be pulled, given the odds of its rescuers.
 fn ways_to_receive(procession: Procession, odds: [Odds], at: Size) -> List<F64> {
-  spec is_exact = floats_are_exact() and all_throws(procession.vehicles, 0) <= most_exact
+  spec vehicles = procession.vehicles
+  spec is_exact = floats_are_exact()
+    and all_throws(vehicles, 0) <= most_exact
+    and odds.size == vehicles.size
+    and every from, vehicle in vehicles {
+      if vehicle.tows == at { counts_lines(odds[from].ways, vehicles, from, 0) }
+    }
+
+  claim if is_exact { counts_lines(result, vehicles, at, 0) }
 
   var ways: List<F64> = [1.0]
   proof counts_exactly(1.0, 1.0)
   for from, vehicle in reverse procession.vehicles {
+    invariant if is_exact { counts_lines(ways, vehicles, at, from) }
+
     if vehicle.tows != at { continue }
     sent = ways_to_send(vehicle, odds[from].ways)
     combined = combine(ways, sent)
@@ -171,8 +181,22 @@ pub fn forecast(procession: Procession) -> List<Odds> {
   }
 
   var odds = procession.vehicles.map(vehicle => Odds { ways: [1.0], depth: vehicle.depth() })
-  proof counts_exactly(1.0, 1.0)
-  for at in procession.outermost_first() { odds[at].ways = ways_to_receive(procession, odds, at) }
+  prove every at, vehicle in vehicles {
+    if vehicle.state == :gone { counts_lines([1.0], vehicles, at, 0) }
+  } by {
+    no_lines_are_counted(vehicles, at, 0)
+  }
+
+  order = procession.outermost_first()
+  for turn, at in order {
+    invariant every i, so_far in odds {
+      if is_exact and (order[..turn].has(i) or vehicles[i].state == :gone) {
+        counts_lines(so_far.ways, vehicles, i, 0)
+      }
+    }
+
+    odds[at].ways = ways_to_receive(procession, odds, at)
+  }
 
   prove every at, done in odds {
     if is_exact {

@@ -2,6 +2,8 @@
 import ./ground { Spot }
 import ./machines { Fitting, Kind, Machine }
 
+part proofs/procession
+
 // How much pull it takes to free a stuck vehicle.
 pub type Depth = Int where it >= 1
 
@@ -113,6 +115,8 @@ pub fn Procession.hook(
   slack = Machine { kind, fitting }.slack(spot.distance(@vehicles[towed].spot))
   state: State = if is_firm { :on_firm } else { :on_soft }
   @vehicles.push(Vehicle { kind, spot, state, tows: towed, slack, fitting })
+  spec was = old @vehicles
+  proof ranks_fall(@vehicles, at => if at == was.size { was.size + 1 } else { rank(was, at) })
 }
 
 // Unhooks a machine that hasn't sunk, and drives it away.
@@ -122,6 +126,7 @@ pub fn Procession.recall(edit self, at: Size) {
     == (old @vehicles).with_item_at(at, Vehicle { ..(old @vehicles)[at], state: :gone, tows: none })
 
   @vehicles[at] = Vehicle { ..@vehicles[at], state: :gone, tows: none }
+  proof ranks_fall(@vehicles, other => rank(old @vehicles, other))
 }
 
 // Whether `inner` is the vehicle at `from`, or one that you reach by following its line inward.
@@ -139,6 +144,7 @@ pub spec fn is_on_line(vehicles: [Vehicle], from: Int, inner: Int) -> Bool {
 
 pub fn Procession.leads_to(self, from: Size, inner: Size) -> Bool {
   require from < @vehicles.size
+  decreases rank(@vehicles, from)
   claim result == is_on_line(@vehicles, from, inner)
 
   from == inner or (@vehicles[from].tows is some(towed) and @leads_to(towed, inner))
@@ -162,6 +168,13 @@ pub fn Procession.move_line(edit self, at: Size, towed: Size) {
   vehicle = @vehicles[at]
   slack = vehicle.machine().slack(vehicle.spot.distance(@vehicles[towed].spot))
   @vehicles[at] = Vehicle { ..vehicle, tows: towed, slack }
+
+  // The machine, and all that's hooked behind it, now stand above every other vehicle.
+  spec was = old @vehicles
+  proof ranks_fall(
+    @vehicles,
+    other => rank(was, other) + if is_on_line(was, other, at) { was.size + 1 } else { 0 },
+  )
 }
 
 // Everything inward of a stuck vehicle is stuck too.
@@ -169,7 +182,7 @@ pub proof fn line_is_stuck(procession: Procession, from: Int, inner: Int) {
   require 0 <= from < procession.vehicles.size, procession.vehicles[from].is_stuck()
   decreases rank(procession.vehicles, from)
   claim if is_on_line(procession.vehicles, from, inner) {
-    inner >= 0 and procession.vehicles[inner].is_stuck()
+    0 <= inner < procession.vehicles.size and procession.vehicles[inner].is_stuck()
   }
 
   if procession.vehicles[from].tows is some(towed) { line_is_stuck(procession, towed, inner) }
@@ -186,6 +199,7 @@ pub spec fn is_line_free(vehicles: [Vehicle], at: Int, freed: [Bool]) -> Bool {
 // so everything between it and its lead has to be free too.
 pub fn Procession.gets_out(self, at: Size, freed: [Bool]) -> Bool {
   require at < @vehicles.size and freed.size == @vehicles.size
+  decreases rank(@vehicles, at)
   claim result == is_line_free(@vehicles, at, freed)
 
   freed[at] and (if @vehicles[at].tows is some(towed) { @gets_out(towed, freed) } else { true })
@@ -286,6 +300,7 @@ pub fn Procession.settle(edit self, freed: [Bool], settling: Depth) {
   }
 
   @vehicles = List.filled_by(@vehicles.size, at => @vehicle_after(at, freed, settling))
+  proof ranks_fall(@vehicles, at => rank(old @vehicles, at))
 }
 
 pub fn Procession.positions(self) -> List<Size> {
@@ -318,6 +333,7 @@ pub fn Procession.rescuers(self, of: Size) -> List<Size> {
 // The lead at the inner end of this vehicle's chain.
 pub fn Procession.lead_of(self, at: Size) -> Size {
   require at < @vehicles.size
+  decreases rank(@vehicles, at)
   claim result < @vehicles.size
     and @vehicles[result].tows is none
     and is_on_line(@vehicles, at, result)
@@ -327,12 +343,19 @@ pub fn Procession.lead_of(self, at: Size) -> Size {
 
 // How many lines there are between a vehicle and its lead.
 pub fn Procession.lines_to_lead(self, at: Size) -> Size {
+  decreases rank(@vehicles, at)
+
   if @vehicles[at].tows is some(towed) { @lines_to_lead(towed) + 1 } else { 0 }
 }
 
 // The vehicles that are still here, in the order in which a pull is worked out and shown.
 pub fn Procession.outermost_first(self) -> List<Size> {
   claim is_permutation(result, @positions().filter(at => @vehicles[at].state != :gone))
+  claim every at: Size {
+    result.has(at) == (at < @vehicles.size and @vehicles[at].state != :gone)
+  }
+
+  claim every turn, at in result { not result[..turn].has(at) }
   claim every turn, at in result {
     every other_turn, other in result {
       if @vehicles[at].tows == other { turn < other_turn }

@@ -205,12 +205,21 @@ pub fn Rescue.other_hooks(self, at: Size) -> List<Size> {
   )
 }
 
+fn Rescue.procession_rehooked(self, at: Size, to: Size) -> Procession {
+  require at < @procession.vehicles.size and to < @procession.vehicles.size
+  claim result.vehicles == procession.rehooked(@procession.vehicles, at, to)
+
+  var moved = @procession
+  moved.move_line(at, to)
+  moved
+}
+
 pub fn Rescue.move_line(edit self, at: Size, to: Size) {
   proved require @can_move_line(at, to)
   claim @procession.vehicles == procession.rehooked(old @procession.vehicles, at, to)
   claim identical(@job, old @job) and identical(@terrain, old @terrain)
 
-  @procession.move_line(at, to)
+  @procession = @procession_rehooked(at, to)
 }
 
 // What a placement would give, or a line that's moved while its machine stays where it is. The odds
@@ -231,9 +240,9 @@ pub fn Rescue.outlook(self, placement: Placement, fitting: Fitting?) -> Outlook 
 }
 
 pub fn Rescue.outlook_of_move(self, at: Size, to: Size) -> Outlook {
-  var moved = @procession
-  moved.move_line(at, to)
-  outlook_in(moved, at, to)
+  claim identical(result, outlook_in(@procession_rehooked(at, to), at, to))
+
+  outlook_in(@procession_rehooked(at, to), at, to)
 }
 
 // The outlook of the line from `machine` to `towed`, in a procession that has it.
@@ -313,6 +322,7 @@ pub proof fn short_means_no_throw_works(
 // Follows a line inward, to the first vehicle that no throw would free, or else to its end.
 fn stall_or_lead(chains: Procession, forecast: [Odds], from: Size) -> Size {
   require from < chains.vehicles.size and forecast.size == chains.vehicles.size
+  decreases procession.rank(chains.vehicles, from)
   claim result < chains.vehicles.size and procession.is_on_line(chains.vehicles, from, result)
   claim forecast[result].shortfall() > 0 or result == chains.lead_of(from)
   claim every at, its_odds in forecast {

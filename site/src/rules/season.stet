@@ -4,6 +4,7 @@ import random
 import ./dealer { Purchase }
 import ./jobs
 import ./machines { Fitting, Kind }
+import ./odds
 import ./procession { Procession, Vehicle }
 import ./pull { Effort }
 import ./rescue { Outlook, Placement, Rescue }
@@ -469,6 +470,19 @@ pub fn Season.play(edit self, move: Move) -> ignorable Bool {
     @money() < old @money()
   }
 
+  // Moving a line gains and costs nothing, and leaves every vehicle where it is and as deep.
+  claim if move is :move_line(_, _) {
+    was = old @rescue.procession.vehicles
+    @account == old @account
+      and @money() == old @money()
+      and @scrap() == old @scrap()
+      and @cost_of_pull() == old @cost_of_pull()
+      and @rescue.procession.vehicles.size == was.size
+      and every at, now in @rescue.procession.vehicles {
+        now.spot == was[at].spot and now.state == was[at].state
+      }
+  }
+
   // A lost machine only returns by being bought.
   claim every kind: Kind {
     if old @yard.has_lost(kind) and not @yard.has_lost(kind) { move == :buy(:replacement(kind)) }
@@ -490,6 +504,22 @@ pub fn Season.play(edit self, move: Move) -> ignorable Bool {
   }
 
   true
+}
+
+// The odds that are offered for a moved line are those that the gauges are drawn from once it has
+// moved, and unless it stalls, they're a lead's, which has a gauge. This is only here for its
+// claim.
+pub fn is_offer_kept(take season: Season, machine: Size, towed: Size) -> ProofOnly<Bool> {
+  require season.allows(:move_line(machine, towed))
+  claim result
+
+  offer = season.rescue.outlook_of_move(machine, towed)
+  season.play(:move_line(machine, towed))
+  chains = season.rescue.procession
+  forecast = odds.forecast(chains)
+  proof procession.line_is_stuck(chains, towed, offer.about)
+  has_gauge = offer.stalls() or chains.leads().has(offer.about)
+  proof_only(has_gauge and identical(offer.odds, forecast[offer.about]))
 }
 
 fn Season.make_pull(edit self) {

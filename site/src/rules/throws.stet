@@ -1,5 +1,5 @@
 // What the odds have to be: a count of all the throws of the dice. Nothing here ever runs.
-import ./procession { Procession, Vehicle }
+import ./procession { Procession, Vehicle, rank }
 import ./pull { Effort }
 
 part proofs/throws
@@ -30,15 +30,27 @@ pub spec fn sends(vehicle: Vehicle, received: Int, roll: Int) -> Int {
   }
 }
 
+// Whether the machine at `from` tows the vehicle at `at`. In a procession, the ranks always agree.
+pub spec fn is_hooked(vehicles: [Vehicle], from: Int, at: Int) -> Bool {
+  vehicles.get(from)?.tows == at and rank(vehicles, at) < rank(vehicles, from)
+}
+
+// No chain behind a vehicle is longer than this, so going outward along the lines comes to an end.
+spec fn layers_behind(vehicles: [Vehicle], at: Int) -> Int {
+  claim result >= 0
+
+  vehicles.size - rank(vehicles, at)
+}
+
 // The pull that one throw puts on the vehicle at `at`, by way of its rescuers at `from` and later.
 pub spec fn pull_on(vehicles: [Vehicle], rolls: [Int], at: Int, from: Int) -> Int {
-  decreases vehicles.size - from
+  decreases (layers_behind(vehicles, at), vehicles.size - from)
   claim result >= 0
 
   vehicle = vehicles.get(from) else return 0
   others = pull_on(vehicles, rolls, at, from + 1)
-  if vehicle.tows != at { return others }
-  others + sends(vehicle, pull_on(vehicles, rolls, from, from + 1), rolls.get(from) else 0)
+  if not is_hooked(vehicles, from, at) { return others }
+  others + sends(vehicle, pull_on(vehicles, rolls, from, 0), rolls.get(from) else 0)
 }
 
 // The pull that perfect rolls would give.
@@ -95,11 +107,13 @@ pub spec fn throws_reaching(
 
 // Whether the pull of `machine` reaches `at` by way of a rescuer at `from` or later.
 pub spec fn is_behind(vehicles: [Vehicle], machine: Int, at: Int, from: Int) -> Bool {
-  decreases machine
-  claim if result { machine >= from and machine > at }
+  decreases rank(vehicles, machine)
+  claim if result {
+    from < vehicles.size and rank(vehicles, machine) > rank(vehicles, at)
+  }
 
   towed = vehicles.get(machine)?.tows else return false
-  towed < machine
+  is_hooked(vehicles, machine, towed)
     and if towed == at { machine >= from } else { is_behind(vehicles, towed, at, from) }
 }
 
@@ -116,23 +130,46 @@ pub spec fn idle_throws(vehicles: [Vehicle], at: Int, from: Int) -> Int {
 // Counts a line at a time, and only over the dice that are behind `at`. The first dice have already
 // been thrown, and show `rolls`.
 pub spec fn ways_in(vehicles: [Vehicle], rolls: [Int], at: Int, from: Int, total: Int) -> Int {
-  decreases 2 * (vehicles.size - from) + 1
-
-  vehicle = vehicles.get(from) else return Int(total == 0)
-  if vehicle.tows != at { return ways_in(vehicles, rolls, at, from + 1, total) }
-  range_list(0, total + 1).sum(
-    others => ways_in(vehicles, rolls, at, from + 1, others)
-      * ways_out(vehicles, rolls, from, total - others)
-  )
+  count_ways_in(vehicles, rolls, at, layers_behind(vehicles, at), from, total)
 }
 
 // The ways for the machine at `at` to send `total` down its line.
 pub spec fn ways_out(vehicles: [Vehicle], rolls: [Int], at: Int, total: Int) -> Int {
-  decreases 2 * (vehicles.size - at)
+  count_ways_out(vehicles, rolls, at, layers_behind(vehicles, at), total)
+}
+
+// These two are passed the layers behind `at`, since a recursion inside a sum can only be shown to
+// end by a measure that calls nothing.
+spec fn count_ways_in(
+  vehicles: [Vehicle],
+  rolls: [Int],
+  at: Int,
+  layers: Int,
+  from: Int,
+  total: Int,
+) -> Int {
+  require layers >= 0
+  decreases layers * (vehicles.size + 2) + vehicles.size - from
+
+  vehicle = vehicles.get(from) else return Int(total == 0)
+  its_layers = layers_behind(vehicles, from)
+  if vehicle.tows != at or its_layers >= layers {
+    return count_ways_in(vehicles, rolls, at, layers, from + 1, total)
+  }
+
+  range_list(0, total + 1).sum(
+    others => count_ways_in(vehicles, rolls, at, layers, from + 1, others)
+      * count_ways_out(vehicles, rolls, from, its_layers, total - others)
+  )
+}
+
+spec fn count_ways_out(vehicles: [Vehicle], rolls: [Int], at: Int, layers: Int, total: Int) -> Int {
+  require layers >= 0
+  decreases layers * (vehicles.size + 2) + vehicles.size + 1
 
   vehicle = vehicles.get(at) else return 0
   range_list(0, total + vehicle.depth() + vehicle.slack + 1).sum(
-    received => ways_in(vehicles, rolls, at, at + 1, received)
+    received => count_ways_in(vehicles, rolls, at, layers, 0, received)
       * faces_sending(vehicle, rolls, at, received, total)
   )
 }

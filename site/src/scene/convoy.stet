@@ -136,7 +136,14 @@ fn color(kind: Kind, earlier: [Vehicle]) -> Literal {
   }
 }
 
-view Line(rope: Rope, machine: Vehicle, paint: Literal, to: Spot, is_taut: Bool = false, is_faint: Bool = false) {
+view Line(
+  rope: Rope,
+  machine: Vehicle,
+  paint: Literal,
+  to: Spot,
+  is_taut: Bool = false,
+  is_faint: Bool = false,
+) {
   Rope { start, bend, end } = rope
   curve = "M{start.x} {start.y}Q{bend.x} {bend.y} {end.x} {end.y}"
 

@@ -190,11 +190,13 @@ test "in a careless season, each patch shows its best hook, and each hook what t
     .filter(hooks => not hooks.is_empty())
   expect tab.count(css(".offer")) == patches.size
   for hooks in patches {
-    ranks = hooks.map(hook => model(played, :send(hook))).map(((truth, slack)) => rank(truth, slack))
+    ranks =
+      hooks.map(hook => model(played, :send(hook))).map(((truth, slack)) => rank(truth, slack))
     var is_best_told = false
     for at, hook in hooks {
       if ranks.all(other => ranks[at] <= other) {
-        is_best_told = is_best_told or is_told(tab, "Park at {hook.spot.label()}", played, :send(hook))
+        is_best_told =
+          is_best_told or is_told(tab, "Park at {hook.spot.label()}", played, :send(hook))
       }
     }
 

@@ -125,23 +125,23 @@ proof fn passes_are_ways_out(vehicles: [Vehicle], at: Int, pulls: [F64], total: 
   require 0 <= at < vehicles.size,
     total >= 0,
     is_rescuer(vehicles[at]),
-    counts_lines(pulls, vehicles, at, at + 1)
+    counts_lines(pulls, vehicles, at, 0)
   claim passes(vehicles[at], pulls, pulls.size, 0, total) == ways_out(vehicles, [], at, total)
 
   vehicle = vehicles[at]
   enough = total + vehicle.depth() + vehicle.slack + 1
   passes_as_sum(vehicle, at, pulls, pulls.size, total)
   prove every received in 0..enough {
-    count_in(pulls, received) == ways_in(vehicles, [], at, at + 1, received)
+    count_in(pulls, received) == ways_in(vehicles, [], at, 0, received)
   } by {
-    if received >= pulls.size { throws.none_beyond_best(vehicles, at, at + 1, received) }
+    if received >= pulls.size { throws.none_beyond_best(vehicles, at, 0, received) }
   }
 
   sums_agree(
     pulls.size,
     received => count_in(pulls, received) * faces_sending(vehicle, [], at, received, total),
     enough,
-    received => ways_in(vehicles, [], at, at + 1, received)
+    received => ways_in(vehicles, [], at, 0, received)
       * faces_sending(vehicle, [], at, received, total),
   )
 }
@@ -154,7 +154,7 @@ proof fn pairs_are_ways_in(
   second: [F64],
   total: Int,
 ) {
-  require 0 <= at < vehicles.size, total >= 0, vehicles[at].tows == towed
+  require 0 <= at < vehicles.size, total >= 0, throws.is_hooked(vehicles, at, towed)
   require counts_lines(first, vehicles, towed, at + 1), counts_line(second, vehicles, at)
   claim pairs(first, second, first.size, total) == ways_in(vehicles, [], towed, at, total)
 
@@ -179,7 +179,7 @@ proof fn line_is_counted(procession: Procession, at: Int, pulls: [F64], sent: [F
   spec vehicles = procession.vehicles
 
   require 0 <= at < vehicles.size, is_rescuer(vehicles[at]), all_throws(vehicles, 0) <= most_exact
-  require counts_lines(pulls, vehicles, at, at + 1), is_passed_on(vehicles[at], pulls, sent)
+  require counts_lines(pulls, vehicles, at, 0), is_passed_on(vehicles[at], pulls, sent)
 
   claim counts_line(sent, vehicles, at)
 
@@ -214,6 +214,15 @@ proof fn line_is_added(
     pairs_are_ways_in(vehicles, at, towed, first, second, total)
     throws.counts_are_bounded(procession, [], towed, at, total)
   }
+}
+
+proof fn no_lines_are_counted(vehicles: [Vehicle], at: Int, from: Int) {
+  require from >= 0, every vehicle in vehicles { vehicle.tows != at }
+  decreases vehicles.size - from
+  claim counts_lines([1.0], vehicles, at, from)
+
+  counts_exactly(1.0, 1.0)
+  if from < vehicles.size { no_lines_are_counted(vehicles, at, from + 1) }
 }
 
 proof fn all_lines_are_counted(procession: Procession, at: Int, ways: [F64]) {

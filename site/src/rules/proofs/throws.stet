@@ -7,13 +7,6 @@ spec fn sent_from(efforts: [Effort], at: Int, from: Int) -> Int {
   pull.sent_to(efforts[from..], at)
 }
 
-proof fn earlier_efforts_add_nothing(efforts: [Effort], at: Int, from: Int) {
-  require 0 <= from <= efforts.size, every i in 0..from { efforts[i].sent_to != at }
-  claim sent_from(efforts, at, from) == pull.sent_to(efforts, at)
-
-  if from > 0 { earlier_efforts_add_nothing(efforts, at, from - 1) }
-}
-
 proof fn later_efforts_add_up(
   procession: Procession,
   rolls: [u8],
@@ -22,14 +15,15 @@ proof fn later_efforts_add_up(
   from: Int,
 ) {
   require pull.is_resolved(procession.vehicles, rolls, efforts), 0 <= from <= efforts.size
-  decreases efforts.size - from
+  decreases (layers_behind(procession.vehicles, at), efforts.size - from)
   claim sent_from(efforts, at, from)
     == pull_on(procession.vehicles, rolls.map(roll => Int(roll)), at, from)
 
   if from < efforts.size {
     later_efforts_add_up(procession, rolls, efforts, at, from + 1)
-    later_efforts_add_up(procession, rolls, efforts, from, from + 1)
-    earlier_efforts_add_nothing(efforts, from, from + 1)
+    if is_hooked(procession.vehicles, from, at) {
+      later_efforts_add_up(procession, rolls, efforts, from, 0)
+    }
   }
 }
 
@@ -47,13 +41,13 @@ proof fn only_one_term(size: Int, only: Int, term: fn(Int) -> Int) {
 
 proof fn one_throw_counts_once(vehicles: [Vehicle], rolls: [Int], at: Int, from: Int, total: Int) {
   require rolls.size == vehicles.size, from >= 0, every roll in rolls { roll >= 1 }
-  decreases (vehicles.size - from, 1)
+  decreases (layers_behind(vehicles, at), 0, vehicles.size - from, 1)
   claim ways_in(vehicles, rolls, at, from, total)
     == Int(pull_on(vehicles, rolls, at, from) == total)
 
   if from >= vehicles.size { return }
   one_throw_counts_once(vehicles, rolls, at, from + 1, total)
-  if vehicles[from].tows != at { return }
+  if not is_hooked(vehicles, from, at) { return }
   only = pull_on(vehicles, rolls, at, from + 1)
   prove every others in 0..total + 1 {
     ways_in(vehicles, rolls, at, from + 1, others) == Int(only == others)
@@ -72,34 +66,34 @@ proof fn one_throw_counts_once(vehicles: [Vehicle], rolls: [Int], at: Int, from:
 
 proof fn one_throw_sends_once(vehicles: [Vehicle], rolls: [Int], at: Int, total: Int) {
   require rolls.size == vehicles.size, 0 <= at < vehicles.size, every roll in rolls { roll >= 1 }
-  decreases (vehicles.size - at, 0)
+  decreases (layers_behind(vehicles, at), 1, 0, 0)
 
-  spec only = pull_on(vehicles, rolls, at, at + 1)
+  spec only = pull_on(vehicles, rolls, at, 0)
   claim ways_out(vehicles, rolls, at, total) == Int(sends(vehicles[at], only, rolls[at]) == total)
 
   vehicle = vehicles[at]
   size = total + vehicle.depth() + vehicle.slack + 1
   prove every received in 0..size {
-    ways_in(vehicles, rolls, at, at + 1, received) == Int(only == received)
+    ways_in(vehicles, rolls, at, 0, received) == Int(only == received)
   } by {
-    one_throw_counts_once(vehicles, rolls, at, at + 1, received)
+    one_throw_counts_once(vehicles, rolls, at, 0, received)
   }
 
   only_one_term(
     size,
     only,
-    received => ways_in(vehicles, rolls, at, at + 1, received)
+    received => ways_in(vehicles, rolls, at, 0, received)
       * faces_sending(vehicle, rolls, at, received, total),
   )
 }
 
 proof fn behind_one_line(procession: Procession, machine: Int, at: Int, from: Int) {
   require 0 <= from < procession.vehicles.size
-  decreases machine
+  decreases rank(procession.vehicles, machine)
 
   spec vehicles = procession.vehicles
   spec on_this =
-    vehicles[from].tows == at and (machine == from or is_behind(vehicles, machine, from, from + 1))
+    is_hooked(vehicles, from, at) and (machine == from or is_behind(vehicles, machine, from, 0))
   spec on_later = is_behind(vehicles, machine, at, from + 1)
   claim is_behind(vehicles, machine, at, from) == (on_this or on_later)
   claim not (on_this and on_later)
@@ -118,7 +112,7 @@ proof fn idle_die_in(
   spec vehicles = procession.vehicles
 
   require from >= 0, not is_behind(vehicles, rolls.size, at, from)
-  decreases (vehicles.size - from, 1)
+  decreases (layers_behind(vehicles, at), 0, vehicles.size - from, 1)
 
   claim ways_in(vehicles, rolls + [face], at, from, total)
     == ways_in(vehicles, rolls, at, from, total)
@@ -126,7 +120,7 @@ proof fn idle_die_in(
   if from >= vehicles.size { return }
   behind_one_line(procession, rolls.size, at, from)
   idle_die_in(procession, rolls, face, at, from + 1, total)
-  if vehicles[from].tows != at { return }
+  if not is_hooked(vehicles, from, at) { return }
   prove every others in range_list(0, total + 1) {
     ways_in(vehicles, rolls + [face], at, from + 1, others)
         == ways_in(vehicles, rolls, at, from + 1, others)
@@ -141,19 +135,18 @@ proof fn idle_die_in(
 proof fn idle_die_out(procession: Procession, rolls: [Int], face: Int, at: Int, total: Int) {
   spec vehicles = procession.vehicles
 
-  require 0 <= at < vehicles.size, at != rolls.size, not is_behind(vehicles, rolls.size, at, at + 1)
-  decreases (vehicles.size - at, 0)
+  require 0 <= at < vehicles.size, at != rolls.size, not is_behind(vehicles, rolls.size, at, 0)
+  decreases (layers_behind(vehicles, at), 1, 0, 0)
 
   claim ways_out(vehicles, rolls + [face], at, total) == ways_out(vehicles, rolls, at, total)
 
   vehicle = vehicles[at]
   prove every received in range_list(0, total + vehicle.depth() + vehicle.slack + 1) {
-    ways_in(vehicles, rolls + [face], at, at + 1, received)
-        == ways_in(vehicles, rolls, at, at + 1, received)
+    ways_in(vehicles, rolls + [face], at, 0, received) == ways_in(vehicles, rolls, at, 0, received)
       and faces_sending(vehicle, rolls + [face], at, received, total)
         == faces_sending(vehicle, rolls, at, received, total)
   } by {
-    idle_die_in(procession, rolls, face, at, at + 1, received)
+    idle_die_in(procession, rolls, face, at, 0, received)
   }
 }
 
@@ -174,14 +167,14 @@ proof fn open_die_in(procession: Procession, rolls: [Int], at: Int, from: Int, t
   spec vehicles = procession.vehicles
 
   require from >= 0, rolls.size < vehicles.size, is_behind(vehicles, rolls.size, at, from)
-  decreases (vehicles.size - from, 3)
+  decreases (layers_behind(vehicles, at), 0, vehicles.size - from, 3)
 
   spec die = faces(vehicles[rolls.size])
   claim ways_in(vehicles, rolls, at, from, total)
     == die.sum(face => ways_in(vehicles, rolls + [face], at, from, total))
 
   behind_one_line(procession, rolls.size, at, from)
-  if vehicles[from].tows != at {
+  if not is_hooked(vehicles, from, at) {
     open_die_in(procession, rolls, at, from + 1, total)
     return
   }
@@ -217,10 +210,11 @@ proof fn open_die_on_two_lines(
 ) {
   spec vehicles = procession.vehicles
 
-  require 0 <= from <= rolls.size < vehicles.size,
-    vehicles[from].tows == at,
+  require 0 <= from < vehicles.size,
+    rolls.size < vehicles.size,
+    is_hooked(vehicles, from, at),
     is_behind(vehicles, rolls.size, at, from)
-  decreases (vehicles.size - from, 2)
+  decreases (layers_behind(vehicles, at), 0, vehicles.size - from, 2)
 
   spec die = faces(vehicles[rolls.size])
   spec of_others = ways_in(vehicles, rolls, at, from + 1, others)
@@ -257,9 +251,10 @@ proof fn open_die_on_two_lines(
 proof fn open_die_out(procession: Procession, rolls: [Int], at: Int, total: Int) {
   spec vehicles = procession.vehicles
 
-  require 0 <= at <= rolls.size < vehicles.size,
-    at == rolls.size or is_behind(vehicles, rolls.size, at, at + 1)
-  decreases (vehicles.size - at, 1)
+  require 0 <= at < vehicles.size,
+    rolls.size < vehicles.size,
+    at == rolls.size or is_behind(vehicles, rolls.size, at, 0)
+  decreases (layers_behind(vehicles, at), 1, 0, 1)
 
   spec die = faces(vehicles[rolls.size])
   claim ways_out(vehicles, rolls, at, total)
@@ -268,10 +263,9 @@ proof fn open_die_out(procession: Procession, rolls: [Int], at: Int, total: Int)
   vehicle = vehicles[at]
   pulls = range_list(0, total + vehicle.depth() + vehicle.slack + 1)
   prove every received in pulls {
-    ways_in(vehicles, rolls, at, at + 1, received)
-        * faces_sending(vehicle, rolls, at, received, total)
+    ways_in(vehicles, rolls, at, 0, received) * faces_sending(vehicle, rolls, at, received, total)
       == die.sum(
-        face => ways_in(vehicles, rolls + [face], at, at + 1, received)
+        face => ways_in(vehicles, rolls + [face], at, 0, received)
           * faces_sending(vehicle, rolls + [face], at, received, total)
       )
   } by {
@@ -281,9 +275,9 @@ proof fn open_die_out(procession: Procession, rolls: [Int], at: Int, total: Int)
   sum_by_rows_or_columns(
     pulls,
     die,
-    (received, face) => ways_in(vehicles, rolls + [face], at, at + 1, received)
+    (received, face) => ways_in(vehicles, rolls + [face], at, 0, received)
       * faces_sending(vehicle, rolls + [face], at, received, total),
-    received => ways_in(vehicles, rolls, at, at + 1, received)
+    received => ways_in(vehicles, rolls, at, 0, received)
       * faces_sending(vehicle, rolls, at, received, total),
     face => ways_out(vehicles, rolls + [face], at, total),
   )
@@ -298,34 +292,35 @@ proof fn open_die_through(
 ) {
   spec vehicles = procession.vehicles
 
-  require 0 <= at <= rolls.size < vehicles.size,
-    at == rolls.size or is_behind(vehicles, rolls.size, at, at + 1)
-  decreases (vehicles.size - at, 0)
+  require 0 <= at < vehicles.size,
+    rolls.size < vehicles.size,
+    at == rolls.size or is_behind(vehicles, rolls.size, at, 0)
+  decreases (layers_behind(vehicles, at), 1, 0, 0)
 
   spec die = faces(vehicles[rolls.size])
-  spec of_pull = ways_in(vehicles, rolls, at, at + 1, received)
+  spec of_pull = ways_in(vehicles, rolls, at, 0, received)
   spec of_roll = faces_sending(vehicles[at], rolls, at, received, total)
   claim of_pull * of_roll == die.sum(
-    face => ways_in(vehicles, rolls + [face], at, at + 1, received)
+    face => ways_in(vehicles, rolls + [face], at, 0, received)
       * faces_sending(vehicles[at], rolls + [face], at, received, total)
   )
 
   vehicle = vehicles[at]
   if at == rolls.size {
     prove every face in die {
-      ways_in(vehicles, rolls + [face], at, at + 1, received) == of_pull
+      ways_in(vehicles, rolls + [face], at, 0, received) == of_pull
     } by {
-      idle_die_in(procession, rolls, face, at, at + 1, received)
+      idle_die_in(procession, rolls, face, at, 0, received)
     }
   } else {
-    open_die_in(procession, rolls, at, at + 1, received)
+    open_die_in(procession, rolls, at, 0, received)
   }
 
   product_splits(
     die,
     of_pull,
     of_roll,
-    face => ways_in(vehicles, rolls + [face], at, at + 1, received),
+    face => ways_in(vehicles, rolls + [face], at, 0, received),
     face => faces_sending(vehicle, rolls + [face], at, received, total),
   )
 }
@@ -411,7 +406,7 @@ pub proof fn counts_are_bounded(
     idle_die_in(procession, rolls, 1, at, from, total)
   }
 
-  if from == rolls.size or is_behind(vehicles, rolls.size, from, from + 1) {
+  if from == rolls.size or is_behind(vehicles, rolls.size, from, 0) {
     open_die_out(procession, rolls, from, total)
     sum_bounds(die, face => ways_out(vehicles, rolls + [face], from, total), 0, most)
   } else {
@@ -421,12 +416,12 @@ pub proof fn counts_are_bounded(
 
 pub proof fn none_beyond_best(vehicles: [Vehicle], at: Int, from: Int, total: Int) {
   require from >= 0, total > best_pull(vehicles, at, from)
-  decreases (vehicles.size - from, 1)
+  decreases (layers_behind(vehicles, at), 0, vehicles.size - from, 1)
   claim ways_in(vehicles, [], at, from, total) == 0
 
   if from >= vehicles.size { return }
   none_beyond_best(vehicles, at, from + 1, total)
-  if vehicles[from].tows != at { return }
+  if not is_hooked(vehicles, from, at) { return }
   prove every others in range_list(0, total + 1) {
     ways_in(vehicles, [], at, from + 1, others) * ways_out(vehicles, [], from, total - others) == 0
   } by {
@@ -440,21 +435,20 @@ pub proof fn none_beyond_best(vehicles: [Vehicle], at: Int, from: Int, total: In
 
 pub spec fn best_sent(vehicles: [Vehicle], at: Int) -> Int {
   vehicle = vehicles.get(at) else return 0
-  sends(vehicle, best_pull(vehicles, at, at + 1), sides(vehicle))
+  sends(vehicle, best_pull(vehicles, at, 0), sides(vehicle))
 }
 
 pub proof fn none_sent_beyond_best(vehicles: [Vehicle], at: Int, total: Int) {
   require 0 <= at < vehicles.size, total > best_sent(vehicles, at)
-  decreases (vehicles.size - at, 0)
+  decreases (layers_behind(vehicles, at), 1, 0, 0)
   claim ways_out(vehicles, [], at, total) == 0
 
   vehicle = vehicles[at]
   prove every received in range_list(0, total + vehicle.depth() + vehicle.slack + 1) {
-    ways_in(vehicles, [], at, at + 1, received) * faces_sending(vehicle, [], at, received, total)
-      == 0
+    ways_in(vehicles, [], at, 0, received) * faces_sending(vehicle, [], at, received, total) == 0
   } by {
-    if received > best_pull(vehicles, at, at + 1) {
-      none_beyond_best(vehicles, at, at + 1, received)
+    if received > best_pull(vehicles, at, 0) {
+      none_beyond_best(vehicles, at, 0, received)
     } else {
       prove faces_sending(vehicle, [], at, received, total) == 0
     }
@@ -468,7 +462,7 @@ spec fn are_faces(vehicles: [Vehicle], rolls: [Int]) -> Bool {
 pub proof fn nothing_beats_the_best(vehicles: [Vehicle], rolls: [Int], at: Int, from: Int) {
   require rolls.size <= vehicles.size, from >= 0
   require every i, roll in rolls { roll <= max(1, vehicles[i].machine().sides()) }
-  decreases vehicles.size - from
+  decreases (layers_behind(vehicles, at), vehicles.size - from)
   claim pull_on(vehicles, rolls, at, from) <= best_pull(vehicles, at, from)
   claim if every i, vehicle in vehicles { rolls.get(i) == max(1, vehicle.machine().sides()) } {
     pull_on(vehicles, rolls, at, from) == best_pull(vehicles, at, from)
@@ -476,7 +470,7 @@ pub proof fn nothing_beats_the_best(vehicles: [Vehicle], rolls: [Int], at: Int, 
 
   if from < vehicles.size {
     nothing_beats_the_best(vehicles, rolls, at, from + 1)
-    nothing_beats_the_best(vehicles, rolls, from, from + 1)
+    if is_hooked(vehicles, from, at) { nothing_beats_the_best(vehicles, rolls, from, 0) }
   }
 }
 
