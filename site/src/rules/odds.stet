@@ -118,7 +118,6 @@ fn ways_to_receive(procession: Procession, odds: [Odds], at: Size) -> List<F64> 
   claim if is_exact { counts_lines(result, vehicles, at, 0) }
 
   var ways: List<F64> = [1.0]
-  proof counts_exactly(1.0, 1.0)
   for from, vehicle in reverse procession.vehicles {
     invariant if is_exact { counts_lines(ways, vehicles, at, from) }
 

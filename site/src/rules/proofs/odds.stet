@@ -1,11 +1,6 @@
 // The steps from the loops of odds.stet to the counts of throws.stet.
 part of odds
 
-proof fn counts_exactly(a: F64, b: F64) {
-  claim whole(0.0) == 0 and whole(1.0) == 1
-  claim if floats_are_exact() { is_exact_for(a, b) }
-}
-
 spec fn are_counts(ways: [F64]) -> Bool {
   ways.size > 0 and every count in ways { whole(count) >= 0 }
 }
@@ -221,7 +216,6 @@ proof fn no_lines_are_counted(vehicles: [Vehicle], at: Int, from: Int) {
   decreases vehicles.size - from
   claim counts_lines([1.0], vehicles, at, from)
 
-  counts_exactly(1.0, 1.0)
   if from < vehicles.size { no_lines_are_counted(vehicles, at, from + 1) }
 }
 

@@ -33,6 +33,8 @@ proof fn chain_is_short(vehicles: [Vehicle], height: fn(Int) -> Int, from: Int, 
 
   if most > 0 and vehicles.get(from)?.tows is some(towed) {
     chain_is_short(vehicles, height, towed, most - 1)
+
+    // The towed vehicle is below this one, and not below itself, which pays for this line.
     fewer_are_below(vehicles.size, height, towed, height(from))
   }
 }
