@@ -15,6 +15,18 @@ pub var line: Size? = none
 
 pub live is_choosing = @picked is not none or @line is not none
 
+// The machines whose lines have somewhere to go.
+live movable: List<Size> = game.current.rescue.procession.positions()
+  .filter(at => not game.current.other_hooks(at).is_empty())
+
+// The lines that can be picked. While a choice is half made, the others leave the map to its
+// offers.
+pub live lines_offered: List<Size> = if game.is_pulling {
+  []
+} else {
+  @movable.filter(at => not @is_choosing or @line == at)
+}
+
 // The placement that the pointer or the focus is on.
 var pointed_at: Placement? = none
 
@@ -68,10 +80,6 @@ pub fn pick(kind: Kind, by_keyboard: Bool = false) {
   cancel()
   if not was_picked { @picked = kind }
   if by_keyboard { focus_first_offer() }
-}
-
-pub fn can_pick_line(at: Size) -> Bool {
-  not game.is_pulling and not game.current.other_hooks(at).is_empty()
 }
 
 // Picking the same line again leaves it where it is.

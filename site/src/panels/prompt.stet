@@ -9,7 +9,7 @@ pub view Prompt(shown: Season) {
   <div class="prompt">
     <div>
       <p role="status">{advice(shown)}</p>
-      if not parking.is_choosing and can_move_a_line(shown) {
+      if not parking.is_choosing and can_move_a_line() {
         <small>"To move a sunk machine's line, pick one whose label is outlined."</small>
       }
     </div>
@@ -22,9 +22,7 @@ pub view Prompt(shown: Season) {
   </div>
 }
 
-fn can_move_a_line(shown: Season) -> Bool {
-  shown.rescue.procession.positions().any(at => parking.can_pick_line(at))
-}
+fn can_move_a_line() -> Bool { not parking.lines_offered.is_empty() }
 
 fn advice(shown: Season) -> Text {
   if parking.line is some(at) and shown.rescue.procession.vehicles.get(at) is some(machine) {
@@ -59,7 +57,7 @@ fn next_step(shown: Season) -> Text {
     return "Even perfect rolls would fall short. {remedy}"
   }
 
-  if not can_send and not shown.allows(:pull) and can_move_a_line(shown) {
+  if not can_send and not shown.allows(:pull) and can_move_a_line() {
     return "There's no ground left in reach. Try moving a line to make room, or walk away."
   }
 

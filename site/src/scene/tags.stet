@@ -19,9 +19,13 @@ pub view Tags(rescue: Rescue) {
       <Fitted spot={vehicle.spot} fitting={fitting} is_over_letter={needs_letter(rescue, at)}/>
     }
   }
-  for at, vehicle in rescue.procession.vehicles key at {
-    if offers_line(at) { <LinePicker at={at} vehicle={vehicle}/> }
-  }
+
+  // Without a box of their own, these restyle the whole bog whenever they come and go.
+  <div>
+    for at in parking.lines_offered {
+      <LinePicker at={at} vehicle={rescue.procession.vehicles[at]}/>
+    }
+  </div>
   for at, vehicle in rescue.procession.vehicles key at {
     if vehicle.state != :gone { <Tag rescue={rescue} at={at} vehicle={vehicle}/> }
   }
@@ -51,11 +55,6 @@ view Fitted(spot: Spot, fitting: Fitting, is_over_letter: Bool) {
   >
     <Badge fitting={fitting}/>
   </span>
-}
-
-// While a choice is half made, the other machines leave the map to its offers.
-fn offers_line(at: Size) -> Bool {
-  if parking.is_choosing { parking.line == at } else { parking.can_pick_line(at) }
 }
 
 // The whole machine is the button, since a phone's map has no room for another label.
@@ -101,7 +100,7 @@ view Tag(rescue: Rescue, at: Size, vehicle: Vehicle) {
     if @effort is some(effort) {
       <span class="outcome" class.stalled={not effort.is_free}>{outcome(vehicle, effort)}</span>
     } else if vehicle.is_stuck() {
-      <span class="need" class.movable={offers_line(at)}>
+      <span class="need" class.movable={parking.lines_offered.has(at)}>
         <span><span class="word">"needs "</span>"{vehicle.depth()}"</span>
         for eye in 0..rescue.spare_eyes(at) {
           <i class="eye" role="img" aria-label="Room for a line"><Icon name={icons.link}/></i>
