@@ -37,7 +37,11 @@ a pull back. If the device has no room for it, the page says so, and play goes o
 - The machine stays where it is, and whatever is hooked to it stays hooked. The vehicle that it towed
   gets that room back. The new line loses pull by its own length.
 - It's free, it isn't a pull, and there's no limit. It changes no vehicle's letter, and no die's next
-  roll, so moving a line and moving it back changes nothing.
+  roll, so moving a line and moving it back changes nothing. But a line can't be left loose, so hooking
+  up a straggler can't be undone.
+- **You pick the machine itself on the map,** or Tab to it and press Enter. Its label is outlined while
+  its line has somewhere to go, and the prompt says so. Cancel, Escape or picking it again leaves the
+  line where it is. While a machine or a line is picked, no other line is offered.
 
 ## The dealer
 
@@ -107,8 +111,8 @@ a pull back. If the device has no room for it, the page says so, and play goes o
 These hold for every procession, throw and move. A proof covers calls that return, and doesn't rule
 out a panic.
 
-- **Tow lines never form a loop.** Each line also runs from a machine that's still there to a vehicle
-  that's still stuck.
+- **Tow lines never form a loop,** however they're moved. Each line also runs from a machine that's
+  still there to a vehicle that's still stuck.
 - **Each machine contributes its roll at most once per pull.** It adds its roll to its one line if
   it's free, and adds nothing if it isn't. The lines never deliver more pull than the dice show.
 - **Rescues resolve from the outermost machine inward.** A stuck vehicle comes free exactly when the
@@ -119,9 +123,9 @@ out a panic.
   out every throw by the real rules would give. It never says 0% or 100% unless that's certain. This
   proof has two limits, which are below.
 - **An offer is short exactly when no throw of the real pull could free every vehicle from its hook to
-  the inner end.** It's then about the first one that stays stuck, and its number is what that one would
-  lack on perfect rolls. Otherwise it has the chance of its chain's inner end. This has the same limits.
-  Which of its hooks a patch shows is only tested.
+  the inner end,** for a new machine or a moved line. It's then about the first one that stays stuck,
+  and its number is what that one would lack on perfect rolls. Otherwise it has the chance of its
+  chain's inner end. This has the same limits. Which of its hooks a patch shows is only tested.
 - **A pull is judged hopeless exactly when perfect rolls would free no chain,** within the same limits.
 - **A machine gets out exactly when its whole line comes free.** Otherwise firm ground forgives it
   once, and is churned for good. On soft ground it sinks by its weight, and so does one that was freed
@@ -131,6 +135,11 @@ out a panic.
   of dice.
 - **A move is allowed exactly when the rules say so, and then does what it says.** A machine parks on
   empty land, within its reach of a stuck vehicle that has room. A move that's refused changes nothing.
+- **A line can be moved exactly as described above,** and that changes only what its machine tows and
+  the pull that its line loses. Your profit, the scrap, the next pull's bill, and each vehicle's patch
+  and need stay as they were.
+- **The chance that's offered for a moved line is the one that's worked out for its chain's gauge** once
+  it has moved. That the page shows those two figures is only tested.
 - **The money.** A pull costs the bill that was worked out for its button. The fee is paid once, by
   the pull that gets the truck out. Abandoning costs just the machines that are in the mud, less the
   scrap that was worked out for the offer. A purchase costs its price, taking one back pays the refund
@@ -166,7 +175,9 @@ out a panic.
   milliseconds, one move may be lost.
 - So it's only tested that the page shows the sums and figures that the rules work out, that leaving a
   job leads to the dealer, and that older saves open as they were. Whole seasons of buying, taking back
-  and scrapping are also compared with a plain model.
+  and scrapping, and of moving lines, are also compared with a plain model.
+- That a seed gives the rolls and chances that it gave before lines could move, and that moving a line
+  and moving it back changes no roll, are only tested.
 - The lines and the layout are only tested, at 390 and 1280 wide. In a crowded bog on a phone, the
   labels cover the middles of some lines, and the colors of their rings have to be followed.
 
@@ -180,7 +191,7 @@ in the procession, and that a line is hooked to something that's stuck. No test 
 | rules/ | The game, with no vars or views. Start with procession, pull and odds |
 | rules/dealer.stet, rules/yard.stet | Scrap and prices, and which machines and fittings you have |
 | rules/throws.stet, rules/counts.stet | What the odds have to be, and what's taken for granted about floats. These never run |
-| rules/proofs/ | The steps of the proof of the odds, which a reader can skip |
+| rules/proofs/ | The steps of the proofs of the odds and of there being no loop, which a reader can skip |
 | game.stet, parking.stet | The state: the saved season, the showing of a pull, and a half-made move |
 | letters.stet | The letters that tie a gauge or an offer to a vehicle on the map |
 | app.stet, job.stet, visit.stet, ending.stet | The screens |
@@ -188,9 +199,10 @@ in the procession, and that a line is hooked to something that's stuck. No test 
 
 A saved game is a seed and a list of moves, which are replayed through the rules. So a change to the
 rules or the jobs changes a season that's under way, and the player is only told if a move is then
-refused. Tests pin how five seasons end from before the dealer, and five since, to give warning. The
-dealer came with new moves, and the old ones kept their meanings: `abandon` earns no scrap, and `move_on`
-skips the visit. A page from before the dealer can't read a save that has the new moves, and says so.
+refused. To give warning, tests pin how five seasons end from before the dealer, five with the dealer,
+and five with moved lines. Both came with new moves, and the old ones kept their meanings: `abandon`
+earns no scrap, and `move_on` skips the visit. An older page can't read a save that has a move that it
+doesn't know, and says so.
 
 The page uses Stet's look, icons, dialog, tooltips, shortcuts and data_table. It leaves out toasts,
 since the story of a pull has to stay on the screen, and a lasting toast about the save would cover

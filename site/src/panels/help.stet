@@ -76,7 +76,8 @@ view Rules() {
   <p>
     "It's free, it isn't a pull, and you can do it as often as you like. The machine stays where it "
     "is, and whatever is hooked to it stays hooked. The new line loses pull if it's long. Lines never "
-    "form a loop, so a machine can't tow anything that's hooked behind it. The truck tows nothing."
+    "form a loop, so a machine can't tow anything that's hooked behind it. The truck tows nothing, "
+    "and a line can't be left loose."
   </p>
   <h3 class="eyebrow">"Chances, and “short”"</h3>
   <p>
