@@ -117,7 +117,11 @@ test "a straggler can be hooked to another, which makes one chain" {
   pick_line(tab, "pickup at D4")
   expect offers(tab) == ["75% chance to free the quad at F3, marked A hook −2"]
   tab.click("Hook to the quad at F3")
-  expect chances(tab) == ["75% chance to free the quad"]
+  expect chances(tab) == ["75% chance to free the quad"] and not offers_move(tab, "pickup at D4")
+
+  // The button that would get the focus back has gone, but the keys still work.
+  tab.press("p")
+  expect prompt(tab) == "Heave…"
 }
 
 test "a line can be picked, put back and moved with the keyboard alone, and keeps the focus" {

@@ -65,7 +65,7 @@ pub fn cancel() {
 
 // Ends a choice. The focus goes back to a line that was picked, since its hooks are about to go.
 pub fn finish() {
-  if @line is some(at) { Window.focus("line-{at}") }
+  if @line is some(at) and @movable.has(at) { Window.focus("line-{at}") }
   cancel()
 }
 
