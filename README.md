@@ -135,9 +135,9 @@ out a panic.
   of dice.
 - **A move is allowed exactly when the rules say so, and then does what it says.** A machine parks on
   empty land, within its reach of a stuck vehicle that has room. A move that's refused changes nothing.
-- **A line can be moved exactly as described above,** and that changes only what its machine tows and
-  the pull that its line loses. Your profit, the scrap, the next pull's bill, and each vehicle's patch
-  and need stay as they were.
+- **A sunk machine's line can go to just those other stuck vehicles that are in reach, have room and
+  wouldn't close a loop.** That changes only what the machine tows and the pull that its line loses.
+  Your profit, the scrap, the next pull's bill, and each vehicle's patch and need stay as they were.
 - **The chance that's offered for a moved line is the one that's worked out for its chain's gauge** once
   it has moved. That the page shows those two figures is only tested.
 - **The money.** A pull costs the bill that was worked out for its button. The fee is paid once, by
