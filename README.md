@@ -108,78 +108,89 @@ a pull back. If the device has no room for it, the page says so, and play goes o
 
 ### Proved
 
-These hold for every procession, throw and move. A proof covers calls that return, and doesn't rule
-out a panic.
+All but the last of these are about the game's rules, and not about the page that shows them. The next
+section says where they stop. A proof doesn't rule out a panic.
 
-- **Tow lines never form a loop,** however they're moved. Each line also runs from a machine that's
-  still there to a vehicle that's still stuck.
+**Lines and pulls**
+
+- **Tow lines never form a loop,** however they're moved. Each line runs from a machine that's still
+  in the bog to a vehicle that's still stuck.
 - **Each machine contributes its roll at most once per pull.** It adds its roll to its one line if
   it's free, and adds nothing if it isn't. The lines never deliver more pull than the dice show.
 - **Rescues resolve from the outermost machine inward.** A stuck vehicle comes free exactly when the
-  pull from all of its rescuers, including those that were just freed, reaches its depth. The order
-  that's worked out for showing a pull has each vehicle once, before the one that it tows.
-- **The chance includes the help of machines freed along the way.** Its count of wins out of throws,
-  the count behind each bar of its chart, and how far short perfect rolls would be, are what playing
-  out every throw by the real rules would give. It never says 0% or 100% unless that's certain. This
-  proof has two limits, which are below.
-- **An offer is short exactly when no throw of the real pull could free every vehicle from its hook to
-  the inner end,** for a new machine or a moved line. It's then about the first one that stays stuck,
-  and its number is what that one would lack on perfect rolls. Otherwise it has the chance of its
-  chain's inner end. This has the same limits. Which of its hooks a patch shows is only tested.
-- **A pull is judged hopeless exactly when perfect rolls would free no chain,** within the same limits.
-- **A machine gets out exactly when its whole line comes free.** Otherwise firm ground forgives it
-  once, and is churned for good. On soft ground it sinks by its weight, and so does one that was freed
-  in vain. Whatever didn't budge goes deeper by the job's amount.
-- **The pull that you make is that pull.** It takes a fresh draw from each machine's own die, resolves
-  those rolls, settles just that result, and reports it. No two pulls of a season use the same stream
-  of dice.
+  pull from all of its rescuers, including those that were just freed, reaches what it needs. Each
+  vehicle takes one turn, before the one that it tows.
+- **A machine gets out exactly when it's free, and so is every vehicle from there to the inner end of
+  its chain.** Otherwise firm ground forgives it once, and turns soft for good. On soft ground it
+  sinks by its weight, and so does one that was freed in vain. Whatever didn't budge goes deeper by the
+  job's amount.
+- **Every pull that you make follows those rules.** Each machine throws its own die, and the result
+  that's reported is the one that counts. The dice are thrown afresh for every pull of a season.
+
+**Chances**
+
+- **The chance includes the help of machines freed along the way.** The counts behind it, and behind
+  each bar of its chart, are what playing out every possible throw would give. It never says 0% or
+  100% unless that's certain.
+- **An offer is "short" exactly when no throw could free every vehicle from its hook to the inner
+  end,** for a new machine or a moved line. Its number is then what the first vehicle that stays stuck
+  would lack on perfect rolls. Any other offer has the chance of freeing the inner end.
+- **The chance that's offered for a moved line is its chain's chance once it has moved.**
+- **A pull is judged hopeless exactly when perfect rolls would free the inner end of no chain.**
+
+**Moves**
+
 - **A move is allowed exactly when the rules say so, and then does what it says.** A machine parks on
-  empty land, within its reach of a stuck vehicle that has room. A move that's refused changes nothing.
+  empty land, within its reach of a stuck vehicle that has room. A patch holds one vehicle, and no
+  vehicle takes more lines than it has room for. A move that's refused changes nothing.
 - **A sunk machine's line can go to just those other stuck vehicles that are in reach, have room and
   wouldn't close a loop.** That changes only what the machine tows and the pull that its line loses.
   Your profit, the scrap, the next pull's bill, and each vehicle's patch and need stay as they were.
-- **The chance that's offered for a moved line is the one that's worked out for its chain's gauge** once
-  it has moved. That the page shows those two figures is only tested.
-- **The money.** A pull costs the bill that was worked out for its button. The fee is paid once, by
-  the pull that gets the truck out. Abandoning costs just the machines that are in the mud, less the
-  scrap that was worked out for the offer. A purchase costs its price, taking one back pays the refund
-  that was worked out for its button, and no other move changes your profit.
-- **The dealer can't be milked.** Scrap and prices are as above, and a machine's scrap is always less
-  than its loss. A refund is just what was paid on this visit for what goes back. No deal changes the
-  sum of your profit and what the dealer would charge for your yard.
-- **The yard.** A machine that you own is in one place, and once it's lost, it only returns by being
-  bought. It can only be replaced while it's lost, and only be fitted while it has no fitting. A
-  fitting stays until its machine is lost or it's taken back. A patch holds one vehicle, and a vehicle
-  takes no more lines than it has room for.
-- **A machine goes to the bog with the fitting that it has in the yard,** and each fitting changes its
-  own figure as above. The dice, the sinking, the lines, the chances and the offers in these claims are
-  all those of the machines as they're fitted.
+
+**Money and machines**
+
+- **Your profit changes in just these ways.** A pull costs each parked machine's rate, which for a
+  hired one rises with every pull of the job. The fee is paid once, by the pull that gets the truck
+  out. Abandoning costs the value of the machines in the mud, less their scrap. A purchase costs its
+  price, and taking one back refunds just what you paid on this visit for what goes back.
+- **You can't make money from the dealer.** Scrap and prices are as under "The dealer", and a machine's
+  scrap is always less than it costs to lose. No mix of buying and taking back gets you anything free.
+- **A machine that you own is in one place,** and once it's lost, it only returns by being bought. It
+  can only be replaced while it's lost, and only be fitted while it has no fitting. A fitting stays
+  until its machine is lost or it's taken back.
+- **A machine goes to the bog with the fitting that it has in the yard.** Each fitting does what "The
+  dealer" says, and counts in every pull, chance and offer.
+
+**The page**
+
 - **No button or key abandons a job without a yes to a question, or without its scrap,** and only a
-  move or a new season changes the save. These cover the whole page, and rely on Stet's experimental
-  model of pages.
+  move or a new season changes the save. This relies on Stet's experimental model of pages. What the
+  question says is only tested, and so is that "New season" asks first.
 
 ### Where the proofs stop, and what's only tested
 
-- **The chance is counted in floats.** The proof takes for granted that they add and multiply whole
-  numbers exactly up to 2^53, as IEEE 754 promises. That's only tested.
-- **So it covers processions with up to 2^53 throws,** which includes any with twelve machines hooked
-  up. A real game can go past that, and the counts are then rounded. Tests compare up to 26 machines,
-  which is all that a bog can hold, with a plain model that counts in integers, to a part in 10^12.
-- Dividing the wins by the throws, and rounding that to the nearest percent, is only tested.
+- **Getting from a click to the rules is only tested.** The page adds your move to the save, and then
+  rebuilds the whole season by replaying it. It does that on every move, and not just on a reload.
+  Which move a click makes, what's saved, and the replay all lie outside the proofs.
+- **What the page shows is only tested.** That includes every sum and chance on the screen, the story
+  of a pull, the letters, which of its hooks a patch shows, the final books and the best score.
+- **The chances, "short" and "hopeless" are proved for up to 2^53 possible throws,** which covers any
+  twelve machines hooked up. A real game can go past that, and the counts are then rounded. Tests
+  compare up to 26 machines, the most that can have lines in a bog, with exact counts, to a part in
+  10^12.
+- Those proofs also take for granted that floats add and multiply whole numbers exactly up to 2^53, as
+  IEEE 754 promises. That's only tested, and so is turning the counts into the nearest percent.
 - That the dice are fair is only tested, by counting throws and how often pulls succeed.
-- The claims take the machines' unfitted figures, the maps and the distance between two patches from
-  the code, and those are only tested. The helpers that list the vehicles and read their state have
-  claims of their own.
-- What the page draws and asks, the letters, which move a click makes, what's saved, replaying a save,
-  the notice of a damaged one, and playing in two tabs are only tested. If two tabs save within a few
-  milliseconds, one move may be lost.
-- So it's only tested that the page shows the sums and figures that the rules work out, that leaving a
-  job leads to the dealer, and that older saves open as they were. Whole seasons of buying, taking back
-  and scrapping, and of moving lines, are also compared with a plain model.
-- That a seed gives the rolls and chances that it gave before lines could move, and that moving a line
-  and moving it back changes no roll, are only tested.
-- The lines and the layout are only tested, at 390 and 1280 wide. In a crowded bog on a phone, the
-  labels cover the middles of some lines, and the colors of their rings have to be followed.
+- The proofs take each machine's unfitted figures, each job's figures and map, and the distance between
+  two patches from the code. Those are only tested.
+- The notice of a damaged save, playing in two tabs, and that leaving a job leads to the dealer are only
+  tested. If two tabs save within a few milliseconds, one move may be lost.
+- It's only tested that older saves open as they were, that a seed gives the rolls and chances that it
+  gave before lines could move, and that moving a line and moving it back changes no roll.
+- The drawing of the lines and the layout are only tested, at 390 and 1280 wide. In a crowded bog on a
+  phone, the labels cover the middles of some lines, and the colors of their rings have to be followed.
+
+Whole seasons of buying, taking back, scrapping and moving lines are also compared with a plain model.
 
 A few conditions are **checked at run time** wherever they aren't proved, such as that a position is
 in the procession, and that a line is hooked to something that's stuck. No test listens to the sound.
