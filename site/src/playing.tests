@@ -57,6 +57,14 @@ pub fn go_to_next_job(tab: BrowserTab) {
   tab.click(css(".till .lever"))
 }
 
+// Walks away from this many more jobs, and stays on the last one's receipt.
+pub fn walk_away_from_next(tab: BrowserTab, count: Int) {
+  for _ in 0..count {
+    go_to_next_job(tab)
+    walk_away(tab)
+  }
+}
+
 // The labels of the buttons that the dealer has for a machine.
 pub fn deals(tab: BrowserTab, kind: Kind) -> List<Text> {
   buttons = ".bay[data-kind={kind.name}] button"
