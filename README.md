@@ -102,6 +102,9 @@ a pull back. If the device has no room for it, the page says so, and play goes o
   reached the save, so there's no notice.
 - Tabs share one season. In a tab that has missed a save, the first move or new season only brings it
   up to date. A question lapses if another tab plays while it's open.
+- A tab that has unsaved moves follows other tabs like any tab. Once another tab has saved, that save
+  wins, and the unsaved moves are given up. Until then the tab keeps them, even if the save is cleared,
+  and saves them with its next move once there's room.
 - A key that's held down acts once.
 
 ## The rules that it keeps

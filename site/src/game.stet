@@ -17,31 +17,43 @@ pub data Playback { before: Season, report: Report, turns_shown: List<Size> = []
 
 fn new_seed() -> u32 { u32(Random.below(1_000_000_000)) }
 
-var first_seed = new_seed()
-live saved = storage.slot("season", Saved { seed: @first_seed }, on.outside_change: catch_up())
+// The slot is only for writing. Once a save has failed it ignores other tabs, and it can't tell one
+// unreadable text from another, so this tab reads the text itself.
+live slot = storage.slot("season", Saved { seed: 0 }, on.outside_change: catch_up())
+live other_tabs = storage.watch("season", on.outside_change: catch_up())
 
-// To the slot, every text that can't be read has the same value as no save at all. So this tab also
-// keeps track of the text itself.
 fn saved_text() -> Text? { Storage.get(:local, "season") }
 
+fn decode(text: Text?) -> Saved? { json.try_decode<Saved>(try text) }
+
+// The save, as this tab last saw it.
 var seen_text = saved_text()
-live other_tabs = storage.watch("season", on.outside_change: catch_up())
+live stored = decode(@seen_text)
+live is_unreadable = @seen_text is not none and @stored is none
+
+// What this tab is playing. It has nothing until it has read a save or made a move.
+var held = @stored
+var first_seed = new_seed()
+live in_play = @held else Saved { seed: @first_seed }
+
+// Whether a reload would lose what this tab is playing.
+live is_unsaved = @held is not none and @held != @stored
 
 pub var playback: Playback? = none
 pub live is_pulling = @playback is not none
 
-live replayed = season.replay(@saved.value.seed, @saved.value.moves)
+live replayed = season.replay(@in_play.seed, @in_play.moves)
 pub live current = @replayed.season
 
 // What the page couldn't use of the save. The next move or new season saves over it.
 pub type Damage = unreadable | skipped_moves(Int)
 
-live skipped = @saved.value.moves.size - @replayed.moves.size
+live skipped = @in_play.moves.size - @replayed.moves.size
 var is_damage_dismissed = false
 
 pub live damage: Damage? = if @is_damage_dismissed {
   none
-} else if @saved.is_unreadable {
+} else if @is_unreadable {
   some(:unreadable)
 } else if @skipped > 0 {
   some(:skipped_moves(@skipped))
@@ -56,10 +68,10 @@ pub live shown = @playback?.before else @current
 pub live report = if @playback is some(playing) { some(playing.report) } else { @current.last_pull }
 
 // The most that a finished season made before this one.
-pub live earlier_best = @saved.value.best
+pub live earlier_best = @in_play.best
 
 // This changes whenever a move is made or a new season is started, in any tab.
-pub live position = (@saved.value.seed, @saved.value.moves)
+pub live position = (@in_play.seed, @in_play.moves)
 
 // A vehicle's part in the pull that's being shown, once its turn has come.
 pub fn revealed(at: Size) -> Effort? {
@@ -71,8 +83,12 @@ pub fn revealed(at: Size) -> Effort? {
 fn catch_up() -> ignorable Bool {
   text = saved_text()
   if text == @seen_text { return false }
+  was_unsaved = @is_unsaved
   (@seen_text, @is_damage_dismissed) = (text, false)
-  @saved.read_again()
+
+  // Unsaved play only gives way to another tab's save, and not to the save being cleared.
+  if text is none and was_unsaved { return false }
+  if not @is_unreadable { @held = @stored }
   end_playback()
   true
 }
@@ -81,8 +97,8 @@ fn catch_up() -> ignorable Bool {
 // that this one hadn't heard of, which is then shown, since the player chose without seeing it.
 fn save(next: Saved) -> Bool {
   if catch_up() { return false }
-  @saved.set(next)
-  @seen_text = saved_text()
+  @slot.set(next)
+  (@held, @seen_text) = (some(next), saved_text())
 
   // On a full device the damage is still there, but the player has moved on.
   dismiss_damage()
@@ -94,7 +110,7 @@ pub fn allows(move: Move) -> Bool { not @is_pulling and @current.allows(move) }
 pub fn play(move: Move) {
   if not allows(move) { return }
   before = @current
-  if not save(Saved { ..@saved.value, moves: @replayed.moves + [move] }) { return }
+  if not save(Saved { ..@in_play, moves: @replayed.moves + [move] }) { return }
   match move {
     :pull => if @current.last_pull is some(made) { show_pull(before, made) }
     :send(_) | :recall(_) | :move_line(_, _) | :buy(_) | :take_back(_) => sound.clank()

@@ -67,12 +67,18 @@ fn Model.play(edit self, tab: BrowserTab) {
   var next = press_on(tab, self)
   if @catch_up() { return }
   if not @is_full {
-    if @save is :unreadable(text) { expect tab.stored(:local, "season.unread") == text }
+    if @save is :unreadable(text) { expect is_kept(tab, text) }
     if next.seed is none { next.seed = saved_seed(tab) }
     (@save, @seen) = (:sound(next), :sound(next))
   }
 
   (@game, @is_unsaved) = (some(next), @is_full)
+}
+
+// A second unreadable text is kept under "season.unread.2", and so on.
+fn is_kept(tab: BrowserTab, text: Str) -> Bool {
+  tab.stored_keys(:local)
+    .any(key => key.starts_with("season.unread") and tab.stored(:local, key) == text)
 }
 
 fn saved_seed(tab: BrowserTab) -> Int? {
