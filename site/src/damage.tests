@@ -10,6 +10,8 @@ with test_tabs
 
 const unreadable = "Your saved season and best score couldn't be read, so this is a new season."
 
+const still_held = "The save couldn't be read, but this tab still has your season and best score. Your next move will save them, so don't reload before then."
+
 const one_skipped = "1 saved move was skipped, because the rules don't allow it. This season may not be as you left it."
 
 fn notices(tab: BrowserTab) -> List<Text> { tab.texts(css(".notice [role=alert]")) }
@@ -133,6 +135,42 @@ test "damage that's done while the page is open is reported, and isn't saved ove
   expect notices(tab) == [notice] and tab.stored(:local, "season") == text
   park(tab, "Quad", "D3")
   expect notices(tab).is_empty() and tab.is_visible("Recall from D3")
+}
+
+// This is on job 2 with −£95, and has a best of £4,000, when its save is damaged.
+fn open_and_damage(text: Str) -> BrowserTab {
+  sunk: List<Move> = [send(:pickup, "D3"), send(:quad, "C2"), :pull]
+  left: List<Move> = [:abandon_for_scrap, :visit_dealer, :start_job]
+  tab = open_save(saved_text(1, sunk + left, best: 4000))
+  tab.store(:local, "season", text)
+  tab
+}
+
+test "an open tab says that it still has its season, and its next move saves that" {
+  text = each("glop", `{"seed":1,"moves":["fly"]}`)
+  tab = open_and_damage(text)
+  expect tab.is_visible("Job 2 of 5 · pays £1,200") and profit(tab) == "−£95"
+  expect notices(tab) == [still_held]
+  park(tab, "Winch", "C3")
+  expect notices(tab).is_empty()
+  tab.reload()
+  expect tab.is_visible("Job 2 of 5 · pays £1,200") and profit(tab) == "−£95"
+  expect tab.is_visible("Recall from C3") and notices(tab).is_empty()
+  expect (tab.stored(:local, "season") else "").ends_with(`"best":4000}`)
+  expect tab.stored(:local, "season.unread") == text
+}
+
+test "if it's reloaded first, it has a new season and says so" {
+  tab = open_and_damage(each("glop", `{"seed":1,"moves":["fly"]}`))
+  tab.reload()
+  expect tab.is_visible("Job 1 of 5 · pays £800") and profit(tab) == "£0"
+  expect notices(tab) == [unreadable]
+}
+
+test "if it starts a new season, that ends the notice and keeps the best score" {
+  tab = open_and_damage("glop")
+  start_over(tab)
+  expect notices(tab).is_empty() and (tab.stored(:local, "season") else "").ends_with(":4000}")
 }
 
 test "two tabs are both told, and a move in one mends the save for both" {
