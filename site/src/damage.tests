@@ -1,20 +1,14 @@
 // What the page says when it can't use all of a save.
 import random
 import test_tabs { BrowserTab, css, open_blank_tab, open_tab, wait }
-import ./playing { give_up, open_game, open_save, park, profit, saved_text, send, walk_away }
+import ./playing { notices, still_held, unreadable, give_up, open_game, open_save, park, profit, saved_text, send, walk_away }
 import ./rules/players { careless_season }
 import ./rules/season { Move, Season }
 import ./words { money }
 
 with test_tabs
 
-const unreadable = "Your saved season and best score couldn't be read, so this is a new season."
-
-const still_held = "The save couldn't be read, but this tab still has your season and best score. Your next move will save them, so don't reload before then."
-
 const one_skipped = "1 saved move was skipped, because the rules don't allow it. This season may not be as you left it."
-
-fn notices(tab: BrowserTab) -> List<Text> { tab.texts(css(".notice [role=alert]")) }
 
 test "a save that can't be read is reported until the first move" {
   tab = open_save("glop")

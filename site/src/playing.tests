@@ -75,6 +75,12 @@ pub fn chances(tab: BrowserTab) -> List<Text> { tab.texts(css(".gauge figcaption
 
 pub fn profit(tab: BrowserTab) -> Text { tab.texts(css(".profit b")).join("") }
 
+pub const unreadable = "Your saved season and best score couldn't be read, so this is a new season."
+
+pub const still_held = "The save couldn't be read, but this tab still has your season and best score. Your next move will save them, so don't reload before then."
+
+pub fn notices(tab: BrowserTab) -> List<Text> { tab.texts(css(".notice [role=alert]")) }
+
 // The truck needs 12. With seed 1 these go on to roll 7 and 6, and with seed 2, 9 and 2.
 pub fn big_pair() -> List<Move> { [send(:bulldozer, "D3"), send(:digger, "C2")] }
 

@@ -2,7 +2,9 @@
 // damaged or cleared, in any order.
 import random
 import test_tabs { BrowserTab, css, open_blank_tab }
-import ./playing { big_pair, give_up, profit, saved_text, walk_away }
+import ./playing {
+  big_pair, give_up, notices, profit, saved_text, still_held, unreadable, walk_away,
+}
 import ./rules/season { Move, Season }
 import ./words { money }
 
@@ -19,6 +21,7 @@ data Model {
   game: Game? = none,     // The tab has none until it has read a save or made a move.
   is_unsaved: Bool = false,
   is_full: Bool = false,
+  notice: Text? = none,
 }
 
 // These tabs only walk away from jobs, so a seed that isn't known makes no difference.
@@ -30,10 +33,10 @@ fn Model.season(self) -> Season {
 // Returns false if the tab has nothing to catch up with.
 fn Model.catch_up(edit self) -> ignorable Bool {
   if @save == @seen { return false }
-  @seen = @save
+  (@seen, @notice) = (@save, none)
   match @save {
     :sound(theirs) => (@game, @is_unsaved) = (some(theirs), false)
-    :unreadable(_) => {}
+    :unreadable(_) => @notice = if @game is none { unreadable } else { still_held }
     :missing if @is_unsaved => return false
     :missing => @game = none
   }
@@ -72,7 +75,7 @@ fn Model.play(edit self, tab: BrowserTab) {
     (@save, @seen) = (:sound(next), :sound(next))
   }
 
-  (@game, @is_unsaved) = (some(next), @is_full)
+  (@game, @is_unsaved, @notice) = (some(next), @is_full, none)
 }
 
 // A second unreadable text is kept under "season.unread.2", and so on.
@@ -118,6 +121,7 @@ fn expect_as_modeled(tab: BrowserTab, model: Model) {
   expect tab.stored(:local, "season") == model.save.text()
   expect tab.is_visible(css(screen)) and profit(tab) == money(played.profit())
   expect tab.count(css(".pip:not(.waiting)")) == played.job_number() - Int(screen == ".till")
+  expect notices(tab).first() == model.notice
 }
 
 test "whatever has failed before, a tab plays and saves as the model does" {
@@ -140,6 +144,10 @@ test "whatever has failed before, a tab plays and saves as the model does" {
       8 => {
         tab.reload()
         model.reload()
+      }
+      9 if model.notice is not none => {
+        tab.click(css(".notice button"))
+        model.notice = none
       }
       else => model.play(tab)
     }
