@@ -93,11 +93,12 @@ a pull back. If the device has no room for it, the page says so, and play goes o
 - The truck is free to abandon, since losing the fee is its price. Walking away from every job scores £0.
 - Your own machines that you abandon are gone until you replace them. Credit is unlimited, so you can
   always hire or buy.
-- A save that can't be read gives a new season with no best score, and its text is kept under
-  "season.unread". A saved move that the rules refuse is skipped. A notice says which happened, and how
-  many moves were skipped, until you dismiss it, make a move or start a new season. Those last two save
-  over the damage. Dismissing doesn't, so a reload then shows the notice again. A field that the page
-  doesn't know isn't counted as damage.
+- A page that's opened on a save that can't be read has a new season with no best score. A tab that
+  already has a season keeps it and its best score, and its next move saves them. Either way, the text
+  is kept under "season.unread". A saved move that the rules refuse is skipped. A notice says which of
+  the three happened, and how many moves were skipped, until you dismiss it, make a move or start a new
+  season. Those last two save over the damage. Dismissing doesn't, so a reload then shows a notice
+  again. A field that the page doesn't know isn't counted as damage.
 - A browser that's killed may lose about its last minute of moves, and so take a pull back. They never
   reached the save, so there's no notice.
 - Tabs share one season. In a tab that has missed a save, the first move or new season only brings it

@@ -1,7 +1,10 @@
 // What the page says when it can't use all of a save.
 import random
 import test_tabs { BrowserTab, css, open_blank_tab, open_tab, wait }
-import ./playing { notices, still_held, unreadable, give_up, open_game, open_save, park, profit, saved_text, send, walk_away }
+import ./playing {
+  notices, still_held, unreadable, give_up, open_game, open_save, park, profit, saved_text, send,
+  walk_away,
+}
 import ./rules/players { careless_season }
 import ./rules/season { Move, Season }
 import ./words { money }
@@ -116,17 +119,19 @@ test "damage that's done while the page is open is reported, and isn't saved ove
   is_heard = each(false, true)
 
   // The tab has nothing saved, a sound save, or other damage that it was told of.
-  tab = open_save(match each(0..4) {
-    0 => none
-    1 => saved_text(1, [])
-    2 => "gloop"
-    else => saved_text(2, [Move.move_on])
-  })
+  (before, has_season): (Text?, Bool) = match each(0..4) {
+    0 => (none, false)
+    1 => (saved_text(1, []), true)
+    2 => ("gloop", false)
+    else => (saved_text(2, [Move.move_on]), true)
+  }
 
+  tab = open_save(before)
   if not notices(tab).is_empty() { tab.click("Dismiss") }
   tab.store(:local, "season", text, is_heard: is_heard)
   if not is_heard { park(tab, "Quad", "D3") }
-  expect notices(tab) == [notice] and tab.stored(:local, "season") == text
+  expect notices(tab) == [if has_season and notice == unreadable { still_held } else { notice }]
+  expect tab.stored(:local, "season") == text
   park(tab, "Quad", "D3")
   expect notices(tab).is_empty() and tab.is_visible("Recall from D3")
 }
@@ -208,8 +213,10 @@ test "the ending reports skipped moves too" {
 test "on a short phone, scrolling to the bog leaves the notice in sight and every patch clear" {
   tab = open_blank_tab()
   tab.resize(390, 420)
-  tab.store(:local, "season", damaged(each(false, true)).0)
+  (text, is_open_first) = each(("glop", false), ("glop", true), (damaged(true).0, false))
+  tab.store(:local, "season", if is_open_first { saved_text(1, []) } else { text })
   tab.visit("/")
+  if is_open_first { tab.store(:local, "season", text) }
   tab.press("1")
   wait(1s)
   notice = tab.bounding_box(css(".notice"))

@@ -46,7 +46,7 @@ live replayed = season.replay(@in_play.seed, @in_play.moves)
 pub live current = @replayed.season
 
 // What the page couldn't use of the save. The next move or new season saves over it.
-pub type Damage = unreadable | skipped_moves(Int)
+pub type Damage = unreadable | unreadable_but_held | skipped_moves(Int)
 
 live skipped = @in_play.moves.size - @replayed.moves.size
 var is_damage_dismissed = false
@@ -54,7 +54,7 @@ var is_damage_dismissed = false
 pub live damage: Damage? = if @is_damage_dismissed {
   none
 } else if @is_unreadable {
-  some(:unreadable)
+  some(if @held is none { :unreadable } else { :unreadable_but_held })
 } else if @skipped > 0 {
   some(:skipped_moves(@skipped))
 } else {
