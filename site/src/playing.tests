@@ -1,6 +1,6 @@
 // Steps that the page tests share.
 import json
-import test_tabs { BrowserTab, css, open_blank_tab, wait }
+import test_tabs { BrowserTab, css, open_blank_tab, role, wait }
 import ./rules/ground
 import ./rules/machines { Kind }
 import ./rules/rescue { Placement }
@@ -80,6 +80,14 @@ pub const unreadable = "Your saved season and best score couldn't be read, so th
 pub const still_held = "The save couldn't be read, but this tab still has your season and best score. Your next move will save them, so don't reload before then."
 
 pub fn notices(tab: BrowserTab) -> List<Text> { tab.texts(css(".notice [role=alert]")) }
+
+pub fn says_not_saved(tab: BrowserTab) -> Bool {
+  tab.texts(css(".profit [role=status]")).has("Not saved")
+}
+
+pub fn says_save_failed(tab: BrowserTab) -> Bool {
+  tab.count(role(:alert), showing: "Your changes couldn't be saved on this device") > 0
+}
 
 // The truck needs 12. With seed 1 these go on to roll 7 and 6, and with seed 2, 9 and 2.
 pub fn big_pair() -> List<Move> { [send(:bulldozer, "D3"), send(:digger, "C2")] }

@@ -1,6 +1,9 @@
 // Play that a full device has no room for.
-import test_tabs { BrowserTab, open_tab }
-import ./playing { big_pair, open_game, park, profit, pull, saved_text, send, walk_away_from_next }
+import test_tabs { BrowserTab, css, open_tab, wait }
+import ./playing {
+  big_pair, open_game, park, profit, pull, saved_text, says_not_saved, says_save_failed, send,
+  walk_away_from_next,
+}
 
 with test_tabs
 
@@ -17,10 +20,12 @@ fn open_with_unsaved_quad() -> BrowserTab {
 test "a tab whose save failed follows another tab, and keeps that tab's best score" {
   set_time_limit(3m)
   tab = open_with_unsaved_quad()
+  expect says_not_saved(tab) and says_save_failed(tab)
   other = open_tab("/")
   park(other, "Digger", "C2")
   pull(other)
   expect profit(other) == "£660" and profit(tab) == "£660"
+  expect not says_not_saved(tab) and not says_save_failed(tab)
   walk_away_from_next(other, 4)
   other.click("Close the books")
   other.click("Play another season")
@@ -44,4 +49,51 @@ test "a move that was given up is saved when it's made again" {
   park(tab, "Bulldozer", "D3")
   park(tab, "Quad", "C2")
   expect tab.stored(:local, "season") == saved_text(1, [send(:bulldozer, "D3"), send(:quad, "C2")])
+}
+
+// Some "Not saved" is in the window, and none lies over a word, a figure or a control.
+fn expect_not_saved_in_sight(tab: BrowserTab) {
+  wait(1s)
+  expect says_not_saved(tab) and not says_save_failed(tab)
+  marks = tab.bounding_boxes(css(".unsaved"))
+  others =
+    tab.bounding_boxes(css("h1, h2, .pip, .brief, #bog, dd, .profit b, .till b, .tools, .lever"))
+  expect marks.any(mark => mark.y >= 0.0 and mark.y + mark.height <= 800.0)
+  expect not marks.any(mark => others.any(other => other.overlaps(mark)))
+  expect not tab.overflows_horizontally(css("html"))
+}
+
+test "once the message is dismissed, each screen still says Not saved, until there's room" {
+  set_time_limit(3m)
+  tab = open_game()
+  tab.resize(each(1280, 390), 800)
+  tab.set_storage_full(true)
+  park(tab, "Bulldozer", "D3")
+  tab.click("Dismiss")
+  park(tab, "Digger", "C2")
+  expect_not_saved_in_sight(tab)
+  pull(tab)
+  expect_not_saved_in_sight(tab)
+  tab.click("On to the dealer")
+  expect_not_saved_in_sight(tab)
+  tab.set_storage_full(false)
+  tab.click("Start job 2")
+  expect tab.count(css(".unsaved")) == 0
+  tab.reload()
+  expect tab.is_visible("Job 2 of 5 · pays £1,200") and profit(tab) == "£660"
+}
+
+test "a sound setting that can't be saved gets the message, but isn't unsaved play" {
+  tab = open_game()
+  tab.set_storage_full(true)
+  tab.click("Turn sound off")
+  expect says_save_failed(tab) and not says_not_saved(tab)
+  tab.click("Dismiss")
+  park(tab, "Bulldozer", "D3")
+  expect says_save_failed(tab) and says_not_saved(tab) and tab.count(css("[role=alert]")) == 1
+  tab.set_storage_full(false)
+  tab.click("Turn sound on")
+  expect says_save_failed(tab) and says_not_saved(tab)
+  park(tab, "Digger", "C2")
+  expect not says_save_failed(tab) and not says_not_saved(tab)
 }
