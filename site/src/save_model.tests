@@ -3,7 +3,8 @@
 import random
 import test_tabs { BrowserTab, css, open_blank_tab }
 import ./playing {
-  big_pair, give_up, notices, profit, saved_text, still_held, unreadable, walk_away,
+  big_pair, give_up, notices, profit, saved_text, says_not_saved, says_save_failed, still_held,
+  unreadable, walk_away,
 }
 import ./rules/season { Move, Season }
 import ./words { money }
@@ -15,6 +16,9 @@ data Game { seed: Int? = none, moves: List<Move> = [], best: Int? = none }
 
 type Save = missing | sound(Game) | unreadable(Text)
 
+// The message about a full device is given once, until the tab has nothing unsaved.
+type Failure = not_failed | told | dismissed
+
 data Model {
   save: Save = :missing,
   seen: Save = :missing,  // The save as the tab last knew it.
@@ -22,6 +26,7 @@ data Model {
   is_unsaved: Bool = false,
   is_full: Bool = false,
   notice: Text? = none,
+  failure: Failure = :not_failed,
 }
 
 // These tabs only walk away from jobs, so a seed that isn't known makes no difference.
@@ -35,8 +40,9 @@ fn Model.catch_up(edit self) -> ignorable Bool {
   if @save == @seen { return false }
   (@seen, @notice) = (@save, none)
   match @save {
-    :sound(theirs) => (@game, @is_unsaved) = (some(theirs), false)
-    :unreadable(_) => @notice = if @game is none { unreadable } else { still_held }
+    :sound(theirs) => (@game, @is_unsaved, @failure) = (some(theirs), false, :not_failed)
+    :unreadable(_) if @game is none => @notice = unreadable
+    :unreadable(_) => (@is_unsaved, @notice) = (true, some(still_held))
     :missing if @is_unsaved => return false
     :missing => @game = none
   }
@@ -73,6 +79,9 @@ fn Model.play(edit self, tab: BrowserTab) {
     if @save is :unreadable(text) { expect is_kept(tab, text) }
     if next.seed is none { next.seed = saved_seed(tab) }
     (@save, @seen) = (:sound(next), :sound(next))
+    @failure = :not_failed
+  } else if @failure == :not_failed {
+    @failure = :told
   }
 
   (@game, @is_unsaved, @notice) = (some(next), @is_full, none)
@@ -122,6 +131,8 @@ fn expect_as_modeled(tab: BrowserTab, model: Model) {
   expect tab.is_visible(css(screen)) and profit(tab) == money(played.profit())
   expect tab.count(css(".pip:not(.waiting)")) == played.job_number() - Int(screen == ".till")
   expect notices(tab).first() == model.notice
+  expect says_not_saved(tab) == model.is_unsaved
+  expect says_save_failed(tab) == (model.failure == :told)
 }
 
 test "whatever has failed before, a tab plays and saves as the model does" {
@@ -148,6 +159,10 @@ test "whatever has failed before, a tab plays and saves as the model does" {
       9 if model.notice is not none => {
         tab.click(css(".notice button"))
         model.notice = none
+      }
+      9..=10 if model.failure == :told => {
+        tab.click(css(":not(.notice) > button", text: "Dismiss"))
+        model.failure = :dismissed
       }
       else => model.play(tab)
     }
