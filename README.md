@@ -22,7 +22,7 @@ been tried in Chromium.
 4. Between jobs, **visit the dealer**, who shows the next job and sells replacements and fittings.
 
 The page has the full rules. The game is saved in the browser after each move, so a reload can't take
-a pull back. If the device has no room for it, the page says so, and play goes on unsaved.
+a pull back. If the device has no room for it, the page says so, and play goes on, marked "Not saved".
 
 ## Moving a line
 
@@ -106,6 +106,10 @@ a pull back. If the device has no room for it, the page says so, and play goes o
 - A tab that has unsaved moves follows other tabs like any tab. Once another tab has saved, that save
   wins, and the unsaved moves are given up. Until then the tab keeps them, even if the save is cleared,
   and saves them with its next move once there's room.
+- For as long as a tab has unsaved play, every screen says "Not saved" by the profit, also to a screen
+  reader, and that can't be dismissed. That includes a season that a tab still has when the save has
+  become unreadable. A save that fails also gets one message, which can be dismissed. Both go as soon as
+  the tab has nothing unsaved. A sound setting that can't be saved only gets the message.
 - A key that's held down acts once.
 
 ## The rules that it keeps
@@ -220,7 +224,8 @@ earns no scrap, and `move_on` skips the visit. An older page can't read a save t
 doesn't know, and says so.
 
 The page uses Stet's look, icons, dialog, tooltips, shortcuts and data_table. It leaves out toasts,
-since the story of a pull has to stay on the screen, and a lasting toast about the save would cover
-the yard on a phone. It leaves out sortable, since machines are parked by clicking on a map and have
+since the story of a pull has to stay on the screen, a lasting toast about a damaged save would cover
+the yard on a phone, and the page has to take back its message about a full device, which a plain toast
+doesn't allow. It leaves out sortable, since machines are parked by clicking on a map and have
 no order to change. The dealer's six machines are cards of buttons, with no columns to compare or
 sort, so they aren't a data_table.

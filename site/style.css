@@ -27,7 +27,8 @@ body::before {
 
 h1, h2, h3, p, dl, dd, ol, ul, figure { margin: 0 }
 
-:where(button:not(.plain, .ghost, .link, .primary, .danger, th *, :hover)) { background: #4b4131 }
+/* Stet draws its own messages outside the page, in colors of their own. */
+:where(.dark button:not(.plain, .ghost, .link, .primary, .danger, th *, :hover)) { background: #4b4131 }
 
 .panel { padding: 14px 16px; border-radius: 14px; background: var(--panel) }
 .loss { color: var(--red) }

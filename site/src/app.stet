@@ -7,6 +7,7 @@ import ./keys
 import ./panels/help { Handbook }
 import ./panels/masthead { Masthead }
 import ./panels/notice { Notice }
+import ./panels/unsaved { SaveFailure }
 import ./sound
 import ./visit { Visit }
 
@@ -32,6 +33,7 @@ view Page() {
       :at_dealer => <Visit key={game.shown.job_number()} shown={game.shown}/>
       else => <JobScreen key={game.shown.job_number()} shown={game.shown}/>
     }
+    <SaveFailure/>
     <Handbook/>
     <dialog.ConfirmDialog/>
     <tooltips.Tooltips/>

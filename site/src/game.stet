@@ -19,7 +19,9 @@ fn new_seed() -> u32 { u32(Random.below(1_000_000_000)) }
 
 // The slot is only for writing. Once a save has failed it ignores other tabs, and it can't tell one
 // unreadable text from another, so this tab reads the text itself.
-live slot = storage.slot("season", Saved { seed: 0 }, on.outside_change: catch_up())
+live slot =
+  storage.slot("season", Saved { seed: 0 }, shows_notice: false, on.outside_change: catch_up())
+
 live other_tabs = storage.watch("season", on.outside_change: catch_up())
 
 fn saved_text() -> Text? { Storage.get(:local, "season") }
@@ -37,7 +39,10 @@ var first_seed = new_seed()
 live in_play = @held else Saved { seed: @first_seed }
 
 // Whether a reload would lose what this tab is playing.
-live is_unsaved = @held is not none and @held != @stored
+pub live is_unsaved = @held is not none and @held != @stored
+
+// Whether that's because the device refused it.
+pub var has_save_failed = false
 
 pub var playback: Playback? = none
 pub live is_pulling = @playback is not none
@@ -88,7 +93,7 @@ fn catch_up() -> ignorable Bool {
 
   // Unsaved play only gives way to another tab's save, and not to the save being cleared.
   if text is none and was_unsaved { return false }
-  if not @is_unreadable { @held = @stored }
+  if not @is_unreadable { (@held, @has_save_failed) = (@stored, false) }
   end_playback()
   true
 }
@@ -98,7 +103,7 @@ fn catch_up() -> ignorable Bool {
 fn save(next: Saved) -> Bool {
   if catch_up() { return false }
   @slot.set(next)
-  (@held, @seen_text) = (some(next), saved_text())
+  (@held, @seen_text, @has_save_failed) = (some(next), saved_text(), @slot.has_failed)
 
   // On a full device the damage is still there, but the player has moved on.
   dismiss_damage()

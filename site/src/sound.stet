@@ -2,8 +2,9 @@
 import browser
 import storage
 
-live muting = storage.slot("muted", false)
+live muting = storage.slot("muted", false, shows_notice: false)
 pub live is_muted = @muting.value
+pub live has_save_failed = @muting.has_failed
 
 // A browser allows sound only after a click or a key press, so this is made for the first tone.
 var audio: AudioContext? = none

@@ -13,7 +13,8 @@ dd { text-align: right }
 .visit > :global(.stock) { grid-area: 2 / 1 / span 2 }
 
 .till { display: grid; gap: 10px; padding-bottom: 20px }
-.till p { display: flex; justify-content: space-between; font-size: .9rem; color: var(--faded) }
+.till p { display: flex; align-items: center; gap: 8px; font-size: .9rem; color: var(--faded) }
+.till span:first-child { margin-right: auto }
 .till b:not(.loss) { color: var(--cream) }
 
 @media (max-width: 1000px) {

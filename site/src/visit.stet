@@ -1,6 +1,7 @@
 // The screen for a visit to the dealer, with the job that comes next.
 import ./game
 import ./panels/stock { Stock }
+import ./panels/unsaved { NotSaved }
 import ./rules/jobs { Weather }
 import ./rules/season { Season }
 import ./scene/scene { Scene }
@@ -17,6 +18,7 @@ pub view Visit(shown: Season) {
     <div class="panel till">
       <p role="status">
         <span>"Purchases " <b>{money(shown.account.purchases())}</b></span>
+        <NotSaved/>
         <span>" Profit " <b class.loss={shown.profit() < 0}>{money(shown.profit())}</b></span>
       </p>
       <button class="plain lever" on.click={game.play(:start_job)}>

@@ -26,6 +26,10 @@ ol { display: flex; gap: 4px; padding: 0; list-style: none }
 .profit b { font: 700 1.4rem var(--font-heading) }
 .profit b:not(.loss) { color: var(--cream) }
 
+/* This makes room for "Not saved" below it, so that nothing else moves. */
+.profit:has(:global(.unsaved)), .profit:has(:global(.unsaved)) b { line-height: 1 }
+.profit :global(.unsaved) { margin-top: 2px }
+
 @media (max-width: 700px) {
   .masthead { justify-content: space-between; column-gap: 6px }
   h1 { width: 100%; font-size: 1.45rem }

@@ -8,6 +8,7 @@ import ../rules/season { Season }
 import ../sound
 import ../words { money }
 import ./help
+import ./unsaved { NotSaved }
 
 table Progress | label: Str {
   waiting      | "still to come"
@@ -39,7 +40,11 @@ pub view Masthead(shown: Season) {
         </li>
       }
     </ol>
-    <p class="profit">"Profit " <b class.loss={shown.profit() < 0}>{money(shown.profit())}</b></p>
+    <p class="profit">
+      "Profit "
+      <b class.loss={shown.profit() < 0}>{money(shown.profit())}</b>
+      <span role="status"><NotSaved/></span>
+    </p>
     <div class="tools">
       switch = if sound.is_muted { "Turn sound on" } else { "Turn sound off" }
       <button class="ghost icon" aria-label={switch} data-tip={switch} on.click={sound.toggle()}>

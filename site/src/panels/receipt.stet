@@ -2,6 +2,7 @@
 import ../game
 import ../rules/season { Move, Season }
 import ../words { money }
+import ./unsaved { NotSaved }
 
 pub view Receipt(shown: Season) {
   account = shown.account
@@ -14,7 +15,7 @@ pub view Receipt(shown: Season) {
       <dt>"Diesel and hire"</dt><dd>{money(-account.spent)}</dd>
       <dt>"Machines lost"</dt><dd>{money(-account.written_off())}</dd>
       <dt>"Scrap"</dt><dd>{money(account.scrap)}</dd>
-      <dt class="total">"Profit"</dt>
+      <dt class="total">"Profit" <NotSaved/></dt>
       <dd class="total" class.loss={account.profit() < 0}>{money(account.profit())}</dd>
     </dl>
     <button class="plain lever" autofocus on.click={game.play(next)}>
