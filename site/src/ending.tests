@@ -1,5 +1,8 @@
-import test_tabs { css }
-import ./playing { big_pair, give_up, go_to_next_job, open_game, profit, send, walk_away }
+import test_tabs { BrowserTab, css }
+import ./playing {
+  big_pair, give_up, go_to_next_job, open_game, open_save, profit, saved_text, send, walk_away,
+  walk_away_from_next,
+}
 import ./rules/season { Move }
 
 with test_tabs
@@ -48,6 +51,38 @@ test "starting over asks first, and an unfinished season isn't a best" {
   tab.click("New season")
   tab.click("Start over")
   expect profit(tab) == "£0" and not (tab.stored(:local, "season") else "best").contains("best")
+}
+
+fn best_after_starting_over(tab: BrowserTab) -> Int? {
+  tab.click("New season")
+  tab.click("Start over")
+  expect tab.is_visible("Job 1 of 5 · pays £800")
+  text = try tab.stored(:local, "season")
+  (try (try text.cut_text(`"best":`).1).strip_suffix("}")).to_int()
+}
+
+test "a season that's left from job 5's receipt counts for the best score" {
+  set_time_limit(3m)
+  (before, after) = each((100, 660), (4000, 4000))
+  tab = open_save(saved_text(1, big_pair() + [:pull], best: before))
+  walk_away_from_next(tab, 4)
+  expect tab.is_visible("Close the books") and best_after_starting_over(tab) == after
+}
+
+test "a season that's left during job 5 doesn't count" {
+  tab = open_save(saved_text(1, big_pair() + [:pull, :move_on] + give_up(3), best: 100))
+  expect tab.count(css(".current[aria-label^='Job 5']")) == 1 and profit(tab) == "£660"
+  expect best_after_starting_over(tab) == 100
+}
+
+test "job 5 counts once it's cleared, but not while a straggler is left with the truck out" {
+  set_time_limit(2m)
+  sunk: List<Move> = [send(:quad, "B4"), send(:hired_tank, "B2"), :pull]
+  (seed, made, best) = each((6, "£2,490", 2490), (8, "£1,740", 100))
+  moves = give_up(4) + sunk + [send(:hired_tank, "C2", towed: 2), :pull]
+  tab = open_save(saved_text(seed, moves, best: 100))
+  expect profit(tab) == made and tab.count(css("[aria-label^=Truck]")) == 0
+  expect best_after_starting_over(tab) == best
 }
 
 test "a rank starts exactly at its profit" {
