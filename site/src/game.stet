@@ -150,13 +150,6 @@ pub fn end_playback() {
 }
 
 pub fn start_over() {
-  profit = @current.profit()
-  best = if @current.stage == :finished {
-    some(max(profit, @earlier_best else profit))
-  } else {
-    @earlier_best
-  }
-
   end_playback()
-  _ = save(Saved { seed: new_seed(), best })
+  _ = save(Saved { seed: new_seed(), best: @current.best_score(@earlier_best) })
 }

@@ -7,7 +7,8 @@ pub view NotSaved() {
   if game.is_unsaved { <strong class="unsaved">" Not saved"</strong> }
 }
 
-// Stet's own message would stay until this tab's next save, even once it had caught up with another.
+// Stet's own message would stay until this tab's next save, even once it had caught up with
+// another.
 pub view SaveFailure() {
   var is_dismissed = false
 

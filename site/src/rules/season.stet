@@ -174,6 +174,20 @@ pub fn Season.profit(self) -> Int {
   @accounts().sum(account => account.profit())
 }
 
+// The best score that you'd have if you left this season now.
+pub fn Season.best_score(self, earlier: Int?) -> Int? {
+  // A season counts exactly when there's nothing left to do but close its books.
+  spec is_over = every move: Move { move == :move_on or not @allows(move) }
+  claim if is_over { result is some(best) and best >= @money() } else { result == earlier }
+
+  // A best score is never lowered or made up.
+  claim if earlier is some(was) { result is some(best) and best >= was }
+  claim result == earlier or result == some(@money())
+
+  profit = @profit()
+  if @stage == :finished { max(profit, earlier else profit) } else { earlier }
+}
+
 pub type Whereabouts = available | parked | stuck | lost
 
 pub fn Season.whereabouts(self, kind: Kind) -> Whereabouts {
