@@ -91,6 +91,8 @@ a pull back. If the device has no room for it, the page says so, and play goes o
   so a pull may change the letters.
 - The fee is paid when the truck is out. Any machine that's left behind can still be rescued.
 - The truck is free to abandon, since losing the fee is its price. Walking away from every job scores £0.
+- A season counts for the best score once job 5 has ended, cleared or abandoned, however you leave it.
+  While job 5 is under way it doesn't count, even with the truck out.
 - Your own machines that you abandon are gone until you replace them. Credit is unlimited, so you can
   always hire or buy.
 - A page that's opened on a save that can't be read has a new season with no best score. A tab that
@@ -169,6 +171,11 @@ section says where they stop. A proof doesn't rule out a panic.
 - **A machine goes to the bog with the fitting that it has in the yard.** Each fitting does what "The
   dealer" says, and counts in every pull, chance and offer.
 
+**The best score**
+
+- **A season counts exactly when there's nothing left to do but close its books.** The best score is
+  then the higher of its profit and the earlier best, and otherwise stays as it was.
+
 **The page**
 
 - **No button or key abandons a job without a yes to a question, or without its scrap,** and only a
@@ -181,7 +188,8 @@ section says where they stop. A proof doesn't rule out a panic.
   rebuilds the whole season by replaying it. It does that on every move, and not just on a reload.
   Which move a click makes, what's saved, and the replay all lie outside the proofs.
 - **What the page shows is only tested.** That includes every sum and chance on the screen, the story
-  of a pull, the letters, which of its hooks a patch shows, the final books and the best score.
+  of a pull, the letters, which of its hooks a patch shows, and the final books. So is that a new season
+  saves the best score that the rules give.
 - **The chances, "short" and "hopeless" are proved for up to 2^53 possible throws,** which covers any
   twelve machines hooked up. A real game can go past that, and the counts are then rounded. Tests
   compare up to 26 machines, the most that can have lines in a bog, with exact counts, to a part in

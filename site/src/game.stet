@@ -72,7 +72,7 @@ pub fn dismiss_damage() { @is_damage_dismissed = true }
 pub live shown = @playback?.before else @current
 pub live report = if @playback is some(playing) { some(playing.report) } else { @current.last_pull }
 
-// The most that a finished season made before this one.
+// The most that an earlier season made, of those whose fifth job ended.
 pub live earlier_best = @in_play.best
 
 // This changes whenever a move is made or a new season is started, in any tab.

@@ -185,7 +185,9 @@ pub fn Season.best_score(self, earlier: Int?) -> Int? {
   claim result == earlier or result == some(@money())
 
   profit = @profit()
-  if @stage == :finished { max(profit, earlier else profit) } else { earlier }
+  has_ended = @stage == :finished or (@is_last_job() and @stage is :cleared | :abandoned)
+  prove has_ended or @allows(:abandon) or @allows(:visit_dealer) or @allows(:start_job)
+  if has_ended { max(profit, earlier else profit) } else { earlier }
 }
 
 pub type Whereabouts = available | parked | stuck | lost
