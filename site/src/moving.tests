@@ -1,5 +1,5 @@
 // Moving a sunk machine's line, which begins with the ticket's cases.
-import test_tabs { BrowserTab, css, open_tab, wait }
+import test_tabs { BrowserTab, css, open_blank_tab, open_tab, wait }
 import ./playing { chances, give_up, open_game, park, profit, prompt, pull, saved_text, send }
 import ./rules/machines { Kind }
 import ./rules/season { Move }
@@ -268,4 +268,45 @@ test "on a phone, a finger moves a line, and the map, the chance and Pull stay w
   expect_pickup_on_quad(tab)
   expect tab.bounding_boxes(css("#bog, .prompt, #pull")) == places
   expect not tab.overflows_horizontally(css("html"))
+}
+
+// The bulldozer's recall label ends just above the pickup's cab.
+fn open_under_a_label(width: Int) -> BrowserTab {
+  sunk: List<Move> = [send(:pickup, "D3"), send(:quad, "C4"), :pull]
+  tab = open_blank_tab()
+  tab.add_touch_screen()
+  tab.resize(width, 800)
+  tab.store(:local, "season", saved_text(1, sunk + [send(:bulldozer, "C2", towed: 1)]))
+  tab.visit("/")
+  wait(1s)
+  tab
+}
+
+// This goes by a point of the window, so it reaches whatever takes presses there.
+fn tap_at(tab: BrowserTab, x: F64, y: F64) {
+  bog = tab.bounding_box(css("#bog"))
+  tab.finger_down(css("#bog"), x - bog.x, y - bog.y)
+  tab.finger_up()
+  wait(1s)
+}
+
+test "on a phone, a tap on a sunk machine picks its line, and doesn't recall its neighbor" {
+  set_time_limit(2m)
+  tab = open_under_a_label(each(390, 360, 320))
+  window = tab.bounding_box(css(".figure[data-kind=pickup] .glass"))
+  tap_at(tab, window.x + window.width / 2.0, window.y + window.height / 2.0)
+  expect tab.is_visible("Recall from C2")
+  expect offers(tab) == ["25% hook"] and tab.is_visible("Hook to the quad at C4")
+  tab.tap("Cancel")
+  tab.tap("Recall from C2")
+  expect tab.count(css(".recall")) == 0
+}
+
+test "a recall label takes a near miss over bare ground" {
+  tab = open_game(moves: [send(:bulldozer, "D3")])
+  tab.resize(390, 800)
+  wait(1s)
+  label = tab.bounding_box("Recall from D3")
+  tap_at(tab, label.x + label.width / 2.0, label.y + label.height + 6.0)
+  expect tab.count(css(".recall")) == 0
 }
