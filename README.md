@@ -77,6 +77,9 @@ a pull back. If the device has no room for it, the page says so, and play goes o
 - A tow line has a ring on the vehicle that's towed, and an arrow, which points the way that it pulls,
   on the machine. It has that machine's color, though hired machines take turns at three. A line that
   would run through other patches arches over them, and one that loses pull is dashed.
+- A press goes to what you see under it, from 320 wide up. A "recall" label recalls its machine, and
+  also takes a near miss over bare ground. Whatever shows of a sunk machine, with its label, die, badge
+  and letter, picks its line, or does nothing if that line isn't offered.
 - On a phone, with one chain, Pull is beside the chance. Parking a machine scrolls the map and both of
   them into view.
 - An offer's line stalls at the first vehicle, from its hook inward, that would stay stuck with every

@@ -49,6 +49,11 @@ pub live offers: List<Outlook> = if @line is some(at) {
   }
 }
 
+// Whether a hook is on offer on this vehicle.
+pub fn is_hook(at: Size) -> Bool {
+  (@spot is not none or @line is not none) and @offers.any(offer => offer.placement.towed == at)
+}
+
 pub live previewed =
   @offers.map(offer => offer.placement).first_where(placement => placement == @pointed_at)
 

@@ -43,8 +43,8 @@
   pointer-events: none;
 }
 
-/* A hook's label hangs over the next row, where a press that missed it would hit a picked line. */
-.offer[aria-label^=Hook] > span { pointer-events: auto }
+/* These labels stay over the next row, where a press that missed one would hit what it hides. */
+.offer:is(:focus-visible, [aria-label^=Hook]) > span { pointer-events: auto }
 
 /* On a phone the words are as wide as the ring, which is faint so that they can be read. */
 @container (max-width: 640px) {

@@ -40,6 +40,7 @@ view HookOffer(rescue: Rescue, outlook: Outlook, is_first: Bool) {
     outlook={outlook}
     spot={towed.spot}
     caption="hook"
+    id="hook-{outlook.placement.towed}"
     aria-label="Hook to the {words.name(towed.kind)} at {towed.spot.label()}"
     autofocus={is_first}
     on.click={parking.choose(outlook.placement)}

@@ -1,27 +1,34 @@
+/* The look lays a label out for a form. */
+label { display: block; gap: 0; min-width: auto; font-weight: inherit }
+
+.tag, .near-miss { position: absolute; font-size: max(9.5px, 1.4cqw) }
+
 .tag {
-  position: absolute;
   display: flex;
   align-items: center;
   width: max-content;
   translate: -50% calc(3cqw - 50%);
-  font-size: max(9.5px, 1.4cqw);
   font-weight: 700;
   line-height: 1.45;
-  pointer-events: none;
 }
 
-/* This covers its machine, and lies under the tags, so that it takes no press from a recall. */
-.line-picker {
+/* Only what's painted takes a press. */
+.tag, .fitted, .pin { pointer-events: none }
+.need, .recall, .its-die :global(path), .fitted > :global(*), .pin :global(.letter) { pointer-events: auto }
+
+/* Each of these covers all of its own vehicle, and none of any other. Only the truck needs a plot's width. */
+.plot, .line-picker {
   position: absolute;
-  translate: -50% -42%;
-  width: 10.2cqw;
-  height: 8.4cqw;
+  translate: -50% -62%;
+  width: 12cqw;
+  height: 7.9cqw;
   padding: 0;
-  border-radius: 2.5cqw;
+  border-radius: 1.5cqw;
   background: none;
-  cursor: pointer;
 }
 
+.line-picker { width: 10.2cqw }
+.line-picker, .tag:has(.movable) { cursor: pointer }
 .line-picker:is(:hover, [aria-pressed=true]) { box-shadow: 0 0 0 2px var(--cream) }
 .movable { box-shadow: inset 0 0 0 max(1px, .2cqw) var(--cream) }
 
@@ -32,7 +39,6 @@
   display: flex;
   translate: -50% -100%;
   font-size: max(9.5px, 1.9cqw);
-  pointer-events: none;
 }
 
 .pin :global(.letter) { box-shadow: 0 0 0 1px var(--peat) }
@@ -60,17 +66,25 @@
 .eye :global(svg) { display: block; width: .85em; height: .85em; color: var(--yellow); stroke-width: 3.5 }
 .outcome { background: var(--green); color: var(--peat); box-shadow: 0 0 0 2px var(--peat); animation: land .3s ease-out }
 .outcome.stalled { background: var(--red) }
-.recall { position: relative; background: var(--cream); color: var(--peat); cursor: pointer; pointer-events: auto }
+.recall { position: relative; background: var(--cream); color: var(--peat); cursor: pointer }
 .recall:hover { background: var(--yellow) }
 
-/* This gives a finger more to hit. */
-.recall::after { content: ""; position: absolute; inset: -3px -3px -8px }
+/* This reaches a little past a recall label, to give a finger more to hit. */
+.near-miss { width: calc(3.7em + 6px); height: calc(1.45em + 11px); translate: calc(.65em - 50%) calc(3cqw + 2.5px - 50%); cursor: pointer }
+
+/* A phone moves a tap to the nearest control, unless what's tapped has a style for being pressed. */
+:is(.plot, label):active { -webkit-tap-highlight-color: transparent }
 
 /* The button appears a moment late, so that a double click on a patch can't undo itself. */
-.recall { animation: hold-off .4s }
+.recall, .near-miss { animation: hold-off .4s }
 
 @container (max-width: 640px) {
   .tag + .tag .word, .tag:has(+ .tag) .word { display: none }
+}
+
+/* With room, a letter only lies over its own hook, which has to have the pointer to show its line. */
+@container (min-width: 641px) {
+  .pin[for^=hook] :global(.letter) { pointer-events: none }
 }
 
 @keyframes tumble { to { rotate: 360deg } }

@@ -13,11 +13,26 @@ import ../rules/rescue { Rescue }
 import ../words
 import ./layout
 
+// A press goes to the last of these that's under it, so near misses come first, then the vehicles'
+// plots, and then what's drawn over them. Each <label> hands its press to its own vehicle's button,
+// and does nothing while there's no such button.
 pub view Tags(rescue: Rescue) {
   for at, vehicle in rescue.procession.vehicles key at {
-    if vehicle.state != :gone and vehicle.fitting is some(fitting) {
-      <Fitted spot={vehicle.spot} fitting={fitting} is_over_letter={needs_letter(rescue, at)}/>
-    }
+    if not vehicle.is_parked() or game.is_pulling { continue }
+    <label
+      class="near-miss"
+      for="recall-{at}"
+      style.left="{layout.left(vehicle.spot)}%"
+      style.top="{layout.top(vehicle.spot)}%"
+    ></label>
+  }
+  for at, vehicle in rescue.procession.vehicles key at {
+    if vehicle.state == :gone { continue }
+    <span
+      class="plot"
+      style.left="{layout.left(vehicle.spot)}%"
+      style.top="{layout.top(vehicle.spot)}%"
+    ></span>
   }
 
   // Without a box of their own, these restyle the whole bog whenever they come and go.
@@ -27,26 +42,38 @@ pub view Tags(rescue: Rescue) {
     }
   </div>
   for at, vehicle in rescue.procession.vehicles key at {
+    if vehicle.state != :gone and vehicle.fitting is some(fitting) {
+      <Fitted
+        at={at}
+        spot={vehicle.spot}
+        fitting={fitting}
+        is_over_letter={needs_letter(rescue, at)}
+      />
+    }
+  }
+  for at, vehicle in rescue.procession.vehicles key at {
     if vehicle.state != :gone { <Tag rescue={rescue} at={at} vehicle={vehicle}/> }
   }
   for at, vehicle in rescue.procession.vehicles key at {
     if not needs_letter(rescue, at) { continue }
-    <p
+    <label
       class="pin"
+      for={if parking.is_hook(at) { "hook-{at}" } else { "line-{at}" }}
       style.left="{layout.left(vehicle.spot)}%"
       style.top="{layout.top(vehicle.spot)}%"
     >
       <span class="sr-only">{words.title(vehicle.kind)}</span>
       <Letter procession={rescue.procession} at={at}/>
-    </p>
+    </label>
   }
 }
 
 // A screen reader gets the fitting from the vehicle's tag.
-view Fitted(spot: Spot, fitting: Fitting, is_over_letter: Bool) {
-  <span
+view Fitted(at: Size, spot: Spot, fitting: Fitting, is_over_letter: Bool) {
+  <label
     class="fitted"
     class.raised={is_over_letter}
+    for="line-{at}"
     data-at={spot.label()}
     title={words.fitting_title(fitting)}
     aria-hidden="true"
@@ -54,7 +81,7 @@ view Fitted(spot: Spot, fitting: Fitting, is_over_letter: Bool) {
     style.top="{layout.top(spot)}%"
   >
     <Badge fitting={fitting}/>
-  </span>
+  </label>
 }
 
 // The whole machine is the button, since a phone's map has no room for another label.
@@ -89,25 +116,27 @@ view Tag(rescue: Rescue, at: Size, vehicle: Vehicle) {
     style.top="{layout.top(vehicle.spot)}%"
   >
     if vehicle.tows is not none {
-      <span
+      <label
+        for="line-{at}"
         class="its-die"
         class.rolled={@roll is not none}
         class.tumbling={game.is_pulling and vehicle.is_parked()}
       >
         <Die sides={vehicle.machine().sides()} roll={@roll}/>
-      </span>
+      </label>
     }
     if @effort is some(effort) {
       <span class="outcome" class.stalled={not effort.is_free}>{outcome(vehicle, effort)}</span>
     } else if vehicle.is_stuck() {
-      <span class="need" class.movable={parking.lines_offered.has(at)}>
+      <label for="line-{at}" class="need" class.movable={parking.lines_offered.has(at)}>
         <span><span class="word">"needs "</span>"{vehicle.depth()}"</span>
         for eye in 0..rescue.spare_eyes(at) {
           <i class="eye" role="img" aria-label="Room for a line"><Icon name={icons.link}/></i>
         }
-      </span>
+      </label>
     } else if not game.is_pulling {
       <button
+        id="recall-{at}"
         class="plain recall"
         aria-label="Recall from {vehicle.spot.label()}"
         on.click={game.play(:recall(at))}
