@@ -17,26 +17,25 @@ import ./layout
 // plots, and then what's drawn over them. Each <label> hands its press to its own vehicle's button,
 // and does nothing while there's no such button.
 pub view Tags(rescue: Rescue) {
-  for at, vehicle in rescue.procession.vehicles key at {
-    if not vehicle.is_parked() or game.is_pulling { continue }
-    <label
-      class="near-miss"
-      for="recall-{at}"
-      style.left="{layout.left(vehicle.spot)}%"
-      style.top="{layout.top(vehicle.spot)}%"
-    ></label>
-  }
-  for at, vehicle in rescue.procession.vehicles key at {
-    if vehicle.state == :gone { continue }
-    <span
-      class="plot"
-      style.left="{layout.left(vehicle.spot)}%"
-      style.top="{layout.top(vehicle.spot)}%"
-    ></span>
-  }
-
   // Without a box of their own, these restyle the whole bog whenever they come and go.
   <div>
+    for at, vehicle in rescue.procession.vehicles key at {
+      if not vehicle.is_parked() or game.is_pulling { continue }
+      <label
+        class="near-miss"
+        for="recall-{at}"
+        style.left="{layout.left(vehicle.spot)}%"
+        style.top="{layout.top(vehicle.spot)}%"
+      ></label>
+    }
+    for at, vehicle in rescue.procession.vehicles key at {
+      if vehicle.state == :gone { continue }
+      <span
+        class="plot"
+        style.left="{layout.left(vehicle.spot)}%"
+        style.top="{layout.top(vehicle.spot)}%"
+      ></span>
+    }
     for at in parking.lines_offered {
       <LinePicker at={at} vehicle={rescue.procession.vehicles[at]}/>
     }
