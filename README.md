@@ -9,7 +9,7 @@ been tried in Chromium.
 
     stet run --watch                  # serves it on port 8080, and needs Node 22.15 or later
     stet prove --thorough
-    stet test --thorough --scripts    # some page tests need Chromium
+    stet test --thorough --scripts    # needs Chromium, and Python 3.10 or later for test/
     stet release                      # writes the site to site/dist
 
 ## How to play
@@ -109,8 +109,8 @@ a pull back. If the device has no room for it, the page says so, and play goes o
 - Tabs share one season. In a tab that has missed a save, the first move or new season only brings it
   up to date. A question lapses if another tab plays while it's open.
 - A tab that has unsaved moves follows other tabs like any tab. Once another tab has saved, that save
-  wins, and the unsaved moves are given up. Until then the tab keeps them, even if the save is cleared,
-  and saves them with its next move once there's room.
+  wins, and whatever only this tab had is given up. Until then the tab keeps its play, even if the save
+  is cleared, and saves it with its next move once there's room.
 - For as long as a tab has unsaved play, every screen says "Not saved" by the profit, also to a screen
   reader, and that can't be dismissed. That includes a season that a tab still has when the save has
   become unreadable. A save that fails also gets one message, which can be dismissed. Both go as soon as
@@ -191,8 +191,8 @@ section says where they stop. A proof doesn't rule out a panic.
   rebuilds the whole season by replaying it. It does that on every move, and not just on a reload.
   Which move a click makes, what's saved, and the replay all lie outside the proofs.
 - **What the page shows is only tested.** That includes every sum and chance on the screen, the story
-  of a pull, the letters, which of its hooks a patch shows, and the final books. So is that a new season
-  saves the best score that the rules give.
+  of a pull, the letters, which of its hooks a patch shows, the final books and the best score. It's
+  also only tested that a new season saves the best score that the rules give.
 - **The chances, "short" and "hopeless" are proved for up to 2^53 possible throws,** which covers any
   twelve machines hooked up. A real game can go past that, and the counts are then rounded. Tests
   compare up to 26 machines, the most that can have lines in a bog, with exact counts, to a part in
@@ -202,8 +202,12 @@ section says where they stop. A proof doesn't rule out a panic.
 - That the dice are fair is only tested, by counting throws and how often pulls succeed.
 - The proofs take each machine's unfitted figures, each job's figures and map, and the distance between
   two patches from the code. Those are only tested.
-- The notice of a damaged save, playing in two tabs, and that leaving a job leads to the dealer are only
-  tested. If two tabs save within a few milliseconds, one move may be lost.
+- The notice of a damaged save, "Not saved", playing in two tabs, and that leaving a job leads to the
+  dealer are only tested. A tab is compared with a plain model while the device fills up, other tabs
+  save, and the save is damaged or cleared. If two tabs save within a few milliseconds, one move may be
+  lost.
+- Where a press on the map goes is only tested, across the vehicles and labels of four bogs, from 320 to
+  1280 wide.
 - It's only tested that older saves open as they were, that a seed gives the rolls and chances that it
   gave before lines could move, and that moving a line and moving it back changes no roll.
 - The drawing of the lines and the layout are only tested, at 390 and 1280 wide. In a crowded bog on a
@@ -226,6 +230,9 @@ in the procession, and that a line is hooked to something that's stuck. No test 
 | letters.stet | The letters that tie a gauge or an offer to a vehicle on the map |
 | app.stet, job.stet, visit.stet, ending.stet | The screens |
 | scene/, panels/, art/ | The bog, the panels round it, and the drawings of vehicles and dice |
+
+The scripts in test/ drive the built page, for what a page test can't see: the contrast of buttons and
+alerts, and what's painted under a press.
 
 A saved game is a seed and a list of moves, which are replayed through the rules. So a change to the
 rules or the jobs changes a season that's under way, and the player is only told if a move is then
