@@ -2,8 +2,8 @@
 import random
 import test_tabs { BrowserTab, css, open_blank_tab, open_tab, wait }
 import ./playing {
-  notices, still_held, unreadable, give_up, open_game, open_save, park, profit, saved_text, send,
-  walk_away,
+  big_pair, give_up, notices, open_game, open_save, park, profit, saved_text, says_not_saved, send,
+  still_held, unreadable, walk_away,
 }
 import ./rules/players { careless_season }
 import ./rules/season { Move, Season }
@@ -37,6 +37,13 @@ test "a first visit and a sound save get no notice" {
   expect notices(open_tab("/")).is_empty()
   tab = open_game(moves: [send(:bulldozer, "D3"), :pull])
   expect profit(tab) == "−£80" and notices(tab).is_empty()
+}
+
+test "a field that the page doesn't know isn't damage, and the best score is kept" {
+  tab = open_save(`{"seed":1,"moves":[],"best":500,"color":"red"}`)
+  expect notices(tab).is_empty()
+  park(tab, "Quad", "D3")
+  expect tab.stored(:local, "season") == saved_text(1, [send(:quad, "D3")], best: 500)
 }
 
 // One save for each notice. Both open on the first job, with nothing parked.
@@ -170,6 +177,19 @@ test "if it starts a new season, that ends the notice and keeps the best score" 
   tab = open_and_damage("glop")
   start_over(tab)
   expect notices(tab).is_empty() and (tab.stored(:local, "season") else "").ends_with(":4000}")
+}
+
+test "a tab that holds its season over a damaged save gives way to a new tab's first move" {
+  tab = open_save(saved_text(1, big_pair() + [:pull], best: 4000))
+  tab.store(:local, "season", "glop")
+  expect notices(tab) == [still_held] and profit(tab) == "£660"
+  other = open_tab("/")
+  expect notices(other) == [unreadable]
+  park(other, "Quad", "D3")
+  expect profit(tab) == "£0" and tab.is_visible("Recall from D3")
+  expect notices(tab).is_empty() and not says_not_saved(tab)
+  expect not (tab.stored(:local, "season") else "best").contains("best")
+  expect tab.stored(:local, "season.unread") == "glop"
 }
 
 test "two tabs are both told, and a move in one mends the save for both" {

@@ -43,6 +43,15 @@ test "a better season is told that it beats the best" {
   expect tab.is_visible("That beats your best of −£20!")
 }
 
+test "a season has to make more than the best to beat it" {
+  set_time_limit(3m)
+  (best, remark) = each((659, "That beats your best of £659!"), (660, "Your best is £660."))
+  tab = open_save(saved_text(1, big_pair() + [:pull], best: best))
+  walk_away_from_next(tab, 4)
+  tab.click("Close the books")
+  expect profit(tab) == "£660" and tab.texts(css(".best")) == [remark]
+}
+
 test "starting over asks first, and an unfinished season isn't a best" {
   tab = open_game(moves: big_pair() + [:pull, :move_on])
   tab.click("New season")

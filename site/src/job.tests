@@ -111,6 +111,14 @@ test "abandoning says what it will cost, and then costs that" {
   expect tab.texts(css(".pip")) == ["✗", "2", "3", "4", "5"]
 }
 
+test "abandoning with no machine sunk costs only the fee, and marks the job as unpaid" {
+  tab = open_game()
+  tab.click("Abandon")
+  expect tab.texts(css("[role=alertdialog] p")) == ["You lose the £800 fee."]
+  tab.click("Walk away")
+  expect tab.texts(css(".pip"))[0] == "✗"
+}
+
 test "abandoning a straggler keeps the fee" {
   tab = open_game(moves: tank_on_tractor() + [:pull], seed: 5)
   tab.click("Abandon")

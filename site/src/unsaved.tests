@@ -1,8 +1,8 @@
 // Play that a full device has no room for.
 import test_tabs { BrowserTab, css, open_tab, wait }
 import ./playing {
-  big_pair, open_game, park, profit, pull, saved_text, says_not_saved, says_save_failed, send,
-  walk_away_from_next,
+  big_pair, notices, open_game, park, profit, pull, saved_text, says_not_saved, says_save_failed,
+  send, walk_away_from_next,
 }
 
 with test_tabs
@@ -49,6 +49,28 @@ test "a move that was given up is saved when it's made again" {
   park(tab, "Bulldozer", "D3")
   park(tab, "Quad", "C2")
   expect tab.stored(:local, "season") == saved_text(1, [send(:bulldozer, "D3"), send(:quad, "C2")])
+}
+
+test "a tab keeps its unsaved play when the save is cleared, and its next move saves it" {
+  tab = open_game()
+  park(tab, "Bulldozer", "D3")
+  tab.set_storage_full(true)
+  park(tab, "Digger", "C2")
+  tab.set_storage_full(false)
+  tab.store(:local, "season", none)
+  expect tab.count(css(".recall")) == 2 and says_not_saved(tab)
+  pull(tab)
+  expect not says_not_saved(tab)
+  tab.reload()
+  expect profit(tab) == "£660"
+}
+
+test "a tab with nothing unsaved starts afresh when the save is cleared, with no notice" {
+  tab = open_game(moves: big_pair() + [:pull])
+  expect profit(tab) == "£660"
+  tab.store(:local, "season", none)
+  expect tab.is_visible("Job 1 of 5 · pays £800") and profit(tab) == "£0"
+  expect notices(tab).is_empty() and not says_not_saved(tab)
 }
 
 // Some "Not saved" is in the window, and none lies over a word, a figure or a control.
