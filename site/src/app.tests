@@ -1,5 +1,6 @@
 import test_tabs { BrowserTab, css, wait }
-import ./playing { big_pair, give_up, lines_in_a_row, open_game, tank_on_tractor }
+import ./playing { open_game }
+import ./rules/openings { big_pair, give_up_without_dealer, lines_in_a_row, tank_on_tractor }
 import ./rules/season
 
 with test_tabs
@@ -42,7 +43,7 @@ test "at 390 by 800, the map, the chance and Pull are in view together" {
 
 test "they come into view when a machine is parked on any job, even under a notice" {
   set_time_limit(3m)
-  moves = give_up(each(0..5))
+  moves = give_up_without_dealer(each(0..5))
   first = season.replay(1, moves).season.placements(:hired_tank)[0]
 
   tab = open_game(moves: moves)

@@ -2,9 +2,10 @@
 import random
 import test_tabs { BrowserTab, css, open_blank_tab, open_tab, wait }
 import ./playing {
-  big_pair, give_up, notices, open_game, open_save, park, profit, saved_text, says_not_saved, send,
-  still_held, unreadable, walk_away,
+  notices, open_game, open_save, park, profit, saved_text, says_not_saved, still_held, unreadable,
+  walk_away,
 }
+import ./rules/openings { big_pair, give_up_without_dealer, send, sunk_pair }
 import ./rules/players { careless_season }
 import ./rules/season { Move, Season }
 import ./words { money }
@@ -145,9 +146,8 @@ test "damage that's done while the page is open is reported, and isn't saved ove
 
 // This is on job 2 with −£95, and has a best of £4,000, when its save is damaged.
 fn open_and_damage(text: Str) -> BrowserTab {
-  sunk: List<Move> = [send(:pickup, "D3"), send(:quad, "C2"), :pull]
   left: List<Move> = [:abandon_for_scrap, :visit_dealer, :start_job]
-  tab = open_save(saved_text(1, sunk + left, best: 4000))
+  tab = open_save(saved_text(1, sunk_pair() + left, best: 4000))
   tab.store(:local, "season", text)
   tab
 }
@@ -221,7 +221,7 @@ test "a move ends the notice even on a full device" {
 }
 
 test "the ending reports skipped moves too" {
-  tab = open_game(moves: give_up(6))
+  tab = open_game(moves: give_up_without_dealer(6))
   expect tab.is_visible("Just About Afloat")
   expect notices(tab) == [
     "2 saved moves were skipped, because the rules don't allow them. This season may not be as you left it.",

@@ -1,15 +1,15 @@
 import test_tabs { BrowserTab, css }
 import ./playing {
-  big_pair, give_up, go_to_next_job, open_game, open_save, profit, saved_text, send, walk_away,
-  walk_away_from_next,
+  go_to_next_job, open_game, open_save, profit, saved_text, walk_away, walk_away_from_next,
 }
+import ./rules/openings { big_pair, give_up_without_dealer, send }
 import ./rules/season { Move }
 
 with test_tabs
 
 // The first job is won, and the quad is left in the second.
 fn mixed_season() -> List<Move> {
-  big_pair() + [:pull, :move_on, send(:quad, "C3"), :pull] + give_up(4)
+  big_pair() + [:pull, :move_on, send(:quad, "C3"), :pull] + give_up_without_dealer(4)
 }
 
 test "the books list each job, and the yard shows what came home" {
@@ -79,7 +79,9 @@ test "a season that's left from job 5's receipt counts for the best score" {
 }
 
 test "a season that's left during job 5 doesn't count" {
-  tab = open_save(saved_text(1, big_pair() + [:pull, :move_on] + give_up(3), best: 100))
+  tab = open_save(
+    saved_text(1, big_pair() + [:pull, :move_on] + give_up_without_dealer(3), best: 100)
+  )
   expect tab.count(css(".current[aria-label^='Job 5']")) == 1 and profit(tab) == "£660"
   expect best_after_starting_over(tab) == 100
 }
@@ -88,7 +90,7 @@ test "job 5 counts once it's cleared, but not while a straggler is left with the
   set_time_limit(2m)
   sunk: List<Move> = [send(:quad, "B4"), send(:hired_tank, "B2"), :pull]
   (seed, made, best) = each((6, "£2,490", 2490), (8, "£1,740", 100))
-  moves = give_up(4) + sunk + [send(:hired_tank, "C2", towed: 2), :pull]
+  moves = give_up_without_dealer(4) + sunk + [send(:hired_tank, "C2", towed: 2), :pull]
   tab = open_save(saved_text(seed, moves, best: 100))
   expect profit(tab) == made and tab.count(css("[aria-label^=Truck]")) == 0
   expect best_after_starting_over(tab) == best

@@ -1,6 +1,7 @@
 // A fitting shows wherever its machine does.
 import test_tabs { css }
-import ./playing { give_up, open_game, park, prompt, pull, send, walk_away }
+import ./playing { open_game, park, prompt, pull, walk_away }
+import ./rules/openings { give_up_without_dealer, send }
 import ./rules/season { Move }
 
 with test_tabs
@@ -84,7 +85,7 @@ test "a fitting is lost with its machine" {
 }
 
 test "the ending shows the fittings that came home, and its books fit a phone" {
-  tab = open_game(moves: fitted_out() + [send(:tractor, "C3"), :pull] + give_up(4))
+  tab = open_game(moves: fitted_out() + [send(:tractor, "C3"), :pull] + give_up_without_dealer(4))
   tab.resize(390, 800)
   expect tab.count(css(".survivors [data-fitting]")) == 3
   expect tab.count(css(".survivors .lost [data-fitting]")) == 0

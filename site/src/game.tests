@@ -1,5 +1,6 @@
 import test_tabs { css, open_tab, role, wait }
-import ./playing { big_pair, open_game, park, profit, pull, send, sunk_tractor, tank_on_tractor }
+import ./playing { open_game, park, profit, pull }
+import ./rules/openings { big_pair, send, sunk_tractor, tank_on_tractor }
 
 with test_tabs
 

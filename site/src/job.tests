@@ -1,8 +1,6 @@
 import test_tabs { css, open_tab }
-import ./playing {
-  big_pair, chances, go_to_next_job, open_game, park, profit, prompt, pull, send, sunk_tractor,
-  tank_on_tractor, walk_away,
-}
+import ./playing { chances, go_to_next_job, open_game, park, profit, prompt, pull, walk_away }
+import ./rules/openings { big_pair, give_up_without_dealer, send, sunk_tractor, tank_on_tractor }
 import ./rules/season { Move }
 
 with test_tabs
@@ -63,11 +61,10 @@ test "a machine that the truck leaves behind can still be rescued" {
 
 test "each straggler has a chance of its own" {
   // With seed 8, the tank rolls 20, and pulls the third job's truck out from between the others.
-  to_third_job: List<Move> = [:abandon, :move_on, :abandon, :move_on]
   rescue: List<Move> = [
     send(:tractor, "F3"), send(:quad, "D2"), :pull, send(:hired_tank, "D4"), :pull,
   ]
-  tab = open_game(moves: to_third_job + rescue, seed: 8)
+  tab = open_game(moves: give_up_without_dealer(2) + rescue, seed: 8)
   park(tab, "Digger", "G3")
   park(tab, "Pickup", "C2")
   expect chances(tab) == [
@@ -77,15 +74,15 @@ test "each straggler has a chance of its own" {
 }
 
 test "a fifth job's twelve machines show their chance, and cost what the button says" {
-  to_fifth_job = List.filled_by(8, at => if at % 2 == 0 { Move.abandon } else { Move.move_on })
   pile_up: List<Move> = [
     send(:pickup, "C2"), :pull, send(:hired_bulldozer, "C4"), :pull,
     send(:hired_bulldozer, "B4", towed: 1), send(:bulldozer, "E5", towed: 2),
     send(:hired_tank, "B2", towed: 2), :pull, send(:hired_tank, "D3", towed: 4), :pull,
     send(:quad, "C5", towed: 3), :pull, send(:hired_tank, "D1", towed: 5),
     send(:winch, "F2", towed: 6), send(:tractor, "D5", towed: 7), send(:hired_tank, "E1", towed: 6),
+    send(:hired_tractor, "E4", towed: 4),
   ]
-  tab = open_game(moves: to_fifth_job + pile_up + [send(:hired_tractor, "E4", towed: 4)], seed: 26)
+  tab = open_game(moves: give_up_without_dealer(4) + pile_up, seed: 26)
 
   // The truck comes free in 828,919,575,637 throws of 2,548,039,680,000.
   expect chances(tab) == ["33% chance to free the truck"] and profit(tab) == "−£4,700"

@@ -1,6 +1,7 @@
 import random
 import test_tabs { css, wait }
-import ./playing { big_pair, open_game, profit, send, sunk_tractor }
+import ./playing { open_game, profit }
+import ./rules/openings { big_pair, send, sunk_tractor }
 
 with test_tabs
 

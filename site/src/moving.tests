@@ -1,7 +1,8 @@
 // Moving a sunk machine's line, which begins with the ticket's cases.
 import test_tabs { BrowserTab, css, open_blank_tab, open_tab, wait }
-import ./playing { chances, give_up, open_game, park, profit, prompt, pull, saved_text, send }
+import ./playing { chances, open_game, park, profit, prompt, pull, saved_text }
 import ./rules/machines { Kind }
+import ./rules/openings { give_up_without_dealer, send, sunk_pair }
 import ./rules/season { Move }
 
 with test_tabs
@@ -26,8 +27,6 @@ fn offers_move(tab: BrowserTab, machine: Str) -> Bool {
 fn offers(tab: BrowserTab) -> List<Text> { tab.texts(css(".offer")) }
 
 fn gauge(tab: BrowserTab) -> Text { tab.texts(css(".gauge b")).join(" and ") }
-
-fn sunk_pair() -> List<Move> { [send(:pickup, "D3"), send(:quad, "C2"), :pull] }
 
 fn bulldozer_on_pickup() -> List<Move> { sunk_pair() + [send(:bulldozer, "E3", towed: 1)] }
 
@@ -247,7 +246,9 @@ fn dead_end() -> List<List<Move>> {
 }
 
 test "with no ground left in reach, you aren't told to give up while a line could make room" {
-  tab = open_game(moves: give_up(1) + dead_end().flat_map(sent => sent + [Move.pull]))
+  tab = open_game(
+    moves: give_up_without_dealer(1) + dead_end().flat_map(sent => sent + [Move.pull])
+  )
   expect prompt(tab)
     == "There's no ground left in reach. Try moving a line to make room, or walk away."
   expect tab.is_disabled("Hired tank")

@@ -1,5 +1,6 @@
 import test_tabs { css, open_tab }
-import ./playing { open_game, park, prompt, sunk_tractor }
+import ./playing { open_game, park, prompt }
+import ./rules/openings { sunk_tractor }
 
 with test_tabs
 

@@ -1,20 +1,8 @@
 // Steps that the page tests share.
 import json
 import test_tabs { BrowserTab, css, open_blank_tab, role, wait }
-import ./rules/ground
 import ./rules/machines { Kind }
-import ./rules/rescue { Placement }
 import ./rules/season { Move }
-
-pub fn send(kind: Kind, label: Str, towed: Size = 0) -> Move {
-  spot = ground.spots.first_where(it => it.label() == label) else panic("there's no such spot")
-  :send(Placement { kind, spot, towed })
-}
-
-// Whatever the dice do, this leaves the truck 14 deep, with a tractor 3 deep and a digger parked.
-pub fn sunk_tractor() -> List<Move> {
-  [send(:quad, "E3"), :pull, :recall(1), send(:tractor, "D3"), :pull, send(:digger, "E3", towed: 2)]
-}
 
 // A save, as the browser keeps it.
 pub fn saved_text(seed: Int, moves: [Move], best: Int? = none) -> Text {
@@ -87,23 +75,4 @@ pub fn says_not_saved(tab: BrowserTab) -> Bool {
 
 pub fn says_save_failed(tab: BrowserTab) -> Bool {
   tab.count(role(:alert), showing: "Your changes couldn't be saved on this device") > 0
-}
-
-// The truck needs 12. With seed 1 these go on to roll 7 and 6, and with seed 2, 9 and 2.
-pub fn big_pair() -> List<Move> { [send(:bulldozer, "D3"), send(:digger, "C2")] }
-
-// With seed 5, the tank goes on to roll 11 and the tractor 7, which frees all but the quad.
-pub fn tank_on_tractor() -> List<Move> {
-  [send(:tractor, "D3"), send(:quad, "C2"), :pull, send(:hired_tank, "E3", towed: 1)]
-}
-
-// The truck, the bulldozer, the pickup and the quad stand in a row. The bulldozer and the pickup
-// tow the truck, and the quad tows the bulldozer.
-pub fn lines_in_a_row() -> List<Move> {
-  [send(:bulldozer, "D3"), :pull, send(:quad, "F3", towed: 1), send(:pickup, "E3")]
-}
-
-// Walks away from this many jobs.
-pub fn give_up(count: Int) -> List<Move> {
-  List.filled_by(2 * count, at => if at % 2 == 0 { Move.abandon } else { Move.move_on })
 }

@@ -3,9 +3,9 @@
 import random
 import test_tabs { BrowserTab, css, open_blank_tab }
 import ./playing {
-  big_pair, give_up, notices, profit, saved_text, says_not_saved, says_save_failed, still_held,
-  unreadable, walk_away,
+  notices, profit, saved_text, says_not_saved, says_save_failed, still_held, unreadable, walk_away,
 }
+import ./rules/openings { big_pair, give_up_without_dealer }
 import ./rules/season { Move, Season }
 import ./words { money }
 
@@ -115,7 +115,11 @@ fn Model.save_elsewhere(edit self, tab: BrowserTab, save: Save, is_heard: Bool) 
 
 // This has £660 from its first job, and a best score that tells it from any other.
 fn other_game(jobs_left: Int, best: Int) -> Game {
-  Game { seed: 1, moves: big_pair() + [:pull, :move_on] + give_up(4 - jobs_left), best }
+  Game {
+    seed: 1,
+    moves: big_pair() + [:pull, :move_on] + give_up_without_dealer(4 - jobs_left),
+    best,
+  }
 }
 
 fn expect_as_modeled(tab: BrowserTab, model: Model) {

@@ -1,7 +1,8 @@
 // A tab that's frozen, or kept for the Back button, doesn't hear what the other tabs save.
 import test_tabs { css, open_tab }
-import ./playing { big_pair, give_up, open_game, park, profit, saved_text, send, walk_away }
+import ./playing { open_game, park, profit, saved_text, walk_away }
 import ./rules/machines { Kind }
+import ./rules/openings { big_pair, give_up_without_dealer, send }
 import ./rules/season { Move }
 
 with test_tabs
@@ -14,7 +15,7 @@ test "a tab that missed a pull doesn't abandon the machines that it sank" {
 }
 
 test "a tab left on an old ending doesn't erase a newer season or the best score" {
-  tab = open_game(moves: give_up(5), seed: 2)
+  tab = open_game(moves: give_up_without_dealer(5), seed: 2)
   newer = saved_text(1, big_pair() + [:pull], best: 5000)
   tab.store(:local, "season", newer, is_heard: false)
   tab.click("Play another season")
@@ -22,7 +23,7 @@ test "a tab left on an old ending doesn't erase a newer season or the best score
 }
 
 test "an answer doesn't erase a season that another tab began after the question" {
-  tab = open_game(moves: give_up(5))
+  tab = open_game(moves: give_up_without_dealer(5))
   tab.click("New season")
   other = open_tab("/")
   other.click("Play another season")
@@ -69,7 +70,7 @@ test "no control of a receipt or the ending changes a save that its tab hasn't s
   set_time_limit(5m)
 
   // The receipt's save has the same seed as the newer one, and as many moves.
-  expect press_every_control(each(big_pair() + [:abandon], give_up(5))) == 2
+  expect press_every_control(each(big_pair() + [:abandon], give_up_without_dealer(5))) == 2
 }
 
 test "no control at the dealer's changes a save that its tab hasn't seen" {

@@ -1,9 +1,10 @@
 // Play that a full device has no room for.
 import test_tabs { BrowserTab, css, open_tab, wait }
 import ./playing {
-  big_pair, notices, open_game, park, profit, pull, saved_text, says_not_saved, says_save_failed,
-  send, walk_away_from_next,
+  notices, open_game, park, profit, pull, saved_text, says_not_saved, says_save_failed,
+  walk_away_from_next,
 }
+import ./rules/openings { big_pair, send }
 
 with test_tabs
 

@@ -1,5 +1,6 @@
 import test_tabs { css, open_tab, wait }
-import ./playing { deals, give_up, go_to_next_job, open_game, park, profit, pull, walk_away }
+import ./playing { deals, go_to_next_job, open_game, park, profit, pull, walk_away }
+import ./rules/openings { give_up_without_dealer }
 import ./rules/season { Move }
 
 with test_tabs
@@ -35,7 +36,7 @@ test "the dealer's map is the next job's, and nothing can be sent to it yet" {
 }
 
 test "a visit survives a reload, and is shared between tabs" {
-  tab = open_game(moves: give_up(1) + [:abandon_for_scrap])
+  tab = open_game(moves: give_up_without_dealer(1) + [:abandon_for_scrap])
   other = open_tab("/")
   tab.click("On to the dealer")
   tab.reload()

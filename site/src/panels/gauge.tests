@@ -1,6 +1,7 @@
 import test_tabs { BrowserTab, css }
-import ../playing { chances, open_game, send }
+import ../playing { chances, open_game }
 import ../rules/exact_odds { is_fair, pulls_on }
+import ../rules/openings { send }
 import ../rules/players { careless_season }
 import ../rules/season
 

@@ -1,6 +1,7 @@
 import test_tabs { css, open_tab }
-import ../playing { chances, deals, open_game, park, profit, pull, saved_text, send, walk_away }
+import ../playing { chances, deals, open_game, park, profit, pull, saved_text, walk_away }
 import ../rules/machines
+import ../rules/openings { send }
 import ../rules/season { Move }
 
 with test_tabs

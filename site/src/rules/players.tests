@@ -4,6 +4,7 @@ import random
 import ./exact_odds { expect_exact_odds }
 import ./machines { Kind }
 import ./odds
+import ./openings { give_up_without_dealer }
 import ./rescue { Placement }
 import ./season { Move, Season }
 
@@ -107,7 +108,7 @@ pub fn careless_season(seed: u32) -> List<Move> {
 pub fn careless_stragglers(seed: u32) -> List<Move> {
   var whim = random.new(seed)
   loop {
-    var moves: List<Move> = [:abandon, :move_on, :abandon, :move_on]
+    var moves = give_up_without_dealer(2)
     var played = season.replay(seed, moves).season
     while played.stage == :working and moves.size < 30 {
       move = careless_move(played, edit whim)

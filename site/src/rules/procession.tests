@@ -1,4 +1,4 @@
-fn spot(column: u8) -> Spot { Spot { column, row: 2 } }
+import ./tangles { spot }
 
 test "rescuers are hooked to the truck, with slack in a long line" {
   var procession = Procession(spot(1), 9)

@@ -1,26 +1,22 @@
-import ./ground { Spot }
-
-fn send(kind: Kind, column: u8, row: u8, towed: Size = 0) -> Move {
-  :send(Placement { kind, spot: Spot { column, row }, towed })
-}
+import ./openings { send, sunk_pair }
 
 // A tractor's d8 can't shift a truck that's 12 deep, whatever the seed.
-const sink_tractor: List<Move> = [send(:tractor, 3, 2), :pull]
+const sink_tractor: List<Move> = [send(:tractor, "D3"), :pull]
 
 test "parking is free, and a pull is charged for each parked machine" (seed: u32) {
-  var season = replay(seed, [send(:tractor, 3, 2), send(:hired_tank, 2, 1)]).season
+  var season = replay(seed, [send(:tractor, "D3"), send(:hired_tank, "C2")]).season
   expect (season.profit(), season.bill()) == (0, 540)
-  season = replay(seed, sink_tractor + [send(:hired_tank, 2, 1)]).season
+  season = replay(seed, sink_tractor + [send(:hired_tank, "C2")]).season
   expect (season.profit(), season.bill()) == (-40, 750)
 }
 
 test "your own machine can't be in two places, but there's always another to hire" {
-  expect not replay(1, [send(:bulldozer, 3, 2)]).season.allows(send(:bulldozer, 2, 1))
-  expect replay(1, [send(:hired_bulldozer, 3, 2)]).season.allows(send(:hired_bulldozer, 2, 1))
+  expect not replay(1, [send(:bulldozer, "D3")]).season.allows(send(:bulldozer, "C2"))
+  expect replay(1, [send(:hired_bulldozer, "D3")]).season.allows(send(:hired_bulldozer, "C2"))
 }
 
 test "abandoning loses what has sunk for the whole season, and nothing else" (seed: u32) {
-  season = replay(seed, sink_tractor + [send(:digger, 2, 1), :abandon, :move_on]).season
+  season = replay(seed, sink_tractor + [send(:digger, "C2"), :abandon, :move_on]).season
   expect season.earlier_accounts == [Account { pulls: 1, spent: 40, lost: [:tractor] }]
   expect season.profit() == -540
   expect (season.whereabouts(:tractor), season.whereabouts(:digger)) == (:lost, :available)
@@ -80,26 +76,23 @@ test "each job has fresh dice" {
   expect rolls.size > 1
 }
 
-// The pickup and the quad have sunk beside the truck, and beside each other.
-const sunk_pair: List<Move> = [send(:pickup, 3, 2), send(:quad, 2, 1), :pull]
-
 test "a line can't be moved to where it is, or to its own machine" (seed: u32) {
-  season = replay(seed, sunk_pair).season
+  season = replay(seed, sunk_pair()).season
   expect (season.other_hooks(1), season.other_hooks(2)) == ([2], [1])
 }
 
 test "a line can't close a loop, of two machines or of three" (seed: u32) {
   // The pickup's line is long, so that no throw frees the truck.
-  sunk: List<Move> = [send(:pickup, 3, 1), send(:quad, 2, 1), :pull]
+  sunk: List<Move> = [send(:pickup, "D2"), send(:quad, "C2"), :pull]
   var season = replay(seed, sunk + [:move_line(2, 1)]).season
   expect season.rescue.spare_eyes(2) == 1 and season.other_hooks(1).is_empty()
-  expect season.play(send(:winch, 3, 2, towed: 2)) and season.play(:pull)
+  expect season.play(send(:winch, "D3", towed: 2)) and season.play(:pull)
   expect season.rescue.spare_eyes(3) == 1 and season.other_hooks(1).is_empty()
   expect season.other_hooks(2) == [0] and season.other_hooks(3) == [0]
 }
 
 test "only a sunk machine's line moves, only to a stuck vehicle, and only during a job" {
-  var season = replay(1, sunk_pair + [send(:winch, 3, 1, towed: 2)]).season
+  var season = replay(1, sunk_pair() + [send(:winch, "D2", towed: 2)]).season
   for machine in [0, 3, 4] { expect season.other_hooks(machine).is_empty() }
   expect not season.allows(:move_line(2, 3)) and not season.allows(:move_line(2, 4))
   expect season.allows(:move_line(2, 1)) and season.play(:abandon_for_scrap)
@@ -107,7 +100,7 @@ test "only a sunk machine's line moves, only to a stuck vehicle, and only during
 }
 
 test "a winch's line can be moved three patches, and a quad's can't" {
-  season = replay(1, [send(:quad, 3, 4), send(:winch, 2, 1), :pull]).season
+  season = replay(1, [send(:quad, "D5"), send(:winch, "C2"), :pull]).season
   expect season.other_hooks(1).is_empty() and season.other_hooks(2) == [1]
   expect season.rescue.outlook_of_move(2, 1).slack == 0
 }
@@ -115,14 +108,14 @@ test "a winch's line can be moved three patches, and a quad's can't" {
 test "a towing eye has room for a moved line, and a cable drum keeps it tight" {
   fitted: List<Move> = [:buy(:fitting(:quad, :towing_eye)), :buy(:fitting(:pickup, :cable_drum))]
   visit: List<Move> = [:abandon, :move_on, :abandon, :visit_dealer] + fitted + [:start_job]
-  sunk: List<Move> = [send(:quad, 5, 2), send(:pickup, 3, 3), :pull, send(:winch, 6, 2, towed: 1)]
+  sunk: List<Move> = [send(:quad, "F3"), send(:pickup, "D4"), :pull, send(:winch, "G3", towed: 1)]
   var season = replay(1, visit + sunk).season
   expect season.play(:move_line(2, 1)) and season.rescue.spare_eyes(1) == 0
   expect season.rescue.procession.vehicles[2].slack == 0
 }
 
 test "moving a line and moving it back doesn't change the next pull" (seed: u32) {
-  ready = sunk_pair + [send(:hired_tank, 4, 2, towed: 1)]
+  ready = sunk_pair() + [send(:hired_tank, "E3", towed: 1)]
   expect replay(seed, ready + [:move_line(1, 2), :move_line(1, 0), :pull]).season.last_pull
     == replay(seed, ready + [:pull]).season.last_pull
 }

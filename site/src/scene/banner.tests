@@ -1,5 +1,6 @@
 import test_tabs { BrowserTab, css }
-import ../playing { big_pair, open_game, park, profit, pull, tank_on_tractor, walk_away }
+import ../playing { open_game, park, profit, pull, walk_away }
+import ../rules/openings { big_pair, tank_on_tractor }
 
 with test_tabs
 

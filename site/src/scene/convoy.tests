@@ -1,6 +1,7 @@
 // The preview of a machine that's about to be sent, or of a line that's about to be moved.
 import test_tabs { BrowserTab, css }
-import ../playing { open_game, park, pull, send }
+import ../playing { open_game, park, pull }
+import ../rules/openings { send }
 
 with test_tabs
 

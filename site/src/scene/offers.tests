@@ -1,8 +1,9 @@
 import test_tabs { BoundingBox, BrowserTab, css }
-import ../playing { chances, give_up, open_game, park, send }
+import ../playing { chances, open_game, park }
 import ../rules/exact_odds { Prospect, is_fair, prospect }
 import ../rules/machines { Kind }
 import ../rules/moved_lines { restless_season }
+import ../rules/openings { give_up_without_dealer, send }
 import ../rules/players { careless_season, careless_stragglers }
 import ../rules/procession { Vehicle }
 import ../rules/season { Move, Season }
@@ -61,7 +62,10 @@ test "an offer can free the vehicle that it's hooked to, and stall at the next" 
 
 test "two stragglers of one kind can be told apart, on the gauges, the map and the offers" {
   sunk: List<Move> = [send(:hired_tractor, "F3"), send(:hired_tractor, "D2"), :pull]
-  tab = open_game(moves: give_up(2) + sunk + [send(:hired_tank, "D4"), :pull], seed: 8)
+  tab = open_game(
+    moves: give_up_without_dealer(2) + sunk + [send(:hired_tank, "D4"), :pull],
+    seed: 8,
+  )
   (first, second) = ("the hired tractor at F3, marked A", "the hired tractor at D2, marked B")
   expect tab.texts(css(".need")) == ["needs 4", "needs 4"]
   expect chances(tab) == ["0% chance to free {first}", "0% chance to free {second}"]
@@ -230,7 +234,7 @@ fn expect_room_for_labels(tab: BrowserTab) {
 }
 
 test "on a phone, patches side by side have room for two digits and a letter" {
-  tab = open_game(moves: give_up(2))
+  tab = open_game(moves: give_up_without_dealer(2))
   tab.resize(390, 800)
   tab.click("Quad")
   expect offer(tab, "Park at F3") == "14 short of freeing the truck at E3, marked A soft"

@@ -1,5 +1,6 @@
 import test_tabs { BoundingBox, css }
-import ../playing { lines_in_a_row, open_game, sunk_tractor }
+import ../playing { open_game }
+import ../rules/openings { lines_in_a_row, sunk_tractor }
 
 with test_tabs
 
