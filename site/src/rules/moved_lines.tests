@@ -1,30 +1,10 @@
 // Whole seasons in which lines are moved, beside a plain model that's written from the ticket.
 import json
-import random
 import ./exact_odds { expect_exact_odds, prospect }
 import ./odds
-import ./players { careless_move }
+import ./players { restless_season }
 import ./procession { Vehicle }
 import ./season { Move, Season }
-
-// A careless player, who also moves a line whenever the whim takes them.
-pub fn restless_season(seed: u32) -> List<Move> {
-  var played = Season(seed), whim = random.new(seed), moves = List<Move>()
-  while played.stage != :finished {
-    line_moves = played.rescue.procession.positions()
-      .flat_map(at => played.other_hooks(at).map(towed => Move.move_line(at, towed)))
-    move = if whim.chance(0.4) and whim.choice(line_moves) is some(chosen) {
-      chosen
-    } else {
-      careless_move(played, edit whim)
-    }
-
-    played.play(move)
-    moves.push(move)
-  }
-
-  moves
-}
 
 fn has_loop(vehicles: [Vehicle]) -> Bool {
   for start in 0..vehicles.size {

@@ -1,8 +1,9 @@
 // Whole seasons, played by simple strategies.
 import json
 import random
+import ./dealer { Purchase }
 import ./exact_odds { expect_exact_odds }
-import ./machines { Kind }
+import ./machines { Fitting, Kind }
 import ./odds
 import ./openings { give_up_without_dealer }
 import ./rescue { Placement }
@@ -78,7 +79,7 @@ test "going back for sunk machines beats walking away at the first failure" {
 }
 
 // A careless player, who mostly sends and pulls, and so builds long processions.
-pub fn careless_move(season: Season, edit whim: random.Rng) -> Move {
+fn careless_move(season: Season, edit whim: random.Rng) -> Move {
   if season.stage != :working { return :move_on }
   kinds = machines.fleet + machines.for_hire
   loop {
@@ -93,16 +94,54 @@ pub fn careless_move(season: Season, edit whim: random.Rng) -> Move {
   }
 }
 
-pub fn careless_season(seed: u32) -> List<Move> {
+// Any purchase at all, so many are refused.
+fn any_purchase(edit whim: random.Rng) -> Purchase {
+  kind = Kind.all[whim.below(Kind.all.size)]
+  if whim.chance(0.5) { :replacement(kind) } else { :fitting(kind, Fitting.all[whim.below(4)]) }
+}
+
+// A careless player who also visits the dealer, and tries deals that the rules refuse.
+fn spendthrift_move(played: Season, edit whim: random.Rng) -> Move {
+  if played.stage == :at_dealer {
+    return match whim.below(60) {
+      0 => :start_job
+      1..=40 => :buy(any_purchase(edit whim))
+      else => :take_back(any_purchase(edit whim))
+    }
+  }
+
+  match careless_move(played, edit whim) {
+    :abandon => :abandon_for_scrap
+    :move_on if not played.is_last_job() => :visit_dealer
+    move => move
+  }
+}
+
+// A careless player who also moves a line whenever the whim takes them.
+fn restless_move(played: Season, edit whim: random.Rng) -> Move {
+  line_moves = played.rescue.procession.positions()
+    .flat_map(at => played.other_hooks(at).map(towed => Move.move_line(at, towed)))
+  if whim.chance(0.4) and whim.choice(line_moves) is some(chosen) { return chosen }
+  careless_move(played, edit whim)
+}
+
+// Each move that a player tries, from the start of a season to its end.
+fn whole_season(seed: u32, player: fn(Season, edit random.Rng) -> Move) -> List<Move> {
   var played = Season(seed), whim = random.new(seed), moves = List<Move>()
   while played.stage != :finished {
-    move = careless_move(played, edit whim)
+    move = player(played, edit whim)
     played.play(move)
     moves.push(move)
   }
 
   moves
 }
+
+pub fn careless_season(seed: u32) -> List<Move> { whole_season(seed, careless_move) }
+
+pub fn spendthrift_season(seed: u32) -> List<Move> { whole_season(seed, spendthrift_move) }
+
+pub fn restless_season(seed: u32) -> List<Move> { whole_season(seed, restless_move) }
 
 // Few careless seasons have several chains at once, so this replays the third job until one does.
 pub fn careless_stragglers(seed: u32) -> List<Move> {

@@ -1,45 +1,10 @@
 // Whole seasons with the dealer, beside a plain model that's written from the ticket.
 import json
-import random
 import ./dealer { Purchase }
 import ./exact_odds { expect_exact_odds }
 import ./machines { Fitting, Kind }
-import ./players { careless_move, careless_season }
+import ./players { careless_season, spendthrift_season }
 import ./season { Move, Season }
-
-// Any purchase at all, so many are refused.
-fn any_purchase(edit whim: random.Rng) -> Purchase {
-  kind = Kind.all[whim.below(Kind.all.size)]
-  if whim.chance(0.5) { :replacement(kind) } else { :fitting(kind, Fitting.all[whim.below(4)]) }
-}
-
-fn spendthrift_move(played: Season, edit whim: random.Rng) -> Move {
-  if played.stage == :at_dealer {
-    return match whim.below(60) {
-      0 => :start_job
-      1..=40 => :buy(any_purchase(edit whim))
-      else => :take_back(any_purchase(edit whim))
-    }
-  }
-
-  match careless_move(played, edit whim) {
-    :abandon => :abandon_for_scrap
-    :move_on if not played.is_last_job() => :visit_dealer
-    move => move
-  }
-}
-
-// This includes moves that the dealer refuses.
-fn spendthrift_season(seed: u32) -> List<Move> {
-  var played = Season(seed), whim = random.new(seed), moves = List<Move>()
-  while played.stage != :finished {
-    move = spendthrift_move(played, edit whim)
-    played.play(move)
-    moves.push(move)
-  }
-
-  moves
-}
 
 // Lists, unlike the real yard, would let a machine or a fitting be doubled.
 data Model {

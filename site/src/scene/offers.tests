@@ -2,9 +2,8 @@ import test_tabs { BoundingBox, BrowserTab, css }
 import ../playing { chances, open_game, park }
 import ../rules/exact_odds { Prospect, is_fair, prospect }
 import ../rules/machines { Kind }
-import ../rules/moved_lines { restless_season }
 import ../rules/openings { give_up_without_dealer, send }
-import ../rules/players { careless_season, careless_stragglers }
+import ../rules/players { careless_season, careless_stragglers, restless_season }
 import ../rules/procession { Vehicle }
 import ../rules/season { Move, Season }
 
@@ -86,26 +85,38 @@ test "on a phone, the hooks of two neighbors can both be read" {
   expect labels.size == 2 and not labels[0].overlaps(labels[1])
 }
 
-// The moves of a careless season up to its widest choice of hooks, and the machine that's sent
-// next.
-fn widest_choice(seed: u32) -> (List<Move>, Kind) {
-  moves = careless_season(seed)
-  var played = Season(seed), choices = List<(Int, Size, Kind)>()
-  for done, move in moves {
-    if move is :send(next) {
-      choices.push((played.placements(next.kind).size, done, next.kind))
-    }
-
+// Finds the move that was picked from the most choices, as `width` counts them. Returns the moves
+// before it, and then the move itself.
+fn widest_choice(seed: u32, moves: [Move], width: fn(Season, Move) -> Int) -> (List<Move>, Move) {
+  var played = Season(seed), widest = 0, found: Size = 0
+  for at, move in moves {
+    choices = width(played, move)
+    if choices > widest { (widest, found) = (choices, at) }
     played.play(move)
   }
 
-  (_, count, kind) = choices.max_by(choice => choice.0) else panic("some machine is sent")
-  (moves[..count].list(), kind)
+  (moves[..found].list(), moves[found])
 }
 
-// The seeds above 6 give several chains.
+// Some careless moves, and the machine to pick after them. The seeds above 6 give several chains.
 fn careless_choice(seed: u32) -> (List<Move>, Kind) {
-  if seed <= 6 { widest_choice(seed) } else { (careless_stragglers(seed), :hired_tractor) }
+  if seed > 6 { return (careless_stragglers(seed), :hired_tractor) }
+  (moves, next) = widest_choice(seed, careless_season(seed), (played, move) => {
+    if move is :send(placement) { played.placements(placement.kind).size } else { 0 }
+  })
+
+  :send(placement) = next else panic("some machine is sent")
+  (moves, placement.kind)
+}
+
+// Some restless moves, and the line to pick after them.
+fn restless_choice(seed: u32) -> (List<Move>, Size) {
+  (moves, next) = widest_choice(seed, restless_season(seed), (played, move) => {
+    if move is :move_line(machine, _) { played.other_hooks(machine).size } else { 0 }
+  })
+
+  :move_line(machine, _) = next else panic("some line is moved")
+  (moves, machine)
 }
 
 // What the plain model says of a placement or a moved line, and the pull that its line loses.
@@ -259,23 +270,10 @@ test "in a careless season, every offer and letter has room, on a phone and on a
   }
 }
 
-// The moves of a restless season up to its widest choice of hooks for a line, and that line.
-fn widest_line_choice(seed: u32) -> (List<Move>, Size) {
-  moves = restless_season(seed)
-  var played = Season(seed), choices = List<(Int, Size, Size)>()
-  for done, move in moves {
-    if move is :move_line(at, _) { choices.push((played.other_hooks(at).size, done, at)) }
-    played.play(move)
-  }
-
-  (_, count, at) = choices.max_by(choice => choice.0) else panic("some line is moved")
-  (moves[..count].list(), at)
-}
-
 test "in a restless season, each hook for a line has room, and says what the model does" {
   set_time_limit(5m)
   seed = u32(each(1..=6))
-  (moves, at) = widest_line_choice(seed)
+  (moves, at) = restless_choice(seed)
   played = season.replay(seed, moves).season
   vehicles = played.rescue.procession.vehicles
   tab = open_game(moves: moves, seed: seed)
