@@ -2,8 +2,8 @@
 import random
 import test_tabs { BrowserTab, css, open_blank_tab, open_tab, wait }
 import ./playing {
-  notices, open_game, open_save, park, profit, saved_text, says_not_saved, still_held, unreadable,
-  walk_away,
+  notices, open_game, open_save, park, profit, saved_best, saved_text, says_not_saved, start_over,
+  still_held, unreadable, walk_away,
 }
 import ./rules/openings { big_pair, give_up_without_dealer, send, sunk_pair }
 import ./rules/players { careless_season }
@@ -50,11 +50,6 @@ test "a field that the page doesn't know isn't damage, and the best score is kep
 // One save for each notice. Both open on the first job, with nothing parked.
 fn damaged(is_readable: Bool) -> (Text, Text) {
   if is_readable { (saved_text(1, [Move.pull]), one_skipped) } else { ("glop", unreadable) }
-}
-
-fn start_over(tab: BrowserTab) {
-  tab.click("New season")
-  tab.click("Start over")
 }
 
 test "any text that isn't a save is reported, and is kept after a new season" {
@@ -162,7 +157,7 @@ test "an open tab says that it still has its season, and its next move saves tha
   tab.reload()
   expect tab.is_visible("Job 2 of 5 · pays £1,200") and profit(tab) == "−£95"
   expect tab.is_visible("Recall from C3") and notices(tab).is_empty()
-  expect (tab.stored(:local, "season") else "").ends_with(`"best":4000}`)
+  expect saved_best(tab) == 4000
   expect tab.stored(:local, "season.unread") == text
 }
 
@@ -176,7 +171,7 @@ test "if it's reloaded first, it has a new season and says so" {
 test "if it starts a new season, that ends the notice and keeps the best score" {
   tab = open_and_damage("glop")
   start_over(tab)
-  expect notices(tab).is_empty() and (tab.stored(:local, "season") else "").ends_with(":4000}")
+  expect notices(tab).is_empty() and saved_best(tab) == 4000
 }
 
 test "a tab that holds its season over a damaged save gives way to a new tab's first move" {
@@ -188,7 +183,7 @@ test "a tab that holds its season over a damaged save gives way to a new tab's f
   park(other, "Quad", "D3")
   expect profit(tab) == "£0" and tab.is_visible("Recall from D3")
   expect notices(tab).is_empty() and not says_not_saved(tab)
-  expect not (tab.stored(:local, "season") else "best").contains("best")
+  expect saved_best(tab) is none
   expect tab.stored(:local, "season.unread") == "glop"
 }
 

@@ -1,6 +1,7 @@
 import test_tabs { BrowserTab, css }
 import ./playing {
-  go_to_next_job, open_game, open_save, profit, saved_text, walk_away, walk_away_from_next,
+  go_to_next_job, open_game, open_save, profit, saved_best, saved_text, start_over, walk_away,
+  walk_away_from_next,
 }
 import ./rules/openings { big_pair, give_up_without_dealer, send }
 import ./rules/season { Move }
@@ -57,17 +58,14 @@ test "starting over asks first, and an unfinished season isn't a best" {
   tab.click("New season")
   tab.click("Carry on")
   expect profit(tab) == "£660"
-  tab.click("New season")
-  tab.click("Start over")
-  expect profit(tab) == "£0" and not (tab.stored(:local, "season") else "best").contains("best")
+  start_over(tab)
+  expect profit(tab) == "£0" and saved_best(tab) is none
 }
 
 fn best_after_starting_over(tab: BrowserTab) -> Int? {
-  tab.click("New season")
-  tab.click("Start over")
+  start_over(tab)
   expect tab.is_visible("Job 1 of 5 · pays £800")
-  text = try tab.stored(:local, "season")
-  (try (try text.cut_text(`"best":`).1).strip_suffix("}")).to_int()
+  saved_best(tab)
 }
 
 test "a season that's left from job 5's receipt counts for the best score" {

@@ -10,6 +10,15 @@ pub fn saved_text(seed: Int, moves: [Move], best: Int? = none) -> Text {
   "\{\"seed\":{seed},\"moves\":{json.encode(moves.list())}{ending}}"
 }
 
+// The best score in the save. It's none only if there's a save that has no best score.
+pub fn saved_best(tab: BrowserTab) -> Int? {
+  text = tab.stored(:local, "season") else panic("nothing is saved")
+  if not text.contains("best") { return none }
+  pounds = text.cut_text(`"best":`).1?.strip_suffix("}")?.to_int()
+    else panic("a save ends with its best score")
+  pounds
+}
+
 pub fn open_save(text: Str?) -> BrowserTab {
   tab = open_blank_tab()
   tab.store(:local, "season", text)
@@ -37,6 +46,11 @@ pub fn pull(tab: BrowserTab) {
 pub fn walk_away(tab: BrowserTab) {
   tab.click("Abandon")
   tab.click("Walk away")
+}
+
+pub fn start_over(tab: BrowserTab) {
+  tab.click("New season")
+  tab.click("Start over")
 }
 
 // Leaves a job that has ended, and buys nothing on the way to the next.

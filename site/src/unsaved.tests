@@ -1,7 +1,7 @@
 // Play that a full device has no room for.
 import test_tabs { BrowserTab, css, open_tab, wait }
 import ./playing {
-  notices, open_game, park, profit, pull, saved_text, says_not_saved, says_save_failed,
+  notices, open_game, park, profit, pull, saved_best, saved_text, says_not_saved, says_save_failed,
   walk_away_from_next,
 }
 import ./rules/openings { big_pair, send }
@@ -33,7 +33,7 @@ test "a tab whose save failed follows another tab, and keeps that tab's best sco
   expect tab.is_visible("Job 1 of 5 · pays £800") and profit(tab) == "£0"
   park(tab, "Quad", "C2")
   expect other.is_visible("Recall from C2")
-  expect (tab.stored(:local, "season") else "").ends_with(`"best":660}`)
+  expect saved_best(tab) == 660
 }
 
 test "if it didn't hear of that tab's save, its next move only brings it up to date" {

@@ -1,6 +1,6 @@
 import test_tabs { BrowserTab, css }
 import ../playing { chances, open_game }
-import ../rules/exact_odds { is_fair, pulls_on }
+import ../rules/exact_odds { Tally, is_fair, tally }
 import ../rules/openings { send }
 import ../rules/players { careless_season }
 import ../rules/season
@@ -28,15 +28,8 @@ test "in a careless season, the gauge has the plain model's chance and shows eve
   before_pull = moves[..moves[..moves.size / 2].find_last_where(move => move == :pull) else 0]
   procession = season.replay(seed, before_pull).season.rescue.procession
   lead = procession.leads()[0]
-  pulls = pulls_on(procession.vehicles, lead)
-  var throws: i128 = 0, wins: i128 = 0, winning_pulls = 0
-  for total, ways in pulls {
-    throws += ways
-    if total >= procession.vehicles[lead].depth() {
-      wins += ways
-      winning_pulls += 1
-    }
-  }
+  Tally { pulls, throws, wins, .. } = tally(procession.vehicles, lead)
+  winning_pulls = pulls.count((total, _) => total >= procession.vehicles[lead].depth())
 
   tab = open_game(moves: before_pull, seed: seed)
   expect is_fair(tab.texts(css(".gauge b"))[0], wins, throws)

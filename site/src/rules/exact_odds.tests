@@ -8,7 +8,7 @@ fn need(vehicle: Vehicle) -> Int {
 }
 
 // How many throws of the dice behind a vehicle give each pull on it.
-pub fn pulls_on(vehicles: [Vehicle], at: Int) -> Map<Int, i128> {
+fn pulls_on(vehicles: [Vehicle], at: Int) -> Map<Int, i128> {
   var totals = Map<Int, i128>()
   totals[0] = 1
   for from, rescuer in vehicles {
@@ -39,34 +39,38 @@ fn pulls_from(vehicles: [Vehicle], at: Int) -> Map<Int, i128> {
   totals
 }
 
+// The throws of the dice behind a vehicle: how many give each pull on it, how many there are in
+// all, and how many free it.
+pub data Tally { pulls: Map<Int, i128>, throws: i128, wins: i128, best_pull: Int }
+
+pub fn tally(vehicles: [Vehicle], at: Int) -> Tally {
+  pulls = pulls_on(vehicles, at)
+  var throws: i128 = 0, wins: i128 = 0, best_pull = 0
+  for total, ways in pulls {
+    throws += ways
+    best_pull = max(best_pull, total)
+    if total >= need(vehicles[at]) { wins += ways }
+  }
+
+  Tally { pulls, throws, wins, best_pull }
+}
+
 // The vehicle that an offer is about, what it would lack on perfect rolls, and how often it's
 // freed.
 pub data Prospect { at: Size, lack: Int, wins: i128, throws: i128 }
 
 // Follows a line inward from `at`, to the first vehicle that no throw frees, or else to its end.
 pub fn prospect(vehicles: [Vehicle], at: Size) -> Prospect {
-  var throws: i128 = 0, wins: i128 = 0, best = 0
-  for total, ways in pulls_on(vehicles, at) {
-    throws += ways
-    best = max(best, total)
-    if total >= need(vehicles[at]) { wins += ways }
-  }
-
+  Tally { throws, wins, best_pull, .. } = tally(vehicles, at)
   if wins > 0 and vehicles[at].tows is some(towed) { return prospect(vehicles, towed) }
-  Prospect { at, lack: max(0, need(vehicles[at]) - best), wins, throws }
+  Prospect { at, lack: max(0, need(vehicles[at]) - best_pull), wins, throws }
 }
 
 // Checks all that the page shows of these odds: the percent, how far short, and the chart's bars.
 pub fn expect_exact_odds(odds: Odds, vehicles: [Vehicle], at: Int) {
-  pulls = pulls_on(vehicles, at)
-  var throws: i128 = 0, wins: i128 = 0, best = 0
-  for total, ways in pulls {
-    throws += ways
-    best = max(best, total)
-    if total >= need(vehicles[at]) { wins += ways }
-  }
-
-  expect odds.ways.size == best + 1 and odds.shortfall() == max(0, need(vehicles[at]) - best)
+  Tally { pulls, throws, wins, best_pull } = tally(vehicles, at)
+  expect odds.ways.size == best_pull + 1
+  expect odds.shortfall() == max(0, need(vehicles[at]) - best_pull)
   expect is_fair(odds.percent(), wins, throws)
   expect (odds.chance() - F64(wins) / F64(throws)).abs() <= 1e-12
   for total, ways in odds.ways {
