@@ -41,7 +41,7 @@ test "at 390 by 800, the map, the chance and Pull are in view together" {
   expect_ready_to_pull(tab)
 }
 
-test "they come into view when a machine is parked on any job, even under a notice" {
+test "on a phone, parking brings the map, the chance and Pull into view, even under a notice" {
   set_time_limit(3m)
   moves = give_up_without_dealer(each(0..5))
   first = season.replay(1, moves).season.placements(:hired_tank)[0]

@@ -1,4 +1,4 @@
-// What the page says when it can't use all of a save.
+// What the page does and says when it can't use all of a save.
 import random
 import test_tabs { BrowserTab, css, open_blank_tab, open_tab, wait }
 import ./playing {
@@ -13,6 +13,14 @@ import ./words { money }
 with test_tabs
 
 const one_skipped = "1 saved move was skipped, because the rules don't allow it. This season may not be as you left it."
+
+test "a damaged save gives a new season" {
+  tab = open_game(moves: big_pair())
+  tab.store(:local, "season", "glop")
+  tab.reload()
+  park(tab, "Bulldozer", "C2")
+  expect tab.count(css(".line")) == 1
+}
 
 test "a save that can't be read is reported until the first move" {
   tab = open_save("glop")
@@ -32,6 +40,26 @@ test "a saved move that the rules refuse is reported until the first move" {
   tab.reload()
   expect notices(tab).is_empty() and tab.is_visible("Recall from F3")
   expect tab.count(css(".sunk[data-kind=bulldozer]")) == 1 and profit(tab) == "−£80"
+}
+
+test "a save can't get round the rules" {
+  tab = open_game(moves: [
+    send(:truck, "C3"),
+    send(:quad, "B3"),
+    send(:quad, "H3"),
+    send(:quad, "D3", towed: 9),
+    :recall(0),
+    :pull,
+    :move_on,
+    send(:bulldozer, "D3"),
+    send(:bulldozer, "C2"),
+    send(:quad, "D3"),
+    send(:quad, "E3", towed: 1),
+    send(:digger, "C2"),
+    send(:quad, "C4"),
+  ])
+  expect tab.count(css(".line")) == 2 and tab.is_visible("Pull! for £140")
+  expect tab.texts(css(".need")) == ["needs 12"] and profit(tab) == "£0"
 }
 
 test "a first visit and a sound save get no notice" {
@@ -147,7 +175,7 @@ fn open_and_damage(text: Str) -> BrowserTab {
   tab
 }
 
-test "an open tab says that it still has its season, and its next move saves that" {
+test "a tab whose save is damaged says that it still has its season, and its next move saves it" {
   text = each("glop", `{"seed":1,"moves":["fly"]}`)
   tab = open_and_damage(text)
   expect tab.is_visible("Job 2 of 5 · pays £1,200") and profit(tab) == "−£95"
@@ -161,14 +189,14 @@ test "an open tab says that it still has its season, and its next move saves tha
   expect tab.stored(:local, "season.unread") == text
 }
 
-test "if it's reloaded first, it has a new season and says so" {
+test "a tab that's reloaded on a damaged save before it moves has a new season, and says so" {
   tab = open_and_damage(each("glop", `{"seed":1,"moves":["fly"]}`))
   tab.reload()
   expect tab.is_visible("Job 1 of 5 · pays £800") and profit(tab) == "£0"
   expect notices(tab) == [unreadable]
 }
 
-test "if it starts a new season, that ends the notice and keeps the best score" {
+test "a new season in a tab whose save is damaged ends the notice, and keeps the best score" {
   tab = open_and_damage("glop")
   start_over(tab)
   expect notices(tab).is_empty() and saved_best(tab) == 4000
@@ -187,7 +215,7 @@ test "a tab that holds its season over a damaged save gives way to a new tab's f
   expect tab.stored(:local, "season.unread") == "glop"
 }
 
-test "two tabs are both told, and a move in one mends the save for both" {
+test "two tabs are both told of damage, and a move in one mends the save for both" {
   (text, notice) = damaged(each(false, true))
   (tab, other) = (open_save(text), open_tab("/"))
   tab.click("Dismiss")
@@ -215,7 +243,7 @@ test "a move ends the notice even on a full device" {
   expect notices(tab).is_empty() and tab.is_visible("Pull! for £80")
 }
 
-test "the ending reports skipped moves too" {
+test "the ending reports skipped moves until another season starts" {
   tab = open_game(moves: give_up_without_dealer(6))
   expect tab.is_visible("Just About Afloat")
   expect notices(tab) == [

@@ -1,4 +1,4 @@
-import test_tabs { css, open_tab, role, wait }
+import test_tabs { css, open_tab, wait }
 import ./playing { open_game, park, profit, pull }
 import ./rules/openings { big_pair, send, sunk_tractor, tank_on_tractor }
 
@@ -65,53 +65,4 @@ test "a move in another tab ends the showing of a pull" {
   tab.click("Pull! for £140")
   park(open_tab("/"), "Quad", "F3")
   expect profit(tab) == "−£140" and tab.is_visible("Recall from F3")
-}
-
-test "two tabs that both pull are charged once and paid once" {
-  tab = open_game(moves: big_pair())
-  other = open_tab("/")
-  tab.press("p")
-  other.press("p")
-  wait(20s)
-  expect profit(tab) == "£660" and profit(other) == "£660"
-}
-
-test "a save can't get round the rules" {
-  tab = open_game(moves: [
-    send(:truck, "C3"),
-    send(:quad, "B3"),
-    send(:quad, "H3"),
-    send(:quad, "D3", towed: 9),
-    :recall(0),
-    :pull,
-    :move_on,
-    send(:bulldozer, "D3"),
-    send(:bulldozer, "C2"),
-    send(:quad, "D3"),
-    send(:quad, "E3", towed: 1),
-    send(:digger, "C2"),
-    send(:quad, "C4"),
-  ])
-  expect tab.count(css(".line")) == 2 and tab.is_visible("Pull! for £140")
-  expect tab.texts(css(".need")) == ["needs 12"] and profit(tab) == "£0"
-}
-
-test "a damaged save gives a new season" {
-  tab = open_game(moves: big_pair())
-  tab.store(:local, "season", "glop")
-  tab.reload()
-  park(tab, "Bulldozer", "C2")
-  expect tab.count(css(".line")) == 1
-}
-
-test "a full device is reported, and the game goes on and is saved once there's room" {
-  tab = open_game(seed: 2)
-  tab.set_storage_full(true)
-  park(tab, "Bulldozer", "D3")
-  park(tab, "Digger", "C2")
-  expect tab.has_text(role(:alert), "couldn't be saved")
-  tab.set_storage_full(false)
-  pull(tab)
-  tab.reload()
-  expect tab.texts(css(".need")) == ["needs 13", "needs 5", "needs 4"]
 }

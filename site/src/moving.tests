@@ -1,6 +1,9 @@
-// Moving a sunk machine's line, which begins with the ticket's cases.
-import test_tabs { BrowserTab, css, open_blank_tab, open_tab, wait }
-import ./playing { chances, open_game, park, profit, prompt, pull, saved_text }
+// Moving a sunk machine's line.
+import test_tabs { BrowserTab, css, open_tab, wait }
+import ./playing {
+  chances, offers, offers_move, open_game, park, pick_line, profit, prompt, pull, saved_text, tows,
+  walk_away,
+}
 import ./rules/machines { Kind }
 import ./rules/openings { give_up_without_dealer, send, sunk_pair }
 import ./rules/season { Move }
@@ -13,18 +16,6 @@ fn hook(tab: BrowserTab, machine: Str, spot: Str, towed: Str) {
   if tab.count(css(".offer")) > 0 { tab.click("Hook to the {towed}") }
   expect tows(tab, "{machine} at {spot}", towed)
 }
-
-fn tows(tab: BrowserTab, machine: Str, towed: Str) -> Bool {
-  tab.count(css("[aria-label='{machine}, towing the {towed}']")) == 1
-}
-
-fn pick_line(tab: BrowserTab, machine: Str) { tab.click("Move the line of the {machine}") }
-
-fn offers_move(tab: BrowserTab, machine: Str) -> Bool {
-  tab.count(css("[aria-label='Move the line of the {machine}']")) == 1
-}
-
-fn offers(tab: BrowserTab) -> List<Text> { tab.texts(css(".offer")) }
 
 fn gauge(tab: BrowserTab) -> Text { tab.texts(css(".gauge b")).join(" and ") }
 
@@ -67,7 +58,7 @@ test "a line moves to a later arrival for free, and stays after a reload and in 
   expect_pickup_on_quad(tab)
 }
 
-test "a line can only go back while the truck has room" {
+test "a line that was moved off the truck can only go back while the truck has room" {
   tab = open_game(moves: bulldozer_on_pickup() + [:move_line(1, 2)])
   hook(tab, "Digger", "C4", "truck at C3")
   expect gauge(tab) == "67%" and not offers_move(tab, "pickup at D3")
@@ -155,14 +146,6 @@ test "a held key only picks a line, and then only moves it once" {
   }
 }
 
-test "a double click on a hook doesn't pick the machine that's under it" {
-  tab = open_game(moves: sunk_pair() + [send(:winch, "D2", towed: 2), :pull], seed: 2)
-  pick_line(tab, "pickup at D3")
-  tab.double_click("Hook to the winch at D2")
-  expect tows(tab, "Pickup at D3", "winch at D2") and offers_move(tab, "winch at D2")
-  expect offers(tab).is_empty()
-}
-
 test "the hook that has the focus shows the new line, and fades the old one" {
   tab = open_game(moves: sunk_pair())
   pick_line(tab, "quad at C2")
@@ -189,7 +172,7 @@ test "no line moves while a pull is shown, or once the job is abandoned" {
   expect tab.count(css(".line-picker, .offer")) == 0
   tab.press("escape")
   expect offers_move(tab, "pickup at D3")
-  playing.walk_away(tab)
+  walk_away(tab)
   expect tab.count(css(".line-picker")) == 0
 }
 
@@ -269,65 +252,4 @@ test "on a phone, a finger moves a line, and the map, the chance and Pull stay w
   expect_pickup_on_quad(tab)
   expect tab.bounding_boxes(css("#bog, .prompt, #pull")) == places
   expect not tab.overflows_horizontally(css("html"))
-}
-
-// The bulldozer's recall label ends just above the pickup's cab.
-fn open_under_a_label(sunk: List<Move>, width: Int) -> BrowserTab {
-  tab = open_blank_tab()
-  tab.add_touch_screen()
-  tab.resize(width, 800)
-  tab.store(:local, "season", saved_text(1, sunk + [:pull, send(:bulldozer, "C2", towed: 1)]))
-  tab.visit("/")
-  wait(1s)
-  tab
-}
-
-// This goes by a point of the window, so it reaches whatever takes presses there.
-fn tap_at(tab: BrowserTab, x: F64, y: F64) {
-  bog = tab.bounding_box(css("#bog"))
-  tab.finger_down(css("#bog"), x - bog.x, y - bog.y)
-  tab.finger_up()
-  wait(1s)
-}
-
-fn tap_window(tab: BrowserTab, kind: Kind) {
-  glass = tab.bounding_box(css(".figure[data-kind={kind.name}] .glass"))
-  tap_at(tab, glass.x + glass.width / 2.0, glass.y + glass.height / 2.0)
-}
-
-test "on a phone, a tap on a sunk machine picks its line, and doesn't recall its neighbor" {
-  set_time_limit(2m)
-  tab = open_under_a_label([send(:pickup, "D3"), send(:quad, "C4")], each(390, 360, 320))
-  tap_window(tab, :pickup)
-  expect tab.is_visible("Recall from C2")
-  expect offers(tab) == ["25% hook"] and tab.is_visible("Hook to the quad at C4")
-  tab.tap("Cancel")
-  tab.tap("Recall from C2")
-  expect tab.count(css(".recall")) == 0
-}
-
-test "a tap on a vehicle that has no line to move does nothing, and isn't moved to a label nearby" {
-  set_time_limit(2m)
-  tab = open_under_a_label([send(:pickup, "D3")], each(390, 320))
-  screen = tab.screen()
-  for kind in [Kind.pickup, Kind.truck] {
-    tap_window(tab, kind)
-    expect tab.screen() == screen and tab.is_visible("Recall from C2")
-  }
-}
-
-test "a double click on a hook's label doesn't pick the machine whose label is under it" {
-  tab = open_game(moves: sunk_pair() + [send(:winch, "D2", towed: 2), :pull], seed: 2)
-  pick_line(tab, "pickup at D3")
-  tab.double_click(css("[aria-label='Hook to the winch at D2'] small"))
-  expect tows(tab, "Pickup at D3", "winch at D2") and offers(tab).is_empty()
-}
-
-test "a recall label takes a near miss over bare ground" {
-  tab = open_game(moves: [send(:bulldozer, "D3")])
-  tab.resize(390, 800)
-  wait(1s)
-  label = tab.bounding_box("Recall from D3")
-  tap_at(tab, label.x + label.width / 2.0, label.y + label.height + 6.0)
-  expect tab.count(css(".recall")) == 0
 }

@@ -36,6 +36,18 @@ pub fn park(tab: BrowserTab, machine: Str, spot: Str) {
   tab.click("Park at {spot}")
 }
 
+pub fn pick_line(tab: BrowserTab, machine: Str) { tab.click("Move the line of the {machine}") }
+
+pub fn offers_move(tab: BrowserTab, machine: Str) -> Bool {
+  tab.count(css("[aria-label='Move the line of the {machine}']")) == 1
+}
+
+pub fn offers(tab: BrowserTab) -> List<Text> { tab.texts(css(".offer")) }
+
+pub fn tows(tab: BrowserTab, machine: Str, towed: Str) -> Bool {
+  tab.count(css("[aria-label='{machine}, towing the {towed}']")) == 1
+}
+
 pub fn prompt(tab: BrowserTab) -> Text { tab.texts(css(".prompt p")).join("") }
 
 pub fn pull(tab: BrowserTab) {

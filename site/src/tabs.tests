@@ -1,5 +1,6 @@
-// A tab that's frozen, or kept for the Back button, doesn't hear what the other tabs save.
-import test_tabs { css, open_tab }
+// Several tabs on one season. A tab that's frozen, or kept for the Back button, doesn't hear what
+// the others save.
+import test_tabs { css, open_tab, wait }
 import ./playing { open_game, park, profit, saved_text, walk_away }
 import ./rules/machines { Kind }
 import ./rules/openings { big_pair, give_up_without_dealer, send }
@@ -89,4 +90,13 @@ test "two tabs that opened with nothing saved come to share one season" {
   park(tab, "Bulldozer", "D3")
   park(other, "Digger", "C2")
   expect tab.is_visible("Pull! for £140") and other.is_visible("Pull! for £140")
+}
+
+test "two tabs that both pull are charged once and paid once" {
+  tab = open_game(moves: big_pair())
+  other = open_tab("/")
+  tab.press("p")
+  other.press("p")
+  wait(20s)
+  expect profit(tab) == "£660" and profit(other) == "£660"
 }

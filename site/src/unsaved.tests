@@ -1,5 +1,5 @@
 // Play that a full device has no room for.
-import test_tabs { BrowserTab, css, open_tab, wait }
+import test_tabs { BrowserTab, css, open_tab, role, wait }
 import ./playing {
   notices, open_game, park, profit, pull, saved_best, saved_text, says_not_saved, says_save_failed,
   walk_away_from_next,
@@ -7,6 +7,18 @@ import ./playing {
 import ./rules/openings { big_pair, send }
 
 with test_tabs
+
+test "a full device is reported, and the game goes on and is saved once there's room" {
+  tab = open_game(seed: 2)
+  tab.set_storage_full(true)
+  park(tab, "Bulldozer", "D3")
+  park(tab, "Digger", "C2")
+  expect tab.has_text(role(:alert), "couldn't be saved")
+  tab.set_storage_full(false)
+  pull(tab)
+  tab.reload()
+  expect tab.texts(css(".need")) == ["needs 13", "needs 5", "needs 4"]
+}
 
 // The bulldozer is saved and the quad isn't, though there's room again.
 fn open_with_unsaved_quad() -> BrowserTab {
@@ -36,7 +48,7 @@ test "a tab whose save failed follows another tab, and keeps that tab's best sco
   expect saved_best(tab) == 660
 }
 
-test "if it didn't hear of that tab's save, its next move only brings it up to date" {
+test "a move in an unsaved tab that has missed another's save only brings it up to date" {
   tab = open_with_unsaved_quad()
   newer = saved_text(1, big_pair() + [:pull], best: 660)
   tab.store(:local, "season", newer, is_heard: false)
@@ -44,7 +56,7 @@ test "if it didn't hear of that tab's save, its next move only brings it up to d
   expect tab.stored(:local, "season") == newer and profit(tab) == "£660"
 }
 
-test "a move that was given up is saved when it's made again" {
+test "an unsaved move that gave way to another tab's save is saved when it's made again" {
   tab = open_with_unsaved_quad()
   tab.store(:local, "season", saved_text(1, []))
   park(tab, "Bulldozer", "D3")
@@ -86,7 +98,7 @@ fn expect_not_saved_in_sight(tab: BrowserTab) {
   expect not tab.overflows_horizontally(css("html"))
 }
 
-test "once the message is dismissed, each screen still says Not saved, until there's room" {
+test "with a full device's message dismissed, each screen says Not saved until there's room" {
   set_time_limit(3m)
   tab = open_game()
   tab.resize(each(1280, 390), 800)

@@ -1,4 +1,4 @@
-// Whole seasons in which lines are moved, beside a plain model that's written from the ticket.
+// Whole seasons in which lines are moved, beside a plain model of where a line may go.
 import json
 import ./exact_odds { expect_exact_odds, prospect }
 import ./odds

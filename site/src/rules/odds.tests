@@ -63,7 +63,7 @@ test "long processions have the odds of the plain model" (
   for at, odds in forecast(procession) { expect_exact_odds(odds, procession.vehicles, at) }
 }
 
-test "long processions still have the odds of the plain model once their lines have moved" (
+test "long processions have the odds of the plain model once their lines have moved" (
   depth: u8,
   links: [Link; most_machines],
   choices: [u8; 12],

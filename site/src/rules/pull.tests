@@ -18,7 +18,7 @@ test "a pull follows the lines, and not the order of arrival" {
   expect reversed_chain().outermost_first() == [4, 1, 2, 0]
 }
 
-test "one short isn't enough" {
+test "a pull that's 1 short of what the truck needs doesn't free it" {
   expect resolve(chain(), [0, 3, 3, 6]).map(effort => effort.is_free) == [false, true, true, true]
 }
 

@@ -1,4 +1,4 @@
-// Whole seasons with the dealer, beside a plain model that's written from the ticket.
+// Whole seasons with the dealer, beside a plain model of the money and the yard.
 import json
 import ./dealer { Purchase }
 import ./exact_odds { expect_exact_odds }

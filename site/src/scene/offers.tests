@@ -132,7 +132,8 @@ fn model(take played: Season, move: Move) -> (Prospect, Int) {
   (prospect(vehicles, towed), vehicles[machine].slack)
 }
 
-// The lowest is the best, in the order that the ticket gives.
+// The lowest is the best: a hook that doesn't stall, then the higher chance or the smaller lack,
+// and then the line that loses less pull.
 fn rank(truth: Prospect, slack: Int) -> (Bool, F64, Int) {
   stalls = truth.lack > 0
   (stalls, if stalls { F64(truth.lack) } else { -F64(truth.wins) / F64(truth.throws) }, slack)
