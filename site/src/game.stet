@@ -1,19 +1,12 @@
 // The season that's being played, which is saved in the browser after every move.
 import json { Json }
 import storage
-import ./rules/pull { Effort }
-import ./rules/season { Move, Report, Season }
+import ./playback
+import ./rules/season { Move }
 import ./sound
-
-const revving_time = 700ms
-const turn_time = 750ms
 
 data Saved { seed: u32, moves: List<Move> = [], best: Int? = none }
 Saved is Json
-
-// A pull is saved as soon as it's made, so a reload can't undo it. It's then shown a turn at a
-// time.
-pub data Playback { before: Season, report: Report, turns_shown: List<Size> = [] }
 
 fn new_seed() -> u32 { u32(Random.below(1_000_000_000)) }
 
@@ -44,9 +37,6 @@ pub live is_unsaved = @held is not none and @held != @stored
 // Whether that's because the device refused it.
 pub var has_save_failed = false
 
-pub var playback: Playback? = none
-pub live is_pulling = @playback is not none
-
 live replayed = season.replay(@in_play.seed, @in_play.moves)
 pub live current = @replayed.season
 
@@ -69,20 +59,14 @@ pub live damage: Damage? = if @is_damage_dismissed {
 pub fn dismiss_damage() { @is_damage_dismissed = true }
 
 // The season as the page draws it, which doesn't give away how a pull will end.
-pub live shown = @playback?.before else @current
-pub live report = if @playback is some(playing) { some(playing.report) } else { @current.last_pull }
+pub live shown = playback.showing?.before else @current
+pub live report = playback.showing?.report else @current.last_pull
 
 // The most that an earlier season made, of those whose fifth job ended.
 pub live earlier_best = @in_play.best
 
 // This changes whenever a move is made or a new season is started, in any tab.
 pub live position = (@in_play.seed, @in_play.moves)
-
-// A vehicle's part in the pull that's being shown, once its turn has come.
-pub fn revealed(at: Size) -> Effort? {
-  playing = try @playback
-  if playing.turns_shown.has(at) { playing.report.efforts[at] } else { none }
-}
 
 // Shows whatever another tab has saved, and returns false if there's nothing new.
 fn catch_up() -> ignorable Bool {
@@ -94,7 +78,7 @@ fn catch_up() -> ignorable Bool {
   // Unsaved play only gives way to another tab's save, and not to the save being cleared.
   if text is none and was_unsaved { return false }
   if not @is_unreadable { (@held, @has_save_failed) = (@stored, false) }
-  end_playback()
+  playback.end()
   true
 }
 
@@ -110,46 +94,21 @@ fn save(next: Saved) -> Bool {
   true
 }
 
-pub fn allows(move: Move) -> Bool { not @is_pulling and @current.allows(move) }
+pub fn allows(move: Move) -> Bool { not playback.is_pulling and @current.allows(move) }
 
 pub fn play(move: Move) {
   if not allows(move) { return }
   before = @current
   if not save(Saved { ..@in_play, moves: @replayed.moves + [move] }) { return }
   match move {
-    :pull => if @current.last_pull is some(made) { show_pull(before, made) }
+    :pull => if @current.last_pull is some(made) { playback.show(before, made) }
     :send(_) | :recall(_) | :move_line(_, _) | :buy(_) | :take_back(_) => sound.clank()
     :abandon | :abandon_for_scrap => sound.glop()
     :visit_dealer | :start_job | :move_on => {}
   }
 }
 
-action show_pull(before: Season, made: Report) {
-  restart if running
-
-  @playback = Playback { before, report: made }
-  sound.rev()
-  await sleep(revving_time)
-  for turn, at in made.before.outermost_first() {
-    if edit @playback is some(playing) { playing.turns_shown.push(at) }
-    match (made.efforts[at].is_free, made.before.vehicles[at].is_lead()) {
-      (true, true) => sound.fanfare()
-      (true, false) => sound.pop(turn)
-      (false, _) => sound.glop()
-    }
-
-    await sleep(turn_time)
-  }
-
-  @playback = none
-}
-
-pub fn end_playback() {
-  show_pull.stop()
-  @playback = none
-}
-
 pub fn start_over() {
-  end_playback()
+  playback.end()
   _ = save(Saved { seed: new_seed(), best: @current.best_score(@earlier_best) })
 }

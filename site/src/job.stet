@@ -6,6 +6,7 @@ import ./panels/prompt { Prompt }
 import ./panels/receipt { Receipt }
 import ./panels/story { Story }
 import ./panels/yard { Yard }
+import ./playback
 import ./rules/jobs
 import ./rules/season { Season }
 import ./scene/scene { Scene }
@@ -14,9 +15,9 @@ import ./words { money }
 pub view JobScreen(shown: Season) {
   // On a small screen, the button that starts a pull or a job may be well below the bog.
   task bring_bog_into_view {
-    restart on game.is_pulling
+    restart on playback.is_pulling
 
-    if game.is_pulling or shown.last_pull is none { Window.scroll_into_view("bog") }
+    if playback.is_pulling or shown.last_pull is none { Window.scroll_into_view("bog") }
   }
 
   // With one chain, a phone has room for everything from the bog down to Pull.

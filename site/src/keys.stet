@@ -3,6 +3,7 @@ import widgets/shortcuts { Command }
 import ./game
 import ./panels/help
 import ./parking
+import ./playback
 import ./rules/machines { Kind }
 import ./words
 
@@ -33,7 +34,7 @@ pub fn press(event: KeyEvent) {
   match chosen {
     :pick(kind) => parking.pick(kind, by_keyboard: true)
     :pull => game.play(:pull)
-    :cancel => if game.is_pulling { game.end_playback() } else { parking.finish() }
+    :cancel => if playback.is_pulling { playback.end() } else { parking.finish() }
     :help => help.open()
   }
 }

@@ -1,6 +1,7 @@
 // The steps of sending a machine: pick it, pick its ground, and pick what to hook it to. Moving a
 // sunk machine's line is the same, without the ground.
 import ./game
+import ./playback
 import ./rules/ground { Spot }
 import ./rules/machines { Kind }
 import ./rules/rescue { Outlook, Placement }
@@ -21,7 +22,7 @@ live movable: List<Size> = game.current.rescue.procession.positions()
 
 // The lines that can be picked. While a choice is half made, the others leave the map to its
 // offers.
-pub live lines_offered: List<Size> = if game.is_pulling {
+pub live lines_offered: List<Size> = if playback.is_pulling {
   []
 } else {
   @movable.filter(at => not @is_choosing or @line == at)
@@ -75,7 +76,7 @@ pub fn finish() {
 }
 
 pub fn can_pick(kind: Kind) -> Bool {
-  not game.is_pulling and not game.current.placements(kind).is_empty()
+  not playback.is_pulling and not game.current.placements(kind).is_empty()
 }
 
 // Picking the same machine again puts it back.

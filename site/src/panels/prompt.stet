@@ -1,6 +1,6 @@
 // The line under the picture, which says what to do next.
-import ../game
 import ../parking
+import ../playback
 import ../rules/machines { long_line_slack }
 import ../rules/season { Season }
 import ../words
@@ -16,8 +16,8 @@ pub view Prompt(shown: Season) {
     if parking.is_choosing {
       <button class="small" on.click={parking.finish()}>"Cancel"</button>
     }
-    if game.is_pulling {
-      <button class="small" on.click={game.end_playback()}>"Skip"</button>
+    if playback.is_pulling {
+      <button class="small" on.click={playback.end()}>"Skip"</button>
     }
   </div>
 }
@@ -42,7 +42,7 @@ fn advice(shown: Season) -> Text {
 }
 
 fn next_step(shown: Season) -> Text {
-  if game.is_pulling { return "Heave…" }
+  if playback.is_pulling { return "Heave…" }
   if shown.stage == :cleared { return "Everything is out of the bog." }
   if shown.stage == :abandoned { return "You walk home. Behind you, something goes “glop”." }
   kinds = machines.fleet + machines.for_hire

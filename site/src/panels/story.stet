@@ -2,11 +2,11 @@
 import ../art/dice { Die }
 import ../art/sprites { Portrait }
 import ../commentary
-import ../game
+import ../playback
 import ../rules/season { Report }
 
 pub view Story(report: Report) {
-  live turns = game.playback?.turns_shown else report.before.outermost_first()
+  live turns = playback.showing?.turns_shown else report.before.outermost_first()
 
   <section class="panel telling" aria-label="The latest pull" tabindex="0" follow={@turns.size}>
     <h2 class="eyebrow">"The latest pull, from the outside in"</h2>
@@ -30,7 +30,7 @@ pub view Story(report: Report) {
           </li>
         }
       </ol>
-      if not game.is_pulling { <p class="aftermath">{commentary.aftermath(report)}</p> }
+      if not playback.is_pulling { <p class="aftermath">{commentary.aftermath(report)}</p> }
     </div>
   </section>
 }

@@ -2,6 +2,7 @@
 import ../art/sprites { Sprite }
 import ../game
 import ../parking
+import ../playback
 import ../rules/ground { Spot }
 import ../rules/machines { Kind }
 import ../rules/procession { Procession, Vehicle }
@@ -41,7 +42,7 @@ pub view Convoy(procession: Procession) {
 }
 
 // Whether the pull that's being shown has reached this vehicle, and it's free.
-fn is_freed(at: Size) -> Bool { game.revealed(at)?.is_free else false }
+fn is_freed(at: Size) -> Bool { playback.revealed(at)?.is_free else false }
 
 // Whether this vehicle's line is being shown on another hook.
 fn is_moving(at: Size) -> Bool { parking.line == at and parking.previewed is not none }
@@ -107,7 +108,7 @@ view Figure(vehicle: Vehicle, faces_left: Bool, is_freed: Bool = false) {
   <g
     class="figure"
     class.sunk={vehicle.is_stuck() and not is_freed}
-    class.revving={is_freed or (game.is_pulling and vehicle.is_parked())}
+    class.revving={is_freed or (playback.is_pulling and vehicle.is_parked())}
     class.gone={vehicle.state == :gone}
     data-kind={vehicle.kind.name}
     transform="translate({@center.x} {@center.y + 12}) scale({if faces_left { -@size } else { @size }} {@size})"

@@ -5,6 +5,7 @@ import ../art/dice { Die }
 import ../game
 import ../letters { Letter }
 import ../parking
+import ../playback
 import ../rules/ground { Spot }
 import ../rules/machines { Fitting }
 import ../rules/procession { Vehicle }
@@ -20,7 +21,7 @@ pub view Tags(rescue: Rescue) {
   // Without a box of their own, these restyle the whole bog whenever they come and go.
   <div>
     for at, vehicle in rescue.procession.vehicles key at {
-      if not vehicle.is_parked() or game.is_pulling { continue }
+      if not vehicle.is_parked() or playback.is_pulling { continue }
       <label
         class="near-miss"
         for="recall-{at}"
@@ -104,7 +105,7 @@ fn needs_letter(rescue: Rescue, at: Size) -> Bool {
 }
 
 view Tag(rescue: Rescue, at: Size, vehicle: Vehicle) {
-  live effort = game.revealed(at)
+  live effort = playback.revealed(at)
   live roll = if @effort is some(effort) and effort.roll > 0 { some(effort.roll) } else { none }
 
   <div
@@ -119,7 +120,7 @@ view Tag(rescue: Rescue, at: Size, vehicle: Vehicle) {
         for="line-{at}"
         class="its-die"
         class.rolled={@roll is not none}
-        class.tumbling={game.is_pulling and vehicle.is_parked()}
+        class.tumbling={playback.is_pulling and vehicle.is_parked()}
       >
         <Die sides={vehicle.machine().sides()} roll={@roll}/>
       </label>
@@ -133,7 +134,7 @@ view Tag(rescue: Rescue, at: Size, vehicle: Vehicle) {
           <i class="eye" role="img" aria-label="Room for a line"><Icon name={icons.link}/></i>
         }
       </label>
-    } else if not game.is_pulling {
+    } else if not playback.is_pulling {
       <button
         id="recall-{at}"
         class="plain recall"
