@@ -8,6 +8,7 @@ import ./panels/help { Handbook }
 import ./panels/masthead { Masthead }
 import ./panels/notice { Notice }
 import ./panels/unsaved { SaveFailure }
+import ./save
 import ./sound
 import ./visit { Visit }
 
@@ -21,13 +22,13 @@ claim before game.play(move) { move != :abandon }
 
 // The save is only changed by a move or a new season, and nothing goes round the check on other
 // tabs.
-claim never uses game.save except [game.play, game.start_over]
-claim never uses Storage.set except [game.save, sound.toggle]
+claim never uses save.write except [game.play, game.start_over]
+claim never uses Storage.set except [save.write, sound.toggle]
 
 view Page() {
   <div class="page dark" on.keydown={keys.press(event)}>
     <Masthead shown={game.shown}/>
-    if game.damage is some(damage) { <Notice damage={damage}/> }
+    if save.damage is some(damage) { <Notice damage={damage}/> }
     match game.shown.stage {
       :finished => <Ending finished={game.shown}/>
       :at_dealer => <Visit key={game.shown.job_number()} shown={game.shown}/>

@@ -1,10 +1,10 @@
 // Says what was lost from the save.
-import ../game { Damage }
+import ../save { Damage }
 
 pub view Notice(damage: Damage) {
   <div class="notice alert warning">
     <p role="alert">{explain(damage)}</p>
-    <button class="small" on.click={game.dismiss_damage()}>"Dismiss"</button>
+    <button class="small" on.click={save.dismiss_damage()}>"Dismiss"</button>
   </div>
 }
 

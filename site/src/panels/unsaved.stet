@@ -1,10 +1,10 @@
 // Says that something isn't saved.
-import ../game
+import ../save
 import ../sound
 
 // This goes beside a profit. A phone scrolls the masthead's out of sight, so each profit has one.
 pub view NotSaved() {
-  if game.is_unsaved { <strong class="unsaved">" Not saved"</strong> }
+  if save.is_unsaved { <strong class="unsaved">" Not saved"</strong> }
 }
 
 // Stet's own message would stay until this tab's next save, even once it had caught up with
@@ -13,7 +13,7 @@ pub view SaveFailure() {
   var is_dismissed = false
 
   task tell_of_season {
-    run while game.has_save_failed
+    run while save.has_failed
 
     @is_dismissed = false
   }
@@ -24,7 +24,7 @@ pub view SaveFailure() {
     @is_dismissed = false
   }
 
-  if (game.has_save_failed or sound.has_save_failed) and not @is_dismissed {
+  if (save.has_failed or sound.has_save_failed) and not @is_dismissed {
     <div class="failure">
       <p role="alert">"Your changes couldn't be saved on this device."</p>
       <button class="small" on.click={@is_dismissed = true}>"Dismiss"</button>
