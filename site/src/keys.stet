@@ -34,7 +34,7 @@ pub fn press(event: KeyEvent) {
   match chosen {
     :pick(kind) => parking.pick(kind, by_keyboard: true)
     :pull => game.play(:pull)
-    :cancel => if playback.is_pulling { playback.end() } else { parking.finish() }
+    :cancel => if playback.is_pulling { playback.end() } else { parking.cancel() }
     :help => help.open()
   }
 }

@@ -6,15 +6,22 @@ import ./rules/ground { Spot }
 import ./rules/machines { Kind }
 import ./rules/rescue { Outlook, Placement }
 
-pub var picked: Kind? = none
+// What the player is being asked to pick, and what they've picked so far. A hook is only asked for
+// if several vehicles are in reach of the ground.
+pub type Step = idle | ground(Kind) | hook(Kind, Spot) | hook_for_line(machine: Size)
 
-// This is only set while there's a choice of vehicles to hook to from the ground that was picked.
-pub var spot: Spot? = none
+pub var step = Step.idle
 
-// The position of the sunk machine whose line has been picked. It's never set along with `picked`.
-pub var line: Size? = none
+// The offer that the pointer or the focus is on.
+var pointed_at: Placement? = none
 
-pub live is_choosing = @picked is not none or @line is not none
+pub live is_choosing = @step != :idle
+pub live is_choosing_hook = @step is :hook(_, _) | :hook_for_line(_)
+
+// The machine that has been picked from the yard.
+pub live picked: Kind? = if @step is :ground(kind) | :hook(kind, _) { some(kind) } else { none }
+
+pub fn is_line_picked(machine: Size) -> Bool { @step == :hook_for_line(machine) }
 
 // The machines whose lines have somewhere to go.
 live movable: List<Size> = game.current.rescue.procession.positions()
@@ -25,54 +32,43 @@ live movable: List<Size> = game.current.rescue.procession.positions()
 pub live lines_offered: List<Size> = if playback.is_pulling {
   []
 } else {
-  @movable.filter(at => not @is_choosing or @line == at)
+  @movable.filter(at => not @is_choosing or is_line_picked(at))
 }
 
-// The placement that the pointer or the focus is on.
-var pointed_at: Placement? = none
-
-live placements: List<Placement> = if @picked is some(kind) {
-  game.current.placements(kind).filter(placement => @spot is none or placement.spot == @spot)
-} else {
-  []
+// What's offered on the map.
+pub live offers: List<Outlook> = match @step {
+  :idle => []
+  :ground(kind) => best_of_each_patch(kind)
+  :hook(kind, spot) => placements_at(kind, spot).map(placement => game.current.outlook(placement))
+  :hook_for_line(machine) => game.current.other_hooks(machine)
+    .map(towed => game.current.rescue.outlook_of_move(machine, towed))
 }
 
-// What's offered on the map: the best hook of each patch, or each hook of the patch or the line
-// that was picked.
-pub live offers: List<Outlook> = if @line is some(at) {
-  game.current.other_hooks(at).map(towed => game.current.rescue.outlook_of_move(at, towed))
-} else {
-  hooks = @placements.map(placement => game.current.outlook(placement))
-  if @spot is none {
-    ground.spots.filter_map(patch => rescue.best_of(hooks.filter(it => it.placement.spot == patch)))
-  } else {
-    hooks
-  }
+fn best_of_each_patch(kind: Kind) -> List<Outlook> {
+  hooks = game.current.placements(kind).map(placement => game.current.outlook(placement))
+  ground.spots.filter_map(spot => rescue.best_of(hooks.filter(it => it.placement.spot == spot)))
+}
+
+fn placements_at(kind: Kind, spot: Spot) -> List<Placement> {
+  game.current.placements(kind).filter(placement => placement.spot == spot)
 }
 
 // Whether a hook is on offer on this vehicle.
 pub fn is_hook(at: Size) -> Bool {
-  (@spot is not none or @line is not none) and @offers.any(offer => offer.placement.towed == at)
+  @is_choosing_hook and @offers.any(offer => offer.placement.towed == at)
 }
 
-pub live previewed =
-  @offers.map(offer => offer.placement).first_where(placement => placement == @pointed_at)
+pub live previewed: Outlook? = @offers.first_where(offer => offer.placement == @pointed_at)
+
+pub fn preview(placement: Placement?) { @pointed_at = placement }
+
+fn go_to(next: Step) { (@step, @pointed_at) = (next, none) }
 
 // Any move ends a half-made choice, even a move that's made in another tab.
 task forget_stale_choice {
   restart on game.position
 
-  cancel()
-}
-
-pub fn cancel() {
-  (@picked, @spot, @line, @pointed_at) = (none, none, none, none)
-}
-
-// Ends a choice. The focus goes back to a line that was picked, since its hooks are about to go.
-pub fn finish() {
-  if @line is some(at) and @movable.has(at) { Window.focus("line-{at}") }
-  cancel()
+  go_to(:idle)
 }
 
 pub fn can_pick(kind: Kind) -> Bool {
@@ -82,17 +78,8 @@ pub fn can_pick(kind: Kind) -> Bool {
 // Picking the same machine again puts it back.
 pub fn pick(kind: Kind, by_keyboard: Bool = false) {
   if not can_pick(kind) { return }
-  was_picked = @picked == kind
-  cancel()
-  if not was_picked { @picked = kind }
+  go_to(if @picked == kind { :idle } else { :ground(kind) })
   if by_keyboard { focus_first_offer() }
-}
-
-// Picking the same line again leaves it where it is.
-pub fn pick_line(at: Size) {
-  was_picked = @line == at
-  cancel()
-  if not was_picked { @line = at }
 }
 
 action focus_first_offer() {
@@ -102,14 +89,28 @@ action focus_first_offer() {
   Window.focus_match(".offer", 0)
 }
 
-pub fn preview(placement: Placement?) { @pointed_at = placement }
-
-pub fn park_at(chosen: Spot) {
-  (@spot, @pointed_at) = (chosen, none)
-  if @placements is [only] { choose(only) }
+// Picking the same line again leaves it where it is.
+pub fn pick_line(machine: Size) {
+  go_to(if is_line_picked(machine) { :idle } else { :hook_for_line(machine) })
 }
 
-pub fn choose(placement: Placement) {
-  game.play(if @line is some(at) { :move_line(at, placement.towed) } else { :send(placement) })
-  finish()
+pub fn pick_ground(kind: Kind, spot: Spot) {
+  if placements_at(kind, spot) is [only] { pick_hook(only) } else { go_to(:hook(kind, spot)) }
+}
+
+pub fn pick_hook(placement: Placement) {
+  game.play(match @step {
+    :hook_for_line(machine) => :move_line(machine, placement.towed)
+    else => :send(placement)
+  })
+
+  end_choice()
+}
+
+pub fn cancel() { end_choice() }
+
+// The focus goes back to a line that was picked, since its hooks are about to go.
+fn end_choice() {
+  if @step is :hook_for_line(machine) and @movable.has(machine) { Window.focus("line-{machine}") }
+  go_to(:idle)
 }

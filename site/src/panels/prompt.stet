@@ -1,7 +1,7 @@
 // The line under the picture, which says what to do next.
 import ../parking
 import ../playback
-import ../rules/machines { long_line_slack }
+import ../rules/machines { Machine, long_line_slack }
 import ../rules/season { Season }
 import ../words
 
@@ -14,7 +14,7 @@ pub view Prompt(shown: Season) {
       }
     </div>
     if parking.is_choosing {
-      <button class="small" on.click={parking.finish()}>"Cancel"</button>
+      <button class="small" on.click={parking.cancel()}>"Cancel"</button>
     }
     if playback.is_pulling {
       <button class="small" on.click={playback.end()}>"Skip"</button>
@@ -25,20 +25,25 @@ pub view Prompt(shown: Season) {
 fn can_move_a_line() -> Bool { not parking.lines_offered.is_empty() }
 
 fn advice(shown: Season) -> Text {
-  if parking.line is some(at) and shown.rescue.procession.vehicles.get(at) is some(machine) {
-    return "Where should the {words.name(machine.kind)}'s line go? Moving it is free."
+  match parking.step {
+    :idle => next_step(shown)
+    :ground(kind) => how_to_park(shown.yard.machine(kind))
+    :hook(kind, _) => "What should the {words.name(kind)} be hooked to?"
+    :hook_for_line(machine) => {
+      name = words.name(shown.rescue.procession.vehicles[machine].kind)
+      "Where should the {name}'s line go? Moving it is free."
+    }
   }
+}
 
-  kind = parking.picked else return next_step(shown)
-  name = words.name(kind)
-  if parking.spot is not none { return "What should the {name} be hooked to?" }
-  line = if shown.yard.machine(kind).keeps_line_tight() {
+fn how_to_park(machine: Machine) -> Text {
+  line = if machine.keeps_line_tight() {
     "Its line never loses pull."
   } else {
     "A long line loses {long_line_slack} pull."
   }
 
-  "Park the {name}. If it fails on soft ground, it sinks. {line}"
+  "Park the {words.name(machine.kind)}. If it fails on soft ground, it sinks. {line}"
 }
 
 fn next_step(shown: Season) -> Text {

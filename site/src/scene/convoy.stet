@@ -1,11 +1,11 @@
 // The vehicles in the bog, and their tow lines.
 import ../art/sprites { Sprite }
-import ../game
 import ../parking
 import ../playback
 import ../rules/ground { Spot }
 import ../rules/machines { Kind }
 import ../rules/procession { Procession, Vehicle }
+import ../rules/rescue { Outlook, Placement }
 import ./layout
 import ./rigging { Rope }
 
@@ -18,7 +18,7 @@ pub view Convoy(procession: Procession) {
   for at in @back_to_front {
     <Figure
       vehicle={@vehicles[at]}
-      faces_left={faces_left(procession, at)}
+      faces_left={faces_left(procession, @vehicles[at])}
       is_freed={is_freed(at)}
     />
   }
@@ -45,48 +45,51 @@ pub view Convoy(procession: Procession) {
 fn is_freed(at: Size) -> Bool { playback.revealed(at)?.is_free else false }
 
 // Whether this vehicle's line is being shown on another hook.
-fn is_moving(at: Size) -> Bool { parking.line == at and parking.previewed is not none }
+fn is_moving(at: Size) -> Bool { parking.is_line_picked(at) and parking.previewed is not none }
 
-// The line that's about to be moved, as it would be.
-pub view LinePreview(procession: Procession) {
-  at = parking.line else return
-  offer = parking.offers.first_where(it => it.placement == parking.previewed) else return
-  machine = Vehicle { ..procession.vehicles[at], slack: offer.slack }
-  paint = color(machine.kind, procession.vehicles[..at])
-  to = procession.vehicles[offer.placement.towed].spot
-  others = rigging.rig(procession).filter((its, _) => its != at)
-  rope = rigging.next_rope(others.values(), machine.spot, to)
+// The machine that's about to be sent or the line that's about to be moved, as it would be.
+pub view Preview(procession: Procession) {
+  (arrival, offer) = (arriving(), parking.previewed)
+
+  if arrival is none and offer is none { return }
 
   <g class="preview">
-    <Line rope={rope} machine={machine} paint={paint} to={to}/>
-    <Ends rope={rope} machine={machine} paint={paint}/>
+    if arrival is some(vehicle) {
+      <Figure vehicle={vehicle} faces_left={offer is not none and faces_left(procession, vehicle)}/>
+    }
+    if offer is some(offered) { <OfferedLine procession={procession} offer={offered}/> }
   </g>
 }
 
-// The machine that's about to be sent, and the line that it would have.
-pub view Preview(procession: Procession) {
-  kind = parking.picked else return
-  spot = parking.previewed?.spot else parking.spot else return
-  towed = parking.previewed.map(placement => procession.vehicles[placement.towed].spot)
+// A machine that's being sent is drawn once it has ground, even if it has no hook yet.
+fn arriving() -> Vehicle? {
+  offered = parking.previewed?.placement
+  (kind, spot) = match parking.step {
+    :ground(picked) => (picked, try offered?.spot)
+    :hook(picked, patch) => (picked, patch)
+    :idle | :hook_for_line(_) => return none
+  }
 
-  <g class="preview">
-    <Figure
-      vehicle={Vehicle { kind, spot, state: :on_soft }}
-      faces_left={towed is some(end) and spot.half_columns() < end.half_columns()}
-    />
-    if towed is some(end) {
-      slack = game.current.yard.machine(kind).slack(spot.distance(end))
-      machine = Vehicle { kind, spot, state: :on_soft, slack }
-      rope = rigging.next_rope(rigging.rig(procession).values(), spot, end)
-      <Line rope={rope} machine={machine} paint={color(kind, procession.vehicles)} to={end}/>
-      <Ends rope={rope} machine={machine} paint={color(kind, procession.vehicles)}/>
-    }
-  </g>
+  Vehicle { kind, spot, state: :on_soft, tows: offered?.towed }
+}
+
+view OfferedLine(procession: Procession, offer: Outlook) {
+  Placement { kind, spot, towed } = offer.placement
+
+  // A machine that's being sent comes after all the others.
+  at = if parking.step is :hook_for_line(moved) { moved } else { procession.vehicles.size }
+  machine = Vehicle { kind, spot, state: :on_soft, slack: offer.slack }
+  paint = color(kind, procession.vehicles[..at])
+  to = procession.vehicles[towed].spot
+  others = rigging.rig(procession).filter((its, _) => its != at)
+  rope = rigging.next_rope(others.values(), spot, to)
+
+  <Line rope={rope} machine={machine} paint={paint} to={to}/>
+  <Ends rope={rope} machine={machine} paint={paint}/>
 }
 
 // A machine faces away from what it tows, and anything else faces the middle of the bog.
-fn faces_left(procession: Procession, at: Size) -> Bool {
-  vehicle = procession.vehicles[at]
+fn faces_left(procession: Procession, vehicle: Vehicle) -> Bool {
   towed = vehicle.tows else return layout.center(vehicle.spot).x > layout.width / 2
   vehicle.spot.half_columns() < procession.vehicles[towed].spot.half_columns()
 }

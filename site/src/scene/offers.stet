@@ -3,12 +3,12 @@
 import ../letters { Letter }
 import ../parking
 import ../rules/ground
-import ../rules/rescue { Outlook, Rescue }
+import ../rules/rescue { Outlook, Placement, Rescue }
 import ../words
 import ./layout
 
 pub view Offers(rescue: Rescue) {
-  if parking.spot is not none or parking.line is not none {
+  if parking.is_choosing_hook {
     for at, outlook in parking.offers key outlook.placement.towed {
       <HookOffer rescue={rescue} outlook={outlook} is_first={at == 0}/>
     }
@@ -20,7 +20,7 @@ pub view Offers(rescue: Rescue) {
 }
 
 view GroundOffer(rescue: Rescue, outlook: Outlook) {
-  spot = outlook.placement.spot
+  Placement { kind, spot, .. } = outlook.placement
 
   <Offer
     rescue={rescue}
@@ -28,7 +28,7 @@ view GroundOffer(rescue: Rescue, outlook: Outlook) {
     spot={spot}
     caption={if rescue.terrain.at(spot) == :firm { "firm" } else { "soft" }}
     aria-label="Park at {spot.label()}"
-    on.click={parking.park_at(spot)}
+    on.click={parking.pick_ground(kind, spot)}
   />
 }
 
@@ -43,7 +43,7 @@ view HookOffer(rescue: Rescue, outlook: Outlook, is_first: Bool) {
     id="hook-{outlook.placement.towed}"
     aria-label="Hook to the {words.name(towed.kind)} at {towed.spot.label()}"
     autofocus={is_first}
-    on.click={parking.choose(outlook.placement)}
+    on.click={parking.pick_hook(outlook.placement)}
   />
 }
 

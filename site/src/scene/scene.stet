@@ -3,7 +3,7 @@ import ../parking
 import ../rules/season { Season }
 import ./backdrop { Backdrop, Veil }
 import ./banner { Banner }
-import ./convoy { Convoy, LinePreview, Preview }
+import ./convoy { Convoy, Preview }
 import ./land { Land }
 import ./layout
 import ./offers { Offers }
@@ -23,14 +23,12 @@ pub view Scene(shown: Season) {
       <Land terrain={rescue.terrain}/>
       <Convoy procession={rescue.procession}/>
       <Preview procession={rescue.procession}/>
-      <LinePreview procession={rescue.procession}/>
       <Veil weather={rescue.job.weather}/>
     </svg>
     if shown.stage is :at_dealer | :working {
       <Tags rescue={rescue}/>
-      // Each machine gets new buttons, so that the one that has the focus or the pointer hears of
-      // it.
-      <Offers key={(parking.picked, parking.line)} rescue={rescue}/>
+      // Each step gets new buttons, so that the one that has the focus or the pointer hears of it.
+      <Offers key={parking.step} rescue={rescue}/>
     }
     <Banner shown={shown}/>
   </section>

@@ -90,7 +90,7 @@ view LinePicker(at: Size, vehicle: Vehicle) {
     id="line-{at}"
     class="plain line-picker"
     aria-label="Move the line of the {words.name(vehicle.kind)} at {vehicle.spot.label()}"
-    aria-pressed={parking.line == at}
+    aria-pressed={parking.is_line_picked(at)}
     title="{words.full_title(vehicle.machine())}: move its line"
     style.left="{layout.left(vehicle.spot)}%"
     style.top="{layout.top(vehicle.spot)}%"
