@@ -1,6 +1,7 @@
 // The steps of sending a machine: pick it, pick its ground, and pick what to hook it to. Moving a
 // sunk machine's line is the same, without the ground.
 import ./game
+import ./ids
 import ./playback
 import ./rules/ground { Spot }
 import ./rules/machines { Kind }
@@ -111,6 +112,9 @@ pub fn cancel() { end_choice() }
 
 // The focus goes back to a line that was picked, since its hooks are about to go.
 fn end_choice() {
-  if @step is :hook_for_line(machine) and @movable.has(machine) { Window.focus("line-{machine}") }
+  if @step is :hook_for_line(machine) and @movable.has(machine) {
+    Window.focus(ids.line_picker(machine))
+  }
+
   go_to(:idle)
 }

@@ -9,9 +9,3 @@ pub data Point { x: Int, y: Int }
 pub fn center(spot: Spot) -> Point {
   Point { x: 80 + 60 * spot.half_columns(), y: 190 + 84 * Int(spot.row) }
 }
-
-// Labels and buttons lie over the picture, and are placed by percentages so that they scale with
-// it.
-pub fn left(spot: Spot) -> F64 { 100.0 * F64(center(spot).x) / F64(width) }
-
-pub fn top(spot: Spot) -> F64 { 100.0 * F64(center(spot).y) / F64(height) }

@@ -1,5 +1,4 @@
 .offer {
-  position: absolute;
   translate: -50% -50%;
   display: grid;
   place-content: center;
@@ -26,14 +25,14 @@
 .offer :global(.letter) { min-width: .85em; margin: -.1em 0 -.1em .1em; background: var(--peat); color: var(--blue); font-size: .82em }
 
 /* The label makes way for the preview of the machine, or for the vehicle that's under it. */
-.offer:is(:hover, :focus-visible, [aria-label^=Hook]) {
+.offer:is(:hover, :focus-visible, .hook) {
   z-index: 1;
   border: 3px solid var(--yellow);
   background: #ffc52e22;
 }
 
 /* It's as wide as a patch, and ends above the letters of the next row. */
-.offer:is(:hover, :focus-visible, [aria-label^=Hook]) > span {
+.offer:is(:hover, :focus-visible, .hook) > span {
   min-width: 11cqw;
   border-radius: .4em;
   background: var(--yellow);
@@ -44,7 +43,7 @@
 }
 
 /* These labels stay over the next row, where a press that missed one would hit what it hides. */
-.offer:is(:focus-visible, [aria-label^=Hook]) > span { pointer-events: auto }
+.offer:is(:focus-visible, .hook) > span { pointer-events: auto }
 
 /* On a phone the words are as wide as the ring, which is faint so that they can be read. */
 @container (max-width: 640px) {

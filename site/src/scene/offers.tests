@@ -281,7 +281,7 @@ test "in a restless season, each hook for a line has room, and says what the mod
   for width in [390, 1280] {
     tab.resize(width, 800)
     expect tab.bounding_boxes(css(".line-picker")).all(box => min(box.width, box.height) >= 24.0)
-    tab.click(css("#line-{at}"))
+    tab.click(css("#{ids.line_picker(at)}"))
     expect tab.count(css(".offer")) == played.other_hooks(at).size
     expect_room_for_labels(tab)
     for to in played.other_hooks(at) {

@@ -1,15 +1,16 @@
 /* The look lays a label out for a form. */
 label { display: block; gap: 0; min-width: auto; font-weight: inherit }
 
-.tag, .near-miss { position: absolute; font-size: max(9.5px, 1.4cqw) }
+/* A tag hangs below the middle of its patch, and so does the near miss that lies under it. */
+.tag, .near-miss { --tag-drop: 3cqw; --tag-line-height: 1.45; font-size: max(9.5px, 1.4cqw) }
 
 .tag {
   display: flex;
   align-items: center;
   width: max-content;
-  translate: -50% calc(3cqw - 50%);
+  translate: -50% calc(var(--tag-drop) - 50%);
   font-weight: 700;
-  line-height: 1.45;
+  line-height: var(--tag-line-height);
 }
 
 /* Only what's painted takes a press. */
@@ -18,7 +19,6 @@ label { display: block; gap: 0; min-width: auto; font-weight: inherit }
 
 /* Each of these covers all of its own vehicle, and none of any other. Only the truck needs a plot's width. */
 .plot, .line-picker {
-  position: absolute;
   translate: -50% -62%;
   width: 12cqw;
   height: 7.9cqw;
@@ -34,7 +34,6 @@ label { display: block; gap: 0; min-width: auto; font-weight: inherit }
 
 /* A vehicle's letter stands above its tag, which the label of a hook may cover, and between its lines. */
 .pin {
-  position: absolute;
   z-index: 2;
   display: flex;
   translate: -50% -100%;
@@ -44,7 +43,7 @@ label { display: block; gap: 0; min-width: auto; font-weight: inherit }
 .pin :global(.letter) { box-shadow: 0 0 0 1px var(--peat) }
 
 /* A fitting's badge is on the roof, which the mud never covers. */
-.fitted { position: absolute; display: flex; translate: -50% calc(-2.9cqw - 50%); font-size: max(8.5px, 1.7cqw) }
+.fitted { display: flex; translate: -50% calc(-2.9cqw - 50%); font-size: max(8.5px, 1.7cqw) }
 .fitted.raised { translate: -50% calc(-2.9cqw - 100%) }
 
 .its-die { z-index: 1; width: max(17px, 3.3cqw) }
@@ -69,8 +68,19 @@ label { display: block; gap: 0; min-width: auto; font-weight: inherit }
 .recall { position: relative; background: var(--cream); color: var(--peat); cursor: pointer }
 .recall:hover { background: var(--yellow) }
 
-/* This reaches a little past a recall label, to give a finger more to hit. */
-.near-miss { width: calc(3.7em + 6px); height: calc(1.45em + 11px); translate: calc(.65em - 50%) calc(3cqw + 2.5px - 50%); cursor: pointer }
+/* This reaches a little past a recall label, to give a finger more to hit. It isn't inside the label,
+   since it has to lie under the plots, so it has to be told the label's size and place. */
+.near-miss {
+  --label-width: 3.7em;  /* The word "recall" and its padding. */
+  --label-height: calc(var(--tag-line-height) * 1em);
+  --label-shift: .65em;  /* Half of the room that the die takes to its left, on a phone. */
+  --margin: 3px;
+  --margin-below: 8px;
+  width: calc(var(--label-width) + 2 * var(--margin));
+  height: calc(var(--label-height) + var(--margin) + var(--margin-below));
+  translate: calc(var(--label-shift) - 50%) calc(var(--tag-drop) + (var(--margin-below) - var(--margin)) / 2 - 50%);
+  cursor: pointer;
+}
 
 /* A phone moves a tap to the nearest control, unless what's tapped has a style for being pressed. */
 :is(.plot, label):active { -webkit-tap-highlight-color: transparent }
@@ -79,12 +89,12 @@ label { display: block; gap: 0; min-width: auto; font-weight: inherit }
 .recall, .near-miss { animation: hold-off .4s }
 
 @container (max-width: 640px) {
-  .tag + .tag .word, .tag:has(+ .tag) .word { display: none }
+  .has-company .word { display: none }
 }
 
 /* With room, a letter only lies over its own hook, which has to have the pointer to show its line. */
 @container (min-width: 641px) {
-  .pin[for^=hook] :global(.letter) { pointer-events: none }
+  .pin.on-hook :global(.letter) { pointer-events: none }
 }
 
 @keyframes tumble { to { rotate: 360deg } }

@@ -3,121 +3,129 @@ import icons { Icon }
 import ../art/badges { Badge }
 import ../art/dice { Die }
 import ../game
+import ../ids
 import ../letters { Letter }
 import ../parking
 import ../playback
-import ../rules/ground { Spot }
-import ../rules/machines { Fitting }
-import ../rules/procession { Vehicle }
+import ../rules/procession { Procession, Vehicle }
 import ../rules/pull { Effort }
 import ../rules/rescue { Rescue }
 import ../words
-import ./layout
+import ./on_patch { OnPatch }
 
-// A press goes to the last of these that's under it, so near misses come first, then the vehicles'
-// plots, and then what's drawn over them. Each <label> hands its press to its own vehicle's button,
-// and does nothing while there's no such button.
+// These are layers, from the bottom up, and a press goes to the highest that's under it. Each
+// <label> hands its press to its own vehicle's button, and does nothing while there's no such button.
 pub view Tags(rescue: Rescue) {
-  // Without a box of their own, these restyle the whole bog whenever they come and go.
-  <div>
-    for at, vehicle in rescue.procession.vehicles key at {
-      if not vehicle.is_parked() or playback.is_pulling { continue }
-      <label
-        class="near-miss"
-        for="recall-{at}"
-        style.left="{layout.left(vehicle.spot)}%"
-        style.top="{layout.top(vehicle.spot)}%"
-      ></label>
-    }
-    for at, vehicle in rescue.procession.vehicles key at {
-      if vehicle.state == :gone { continue }
-      <span
-        class="plot"
-        style.left="{layout.left(vehicle.spot)}%"
-        style.top="{layout.top(vehicle.spot)}%"
-      ></span>
-    }
-    for at in parking.lines_offered {
-      <LinePicker at={at} vehicle={rescue.procession.vehicles[at]}/>
-    }
-  </div>
-  for at, vehicle in rescue.procession.vehicles key at {
-    if vehicle.state != :gone and vehicle.fitting is some(fitting) {
-      <Fitted
-        at={at}
-        spot={vehicle.spot}
-        fitting={fitting}
-        is_over_letter={needs_letter(rescue, at)}
-      />
-    }
+  live procession = rescue.procession
+  live present = @procession.positions().filter(at => @procession.vehicles[at].state != :gone)
+
+  <NearMisses procession={@procession} present={@present}/>
+  <Plots procession={@procession} present={@present}/>
+  <LinePickers procession={@procession}/>
+  <Badges procession={@procession} present={@present}/>
+  <VehicleTags rescue={rescue} present={@present}/>
+  <Pins procession={@procession} present={@present}/>
+}
+
+// A press that just misses a recall label still recalls its machine.
+view NearMisses(procession: Procession, present: [Size]) {
+  for at in present {
+    vehicle = procession.vehicles[at]
+    if not vehicle.is_parked() or playback.is_pulling { continue }
+    <OnPatch spot={vehicle.spot}><label class="near-miss" for={ids.recall(at)}></label></OnPatch>
   }
-  for at, vehicle in rescue.procession.vehicles key at {
-    if vehicle.state != :gone { <Tag rescue={rescue} at={at} vehicle={vehicle}/> }
+}
+
+// A plot covers its vehicle and does nothing, so that a near miss only counts over bare ground.
+view Plots(procession: Procession, present: [Size]) {
+  for at in present {
+    <OnPatch spot={procession.vehicles[at].spot}><span class="plot"></span></OnPatch>
   }
-  for at, vehicle in rescue.procession.vehicles key at {
-    if not needs_letter(rescue, at) { continue }
-    <label
-      class="pin"
-      for={if parking.is_hook(at) { "hook-{at}" } else { "line-{at}" }}
-      style.left="{layout.left(vehicle.spot)}%"
-      style.top="{layout.top(vehicle.spot)}%"
-    >
-      <span class="sr-only">{words.title(vehicle.kind)}</span>
-      <Letter procession={rescue.procession} at={at}/>
-    </label>
+}
+
+// The whole machine is the button, since a phone's map has no room for another label.
+view LinePickers(procession: Procession) {
+  for at in parking.lines_offered {
+    vehicle = procession.vehicles[at]
+    <OnPatch spot={vehicle.spot}>
+      <button
+        id={ids.line_picker(at)}
+        class="plain line-picker"
+        aria-label="Move the line of the {words.name(vehicle.kind)} at {vehicle.spot.label()}"
+        aria-pressed={parking.is_line_picked(at)}
+        title="{words.full_title(vehicle.machine())}: move its line"
+        on.click={parking.pick_line(at)}
+      ></button>
+    </OnPatch>
   }
 }
 
 // A screen reader gets the fitting from the vehicle's tag.
-view Fitted(at: Size, spot: Spot, fitting: Fitting, is_over_letter: Bool) {
-  <label
-    class="fitted"
-    class.raised={is_over_letter}
-    for="line-{at}"
-    data-at={spot.label()}
-    title={words.fitting_title(fitting)}
-    aria-hidden="true"
-    style.left="{layout.left(spot)}%"
-    style.top="{layout.top(spot)}%"
-  >
-    <Badge fitting={fitting}/>
-  </label>
+view Badges(procession: Procession, present: [Size]) {
+  for at in present {
+    vehicle = procession.vehicles[at]
+    fitting = vehicle.fitting else continue
+    <OnPatch spot={vehicle.spot}>
+      <label
+        class="fitted"
+        class.raised={needs_letter(procession, at)}
+        for={ids.line_picker(at)}
+        data-at={vehicle.spot.label()}
+        title={words.fitting_title(fitting)}
+        aria-hidden="true"
+      >
+        <Badge fitting={fitting}/>
+      </label>
+    </OnPatch>
+  }
 }
 
-// The whole machine is the button, since a phone's map has no room for another label.
-view LinePicker(at: Size, vehicle: Vehicle) {
-  <button
-    id="line-{at}"
-    class="plain line-picker"
-    aria-label="Move the line of the {words.name(vehicle.kind)} at {vehicle.spot.label()}"
-    aria-pressed={parking.is_line_picked(at)}
-    title="{words.full_title(vehicle.machine())}: move its line"
-    style.left="{layout.left(vehicle.spot)}%"
-    style.top="{layout.top(vehicle.spot)}%"
-    on.click={parking.pick_line(at)}
-  ></button>
+view VehicleTags(rescue: Rescue, present: [Size]) {
+  for at in present {
+    vehicle = rescue.procession.vehicles[at]
+    <OnPatch spot={vehicle.spot}>
+      <Tag rescue={rescue} at={at} vehicle={vehicle} has_company={present.size > 1}/>
+    </OnPatch>
+  }
+}
+
+// A letter may lie over its vehicle's hook, and then takes presses for that.
+view Pins(procession: Procession, present: [Size]) {
+  for at in present {
+    if not needs_letter(procession, at) { continue }
+    (vehicle, is_on_hook) = (procession.vehicles[at], parking.is_hook(at))
+    <OnPatch spot={vehicle.spot}>
+      <label
+        class="pin"
+        class.on-hook={is_on_hook}
+        for={if is_on_hook { ids.hook(at) } else { ids.line_picker(at) }}
+      >
+        <span class="sr-only">{words.title(vehicle.kind)}</span>
+        <Letter procession={procession} at={at}/>
+      </label>
+    </OnPatch>
+  }
 }
 
 // A vehicle shows its letter while a gauge or an offer does.
-fn needs_letter(rescue: Rescue, at: Size) -> Bool {
-  (rescue.procession.vehicles[at].is_lead() and rescue.procession.has_several_chains())
+fn needs_letter(procession: Procession, at: Size) -> Bool {
+  (procession.vehicles[at].is_lead() and procession.has_several_chains())
     or parking.offers.any(offer => offer.about == at and offer.stalls())
 }
 
-view Tag(rescue: Rescue, at: Size, vehicle: Vehicle) {
+view Tag(rescue: Rescue, at: Size, vehicle: Vehicle, has_company: Bool) {
   live effort = playback.revealed(at)
   live roll = if @effort is some(effort) and effort.roll > 0 { some(effort.roll) } else { none }
 
   <div
     class="tag"
+    class.has-company={has_company}
     role="group"
     aria-label={describe(rescue, vehicle)}
-    style.left="{layout.left(vehicle.spot)}%"
-    style.top="{layout.top(vehicle.spot)}%"
   >
     if vehicle.tows is not none {
       <label
-        for="line-{at}"
+        for={ids.line_picker(at)}
         class="its-die"
         class.rolled={@roll is not none}
         class.tumbling={playback.is_pulling and vehicle.is_parked()}
@@ -128,7 +136,7 @@ view Tag(rescue: Rescue, at: Size, vehicle: Vehicle) {
     if @effort is some(effort) {
       <span class="outcome" class.stalled={not effort.is_free}>{outcome(vehicle, effort)}</span>
     } else if vehicle.is_stuck() {
-      <label for="line-{at}" class="need" class.movable={parking.lines_offered.has(at)}>
+      <label for={ids.line_picker(at)} class="need" class.movable={parking.lines_offered.has(at)}>
         <span><span class="word">"needs "</span>"{vehicle.depth()}"</span>
         for eye in 0..rescue.spare_eyes(at) {
           <i class="eye" role="img" aria-label="Room for a line"><Icon name={icons.link}/></i>
@@ -136,7 +144,7 @@ view Tag(rescue: Rescue, at: Size, vehicle: Vehicle) {
       </label>
     } else if not playback.is_pulling {
       <button
-        id="recall-{at}"
+        id={ids.recall(at)}
         class="plain recall"
         aria-label="Recall from {vehicle.spot.label()}"
         on.click={game.play(:recall(at))}
