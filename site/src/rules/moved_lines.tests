@@ -21,18 +21,18 @@ fn has_loop(vehicles: [Vehicle]) -> Bool {
 
 // The vehicles after a line has moved, or none if it can't. It makes the move, and then looks for
 // what's wrong with the result.
-fn model(played: Season, at: Size, to: Size) -> List<Vehicle>? {
+fn model(played: Season, machine: Size, towed: Size) -> List<Vehicle>? {
   var vehicles = played.rescue.procession.vehicles
-  (machine, towed) = (copy vehicles[at], copy vehicles[to])
-  length = machine.spot.distance(towed.spot)
-  if played.stage != :working or at == 0 or machine.tows == to { return none }
-  if machine.state is not :stuck(_) or towed.state is not :stuck(_) { return none }
-  if length > (if machine.kind == :winch { 3 } else { 2 }) { return none }
+  (rescuer, target) = (copy vehicles[machine], copy vehicles[towed])
+  length = rescuer.spot.distance(target.spot)
+  if played.stage != :working or machine == 0 or rescuer.tows == towed { return none }
+  if rescuer.state is not :stuck(_) or target.state is not :stuck(_) { return none }
+  if length > (if rescuer.kind == :winch { 3 } else { 2 }) { return none }
 
-  is_tight = length == 1 or machine.kind == :winch or machine.fitting == :cable_drum
-  vehicles[at] = Vehicle { ..machine, tows: to, slack: if is_tight { 0 } else { 2 } }
-  room = if to == 0 { played.rescue.job.eyes } else { towed.machine().eyes() }
-  if vehicles.count(it => it.tows == to) > room or has_loop(vehicles) { none } else { vehicles }
+  is_tight = length == 1 or rescuer.kind == :winch or rescuer.fitting == :cable_drum
+  vehicles[machine] = Vehicle { ..rescuer, tows: towed, slack: if is_tight { 0 } else { 2 } }
+  room = if towed == 0 { played.rescue.job.eyes } else { target.machine().eyes() }
+  if vehicles.count(it => it.tows == towed) > room or has_loop(vehicles) { none } else { vehicles }
 }
 
 test "after each pull of a restless season, just the model's lines can move" (seed: u32) {
@@ -42,8 +42,9 @@ test "after each pull of a restless season, just the model's lines can move" (se
     played.play(move)
     if move is :send(_) | :recall(_) | :move_line(_, _) { continue }
     positions = played.rescue.procession.positions()
-    for at in positions {
-      expect played.other_hooks(at) == positions.filter(to => model(played, at, to) is not none)
+    for machine in positions {
+      expect played.other_hooks(machine)
+        == positions.filter(towed => model(played, machine, towed) is not none)
     }
   }
 }
@@ -56,14 +57,15 @@ test "a line moves as the model's does, for free, and gives the odds that were o
   for move in restless_season(seed) {
     before = copy played
     played.play(move)
-    :move_line(at, to) = move else continue
+    :move_line(machine, towed) = move else continue
     vehicles = played.rescue.procession.vehicles
-    expect model(before, at, to) == vehicles
+    expect model(before, machine, towed) == vehicles
     expect (played.profit(), played.scrap(), played.bill(), played.account.pulls)
       == (before.profit(), before.scrap(), before.bill(), before.account.pulls)
 
-    offered = before.rescue.outlook_of_move(at, to)
-    expect offered.about == prospect(vehicles, to).at and offered.slack == vehicles[at].slack
+    offered = before.rescue.outlook_of_move(machine, towed)
+    expect offered.about == prospect(vehicles, towed).at
+      and offered.slack == vehicles[machine].slack
     expect offered.odds == odds.forecast(played.rescue.procession)[offered.about]
     expect_exact_odds(offered.odds, vehicles, offered.about)
   }
@@ -74,7 +76,7 @@ test "seasons with moved lines are read back as they were saved, and end as they
   var profits = List<Int>()
   for seed in u32(1)..=5 {
     moves = restless_season(seed)
-    expect moves.any(move => move is :move_line(at, to) and at < to)
+    expect moves.any(move => move is :move_line(machine, towed) and machine < towed)
     expect json.decode<List<Move>>(json.encode(moves)) == moves
     profits.push(season.replay(seed, moves).season.profit())
   }

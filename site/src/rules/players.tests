@@ -120,7 +120,7 @@ fn spendthrift_move(played: Season, edit whim: random.Rng) -> Move {
 // A careless player who also moves a line whenever the whim takes them.
 fn restless_move(played: Season, edit whim: random.Rng) -> Move {
   line_moves = played.rescue.procession.positions()
-    .flat_map(at => played.other_hooks(at).map(towed => Move.move_line(at, towed)))
+    .flat_map(machine => played.other_hooks(machine).map(towed => Move.move_line(machine, towed)))
   if whim.chance(0.4) and whim.choice(line_moves) is some(chosen) { return chosen }
   careless_move(played, edit whim)
 }

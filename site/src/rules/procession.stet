@@ -150,30 +150,32 @@ pub fn Procession.leads_to(self, from: Size, inner: Size) -> Bool {
   from == inner or (@vehicles[from].tows is some(towed) and @leads_to(towed, inner))
 }
 
-// The vehicles once the machine at `at` has a line to `towed`, with nothing else changed.
-pub spec fn rehooked(vehicles: [Vehicle], at: Size, towed: Size) -> [Vehicle] {
-  require at < vehicles.size and towed < vehicles.size
+// The vehicles once `machine` has a line to `towed`, with nothing else changed.
+pub spec fn rehooked(vehicles: [Vehicle], machine: Size, towed: Size) -> [Vehicle] {
+  require machine < vehicles.size and towed < vehicles.size
 
-  vehicle = vehicles[at]
+  vehicle = vehicles[machine]
   slack = vehicle.machine().slack(vehicle.spot.distance(vehicles[towed].spot))
-  vehicles.with_item_at(at, Vehicle { ..vehicle, tows: towed, slack })
+  vehicles.with_item_at(machine, Vehicle { ..vehicle, tows: towed, slack })
 }
 
 // Hooks a sunk machine to a stuck vehicle, which mustn't be one whose line leads back to it.
-pub fn Procession.move_line(edit self, at: Size, towed: Size) {
-  require at < @vehicles.size and @vehicles[at].is_stuck() and @vehicles[at].kind != :truck
-  require towed < @vehicles.size and @vehicles[towed].is_stuck() and not @leads_to(towed, at)
-  claim @vehicles == rehooked(old @vehicles, at, towed)
+pub fn Procession.move_line(edit self, machine: Size, towed: Size) {
+  require machine < @vehicles.size
+    and @vehicles[machine].is_stuck()
+    and @vehicles[machine].kind != :truck
+  require towed < @vehicles.size and @vehicles[towed].is_stuck() and not @leads_to(towed, machine)
+  claim @vehicles == rehooked(old @vehicles, machine, towed)
 
-  vehicle = @vehicles[at]
+  vehicle = @vehicles[machine]
   slack = vehicle.machine().slack(vehicle.spot.distance(@vehicles[towed].spot))
-  @vehicles[at] = Vehicle { ..vehicle, tows: towed, slack }
+  @vehicles[machine] = Vehicle { ..vehicle, tows: towed, slack }
 
   // The machine, and all that's hooked behind it, now stand above every other vehicle.
   spec was = old @vehicles
   proof ranks_fall(
     @vehicles,
-    other => rank(was, other) + if is_on_line(was, other, at) { was.size + 1 } else { 0 },
+    other => rank(was, other) + if is_on_line(was, other, machine) { was.size + 1 } else { 0 },
   )
 }
 

@@ -178,48 +178,48 @@ pub fn Rescue.place(edit self, placement: Placement, fitting: Fitting?) {
 
 // A sunk machine's line can go to another stuck vehicle that's within its reach and has room,
 // unless that would close a loop.
-pub spec fn Rescue.can_move_line(self, at: Size, to: Size) -> Bool {
+pub spec fn Rescue.can_move_line(self, machine: Size, towed: Size) -> Bool {
   vehicles = @procession.vehicles
-  machine = vehicles.get(at) else return false
-  towed = vehicles.get(to) else return false
-  machine.is_stuck()
-    and machine.kind != :truck
-    and machine.tows != to
-    and towed.is_stuck()
-    and machine.spot.distance(towed.spot) <= machine.kind.reach
-    and lines_on(vehicles, to) < room_on(towed, @job)
-    and not procession.is_on_line(vehicles, to, at)
+  rescuer = vehicles.get(machine) else return false
+  target = vehicles.get(towed) else return false
+  rescuer.is_stuck()
+    and rescuer.kind != :truck
+    and rescuer.tows != towed
+    and target.is_stuck()
+    and rescuer.spot.distance(target.spot) <= rescuer.kind.reach
+    and lines_on(vehicles, towed) < room_on(target, @job)
+    and not procession.is_on_line(vehicles, towed, machine)
 }
 
-// The vehicles that the line of the machine at `at` could be moved to.
-pub fn Rescue.other_hooks(self, at: Size) -> List<Size> {
-  claim every to: Size { result.has(to) == @can_move_line(at, to) }
+// The vehicles that a machine's line could be moved to.
+pub fn Rescue.other_hooks(self, machine: Size) -> List<Size> {
+  claim every towed: Size { result.has(towed) == @can_move_line(machine, towed) }
 
-  machine = @procession.vehicles.get(at) else return []
-  if not machine.is_stuck() or machine.kind == :truck { return [] }
+  rescuer = @procession.vehicles.get(machine) else return []
+  if not rescuer.is_stuck() or rescuer.kind == :truck { return [] }
   @procession.positions().filter(
-    to => machine.tows != to
-      and machine.spot.distance(@procession.vehicles[to].spot) <= machine.kind.reach
-      and @spare_eyes(to) > 0
-      and not @procession.leads_to(to, at)
+    towed => rescuer.tows != towed
+      and rescuer.spot.distance(@procession.vehicles[towed].spot) <= rescuer.kind.reach
+      and @spare_eyes(towed) > 0
+      and not @procession.leads_to(towed, machine)
   )
 }
 
-fn Rescue.procession_rehooked(self, at: Size, to: Size) -> Procession {
-  require at < @procession.vehicles.size and to < @procession.vehicles.size
-  claim result.vehicles == procession.rehooked(@procession.vehicles, at, to)
+fn Rescue.procession_rehooked(self, machine: Size, towed: Size) -> Procession {
+  require machine < @procession.vehicles.size and towed < @procession.vehicles.size
+  claim result.vehicles == procession.rehooked(@procession.vehicles, machine, towed)
 
   var moved = @procession
-  moved.move_line(at, to)
+  moved.move_line(machine, towed)
   moved
 }
 
-pub fn Rescue.move_line(edit self, at: Size, to: Size) {
-  proved require @can_move_line(at, to)
-  claim @procession.vehicles == procession.rehooked(old @procession.vehicles, at, to)
+pub fn Rescue.move_line(edit self, machine: Size, towed: Size) {
+  proved require @can_move_line(machine, towed)
+  claim @procession.vehicles == procession.rehooked(old @procession.vehicles, machine, towed)
   claim identical(@job, old @job) and identical(@terrain, old @terrain)
 
-  @procession = @procession_rehooked(at, to)
+  @procession = @procession_rehooked(machine, towed)
 }
 
 // What a placement would give, or a line that's moved while its machine stays where it is. The odds
@@ -239,10 +239,10 @@ pub fn Rescue.outlook(self, placement: Placement, fitting: Fitting?) -> Outlook 
   outlook_in(@procession_with(placement, fitting), @procession.vehicles.size, placement.towed)
 }
 
-pub fn Rescue.outlook_of_move(self, at: Size, to: Size) -> Outlook {
-  claim identical(result, outlook_in(@procession_rehooked(at, to), at, to))
+pub fn Rescue.outlook_of_move(self, machine: Size, towed: Size) -> Outlook {
+  claim identical(result, outlook_in(@procession_rehooked(machine, towed), machine, towed))
 
-  outlook_in(@procession_rehooked(at, to), at, to)
+  outlook_in(@procession_rehooked(machine, towed), machine, towed)
 }
 
 // The outlook of the line from `machine` to `towed`, in a procession that has it.

@@ -39,11 +39,11 @@ pub type Step =
 pub fn move_a_line(edit procession: Procession, choice: u8) {
   stuck = procession.positions().filter(at => procession.vehicles[at].is_stuck())
   moves = stuck
-    .flat_map(at => stuck.map(towed => (at, towed)))
-    .filter(((at, towed)) => at > 0 and not procession.leads_to(towed, at))
+    .flat_map(machine => stuck.map(towed => (machine, towed)))
+    .filter(((machine, towed)) => machine > 0 and not procession.leads_to(towed, machine))
   if moves.is_empty() { return }
-  (at, towed) = moves[Int(choice) % moves.size]
-  procession.move_line(at, towed)
+  (machine, towed) = moves[Int(choice) % moves.size]
+  procession.move_line(machine, towed)
 }
 
 // Hooks up to `most` machines, moves their lines and pulls with real dice, which makes chains,

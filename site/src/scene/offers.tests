@@ -123,7 +123,7 @@ fn restless_choice(seed: u32) -> (List<Move>, Size) {
 fn model(take played: Season, move: Move) -> (Prospect, Int) {
   (machine, towed) = match move {
     :send(placement) => (played.rescue.procession.vehicles.size, placement.towed)
-    :move_line(at, to) => (at, to)
+    :move_line(moved, hook) => (moved, hook)
     else => panic("no other move has an offer")
   }
 
@@ -274,19 +274,19 @@ test "in a careless season, every offer and letter has room, on a phone and on a
 test "in a restless season, each hook for a line has room, and says what the model does" {
   set_time_limit(5m)
   seed = u32(each(1..=6))
-  (moves, at) = restless_choice(seed)
+  (moves, machine) = restless_choice(seed)
   played = season.replay(seed, moves).season
   vehicles = played.rescue.procession.vehicles
   tab = open_game(moves: moves, seed: seed)
   for width in [390, 1280] {
     tab.resize(width, 800)
     expect tab.bounding_boxes(css(".line-picker")).all(box => min(box.width, box.height) >= 24.0)
-    tab.click(css("#{ids.line_picker(at)}"))
-    expect tab.count(css(".offer")) == played.other_hooks(at).size
+    tab.click(css("#{ids.line_picker(machine)}"))
+    expect tab.count(css(".offer")) == played.other_hooks(machine).size
     expect_room_for_labels(tab)
-    for to in played.other_hooks(at) {
-      label = "Hook to the {words.name(vehicles[to].kind)} at {vehicles[to].spot.label()}"
-      expect is_told(tab, label, played, :move_line(at, to))
+    for towed in played.other_hooks(machine) {
+      label = "Hook to the {words.name(vehicles[towed].kind)} at {vehicles[towed].spot.label()}"
+      expect is_told(tab, label, played, :move_line(machine, towed))
     }
 
     tab.click("Cancel")
