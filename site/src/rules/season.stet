@@ -1,4 +1,5 @@
-// A whole game: five jobs, the yard that's left, and the money.
+// A whole game of five jobs, and the moves that can be made in it. Its money is in books.stet, and
+// the terms that its claims use are in specs/season.stet.
 import json { Json }
 import random
 import ./dealer { Purchase }
@@ -9,6 +10,8 @@ import ./procession { Procession, Vehicle }
 import ./pull { Effort }
 import ./rescue { Outlook, Placement, Rescue }
 import ./yard { Yard }
+
+part books, specs/season
 
 // Saves are replayed, so a move never changes its meaning. Only seasons from before the dealer have
 // an `abandon`, which earns no scrap, or `move_on` from one job straight to the next.
@@ -26,22 +29,6 @@ pub type Move =
   | move_line(machine: Size, towed: Size)
 
 pub Move is Json
-
-// The books for one job.
-pub data Account {
-  bought: Map<Purchase, Int> = Map(),  // What was paid for each thing, on the visit before it.
-  pulls: Int = 0,
-  fee: Int = 0,
-  spent: Int = 0,
-  lost: List<Kind> = [],
-  scrap: Int = 0,
-}
-
-pub fn Account.purchases(self) -> Int { @bought.values().sum() }
-
-pub fn Account.written_off(self) -> Int { @lost.sum(kind => kind.value) }
-
-pub fn Account.profit(self) -> Int { @fee - @purchases() - @spent - @written_off() + @scrap }
 
 // A pull that has been made, with the procession on each side of it.
 pub data Report { before: Procession, efforts: List<Effort>, after: Procession }
@@ -114,23 +101,6 @@ pub type Season {
   claim @account.pulls >= 0 and @account.spent >= 0
   claim if @account.pulls == 0 { @account.spent == 0 and @account.fee == 0 }
 
-// Whether this is one of your own machines, and is in the bog.
-spec fn is_out_of_yard(vehicle: Vehicle) -> Bool {
-  vehicle.kind != :truck and not vehicle.kind.is_hired() and vehicle.state != :gone
-}
-
-spec fn in_the_mud(vehicles: [Vehicle]) -> [Kind] {
-  vehicles.filter(it => it.state is :stuck(_) and it.kind != :truck).map(it => it.kind)
-}
-
-// There's always another to hire, but your own machine has to be in the yard.
-spec fn Season.can_send(self, kind: Kind) -> Bool {
-  kind.is_hired()
-    or (not @yard.has_lost(kind) and every vehicle in @rescue.procession.vehicles {
-      vehicle.kind != kind or vehicle.state == :gone
-    })
-}
-
 pub fn Season.new(seed: u32) -> Season {
   claim result.seed == seed and result.stage == :working
   claim result.account == Account {} and result.earlier_accounts.is_empty()
@@ -156,40 +126,6 @@ pub fn Season.job_number(self) -> Int { @earlier_accounts.size + 1 }
 
 pub fn Season.is_last_job(self) -> Bool { @job_number() == jobs.all.size }
 
-pub fn Season.accounts(self) -> List<Account> { (copy @earlier_accounts) + [copy @account] }
-
-spec fn balance(account: Account) -> Int {
-  account.fee
-    - account.bought.values().sum()
-    - account.spent
-    - account.lost.sum(kind => kind.value)
-    + account.scrap
-}
-
-spec fn Season.money(self) -> Int { @earlier_accounts.sum(balance) + balance(@account) }
-
-pub fn Season.profit(self) -> Int {
-  claim result == @money()
-
-  @accounts().sum(account => account.profit())
-}
-
-// The best score that you'd have if you left this season now.
-pub fn Season.best_score(self, earlier: Int?) -> Int? {
-  // A season counts exactly when there's nothing left to do but close its books.
-  spec is_over = every move: Move { move == :move_on or not @allows(move) }
-  claim if is_over { result is some(best) and best >= @money() } else { result == earlier }
-
-  // A best score is never lowered or made up.
-  claim if earlier is some(was) { result is some(best) and best >= was }
-  claim result == earlier or result == some(@money())
-
-  profit = @profit()
-  has_ended = @stage == :finished or (@is_last_job() and @stage is :cleared | :abandoned)
-  prove has_ended or @allows(:abandon) or @allows(:visit_dealer) or @allows(:start_job)
-  if has_ended { max(profit, earlier else profit) } else { earlier }
-}
-
 pub type Whereabouts = available | parked | stuck | lost
 
 pub fn Season.whereabouts(self, kind: Kind) -> Whereabouts {
@@ -206,54 +142,6 @@ pub fn Season.whereabouts(self, kind: Kind) -> Whereabouts {
   if @yard.has_lost(kind) { return :lost }
   vehicle = @rescue.present().first_where(it => it.kind == kind) else return :available
   if vehicle.is_stuck() { :stuck } else { :parked }
-}
-
-spec fn Season.cost_of_pull(self) -> Int {
-  @rescue.procession.vehicles.sum(vehicle => {
-    halves = if vehicle.kind.is_hired() { 2 + @account.pulls } else { 2 }
-    if vehicle.state is :on_firm | :on_soft { vehicle.kind.rate / 2 * halves } else { 0 }
-  })
-}
-
-// What the next pull will cost. Machines that have sunk aren't charged for.
-pub fn Season.bill(self) -> Int {
-  claim result == @cost_of_pull()
-
-  vehicles = @rescue.procession.vehicles
-  vehicles.sum(it => if it.is_parked() { it.kind.price(@account.pulls) } else { 0 })
-}
-
-// The machines that would be lost if you walked away now.
-pub fn Season.sunk(self) -> List<Kind> {
-  claim result == in_the_mud(@rescue.procession.vehicles)
-
-  @rescue.procession.vehicles.filter(dealer.is_wreck).map(vehicle => vehicle.kind)
-}
-
-// What the dealer would pay for them.
-pub fn Season.scrap(self) -> Int {
-  claim result == @rescue.procession.vehicles.sum(dealer.scrap)
-  claim if @sunk().is_empty() { result == 0 } else { 0 <= result < @sunk().sum(kind => kind.value) }
-
-  @rescue.procession.vehicles.sum(dealer.scrap)
-}
-
-// What you'd get for taking back a purchase, if it was made on this visit.
-pub fn Season.refund(self, purchase: Purchase) -> Int? {
-  claim (result is none) == (@stage != :at_dealer or not @account.bought.has(purchase))
-  claim if result is some(pounds) {
-    pounds
-      == purchase.price() + match purchase {
-        :replacement(kind) if @yard.fitting(kind) is some(fitting) =>
-          Purchase.fitting(kind, fitting).price()
-        else => 0
-      }
-  }
-
-  if @stage != :at_dealer { return none }
-  paid = try @account.bought.get(purchase)
-  fitting = @yard.fitted_to(purchase) else return paid
-  paid + @account.bought[fitting]
 }
 
 pub fn Season.placements(self, kind: Kind) -> List<Placement> {
@@ -280,10 +168,6 @@ pub fn Season.outlook(self, placement: Placement) -> Outlook {
   @rescue.outlook(placement, @yard.fitting(placement.kind))
 }
 
-spec fn Season.pulls_made(self) -> Int {
-  @earlier_accounts.sum(account => account.pulls) + @account.pulls
-}
-
 // The dice for the next pull. Each pull of a season has a stream of its own.
 fn Season.dice(self) -> random.Rng {
   claim identical(result, random.stream(@seed, @pulls_made()))
@@ -297,68 +181,6 @@ fn Season.next_rolls(self) -> List<u8> {
 
   var dice = @dice()
   pull.throw_dice(@rescue.procession, edit dice)
-}
-
-// A pull resolves these rolls, settles just what that gave, and reports what really happened.
-spec fn is_pulled(was: Season, rolls: [u8], now: Season) -> Bool {
-  report = now.last_pull else return false
-  (before, after) = (was.rescue.procession.vehicles, now.rescue.procession.vehicles)
-  freed = report.efforts.map(effort => effort.is_free)
-  report.before.vehicles == before
-    and report.after.vehicles == after
-    and identical(now.rescue.job, was.rescue.job)
-    and pull.is_thrown(before, was.dice(), rolls)
-    and pull.is_resolved(before, rolls, report.efforts)
-    and procession.is_settled(before, after, freed, was.rescue.job.settling)
-    and rescue.is_churned(was.rescue.terrain, now.rescue.terrain, after)
-    and now.stage == if after.all(vehicle => vehicle.state == :gone) { :cleared } else { :working }
-}
-
-// Nothing in the bog has changed but the vehicles, which are now these.
-spec fn is_rearranged(was: Season, vehicles: [Vehicle], now: Season) -> Bool {
-  now.rescue.procession.vehicles == vehicles
-    and identical(now.rescue.job, was.rescue.job)
-    and identical(now.rescue.terrain, was.rescue.terrain)
-    and now.stage == was.stage
-    and now.last_pull == was.last_pull
-}
-
-// The season ends after its fifth job. Before that, the next job starts.
-spec fn has_moved_on(was: Season, now: Season) -> Bool {
-  next = was.earlier_accounts.size + 1
-  if next == 5 {
-    return now.stage == :finished and identical(now.rescue, was.rescue)
-  }
-
-  now.stage == :working and is_untouched(now, next)
-}
-
-// A job starts on its own ground, with just its truck.
-spec fn is_untouched(now: Season, job_index: Int) -> Bool {
-  job = jobs.all.get(job_index) else return false
-  now.last_pull is none
-    and identical(now.rescue.job, job)
-    and identical(now.rescue.terrain, job.terrain)
-    and now.rescue.procession.vehicles
-      == [Vehicle { kind: :truck, spot: job.truck, state: :stuck(job.depth) }]
-}
-
-spec fn fee_earned(was: Season, now: Season) -> Int {
-  (before, after) = (was.rescue.procession.vehicles[0], now.rescue.procession.vehicles[0])
-  if before.state != :gone and after.state == :gone { was.rescue.job.fee } else { 0 }
-}
-
-// Whether a move leaves a machine lost, and the fitting that it leaves on it.
-spec fn fate(was: Season, move: Move, kind: Kind) -> (Bool, Fitting?) {
-  is_sunk = machines.fleet.has(kind) and in_the_mud(was.rescue.procession.vehicles).has(kind)
-  match move {
-    :abandon | :abandon_for_scrap if is_sunk => (true, none)
-    :buy(:replacement(its)) if its == kind => (false, none)
-    :buy(:fitting(its, fitting)) if its == kind => (false, some(fitting))
-    :take_back(:replacement(its)) if its == kind => (true, none)
-    :take_back(:fitting(its, _)) if its == kind => (false, none)
-    else => (was.yard.has_lost(kind), was.yard.fitting(kind))
-  }
 }
 
 pub fn Season.allows(self, move: Move) -> Bool {
@@ -520,22 +342,6 @@ pub fn Season.play(edit self, move: Move) -> ignorable Bool {
   }
 
   true
-}
-
-// The odds that are offered for a moved line are those that the gauges are drawn from once it has
-// moved, and unless it stalls, they're a lead's, which has a gauge. This is only here for its
-// claim.
-pub fn is_offer_kept(take season: Season, machine: Size, towed: Size) -> ProofOnly<Bool> {
-  require season.allows(:move_line(machine, towed))
-  claim result
-
-  offer = season.rescue.outlook_of_move(machine, towed)
-  season.play(:move_line(machine, towed))
-  chains = season.rescue.procession
-  forecast = odds.forecast(chains)
-  proof procession.line_is_stuck(chains, towed, offer.about)
-  has_gauge = offer.stalls() or chains.leads().has(offer.about)
-  proof_only(has_gauge and identical(offer.odds, forecast[offer.about]))
 }
 
 fn Season.make_pull(edit self) {
