@@ -2,7 +2,7 @@
 import ./ground { Spot }
 import ./machines { Fitting, Kind, Machine }
 
-part proofs/procession
+part proofs/procession, specs/settling
 
 // How much pull it takes to free a stuck vehicle.
 pub type Depth = Int where it >= 1
@@ -228,78 +228,11 @@ fn Procession.vehicle_after(self, at: Size, freed: [Bool], settling: Depth) -> V
   }
 }
 
-// What becomes of a vehicle that didn't get out, in the words of the page's handbook.
-spec fn has_failed(was: Vehicle, now: Vehicle, was_freed: Bool, settling: Int) -> Bool {
-  match was.state {
-    // Firm ground forgives one failure, and the next is on soft ground.
-    :on_firm => now.state == :on_soft
-    :on_soft => now.state is :stuck(sunk) and sunk == was.machine().weight()
-
-    // One that was freed in vain sinks afresh, and one that didn't budge goes deeper.
-    :stuck(_) if was_freed => now.state is :stuck(sunk) and sunk == was.machine().weight()
-    :stuck(depth) => now.state is :stuck(sunk) and sunk == depth + settling
-    :gone => now.state == :gone
-  }
-}
-
-// All that the end of a pull does, which leaves only one possible `after`.
-pub spec fn is_settled(before: [Vehicle], after: [Vehicle], freed: [Bool], settling: Int) -> Bool {
-  after.size == before.size and freed.size == before.size and every at, was in before {
-    now = after[at]
-    keeps_line = was.tows is some(towed) and not is_line_free(before, towed, freed)
-    now.kind == was.kind
-      and now.fitting == was.fitting
-      and now.spot == was.spot
-      and now.slack == was.slack
-      and (if keeps_line { now.tows == was.tows } else { now.tows is none })
-      and if is_line_free(before, at, freed) {
-        now.state == :gone
-      } else {
-        has_failed(was, now, freed[at], settling)
-      }
-  }
-}
-
 // Ends a pull. Those that got out drive off, the other rescuers churn their ground or sink, and
 // whatever didn't budge goes `settling` deeper.
 pub fn Procession.settle(edit self, freed: [Bool], settling: Depth) {
   require freed.size == @vehicles.size
-  claim @vehicles.size == old @vehicles.size
   claim is_settled(old @vehicles, @vehicles, freed, settling)
-
-  // A vehicle gets out exactly when its whole line comes free.
-  claim every at, was in old @vehicles {
-    if was.state != :gone {
-      (@vehicles[at].state == :gone) == is_line_free(old @vehicles, at, freed)
-    }
-  }
-
-  // Nothing is forgiven twice, comes back once it's gone, or drives off while what it tows is
-  // stuck.
-  claim every vehicle in @vehicles { vehicle.state != :on_firm }
-  claim every at, was in old @vehicles {
-    if was.state == :gone { @vehicles[at] == was }
-  }
-
-  claim every at, was in old @vehicles {
-    if was.tows is some(towed) and @vehicles[at].state == :gone { @vehicles[towed].state == :gone }
-  }
-
-  // Nothing leaves the bog unless it was freed, and a lead that was freed always does.
-  claim every at, was in old @vehicles {
-    if was.is_stuck() and not freed[at] { @vehicles[at].is_stuck() }
-  }
-
-  claim every at, was in old @vehicles {
-    if was.is_lead() and freed[at] { @vehicles[at].state == :gone }
-  }
-
-  // A rescuer on soft ground sinks if the vehicle that it tows doesn't come free.
-  claim every at, was in old @vehicles {
-    if was.state == :on_soft and was.tows is some(towed) and not freed[towed] {
-      @vehicles[at].is_stuck()
-    }
-  }
 
   @vehicles = List.filled_by(@vehicles.size, at => @vehicle_after(at, freed, settling))
   proof ranks_fall(@vehicles, at => rank(old @vehicles, at))

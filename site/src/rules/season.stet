@@ -184,23 +184,7 @@ fn Season.next_rolls(self) -> List<u8> {
 }
 
 pub fn Season.allows(self, move: Move) -> Bool {
-  spec in_bog = @rescue.procession.vehicles
-  claim result == match (@stage, move) {
-    (:working, :send(placement)) => @can_send(placement.kind) and @rescue.has_room_for(placement)
-    (:working, :recall(at)) => in_bog.get(at)?.state is some(:on_firm | :on_soft)
-    (:working, :move_line(machine, towed)) => @rescue.can_move_line(machine, towed)
-    (:working, :pull) => any vehicle in in_bog { vehicle.state is :on_firm | :on_soft }
-    (:working, :abandon | :abandon_for_scrap) | (:cleared | :abandoned, :move_on) => true
-    (:cleared | :abandoned, :visit_dealer) => @earlier_accounts.size < 4
-    (:at_dealer, :buy(:replacement(kind))) => @yard.has_lost(kind)
-    (:at_dealer, :buy(:fitting(kind, fitting))) => machines.fleet.has(kind)
-      and not @yard.has_lost(kind)
-      and @yard.fitting(kind) is none
-      and (kind, fitting) is not ((:quad, :wide_tracks) | (:winch, :cable_drum))
-    (:at_dealer, :take_back(purchase)) => @account.bought.has(purchase)
-    (:at_dealer, :start_job) => true
-    else => false
-  }
+  claim result == @is_legal(move)
 
   vehicles = @rescue.procession.vehicles
   match move {
@@ -219,112 +203,32 @@ pub fn Season.allows(self, move: Move) -> Bool {
 
 // Returns false if the rules refuse the move.
 pub fn Season.play(edit self, move: Move) -> ignorable Bool {
-  claim result == old @allows(move)
-  claim if not old @allows(move) { identical(self, old self) }
-  claim if old @allows(move) {
-    vehicles = old @rescue.procession.vehicles
-    match move {
-      :send(placement) => is_rearranged(
-        old self,
-        vehicles + [old @rescue.arrival(placement, @yard.fitting(placement.kind))],
-        self,
-      )
-      :recall(at) => is_rearranged(
-        old self,
-        vehicles.with_item_at(at, Vehicle { ..vehicles[at], state: :gone, tows: none }),
-        self,
-      )
-      :move_line(machine, towed) =>
-        is_rearranged(old self, procession.rehooked(vehicles, machine, towed), self)
-      :pull => is_pulled(old self, old @next_rolls(), self)
-      :abandon | :abandon_for_scrap => @stage == :abandoned and identical(@rescue, old @rescue)
-      :visit_dealer => @stage == :at_dealer and is_untouched(self, old @earlier_accounts.size + 1)
-      :buy(_) | :take_back(_) => is_rearranged(old self, vehicles, self)
-      :start_job => @stage == :working and is_untouched(self, old @earlier_accounts.size)
-      :move_on => has_moved_on(old self, self)
+  spec was = old self
+  claim result == was.allows(move)
+  claim if not was.allows(move) { identical(self, was) }
+
+  // What a move does to the bog, the money, the yard and the books.
+  claim if was.allows(move) { has_its_effect_on_the_bog(was, move, self) }
+  claim if was.allows(move) { @money() - was.money() == takings(was, move, self) }
+  claim if was.allows(move) {
+    every kind: Kind {
+      (@yard.has_lost(kind), @yard.fitting(kind)) == fate(was, move, kind)
     }
   }
 
-  // A pull costs the bill that was shown, and earns the fee if it's the one that gets the truck
-  // out. Walking away costs what's in the mud, less the scrap that was offered. The dealer
-  // charges the price or pays the refund, and no other move touches the money.
-  claim if old @allows(move) {
-    @money() - old @money() == match move {
-      :pull => fee_earned(old self, self) - old @cost_of_pull()
-      :abandon => -in_the_mud(old @rescue.procession.vehicles).sum(kind => kind.value)
-      :abandon_for_scrap =>
-        old @scrap() - in_the_mud(old @rescue.procession.vehicles).sum(kind => kind.value)
-      :buy(purchase) => -purchase.price()
-      :take_back(purchase) => (old @refund(purchase)) else 0
-      :send(_) | :recall(_) | :move_line(_, _) | :visit_dealer | :start_job | :move_on => 0
-    }
-  }
-
-  // No pull is free, and a job's books are never touched once you've left it.
-  claim if old @allows(move) {
-    was = old @account
-    match move {
-      :pull => @account.pulls == was.pulls + 1 and @account.spent > was.spent
-      :visit_dealer | :move_on if @stage != :finished => @account == Account {}
-      else => @account.pulls == was.pulls and @account.spent == was.spent
-    }
-  }
-
-  claim @earlier_accounts
-    == old @earlier_accounts
-      + if old @stage is :cleared | :abandoned and @stage is :at_dealer | :working {
-        [old @account]
-      } else {
-        []
-      }
+  claim if was.allows(move) { has_its_pulls_booked(was, move, self) }
+  claim if was.allows(move) { has_its_purchases_booked(was, move, self) }
+  claim keeps_earlier_books(was, self)
 
   // Only a pull uses up a stream of dice, and no stream comes round again.
-  claim @seed == old @seed
-  claim @pulls_made() == old @pulls_made() + Int(move == :pull and old @allows(move))
+  claim @seed == was.seed
+  claim @pulls_made() == was.pulls_made() + Int(move == :pull and was.allows(move))
 
-  claim if old @allows(move) {
-    every kind: Kind {
-      (@yard.has_lost(kind), @yard.fitting(kind)) == fate(old self, move, kind)
-    }
-  }
-
-  // A purchase stays in the books until it's taken back, or the replacement that it's fitted to is.
-  claim if old @allows(move) and @earlier_accounts.size == old @earlier_accounts.size {
-    every purchase: Purchase {
-      was_bought = old @account.bought.has(purchase)
-      @account.bought.has(purchase) == match move {
-        :buy(added) => was_bought or purchase == added
-        :take_back(returned) =>
-          was_bought and purchase != returned and old @yard.fitted_to(returned) != purchase
-        else => was_bought
-      }
-    }
-  }
-
-  // The dealer can't be milked. No deal makes you richer or poorer, counting the yard at its price,
-  // and abandoning machines always costs something.
-  claim if old @stage == :at_dealer { @money() + @yard.worth() == old @money() + old @yard.worth() }
-  claim if move == :abandon_for_scrap and old @allows(move) and not old @sunk().is_empty() {
-    @money() < old @money()
-  }
-
-  // Moving a line gains and costs nothing, and leaves every vehicle where it is and as deep.
-  claim if move is :move_line(_, _) {
-    was = old @rescue.procession.vehicles
-    @account == old @account
-      and @money() == old @money()
-      and @scrap() == old @scrap()
-      and @cost_of_pull() == old @cost_of_pull()
-      and @rescue.procession.vehicles.size == was.size
-      and every at, now in @rescue.procession.vehicles {
-        now.spot == was[at].spot and now.state == was[at].state
-      }
-  }
-
-  // A lost machine only returns by being bought.
-  claim every kind: Kind {
-    if old @yard.has_lost(kind) and not @yard.has_lost(kind) { move == :buy(:replacement(kind)) }
-  }
+  // These are second checks, on purpose. They name harms, and so would catch a wrong rule above.
+  claim no_deal_changes_your_worth(was, self)
+  claim scrapping_always_costs(was, move, self)
+  claim moving_a_line_is_free(was, move, self)
+  claim lost_machines_must_be_bought(was, move, self)
 
   if not @allows(move) { return false }
   match move {
