@@ -1,9 +1,30 @@
 import test_tabs { BrowserTab, css, wait }
-import ./playing { open_game }
+import ./playing { chances, open_game, profit }
 import ./rules/openings { big_pair, give_up_without_dealer, lines_in_a_row, tank_on_tractor }
 import ./rules/season
 
 with test_tabs
+
+test "the first job in the README goes as it says, whichever way the dice fall" {
+  set_time_limit(2m)
+  is_lucky = each(true, false)
+  tab = open_game(seed: if is_lucky { 1 } else { 2 })
+  expect tab.texts(css(".need")) == ["needs 12"]
+  for (machine, spot, offer) in [("Bulldozer", "D3", "8% soft"), ("Digger", "C2", "54% soft")] {
+    tab.click(machine)
+    expect tab.texts(css("[aria-label='Park at {spot}']")) == [offer]
+    tab.click("Park at {spot}")
+  }
+
+  expect chances(tab) == ["54% chance to free the truck"]
+  tab.click("Pull! for £140")
+  wait(20s)
+  if is_lucky {
+    expect tab.is_visible("Out in one!") and profit(tab) == "£660"
+  } else {
+    expect tab.texts(css(".need")) == ["needs 13", "needs 5", "needs 4"] and profit(tab) == "−£140"
+  }
+}
 
 test "the sound stays off after a reload" {
   tab = open_game()
